@@ -1,0 +1,118 @@
+// What someone has built: where the gates are, how they're tuned and which of them are joined.
+import ./parts { Ends, Gate, GateNumber, Lean, Place, Spring, Stiffness, max_gates, max_stiffness }
+
+// A gate of the greatest stiffness can carry this much, whatever its lean.
+pub const max_load = 2 * max_stiffness
+
+pub table Refusal | reason: Str {
+  full            | "A board holds 64 gates at most."
+  crowded         | "There's no room for a gate there."
+  missing         | "That gate isn't on the board."
+  overloaded      | "A gate's springs can't add up to more than 24."
+}
+
+pub type Design {
+  pub readonly gates: Map<GateNumber, Gate> = Map(),
+  pub readonly springs: List<Spring> = [],
+}
+  // No spring dangles.
+  claim every spring in @springs { @gates.has(spring.ends.low) and @gates.has(spring.ends.high) }
+  // Every gate can carry its springs, which is why every wave comes to rest.
+  claim every number, gate in @gates { load(@springs, number) <= min(gate.capacity(), max_load) }
+
+pub fn Design.new() -> Design { Design {} }
+
+// The strengths of all of a gate's springs, added up.
+pub fn load(springs: [Spring], number: GateNumber) -> Int {
+  springs.sum(spring => spring.load_on(number))
+}
+
+// The least stiffness at which a gate with this lean can carry this load.
+pub fn least_stiffness(carried: Int, lean: Lean) -> Stiffness {
+  require carried <= max_load
+
+  max((carried - lean.abs() + 1) / 2, 1)
+}
+
+fn braced(gate: Gate, carried: Int) -> Gate {
+  require carried <= max_load
+  claim carried <= result.capacity()
+  claim if carried <= gate.capacity() { result == gate }
+
+  Gate { ..gate, stiffness: max(gate.stiffness, least_stiffness(carried, gate.lean)) }
+}
+
+pub fn Design.spring(self, ends: Ends) -> Spring? {
+  @springs.first_where(spring => spring.ends == ends)
+}
+
+pub fn Design.has_room(self, place: Place, ignoring: GateNumber? = none) -> Bool {
+  @gates.all((number, gate) => number == ignoring or not gate.place.crowds(place))
+}
+
+// The gate gets the lowest number that's free.
+pub fn Design.add_gate(edit self, gate: Gate) -> ignorable GateNumber {
+  for number in 1..=max_gates {
+    if @gates.has(number) { continue }
+    @add_gate_as(number, gate)
+    return number
+  }
+
+  fail Refusal.full
+}
+
+pub fn Design.add_gate_as(edit self, number: GateNumber, gate: Gate) {
+  claim if fails { identical(self, old self) } else { @gates.get(number) == gate }
+
+  if @gates.has(number) or not @has_room(gate.place) { fail Refusal.crowded }
+  @gates[number] = gate
+}
+
+// The gate's springs go with it.
+pub fn Design.remove_gate(edit self, number: GateNumber) {
+  claim not @gates.has(number)
+
+  @springs.retain(spring => not spring.ends.has(number))
+  @gates.retain((other, _) => other != number)
+}
+
+pub fn Design.move_gate(edit self, number: GateNumber, place: Place) {
+  claim if fails { identical(self, old self) }
+
+  gate = @gates.get(number) else fail Refusal.missing
+  if not @has_room(place, ignoring: number) { fail Refusal.crowded }
+  @gates[number] = Gate { ..gate, place }
+}
+
+// The gate ends up stiffer than this if its springs need that.
+pub fn Design.tune_gate(edit self, number: GateNumber, stiffness: Stiffness, lean: Lean) {
+  gate = @gates.get(number) else fail Refusal.missing
+  @gates[number] = braced(Gate { ..gate, stiffness, lean }, load(@springs, number))
+}
+
+// Adds a spring, in place of any between the same two gates, and stiffens them if it has to.
+pub fn Design.join(edit self, spring: Spring) {
+  claim if fails { identical(self, old self) } else { @springs.has(spring) }
+
+  Ends { low, high } = spring.ends
+  low_gate = @gates.get(low) else fail Refusal.missing
+  high_gate = @gates.get(high) else fail Refusal.missing
+  var springs = @springs.filter(other => other.ends != spring.ends)
+  prove every number: GateNumber { load(springs, number) <= load(@springs, number) }
+  springs.push(spring)
+  prove every number: GateNumber {
+    spring.ends.has(number) or load(springs, number) <= load(@springs, number)
+  }
+
+  if load(springs, low) > max_load or load(springs, high) > max_load { fail Refusal.overloaded }
+
+  @gates[low] = braced(low_gate, load(springs, low))
+  @gates[high] = braced(high_gate, load(springs, high))
+  @springs = springs
+}
+
+pub fn Design.cut(edit self, ends: Ends) {
+  claim every spring in @springs { spring.ends != ends }
+
+  @springs.retain(spring => spring.ends != ends)
+}
