@@ -1,0 +1,87 @@
+// A board in play. Time passes in beats, and at each one the gates that are pushed too hard snap.
+import ./design { Design }
+import ./forces { Forces, Hand }
+import ./history { History, Snap, side_after }
+import ./parts { GateNumber, Side }
+
+pub type Machine {
+  pub readonly design: Design,
+  pub readonly history: History,
+  pub readonly hand: Hand,
+}
+  // Whatever is done to a machine, its history only grows at the end, and only by earned snaps.
+  claim every method { follows(old @history.snaps, @history.snaps, @design, @hand) }
+
+spec fn follows(before: [Snap], after: [Snap], design: Design, hand: Hand) -> Bool {
+  before.size <= after.size
+    and after[..before.size] == before
+    and every i in before.size..after.size { is_earned(after[i], after[..i], design, hand) }
+}
+
+// The brief's rule, worked out afresh from the earlier snaps: the springs and the hand together
+// exceeded this gate's own threshold, and the snap lists their true values.
+spec fn is_earned(snap: Snap, earlier: [Snap], design: Design, hand: Hand) -> Bool {
+  gate = design.gates.get(snap.gate) else return false
+  springs = design.springs.sum(spring => {
+    are_apart = side_after(earlier, spring.ends.low) != side_after(earlier, spring.ends.high)
+    is_attached = spring.ends.low == snap.gate or spring.ends.high == snap.gate
+    if is_attached and are_apart != spring.is_crossed { spring.strength } else { 0 }
+  })
+
+  rightward = match hand {
+    :off => 0
+    :on_gate(held, push) => if held == snap.gate { push } else { 0 }
+    :on_frame(push) => push
+  }
+
+  snap.springs == springs
+    and snap.hand == (if snap.to == :right { rightward } else { -rightward })
+    and snap.threshold == gate.threshold_to(snap.to)
+    and snap.springs + snap.hand > snap.threshold
+}
+
+pub fn Machine.new(take design: Design) -> Machine {
+  Machine { design, history: History(), hand: :off }
+}
+
+pub fn Machine.side(self, number: GateNumber) -> Side { @history.sides[number] }
+
+// Returns none if there's no such gate on the board.
+pub fn Machine.forces(self, number: GateNumber) -> Forces? {
+  gate = try @design.gates.get(number)
+  Forces.on(number, gate, @design.springs, @history.sides, @hand)
+}
+
+fn Machine.excess(self, number: GateNumber) -> Int { @forces(number)?.excess() else 0 }
+
+pub fn Machine.is_resting(self) -> Bool { @design.gates.all((number, _) => @excess(number) <= 0) }
+
+pub fn Machine.put_hand(edit self, hand: Hand) { @hand = hand }
+
+// The gates stay on their sides, and the history is kept.
+pub fn Machine.refit(edit self, take design: Design) { @design = design }
+
+// Snaps the gates that are over their thresholds, starting with the one that's furthest over. A
+// gate that an earlier snap relieves stays where it is, and one that it overloads waits for the
+// next beat.
+pub fn Machine.beat(edit self) {
+  var due = @design.gates.keys().filter(number => @excess(number) > 0)
+  due.sort_by(number => (-@excess(number), number))
+  for number in due { @snap_if_overloaded(number) }
+}
+
+fn Machine.snap_if_overloaded(edit self, number: GateNumber) {
+  forces = @forces(number) else return
+  if forces.excess() <= 0 { return }
+
+  Forces { to, springs, hand, threshold } = forces
+  is_poke = @hand.is_on(number)
+  @history.record(Snap { gate: number, to, springs, hand, threshold, is_poke })
+}
+
+// Runs beats until the machine is at rest.
+pub fn Machine.settle(edit self) {
+  claim @is_resting()
+
+  while not @is_resting() { @beat() }
+}
