@@ -1,6 +1,7 @@
 // A board in play. Time passes in beats, and at each one the gates that are pushed too hard snap.
 import ./design { Design }
-import ./forces { Forces, Hand }
+import ./energy { energy, snap_lowers_energy }
+import ./forces { Forces, Hand, max_push }
 import ./history { History, Snap, side_after }
 import ./parts { GateNumber, Side }
 
@@ -65,23 +66,59 @@ pub fn Machine.refit(edit self, take design: Design) { @design = design }
 // gate that an earlier snap relieves stays where it is, and one that it overloads waits for the
 // next beat.
 pub fn Machine.beat(edit self) {
+  claim @design == old @design and @hand == old @hand
+  claim old @is_resting() or @stored_energy() < old @stored_energy()
+
   var due = @design.gates.keys().filter(number => @excess(number) > 0)
   due.sort_by(number => (-@excess(number), number))
-  for number in due { @snap_if_overloaded(number) }
+  prove @is_resting() or (due.size > 0 and @excess(due[0]) > 0)
+  for i, number in due {
+    invariant identical(self, Machine { ..old self, history: @history })
+    invariant if i == 0 {
+      identical(self, old self)
+    } else {
+      @stored_energy() < old @stored_energy()
+    }
+
+    @snap_if_overloaded(number)
+  }
 }
 
 fn Machine.snap_if_overloaded(edit self, number: GateNumber) {
+  claim identical(self, Machine { ..old self, history: @history })
+  claim if old @excess(number) > 0 {
+    @stored_energy() < old @stored_energy()
+  } else {
+    identical(self, old self)
+  }
+
   forces = @forces(number) else return
   if forces.excess() <= 0 { return }
 
   Forces { to, springs, hand, threshold } = forces
   is_poke = @hand.is_on(number)
+  spec before = @history.sides
   @history.record(Snap { gate: number, to, springs, hand, threshold, is_poke })
+  proof snap_lowers_energy(number, @design, @hand, before, @history.sides)
 }
 
 // Runs beats until the machine is at rest.
 pub fn Machine.settle(edit self) {
+  claim terminates
   claim @is_resting()
 
-  while not @is_resting() { @beat() }
+  while not @is_resting() {
+    decreases @stored_energy()
+
+    @beat()
+  }
+}
+
+spec fn Machine.stored_energy(self) -> Int { energy(@design, @hand, @history.sides) }
+
+// No board can get stuck: once it's at rest with the frame pulled all the way, every gate has gone
+// that way.
+pub proof fn frame_resets_any_board(machine: Machine, side: Side) {
+  require machine.is_resting() and machine.hand == :on_frame(max_push * side.sign)
+  claim every number, _ in machine.design.gates { machine.side(number) == side }
 }
