@@ -1,0 +1,73 @@
+// The board in its frame.
+import ../rules/forces
+import ../rules/parts { Gate, GateNumber, Spring, board_height, board_width }
+import ../state/bench
+import ./pieces { GatePicture, SpringPicture }
+import ./shapes
+
+// The picture is wider than the board, to leave the frame room to slide.
+const inset_x = 44
+const inset_y = 20
+const picture_width = board_width + 2 * inset_x
+const picture_height = board_height + 2 * inset_y
+
+pub view Board() {
+  <svg
+    class="board"
+    viewBox="{-inset_x} {-inset_y} {picture_width} {picture_height}"
+    role="group"
+    aria-label="The board"
+  >
+    <Frame/>
+    for spring in bench.machine.design.springs key spring.ends { <BoardSpring spring={spring}/> }
+    for number, gate in bench.machine.design.gates { <BoardGate number={number} gate={gate}/> }
+  </svg>
+}
+
+view Frame() {
+  <defs>
+    <pattern id="pegs" width="20" height="20" patternUnits="userSpaceOnUse">
+      <circle class="peg" cx="10" cy="10" r="1"/>
+    </pattern>
+    <linearGradient id="wood" x1="0" y1="0" x2="1" y2="1">
+      <stop offset="0" stop-color="#b98550"/>
+      <stop offset="0.5" stop-color="#8c5c33"/>
+      <stop offset="1" stop-color="#a5713f"/>
+    </linearGradient>
+  </defs>
+  <rect class="wood" x="-17" y="-17" width={board_width + 34} height={board_height + 34} rx="18"/>
+  <rect class="felt" width={board_width} height={board_height} rx="6"/>
+  <rect fill="url(#pegs)" width={board_width} height={board_height}/>
+  for x in [-8, board_width + 8] {
+    for y in [-8, board_height + 8] { <circle class="screw" cx={x} cy={y} r="3.5"/> }
+  }
+}
+
+view BoardGate(number: GateNumber, gate: Gate) {
+  live side = bench.machine.side(number)
+
+  <g
+    id="gate-{number}"
+    class="gate"
+    transform="translate({gate.place.x} {gate.place.y})"
+    role="button"
+    aria-label="Gate {number}, on the {@side.name}"
+  >
+    <GatePicture number={number} gate={gate} side={@side} bend={F64(@side.sign)}/>
+  </g>
+}
+
+view BoardSpring(spring: Spring) {
+  low = bench.machine.design.gates.get(spring.ends.low)?.place else return
+  high = bench.machine.design.gates.get(spring.ends.high)?.place else return
+
+  <g id="spring-{spring.ends.low}-{spring.ends.high}" class="spring">
+    <SpringPicture
+      spring={spring}
+      from={shapes.bead(low, F64(bench.machine.side(spring.ends.low).sign))}
+      to={shapes.bead(high, F64(bench.machine.side(spring.ends.high).sign))}
+      turns={shapes.turns_between(low, high)}
+      is_strained={forces.is_strained(spring, bench.machine.history.sides)}
+    />
+  </g>
+}

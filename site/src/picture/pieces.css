@@ -1,0 +1,42 @@
+text {
+  text-anchor: middle;
+  dominant-baseline: central;
+  font-weight: 700;
+}
+
+.side-left { --side: var(--left) }
+.side-right { --side: var(--right) }
+
+.strip {
+  fill: none;
+  stroke: var(--side);
+  transition: stroke 120ms;
+}
+
+.ghost {
+  fill: none;
+  stroke: #ffffff1c;
+  stroke-width: 1.2;
+  stroke-dasharray: 2 4;
+}
+
+.clamp { fill: #34435a }
+.gate-number { fill: #cfd9e8; font-size: 10px; font-weight: 600 }
+.lean { fill: #cfd9e8; font-size: 12px }
+.bead circle { fill: var(--side); stroke: var(--felt); stroke-width: 1.5; transition: fill 120ms }
+.bead text { fill: var(--felt); font-size: 11px }
+
+.spring-picture { --wire: #66799a }
+.crossed { --wire: #9a74d8 }
+.strained { --wire: var(--strain) }
+.crossed.strained { --wire: #e6c6ff }
+.coil { fill: none; stroke: var(--wire); stroke-linejoin: round }
+.cross { fill: var(--felt); stroke: var(--wire); stroke-width: 1.6; stroke-linecap: round }
+
+.pull {
+  fill: var(--wire);
+  font-size: 13px;
+  stroke: var(--felt);
+  stroke-width: 4;
+  paint-order: stroke;
+}

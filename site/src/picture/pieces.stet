@@ -1,0 +1,44 @@
+// The drawings of one gate and one spring.
+import ../rules/parts { Gate, GateNumber, Side, Spring }
+import ./shapes { Point, bulge, half_height }
+
+// The top clamp has the gate's number, the bottom one points to the side that it prefers, and the
+// bead has the threshold that stands between it and its other side.
+pub view GatePicture(number: GateNumber, gate: Gate, side: Side, bend: F64) {
+  live chevron = if gate.lean > 0 { "›" } else { "‹" }
+
+  <g class="gate-picture side-{side.name}">
+    <path class="ghost" d={shapes.strip(F64(-side.sign))}/>
+    <path class="strip" d={shapes.strip(bend)} stroke-width={2.4 + F64(gate.stiffness) * 0.55}/>
+    <rect class="clamp" x="-11" y={-half_height - 12.0} width="22" height="13" rx="3"/>
+    <rect class="clamp" x="-11" y={half_height - 1.0} width="22" height="10" rx="3"/>
+    <text class="gate-number" y={-half_height - 5.0}>"{number}"</text>
+    <text class="lean" y={half_height + 3.0}>{@chevron.repeat((gate.lean.abs() + 3) / 4)}</text>
+    <g class="bead" transform="translate({(bend * bulge).round_to(1)} 0)">
+      <circle r="8.5"/>
+      <text>"{gate.threshold_to(side.other())}"</text>
+    </g>
+  </g>
+}
+
+// A strained spring lights up, and shows how hard it's pushing.
+pub view SpringPicture(spring: Spring, from: Point, to: Point, turns: Int, is_strained: Bool) {
+  live middle = "translate({(from.x + to.x) / 2.0} {(from.y + to.y) / 2.0})"
+
+  <g class="spring-picture" class.crossed={spring.is_crossed} class.strained={is_strained}>
+    <path
+      class="coil"
+      d={shapes.coil(from, to, turns)}
+      stroke-width={0.8 + F64(spring.strength) * 0.22}
+    />
+    if spring.is_crossed {
+      <g class="cross" transform={@middle}>
+        <circle r="8"/>
+        <path d="M -3.5 -3.5 L 3.5 3.5 M -3.5 3.5 L 3.5 -3.5"/>
+      </g>
+    }
+    if is_strained {
+      <text class="pull" transform={@middle} y="-17">"{spring.strength}"</text>
+    }
+  </g>
+}
