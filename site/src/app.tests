@@ -1,10 +1,38 @@
-import test_tabs { css, open_tab }
+import test_tabs { css, wait }
+import ./helpers { bead_offset, gate, on_right, open_page }
 
 with test_tabs
 
 test "the page opens on fifty joined gates, all on the left" {
-  tab = open_tab("/")
+  tab = open_page()
   expect tab.count(css(".gate .side-left")) == 50 and tab.count(css(".gate")) == 50
   expect tab.count(css(".spring")) == 49 and tab.count(css(".strained")) == 0
   expect tab.texts(css(".bead")) == List.filled(50, "3")
+}
+
+test "a poke sends a wave down the row, and each gate comes to rest on its new side" {
+  tab = open_page()
+  tab.click(gate(1))
+  expect on_right(tab) == "1"
+  wait(250ms)
+  expect on_right(tab) == "1 2 3 4"
+  expect tab.texts(css("#spring-4-5 .pull")) == ["4"] and tab.count(css(".strained")) == 1
+  wait(5s)
+  expect tab.count(css(".gate .side-right")) == 50 and tab.count(css(".strained")) == 0
+  for number in 1..=50 { expect bead_offset(tab, number) == 17.0 }
+}
+
+test "in slow motion, a wave takes almost half a second for each gate" {
+  tab = open_page()
+  tab.click("Slow motion")
+  tab.click(gate(25))
+  wait(1s)
+  expect on_right(tab) == "23 24 25 26 27"
+}
+
+test "two quick pokes both count" {
+  tab = open_page()
+  tab.click(gate(1))
+  tab.click(gate(50))
+  expect on_right(tab) == "1 50"
 }

@@ -9,3 +9,26 @@
 .felt { fill: var(--felt); stroke: #0008; stroke-width: 3 }
 .peg { fill: #ffffff12 }
 .screw { fill: #e8cf9a; stroke: #5c3a1c }
+
+.gate { cursor: pointer; outline: none }
+.reach { fill: transparent }
+.gate:hover .reach { fill: #ffffff0d }
+
+.ripple {
+  opacity: 0;
+  pointer-events: none;
+  transform-box: fill-box;
+  transform-origin: center;
+  animation: ripple 600ms ease-out;
+}
+
+.to-left { fill: var(--left) }
+.to-right { fill: var(--right) }
+
+@keyframes ripple {
+  from { opacity: 0.55; scale: 0.3 }
+}
+
+@media (prefers-reduced-motion: reduce) {
+  .ripple { animation: none }
+}

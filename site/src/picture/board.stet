@@ -1,7 +1,9 @@
 // The board in its frame.
 import ../rules/forces
-import ../rules/parts { Gate, GateNumber, Spring, board_height, board_width }
+import ../rules/parts { Gate, GateNumber, Spring, board_height, board_width, max_gates }
 import ../state/bench
+import ../state/hand
+import ../state/motion
 import ./pieces { GatePicture, SpringPicture }
 import ./shapes
 
@@ -19,6 +21,7 @@ pub view Board() {
     aria-label="The board"
   >
     <Frame/>
+    <Ripples/>
     for spring in bench.machine.design.springs key spring.ends { <BoardSpring spring={spring}/> }
     for number, gate in bench.machine.design.gates { <BoardGate number={number} gate={gate}/> }
   </svg>
@@ -43,6 +46,17 @@ view Frame() {
   }
 }
 
+// Each ripple plays once, when its snap is added to the history.
+view Ripples() {
+  live count = bench.machine.history.snaps.size
+
+  for i in max(@count - max_gates, 0)..@count {
+    snap = bench.machine.history.snaps.get(i) else continue
+    place = bench.machine.design.gates.get(snap.gate)?.place else continue
+    <circle class="ripple to-{snap.to.name}" cx={place.x + 14 * snap.to.sign} cy={place.y} r="38"/>
+  }
+}
+
 view BoardGate(number: GateNumber, gate: Gate) {
   live side = bench.machine.side(number)
 
@@ -52,8 +66,10 @@ view BoardGate(number: GateNumber, gate: Gate) {
     transform="translate({gate.place.x} {gate.place.y})"
     role="button"
     aria-label="Gate {number}, on the {@side.name}"
+    on.click={hand.perform(:poke(number))}
   >
-    <GatePicture number={number} gate={gate} side={@side} bend={F64(@side.sign)}/>
+    <rect class="reach" x="-28" y="-44" width="56" height="86" rx="12"/>
+    <GatePicture number={number} gate={gate} side={@side} bend={motion.bend_of(number)}/>
   </g>
 }
 
@@ -64,8 +80,8 @@ view BoardSpring(spring: Spring) {
   <g id="spring-{spring.ends.low}-{spring.ends.high}" class="spring">
     <SpringPicture
       spring={spring}
-      from={shapes.bead(low, F64(bench.machine.side(spring.ends.low).sign))}
-      to={shapes.bead(high, F64(bench.machine.side(spring.ends.high).sign))}
+      from={shapes.bead(low, motion.bend_of(spring.ends.low))}
+      to={shapes.bead(high, motion.bend_of(spring.ends.high))}
       turns={shapes.turns_between(low, high)}
       is_strained={forces.is_strained(spring, bench.machine.history.sides)}
     />

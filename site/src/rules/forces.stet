@@ -54,3 +54,12 @@ pub fn Forces.total(self) -> Int { @springs + @hand }
 
 // The gate snaps if this is above zero. A tie isn't enough.
 pub fn Forces.excess(self) -> Int { @total() - @threshold }
+
+// How far the gate bulges to the right, as a percentage of its unpushed shape. It flattens as the
+// push nears its threshold, but never gets close enough to the middle to leave its side in doubt.
+pub fn Forces.bulge_percent(self) -> Int {
+  claim if @to == :left { 40 <= result <= 115 } else { -115 <= result <= -40 }
+
+  give = (60 * @total() / max(@threshold, 1)).clamp(-15, 60)
+  (give - 100) * @to.sign
+}

@@ -1,7 +1,7 @@
 // A board in play. Time passes in beats, and at each one the gates that are pushed too hard snap.
 import ./design { Design }
 import ./energy { energy, snap_lowers_energy }
-import ./forces { Forces, Hand, max_push }
+import ./forces { Forces, Hand, Push, max_push }
 import ./history { History, Snap, side_after }
 import ./parts { GateNumber, Side }
 
@@ -59,6 +59,20 @@ pub fn Machine.is_resting(self) -> Bool { @design.gates.all((number, _) => @exce
 
 pub fn Machine.put_hand(edit self, hand: Hand) { @hand = hand }
 
+// A gate answers a finger at once, without waiting for a beat.
+pub fn Machine.press(edit self, number: GateNumber, push: Push) {
+  @hand = :on_gate(number, push)
+  @snap_if_overloaded(number)
+}
+
+// Presses a gate just hard enough to snap it, and leaves the finger there.
+pub fn Machine.poke(edit self, number: GateNumber) {
+  claim (@side(number) != old @side(number)) == @design.gates.has(number)
+
+  forces = @forces(number) else return
+  @press(number, max(forces.threshold - forces.springs + 1, 1) * forces.to.sign)
+}
+
 // The gates stay on their sides, and the history is kept.
 pub fn Machine.refit(edit self, take design: Design) { @design = design }
 
@@ -86,6 +100,7 @@ pub fn Machine.beat(edit self) {
 
 fn Machine.snap_if_overloaded(edit self, number: GateNumber) {
   claim identical(self, Machine { ..old self, history: @history })
+  claim (@side(number) != old @side(number)) == (old @excess(number) > 0)
   claim if old @excess(number) > 0 {
     @stored_energy() < old @stored_energy()
   } else {

@@ -1,5 +1,25 @@
-// The machine that's on the bench.
+// The machine that's on the bench, and the clock that runs its waves.
+import ../rules/forces { Hand, Push }
 import ../rules/machine { Machine }
+import ../rules/parts { GateNumber }
 import ../scenes/toys
 
 pub var machine = Machine(toys.fifty())
+pub var is_slow = false
+
+pub live is_resting = @machine.is_resting()
+pub live beat_time = if @is_slow { 450ms } else { 70ms }
+
+task run_waves {
+  run while not @is_resting
+
+  loop {
+    await sleep(@beat_time)
+    @machine.beat()
+  }
+}
+
+pub fn set_slow(is_on: Bool) { @is_slow = is_on }
+pub fn put_hand(hand: Hand) { @machine.put_hand(hand) }
+pub fn press(number: GateNumber, push: Push) { @machine.press(number, push) }
+pub fn poke(number: GateNumber) { @machine.poke(number) }

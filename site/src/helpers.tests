@@ -1,0 +1,23 @@
+// Steps and questions that the page tests share.
+import test_tabs { BrowserTab, css, open_tab }
+
+// A low frame rate keeps the tests quick, and has no bearing on what snaps.
+pub fn open_page(address: Str = "/") -> BrowserTab {
+  tab = open_tab(address)
+  tab.set_frame_rate(10)
+  tab
+}
+
+pub fn gate(number: Int) -> Text { css("#gate-{number}") }
+
+// The numbers of the gates that are drawn on the right.
+pub fn on_right(tab: BrowserTab) -> Text {
+  tab.texts(css(".gate .side-right .gate-number")).join(" ")
+}
+
+// How far right of its clamps a gate's bead is drawn.
+pub fn bead_offset(tab: BrowserTab, number: Int) -> F64 {
+  transform = tab.attribute(css("#gate-{number} .bead"), "transform") else panic("there's no bead")
+  (x, _) = transform.replace("translate(", "").cut(' ')
+  x.to_float() else panic("the bead's transform has another form")
+}

@@ -1,0 +1,54 @@
+// The strips' springy motion. It only follows the machine, and has no say in what snaps.
+import ../rules/parts { GateNumber, max_gates }
+import ./bench
+
+// A bend runs from -1 on the left to 1 on the right.
+data Wobble { bend: F64 = -1.0, speed: F64 = 0.0 }
+
+const pull = 1500.0
+const drag = 24.0
+
+// The simulation is only steady in steps this short.
+const step_ms = 4.0
+
+var wobbles = List.filled(max_gates + 1, Wobble {})
+
+live targets = List.filled_by(max_gates + 1, i => target_of(i))
+live is_still = every i in 0..=max_gates { @wobbles[i] == Wobble { bend: @targets[i] } }
+
+pub fn bend_of(number: GateNumber) -> F64 { @wobbles[number].bend }
+
+fn target_of(index: Int) -> F64 {
+  number = GateNumber.of(index) else return -1.0
+  percent =
+    bench.machine.forces(number)?.bulge_percent() else (100 * bench.machine.side(number).sign)
+  F64(percent) / 100.0
+}
+
+fn Wobble.toward(self, target: F64, ms: F64) -> Wobble {
+  var bend = @bend, speed = @speed
+  steps = (ms / step_ms).ceil().to_int_clamped(1, 50)
+  seconds = ms / 1000.0 / F64(steps)
+  for _ in 0..steps {
+    speed += (pull * (target - bend) - drag * speed) * seconds
+    bend += speed * seconds
+  }
+
+  has_arrived = (target - bend).abs() < 0.01 and speed.abs() < 0.3
+  if has_arrived { Wobble { bend: target } } else { Wobble { bend, speed } }
+}
+
+task wobble {
+  run while not @is_still
+
+  is_calm = Window.matches_media("(prefers-reduced-motion: reduce)")
+  var last_frame = await Window.next_frame()
+  loop {
+    now = await Window.next_frame()
+    ms = min(now - last_frame, 100.0) * (if bench.is_slow { 0.3 } else { 1.0 })
+    last_frame = now
+    @wobbles = List.filled_by(max_gates + 1, i => {
+      if is_calm { Wobble { bend: @targets[i] } } else { @wobbles[i].toward(@targets[i], ms) }
+    })
+  }
+}
