@@ -7,6 +7,7 @@
   --right: #ffab40;
   --strain: #fff6d6;
   --felt: #131c2b;
+  --knob: linear-gradient(#d8ac74, #96653a);
   --font-heading: "Iowan Old Style", "Palatino Linotype", Palatino, Georgia, serif;
 }
 

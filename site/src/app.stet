@@ -1,3 +1,4 @@
+import ./panels/frame_controls { FrameControls }
 import ./picture/board { Board }
 import ./state/bench
 
@@ -9,6 +10,6 @@ view Page() {
         "Slow motion"
       </button>
     </header>
-    <main class="stage"><Board/></main>
+    <main class="stage"><Board/><FrameControls/></main>
   </div>
 }

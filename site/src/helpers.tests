@@ -21,3 +21,14 @@ pub fn bead_offset(tab: BrowserTab, number: Int) -> F64 {
   (x, _) = transform.replace("translate(", "").cut(' ')
   x.to_float() else panic("the bead's transform has another form")
 }
+
+pub fn board() -> Text { css("svg.board") }
+
+// Presses at a point of the board, and moves by this much without letting go.
+pub fn drag_from(tab: BrowserTab, x: F64, y: F64, dx: F64, dy: F64 = 0.0) {
+  tab.point_at(board(), x, y)
+  tab.pointer_down()
+  tab.point_at(board(), x + dx, y + dy)
+}
+
+pub fn readings(tab: BrowserTab) -> List<Text> { tab.texts(css(".readings span")) }

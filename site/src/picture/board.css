@@ -3,7 +3,10 @@
   width: 100%;
   user-select: none;
   touch-action: none;
+  cursor: grab;
 }
+
+.sliding { transition: translate 110ms ease-out }
 
 .wood { fill: url(#wood) }
 .felt { fill: var(--felt); stroke: #0008; stroke-width: 3 }
@@ -13,6 +16,17 @@
 .gate { cursor: pointer; outline: none }
 .reach { fill: transparent }
 .gate:hover .reach { fill: #ffffff0d }
+.gate:focus-visible .reach { stroke: var(--strain); stroke-width: 2 }
+
+.finger { pointer-events: none; fill: #fff }
+
+.finger text {
+  fill: var(--felt);
+  font-size: 12px;
+  font-weight: 700;
+  text-anchor: middle;
+  dominant-baseline: central;
+}
 
 .ripple {
   opacity: 0;

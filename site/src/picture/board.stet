@@ -2,10 +2,12 @@
 import ../rules/forces
 import ../rules/parts { Gate, GateNumber, Spring, board_height, board_width, max_gates }
 import ../state/bench
+import ../state/gesture
 import ../state/hand
 import ../state/motion
 import ./pieces { GatePicture, SpringPicture }
-import ./shapes
+import ./shapes { Point }
+import ./targets { reach_x, reach_y }
 
 // The picture is wider than the board, to leave the frame room to slide.
 const inset_x = 44
@@ -13,17 +15,56 @@ const inset_y = 20
 const picture_width = board_width + 2 * inset_x
 const picture_height = board_height + 2 * inset_y
 
+var last_focused: GateNumber = 1
+
+// The board has one stop for the Tab key, and the arrow keys go on from there.
+live focused_gate = if bench.machine.design.gates.has(@last_focused) {
+  some(@last_focused)
+} else {
+  bench.machine.design.gates.keys().min()
+}
+
+fn press_key(number: GateNumber, event: KeyEvent) {
+  match event.key {
+    "Enter" | " " => if not event.repeat { hand.poke(number) }
+    "ArrowRight" | "ArrowDown" => focus_next(number, 1)
+    "ArrowLeft" | "ArrowUp" => focus_next(number, -1)
+    else => return
+  }
+
+  event.prevent_default()
+}
+
+fn focus_next(from: GateNumber, step: Int) {
+  numbers = bench.machine.design.gates.keys().sorted()
+  at = numbers.find(from) else return
+  Window.focus("gate-{numbers[(at + step).floor_mod(numbers.size)]}")
+}
+
+// The event gives pixels on the screen, and the picture may be drawn at any size.
+fn point_of(event: PointerEvent) -> Point {
+  scale = picture_width / event.width
+  Point { x: event.x * scale - inset_x, y: event.y * scale - inset_y }
+}
+
 pub view Board() {
   <svg
     class="board"
     viewBox="{-inset_x} {-inset_y} {picture_width} {picture_height}"
     role="group"
     aria-label="The board"
+    on.pointerdown={if event.button == 0 { gesture.begin(event.id, point_of(event)) }}
+    on.pointermove={gesture.move(event.id, point_of(event))}
+    on.pointerup={gesture.finish(event.id)}
+    on.pointercancel={gesture.interrupt(event.id)}
   >
-    <Frame/>
-    <Ripples/>
-    for spring in bench.machine.design.springs key spring.ends { <BoardSpring spring={spring}/> }
-    for number, gate in bench.machine.design.gates { <BoardGate number={number} gate={gate}/> }
+    <g class="sliding" style.translate="{hand.frame_push}px">
+      <Frame/>
+      <Ripples/>
+      for spring in bench.machine.design.springs key spring.ends { <BoardSpring spring={spring}/> }
+      for number, gate in bench.machine.design.gates { <BoardGate number={number} gate={gate}/> }
+      <Finger/>
+    </g>
   </svg>
 }
 
@@ -57,6 +98,22 @@ view Ripples() {
   }
 }
 
+// An arrow behind the bead, which grows with the finger's push.
+view Finger() {
+  :on_gate(number, push) = bench.machine.hand else return
+  place = bench.machine.design.gates.get(number)?.place else return
+
+  if push == 0 { return }
+
+  bead = shapes.bead(place, motion.bend_of(number))
+  (way, tail) = (if push > 0 { 1 } else { -1 }, 34 + push.abs())
+
+  <g class="finger" transform="translate({bead.x} {bead.y})">
+    <path transform="scale({way} 1)" d="M -10 0 L -21 -12 V -8 H {-tail} V 8 H -21 V 12 Z"/>
+    <text x={-way * (tail + 19) / 2}>"{push.abs()}"</text>
+  </g>
+}
+
 view BoardGate(number: GateNumber, gate: Gate) {
   live side = bench.machine.side(number)
 
@@ -66,9 +123,20 @@ view BoardGate(number: GateNumber, gate: Gate) {
     transform="translate({gate.place.x} {gate.place.y})"
     role="button"
     aria-label="Gate {number}, on the {@side.name}"
-    on.click={hand.perform(:poke(number))}
+    tabindex={if number == @focused_gate { 0 } else { -1 }}
+    on.focus={@last_focused = number}
+    on.keydown={press_key(number, event)}
+    // A click that no pointer made comes from a screen reader.
+    on.click={if event.click_count == 0 { hand.poke(number) }}
   >
-    <rect class="reach" x="-28" y="-44" width="56" height="86" rx="12"/>
+    <rect
+      class="reach"
+      x={-reach_x}
+      y={-reach_y}
+      width={2.0 * reach_x}
+      height={2.0 * reach_y}
+      rx="12"
+    />
     <GatePicture number={number} gate={gate} side={@side} bend={motion.bend_of(number)}/>
   </g>
 }

@@ -2,6 +2,10 @@
 import ../rules/parts { Place }
 
 pub data Point { x: F64, y: F64 }
+pub Point is vector
+
+pub fn Point.at(place: Place) -> Point { Point { x: F64(place.x), y: F64(place.y) } }
+pub fn Point.length(self) -> F64 { @x.hypot(@y) }
 
 // A strip is clamped this far above and below its place, and bulges this far to each side.
 pub const half_height = 29.0
@@ -9,7 +13,7 @@ pub const bulge = 17.0
 
 // The bead is at the middle of a strip. `bend` runs from -1 on the left to 1 on the right.
 pub fn bead(place: Place, bend: F64) -> Point {
-  Point { x: F64(place.x) + bend * bulge, y: F64(place.y) }
+  Point.at(place) + Point { x: bend * bulge, y: 0.0 }
 }
 
 // A real strip can't get shorter, so on its way through the middle it twists into an S.
@@ -23,7 +27,7 @@ pub fn strip(bend: F64) -> Text {
 
 // A spring has the same number of turns however far it's stretched.
 pub fn turns_between(a: Place, b: Place) -> Int {
-  (F64(a.x - b.x).hypot(F64(a.y - b.y)) / 9.0).to_int_clamped(4, 60)
+  ((Point.at(a) - Point.at(b)).length() / 9.0).to_int_clamped(4, 60)
 }
 
 // A zigzag with a straight lead at each end.

@@ -47,6 +47,10 @@ pub fn Machine.new(take design: Design) -> Machine {
 
 pub fn Machine.side(self, number: GateNumber) -> Side { @history.sides[number] }
 
+pub fn Machine.count_on(self, side: Side) -> Int {
+  @design.gates.count((number, _) => @side(number) == side)
+}
+
 // Returns none if there's no such gate on the board.
 pub fn Machine.forces(self, number: GateNumber) -> Forces? {
   gate = try @design.gates.get(number)

@@ -1,10 +1,32 @@
-// The moves of the hand that take time. There's only one hand, so each move ends the one before it.
-import ../rules/parts { GateNumber }
+// What the hand does. There's only one, so each thing that it starts ends the one before.
+import ../rules/forces { Push, max_push }
+import ../rules/parts { GateNumber, Side }
 import ./bench
 
-pub type Move = poke(GateNumber)
+type Move = poke(GateNumber) | sweep(Side) | ease_off
 
-pub action perform(move: Move) {
+pub live frame_push: Push = if bench.machine.hand is :on_frame(push) { push } else { 0 }
+
+pub fn poke(number: GateNumber) { perform(:poke(number)) }
+pub fn sweep(side: Side) { perform(:sweep(side)) }
+
+pub fn press_gate(number: GateNumber, push: Push) {
+  perform.stop()
+  bench.press(number, push)
+}
+
+pub fn pull_frame(push: Push) {
+  perform.stop()
+  bench.put_hand(:on_frame(push))
+}
+
+// This leaves a poke or a sweep to finish by itself.
+pub fn let_go() {
+  if perform.running { return }
+  if bench.machine.hand is :on_frame(_) { perform(:ease_off) } else { bench.put_hand(:off) }
+}
+
+action perform(move: Move) {
   restart if running
 
   match move {
@@ -14,7 +36,25 @@ pub action perform(move: Move) {
       // The finger stays long enough for the gate's neighbors to answer.
       await sleep(bench.beat_time * 5 / 2)
     }
+    :sweep(side) => await pull_by_notches(side)
+
+    // The frame finishes what it began, so a quick yank does as much as a long one.
+    :ease_off => await come_to_rest()
   }
 
   bench.put_hand(:off)
+}
+
+// Pulls the frame a notch at a time, until every gate is on that side.
+fn pull_by_notches(side: Side) {
+  for notch in 1..=max_push {
+    bench.put_hand(:on_frame(notch * side.sign))
+    await sleep(bench.beat_time)
+    await come_to_rest()
+    if bench.machine.count_on(side.other()) == 0 { return }
+  }
+}
+
+fn come_to_rest() {
+  while not bench.is_resting { await sleep(bench.beat_time) }
 }

@@ -1,0 +1,47 @@
+.frame-controls {
+  display: grid;
+  grid-template-columns: auto 1fr auto;
+  align-items: center;
+  gap: 0.5rem 1rem;
+}
+
+input {
+  appearance: none;
+  display: block;
+  width: 100%;
+  height: 1.5rem;
+  background: linear-gradient(90deg, var(--left), #34435a 50%, var(--right)) center / 100% 4px no-repeat;
+  cursor: ew-resize;
+}
+
+input::-webkit-slider-thumb {
+  appearance: none;
+  width: 2rem;
+  height: 1.2rem;
+  border-radius: 0.4rem;
+  background: var(--knob);
+}
+
+input::-moz-range-thumb {
+  width: 2rem;
+  height: 1.2rem;
+  border: 0;
+  border-radius: 0.4rem;
+  background: var(--knob);
+}
+
+.readings {
+  display: grid;
+  grid-template-columns: 1fr auto 1fr;
+  font-size: 0.8rem;
+  font-variant-numeric: tabular-nums;
+  color: var(--muted-foreground);
+}
+
+.on-left { color: var(--left) }
+.on-right { color: var(--right); text-align: end }
+
+@media (width < 36rem) {
+  .frame-controls { grid-template-columns: 1fr 1fr }
+  .handle { grid-area: 1 / span 2 }
+}

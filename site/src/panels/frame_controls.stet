@@ -1,0 +1,40 @@
+// A handle that pulls the frame by an exact amount, and buttons that sweep it slowly.
+import icons { Icon }
+import ../rules/forces { max_push }
+import ../rules/parts { Side }
+import ../state/bench
+import ../state/hand
+
+pub view FrameControls() {
+  live toward: Side = if hand.frame_push < 0 { :left } else { :right }
+  live reading = if hand.frame_push == 0 {
+    "Frame let go"
+  } else {
+    "Frame pulled {@toward.name} by {hand.frame_push.abs()}"
+  }
+
+  <div class="frame-controls">
+    <button on.click={hand.sweep(:left)}><Icon name={icons.chevrons_left}/>"Sweep left"</button>
+    <div class="handle">
+      <input
+        type="range"
+        aria-label="Pull the frame"
+        aria-valuetext={@reading}
+        min={-max_push}
+        max={max_push}
+        value={hand.frame_push}
+        on.input={hand.pull_frame(value)}
+        on.pointerup={hand.let_go()}
+        on.pointercancel={hand.let_go()}
+        on.keydown.enter={hand.let_go()}
+        on.blur={hand.let_go()}
+      />
+      <div class="readings">
+        <span class="on-left">"{bench.machine.count_on(:left)} left"</span>
+        <span class="reading">{@reading}</span>
+        <span class="on-right">"{bench.machine.count_on(:right)} right"</span>
+      </div>
+    </div>
+    <button on.click={hand.sweep(:right)}>"Sweep right"<Icon name={icons.chevrons_right}/></button>
+  </div>
+}

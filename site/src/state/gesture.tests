@@ -1,0 +1,78 @@
+import test_tabs { css, wait }
+import ../helpers { bead_offset, board, drag_from, gate, on_right, open_page, readings }
+
+with test_tabs
+
+test "a dragged gate flattens, holds at its threshold, and snaps just past it" {
+  tab = open_page()
+  drag_from(tab, 56.0, 58.0, 17.0)
+  wait(1s)
+  expect tab.texts(css(".finger")) == ["3"] and on_right(tab) == ""
+  expect bead_offset(tab, 1) == -6.8
+  tab.point_at(board(), 78.0, 58.0)
+  expect tab.texts(css(".finger")) == ["4"] and on_right(tab) == "1"
+}
+
+test "a gate that's let go too soon returns to its shape, and isn't poked" {
+  tab = open_page()
+  drag_from(tab, 56.0, 58.0, 12.0)
+  tab.pointer_up()
+  wait(1s)
+  expect on_right(tab) == "" and bead_offset(tab, 1) == -17.0 and tab.count(css(".finger")) == 0
+}
+
+test "dragging the frame pushes every gate, and even a quick yank counts" {
+  tab = open_page()
+  drag_from(tab, 400.0, -8.0, 30.0)
+  wait(1s)
+  expect readings(tab) == ["50 left", "Frame pulled right by 3", "0 right"]
+  tab.point_at(board(), 440.0, -8.0)
+  tab.pointer_up()
+  wait(1s)
+  expect readings(tab) == ["0 left", "Frame let go", "50 right"]
+}
+
+test "a second finger is ignored, and an interrupted touch lets go without poking" {
+  tab = open_page()
+  tab.finger_down(board(), 56.0, 58.0)
+  tab.finger_down(board(), 126.0, 58.0, finger: 2)
+  tab.finger_move(board(), 200.0, 58.0, finger: 2)
+  tab.finger_up(finger: 2)
+  tab.finger_move(board(), 68.0, 58.0)
+  expect tab.texts(css(".finger")) == ["2"]
+  tab.cancel_touch()
+  wait(1s)
+  expect on_right(tab) == "" and tab.count(css(".finger")) == 0
+}
+
+test "the handle holds the frame until Enter lets it go" {
+  tab = open_page()
+  tab.type("Pull the frame", "-7")
+  wait(1s)
+  expect readings(tab)[1] == "Frame pulled left by 7"
+  tab.press_in("Pull the frame", "enter")
+  expect readings(tab)[1] == "Frame let go" and tab.value("Pull the frame") == "0"
+}
+
+test "a sweep takes every gate to its side, and a poke cuts a sweep short" {
+  tab = open_page()
+  tab.click("Sweep right")
+  wait(1s)
+  expect readings(tab) == ["0 left", "Frame let go", "50 right"]
+  tab.click("Sweep left")
+  wait(100ms)
+  tab.press_in(gate(25), "enter")
+  wait(5s)
+  expect readings(tab) == ["0 left", "Frame let go", "50 right"]
+  tab.click("Sweep left")
+  wait(5s)
+  expect readings(tab) == ["50 left", "Frame let go", "0 right"]
+}
+
+test "the arrow keys go from gate to gate, and Space pokes" {
+  tab = open_page()
+  tab.press_in(gate(1), "left")
+  expect tab.is_focused(gate(50))
+  tab.press("space")
+  expect on_right(tab) == "50"
+}
