@@ -11,10 +11,72 @@
   --font-heading: "Iowan Old Style", "Palatino Linotype", Palatino, Georgia, serif;
 }
 
+:root, body { background: #0b111b }
+
 .page {
-  max-width: 100rem;
+  --background: #0b111b;
+  --card: #18222f;
+  --popover: #1d2939;
+  --secondary: #243144;
+  --muted: #243144;
+  --accent: #2c3b52;
+  --border: #2a3648;
+  display: grid;
+  grid-template:
+    "masthead masthead" auto
+    "stage sidebar" minmax(0, 1fr)
+    / minmax(0, 1fr) 20rem;
+  gap: 0.75rem 1rem;
+  height: 100dvh;
+  min-height: 40rem;
+  max-width: 110rem;
   margin-inline: auto;
-  padding: 0.75rem 1.25rem;
+  padding: 0.75rem 1rem;
+  background: none;
 }
 
-.masthead h1 { font-size: 1.5rem }
+.masthead {
+  grid-area: masthead;
+  display: flex;
+  flex-wrap: wrap;
+  align-items: center;
+  gap: 0.25rem;
+}
+
+.masthead h1 { margin: 0 auto 0 0; font-size: 1.5rem }
+
+.stage {
+  grid-area: stage;
+  display: flex;
+  flex-direction: column;
+  gap: 0.6rem;
+}
+
+.sidebar {
+  grid-area: sidebar;
+  display: flex;
+  flex-direction: column;
+  gap: 0.75rem;
+  overflow-y: auto;
+}
+
+.panel {
+  display: flex;
+  flex-direction: column;
+  gap: 0.5rem;
+  padding: 0.75rem;
+  border: 1px solid var(--border);
+  border-radius: 0.75rem;
+  background: var(--card);
+}
+
+.panel > header { display: flex; align-items: center; justify-content: space-between }
+.panel h2 { margin: 0; font-size: 1.1rem }
+
+@media (width < 62rem) {
+  .page {
+    grid-template: "masthead" "stage" "sidebar" / minmax(0, 1fr);
+    height: auto;
+    padding-inline: 0.5rem;
+  }
+}

@@ -1,4 +1,5 @@
 import ./panels/frame_controls { FrameControls }
+import ./panels/history_panel { HistoryPanel }
 import ./picture/board { Board }
 import ./state/bench
 
@@ -11,5 +12,6 @@ view Page() {
       </button>
     </header>
     <main class="stage"><Board/><FrameControls/></main>
+    <aside class="sidebar"><HistoryPanel/></aside>
   </div>
 }

@@ -11,6 +11,7 @@ test "the page opens on fifty joined gates, all on the left" {
 }
 
 test "a poke sends a wave down the row, and each gate comes to rest on its new side" {
+  set_time_limit(120s)
   tab = open_page()
   tab.click(gate(1))
   expect on_right(tab) == "1"

@@ -32,3 +32,14 @@ pub fn drag_from(tab: BrowserTab, x: F64, y: F64, dx: F64, dy: F64 = 0.0) {
 }
 
 pub fn readings(tab: BrowserTab) -> List<Text> { tab.texts(css(".readings span")) }
+
+// The rows that the history's table has drawn, oldest first.
+pub fn history(tab: BrowserTab) -> List<Text> {
+  var rows = List<Text>()
+  for cells in tab.texts(css(".snaps tr:has(b) td")).chunks(5) { rows.push(cells.join(" | ")) }
+  rows.reversed()
+}
+
+pub fn order(tab: BrowserTab) -> Text {
+  tab.texts(css(".snaps b")).reversed().map(cell => cell.replace(" ", "")).join(" ")
+}

@@ -14,8 +14,14 @@ input {
   cursor: ew-resize;
 }
 
+input::-webkit-slider-runnable-track { height: 1.2rem; background: none }
+input::-moz-range-track, input::-moz-range-progress { background: none }
+
 input::-webkit-slider-thumb {
   appearance: none;
+  margin: 0;
+  border: 0;
+  box-shadow: none;
   width: 2rem;
   height: 1.2rem;
   border-radius: 0.4rem;

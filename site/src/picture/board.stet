@@ -1,6 +1,6 @@
 // The board in its frame.
 import ../rules/forces
-import ../rules/parts { Gate, GateNumber, Spring, board_height, board_width, max_gates }
+import ../rules/parts { Gate, GateNumber, Spring, board_height, board_width }
 import ../state/bench
 import ../state/gesture
 import ../state/hand
@@ -60,7 +60,6 @@ pub view Board() {
   >
     <g class="sliding" style.translate="{hand.frame_push}px">
       <Frame/>
-      <Ripples/>
       for spring in bench.machine.design.springs key spring.ends { <BoardSpring spring={spring}/> }
       for number, gate in bench.machine.design.gates { <BoardGate number={number} gate={gate}/> }
       <Finger/>
@@ -70,31 +69,16 @@ pub view Board() {
 
 view Frame() {
   <defs>
-    <pattern id="pegs" width="20" height="20" patternUnits="userSpaceOnUse">
-      <circle class="peg" cx="10" cy="10" r="1"/>
-    </pattern>
     <linearGradient id="wood" x1="0" y1="0" x2="1" y2="1">
       <stop offset="0" stop-color="#b98550"/>
       <stop offset="0.5" stop-color="#8c5c33"/>
       <stop offset="1" stop-color="#a5713f"/>
     </linearGradient>
   </defs>
-  <rect class="wood" x="-17" y="-17" width={board_width + 34} height={board_height + 34} rx="18"/>
-  <rect class="felt" width={board_width} height={board_height} rx="6"/>
-  <rect fill="url(#pegs)" width={board_width} height={board_height}/>
+  <rect class="felt" width={board_width} height={board_height}/>
+  <rect class="wood" x="-8" y="-8" width={board_width + 16} height={board_height + 16} rx="10"/>
   for x in [-8, board_width + 8] {
     for y in [-8, board_height + 8] { <circle class="screw" cx={x} cy={y} r="3.5"/> }
-  }
-}
-
-// Each ripple plays once, when its snap is added to the history.
-view Ripples() {
-  live count = bench.machine.history.snaps.size
-
-  for i in max(@count - max_gates, 0)..@count {
-    snap = bench.machine.history.snaps.get(i) else continue
-    place = bench.machine.design.gates.get(snap.gate)?.place else continue
-    <circle class="ripple to-{snap.to.name}" cx={place.x + 14 * snap.to.sign} cy={place.y} r="38"/>
   }
 }
 
@@ -137,7 +121,13 @@ view BoardGate(number: GateNumber, gate: Gate) {
       height={2.0 * reach_y}
       rx="12"
     />
-    <GatePicture number={number} gate={gate} side={@side} bend={motion.bend_of(number)}/>
+    <GatePicture
+      number={number}
+      gate={gate}
+      side={@side}
+      bend={motion.bend_of(number)}
+      glow={motion.glow_of(number)}
+    />
   </g>
 }
 

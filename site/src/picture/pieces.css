@@ -10,20 +10,19 @@ text {
 .strip {
   fill: none;
   stroke: var(--side);
-  transition: stroke 120ms;
 }
 
 .ghost {
   fill: none;
-  stroke: #ffffff1c;
-  stroke-width: 1.2;
-  stroke-dasharray: 2 4;
+  stroke: #222e42;
+  stroke-width: 1.5;
 }
 
+.glow { fill: var(--side) }
 .clamp { fill: #34435a }
 .gate-number { fill: #cfd9e8; font-size: 10px; font-weight: 600 }
 .lean { fill: #cfd9e8; font-size: 12px }
-.bead circle { fill: var(--side); stroke: var(--felt); stroke-width: 1.5; transition: fill 120ms }
+.bead circle { fill: var(--side); stroke: var(--felt); stroke-width: 1.5 }
 .bead text { fill: var(--felt); font-size: 11px }
 
 .spring-picture { --wire: #66799a }

@@ -4,10 +4,18 @@ import ./shapes { Point, bulge, half_height }
 
 // The top clamp has the gate's number, the bottom one points to the side that it prefers, and the
 // bead has the threshold that stands between it and its other side.
-pub view GatePicture(number: GateNumber, gate: Gate, side: Side, bend: F64) {
+pub view GatePicture(number: GateNumber, gate: Gate, side: Side, bend: F64, glow: F64) {
   live chevron = if gate.lean > 0 { "›" } else { "‹" }
 
   <g class="gate-picture side-{side.name}">
+    if glow > 0.0 {
+      <circle
+        class="glow"
+        cx={12 * side.sign}
+        r={42.0 - 26.0 * glow * glow}
+        fill-opacity={0.4 * glow}
+      />
+    }
     <path class="ghost" d={shapes.strip(F64(-side.sign))}/>
     <path class="strip" d={shapes.strip(bend)} stroke-width={2.4 + F64(gate.stiffness) * 0.55}/>
     <rect class="clamp" x="-11" y={-half_height - 12.0} width="22" height="13" rx="3"/>

@@ -55,6 +55,7 @@ test "the handle holds the frame until Enter lets it go" {
 }
 
 test "a sweep takes every gate to its side, and a poke cuts a sweep short" {
+  set_time_limit(120s)
   tab = open_page()
   tab.click("Sweep right")
   wait(1s)

@@ -2,11 +2,13 @@
 import ../rules/parts { GateNumber, max_gates }
 import ./bench
 
-// A bend runs from -1 on the left to 1 on the right.
-data Wobble { bend: F64 = -1.0, speed: F64 = 0.0 }
+// A bend runs from -1 on the left to 1 on the right. The glow is 1 as a strip goes through its
+// middle, and then fades.
+data Wobble { bend: F64 = -1.0, speed: F64 = 0.0, glow: F64 = 0.0 }
 
 const pull = 1500.0
 const drag = 24.0
+const glow_ms = 450.0
 
 // The simulation is only steady in steps this short.
 const step_ms = 4.0
@@ -17,6 +19,7 @@ live targets = List.filled_by(max_gates + 1, i => target_of(i))
 live is_still = every i in 0..=max_gates { @wobbles[i] == Wobble { bend: @targets[i] } }
 
 pub fn bend_of(number: GateNumber) -> F64 { @wobbles[number].bend }
+pub fn glow_of(number: GateNumber) -> F64 { @wobbles[number].glow }
 
 fn target_of(index: Int) -> F64 {
   number = GateNumber.of(index) else return -1.0
@@ -34,8 +37,9 @@ fn Wobble.toward(self, target: F64, ms: F64) -> Wobble {
     bend += speed * seconds
   }
 
+  glow = if bend * @bend < 0.0 { 1.0 } else { max(@glow - ms / glow_ms, 0.0) }
   has_arrived = (target - bend).abs() < 0.01 and speed.abs() < 0.3
-  if has_arrived { Wobble { bend: target } } else { Wobble { bend, speed } }
+  if has_arrived { Wobble { bend: target, glow } } else { Wobble { bend, speed, glow } }
 }
 
 task wobble {

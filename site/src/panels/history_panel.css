@@ -1,0 +1,30 @@
+.history { flex: 1; min-height: 19rem }
+
+.to-left { color: var(--left) }
+.to-right { color: var(--right) }
+
+.chart { flex: none; width: 100%; max-height: 11rem }
+.plot { fill: var(--felt) }
+.dot { fill: currentColor }
+.poke { stroke: #fff; stroke-width: 1.3 }
+text { fill: var(--muted-foreground); font-size: 10px }
+text.end { text-anchor: end }
+
+.snaps {
+  flex: 1 1 0;
+  min-height: 7rem;
+  margin: 0;
+  font-size: 0.8rem;
+  --row-background: var(--card);
+}
+
+.snaps :global(th),
+.snaps :global(td) {
+  height: auto;
+  padding: 0.25rem 0.3rem;
+  font-size: inherit;
+}
+
+@media (width < 62rem) {
+  .snaps { flex-basis: 16rem }
+}

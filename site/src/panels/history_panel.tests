@@ -1,0 +1,47 @@
+import test_tabs { css, wait }
+import ../helpers { gate, history, open_page, order }
+
+with test_tabs
+
+test "the history starts empty" {
+  tab = open_page()
+  expect tab.is_visible("Nothing has snapped yet.") and tab.is_visible("0 snaps")
+  expect tab.count(css(".dot")) == 0
+}
+
+test "the history lists each snap with the pushes that caused it" {
+  tab = open_page()
+  tab.press_in(gate(7), "enter")
+  wait(150ms)
+  expect tab.is_visible("5 snaps") and not tab.is_visible("Nothing has snapped yet.")
+  expect history(tab) == [
+    "1 | 7 → | 0 | 4 | 3",
+    "2 | 6 → | 4 | 0 | 3",
+    "3 | 8 → | 4 | 0 | 3",
+    "4 | 5 → | 4 | 0 | 3",
+    "5 | 9 → | 4 | 0 | 3",
+  ]
+}
+
+test "the chart has a dot for each snap, placed by its order and its gate" {
+  tab = open_page()
+  tab.press_in(gate(50), "enter")
+  wait(100ms)
+  expect order(tab) == "50→ 49→" and tab.count(css(".dot")) == 2
+  (poked, pulled) = (css(".dot.poke"), css(".dot.to-right:not(.poke)"))
+  expect tab.attribute(poked, "cx") == "1.3" and tab.attribute(poked, "cy") == "89.1"
+  expect tab.attribute(pulled, "cx") == "4" and tab.attribute(pulled, "cy") == "87.3"
+}
+
+test "a long history is all kept, and the chart shows its end" {
+  set_time_limit(120s)
+  tab = open_page()
+  for label in ["Sweep right", "Sweep left", "Sweep right", "Sweep left"] {
+    tab.click(label)
+    wait(5s)
+  }
+
+  expect tab.is_visible("200 snaps") and tab.is_visible("from snap 51")
+  expect tab.count(css(".dot.to-left")) == 100 and tab.count(css(".dot.to-right")) == 50
+  expect tab.texts(css(".snaps td")).first() == "200"
+}
