@@ -23,10 +23,10 @@
   --border: #2a3648;
   display: grid;
   grid-template:
-    "masthead masthead" auto
-    "stage sidebar" minmax(0, 1fr)
-    / minmax(0, 1fr) 20rem;
-  gap: 0.75rem 1rem;
+    "masthead masthead masthead" auto
+    "shelf stage sidebar" minmax(0, 1fr)
+    / 11.25rem minmax(0, 1fr) 20rem;
+  gap: 0.75rem;
   height: 100dvh;
   min-height: 40rem;
   max-width: 110rem;
@@ -52,6 +52,10 @@
   gap: 0.6rem;
 }
 
+.caption { min-height: 4.6rem; padding-inline: 3% }
+.caption h2 { margin: 0; font: 700 1.35rem var(--font-heading) }
+.caption p { margin: 0.15rem 0 0; font-size: 0.95rem; line-height: 1.35 }
+
 .sidebar {
   grid-area: sidebar;
   display: flex;
@@ -75,7 +79,7 @@
 
 @media (width < 62rem) {
   .page {
-    grid-template: "masthead" "stage" "sidebar" / minmax(0, 1fr);
+    grid-template: "masthead" "shelf" "stage" "sidebar" / minmax(0, 1fr);
     height: auto;
     padding-inline: 0.5rem;
   }

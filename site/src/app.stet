@@ -1,17 +1,36 @@
+import icons { Icon }
 import ./panels/frame_controls { FrameControls }
 import ./panels/history_panel { HistoryPanel }
+import ./panels/shelf { Shelf }
 import ./picture/board { Board }
+import ./scenes/scene
 import ./state/bench
+import ./state/session
 
 view Page() {
   <div class="page dark">
-    <header class="masthead">
-      <h1>"A Row of Snapping Gates"</h1>
-      <button aria-pressed={bench.is_slow} on.click={bench.set_slow(not bench.is_slow)}>
-        "Slow motion"
-      </button>
-    </header>
-    <main class="stage"><Board/><FrameControls/></main>
+    <Masthead/>
+    <Shelf/>
+    <main class="stage">
+      <hgroup class="caption">
+        <h2>{session.scene.title}</h2>
+        <p>{scene.blurb(session.scene)}</p>
+      </hgroup>
+      <Board/>
+      <FrameControls/>
+    </main>
     <aside class="sidebar"><HistoryPanel/></aside>
   </div>
+}
+
+view Masthead() {
+  <header class="masthead">
+    <h1>"A Row of Snapping Gates"</h1>
+    <button class="ghost" on.click={session.start_over()}>
+      <Icon name={icons.rotate_ccw}/>"Start over"
+    </button>
+    <button class="ghost" aria-pressed={bench.is_slow} on.click={bench.set_slow(not bench.is_slow)}>
+      <Icon name={icons.snail}/>"Slow motion"
+    </button>
+  </header>
 }

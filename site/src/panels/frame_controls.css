@@ -3,6 +3,7 @@
   grid-template-columns: auto 1fr auto;
   align-items: center;
   gap: 0.5rem 1rem;
+  padding-inline: 3%;
 }
 
 input {

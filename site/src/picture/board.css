@@ -1,6 +1,7 @@
 .board {
   display: block;
-  width: 100%;
+  width: min(100%, max(100dvh - 17.5rem, 20rem) * 888 / 560);
+  margin-inline: auto;
   user-select: none;
   touch-action: none;
   cursor: grab;

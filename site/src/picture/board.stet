@@ -132,8 +132,7 @@ view BoardGate(number: GateNumber, gate: Gate) {
 }
 
 view BoardSpring(spring: Spring) {
-  low = bench.machine.design.gates.get(spring.ends.low)?.place else return
-  high = bench.machine.design.gates.get(spring.ends.high)?.place else return
+  (low, high) = bench.machine.design.places_of(spring.ends) else return
 
   <g id="spring-{spring.ends.low}-{spring.ends.high}" class="spring">
     <SpringPicture

@@ -46,6 +46,10 @@ pub fn Design.spring(self, ends: Ends) -> Spring? {
   @springs.first_where(spring => spring.ends == ends)
 }
 
+pub fn Design.places_of(self, ends: Ends) -> (Place, Place)? {
+  (try @gates.get(ends.low)?.place, try @gates.get(ends.high)?.place)
+}
+
 pub fn Design.has_room(self, place: Place, ignoring: GateNumber? = none) -> Bool {
   @gates.all((number, gate) => number == ignoring or not gate.place.crowds(place))
 }

@@ -1,4 +1,5 @@
 // The machine that's on the bench, and the clock that runs its waves.
+import ../rules/design { Design }
 import ../rules/forces { Hand, Push }
 import ../rules/machine { Machine }
 import ../rules/parts { GateNumber }
@@ -19,6 +20,8 @@ task run_waves {
   }
 }
 
+pub fn start_over() { @machine = Machine(@machine.design) }
+pub fn refit(design: Design) { @machine.refit(design) }
 pub fn set_slow(is_on: Bool) { @is_slow = is_on }
 pub fn put_hand(hand: Hand) { @machine.put_hand(hand) }
 pub fn press(number: GateNumber, push: Push) { @machine.press(number, push) }

@@ -26,6 +26,11 @@ pub fn let_go() {
   if bench.machine.hand is :on_frame(_) { perform(:ease_off) } else { bench.put_hand(:off) }
 }
 
+pub fn stop() {
+  perform.stop()
+  bench.put_hand(:off)
+}
+
 action perform(move: Move) {
   restart if running
 

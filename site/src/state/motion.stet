@@ -21,6 +21,9 @@ live is_still = every i in 0..=max_gates { @wobbles[i] == Wobble { bend: @target
 pub fn bend_of(number: GateNumber) -> F64 { @wobbles[number].bend }
 pub fn glow_of(number: GateNumber) -> F64 { @wobbles[number].glow }
 
+// Puts each strip straight into its resting shape.
+pub fn stop() { @wobbles = @targets.map(bend => Wobble { bend }) }
+
 fn target_of(index: Int) -> F64 {
   number = GateNumber.of(index) else return -1.0
   percent =

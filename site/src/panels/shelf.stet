@@ -1,0 +1,32 @@
+// The list of boards to choose from.
+import ../rules/design { Design }
+import ../rules/parts { board_height, board_width }
+import ../scenes/scene { Scene }
+import ../state/session
+
+pub view Shelf() {
+  <nav class="shelf" aria-label="Boards">
+    <h2>"Toys"</h2>
+    for choice in Scene.all { <Choice choice={choice}/> }
+  </nav>
+}
+
+view Choice(choice: Scene) {
+  <button class="plain" aria-current={choice == session.scene} on.click={session.open(choice)}>
+    <Thumbnail design={choice.original()}/>
+    <span>{choice.title}</span>
+  </button>
+}
+
+view Thumbnail(design: Design) {
+  live dots = design.gates.values().map(gate => "M {gate.place.x} {gate.place.y} h 0").join(" ")
+  live lines = design.springs.filter_map(spring => {
+    (from, to) = try design.places_of(spring.ends)
+    "M {from.x} {from.y} L {to.x} {to.y}"
+  })
+
+  <svg viewBox="0 0 {board_width} {board_height}" aria-hidden="true">
+    <path class="lines" d={@lines.join(" ")}/>
+    <path class="dots" d={@dots}/>
+  </svg>
+}

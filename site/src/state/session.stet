@@ -1,0 +1,22 @@
+// Which board is open.
+import ../scenes/scene { Scene }
+import ./bench
+import ./gesture
+import ./hand
+import ./motion
+
+pub var scene = Scene.fifty
+
+pub fn open(chosen: Scene) {
+  @scene = chosen
+  bench.refit(chosen.original())
+  start_over()
+}
+
+// Puts every gate back on the left, with an empty history.
+pub fn start_over() {
+  gesture.cancel()
+  hand.stop()
+  bench.start_over()
+  motion.stop()
+}
