@@ -1,7 +1,11 @@
 import icons { Icon }
+import widgets/toasts
+import widgets/tooltips
 import ./panels/frame_controls { FrameControls }
 import ./panels/history_panel { HistoryPanel }
+import ./panels/inspector { Inspector }
 import ./panels/shelf { Shelf }
+import ./panels/toolbar { Toolbar }
 import ./picture/board { Board }
 import ./scenes/scene
 import ./state/bench
@@ -16,10 +20,13 @@ view Page() {
         <h2>{session.scene.title}</h2>
         <p>{scene.blurb(session.scene)}</p>
       </hgroup>
+      <Toolbar/>
       <Board/>
       <FrameControls/>
     </main>
-    <aside class="sidebar"><HistoryPanel/></aside>
+    <aside class="sidebar"><Inspector/><HistoryPanel/></aside>
+    <toasts.ToastList/>
+    <tooltips.Tooltips/>
   </div>
 }
 

@@ -6,8 +6,8 @@ with test_tabs
 test "the page opens on fifty joined gates, all on the left" {
   tab = open_page()
   expect tab.count(css(".gate .side-left")) == 50 and tab.count(css(".gate")) == 50
-  expect tab.count(css(".spring")) == 49 and tab.count(css(".strained")) == 0
-  expect tab.texts(css(".bead")) == List.filled(50, "3")
+  expect tab.count(css(".spring")) == 49 and tab.count(css(".spring .strained")) == 0
+  expect tab.texts(css(".gate .bead")) == List.filled(50, "3")
 }
 
 test "a poke sends a wave down the row, and each gate comes to rest on its new side" {
@@ -17,9 +17,9 @@ test "a poke sends a wave down the row, and each gate comes to rest on its new s
   expect on_right(tab) == "1"
   wait(250ms)
   expect on_right(tab) == "1 2 3 4"
-  expect tab.texts(css("#spring-4-5 .pull")) == ["4"] and tab.count(css(".strained")) == 1
+  expect tab.texts(css("#spring-4-5 .pull")) == ["4"] and tab.count(css(".spring .strained")) == 1
   wait(5s)
-  expect tab.count(css(".gate .side-right")) == 50 and tab.count(css(".strained")) == 0
+  expect tab.count(css(".gate .side-right")) == 50 and tab.count(css(".spring .strained")) == 0
   for number in 1..=50 { expect bead_offset(tab, number) == 17.0 }
 }
 

@@ -43,3 +43,11 @@ pub fn history(tab: BrowserTab) -> List<Text> {
 pub fn order(tab: BrowserTab) -> Text {
   tab.texts(css(".snaps b")).reversed().map(cell => cell.replace(" ", "")).join(" ")
 }
+
+pub fn open_board(title: Str) -> BrowserTab {
+  tab = open_page()
+  tab.click(title)
+  tab
+}
+
+pub fn slide(tab: BrowserTab, label: Str, to: Int) { tab.type(label, "{to}") }

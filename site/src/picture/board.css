@@ -16,6 +16,8 @@
 .gate { cursor: pointer; outline: none }
 .reach { fill: transparent }
 .gate:hover .reach { fill: #ffffff0d }
+.gate.selected .reach { fill: #ffffff0d; stroke: #ffffff40 }
+.spring.selected :global(.coil) { stroke: #fff; filter: drop-shadow(0 0 4px #fff) }
 .gate:focus-visible .reach { stroke: var(--strain); stroke-width: 2 }
 
 .finger { pointer-events: none; fill: #fff }

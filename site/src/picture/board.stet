@@ -5,6 +5,7 @@ import ../state/bench
 import ../state/gesture
 import ../state/hand
 import ../state/motion
+import ../state/workshop
 import ./pieces { GatePicture, SpringPicture }
 import ./shapes { Point }
 import ./targets { reach_x, reach_y }
@@ -104,11 +105,15 @@ view BoardGate(number: GateNumber, gate: Gate) {
   <g
     id="gate-{number}"
     class="gate"
+    class.selected={workshop.selection == :gate(number)}
     transform="translate({gate.place.x} {gate.place.y})"
     role="button"
     aria-label="Gate {number}, on the {@side.name}"
     tabindex={if number == @focused_gate { 0 } else { -1 }}
-    on.focus={@last_focused = number}
+    on.focus={
+      @last_focused = number
+      workshop.select(:gate(number))
+    }
     on.keydown={press_key(number, event)}
     // A click that no pointer made comes from a screen reader.
     on.click={if event.click_count == 0 { hand.poke(number) }}
@@ -134,7 +139,11 @@ view BoardGate(number: GateNumber, gate: Gate) {
 view BoardSpring(spring: Spring) {
   (low, high) = bench.machine.design.places_of(spring.ends) else return
 
-  <g id="spring-{spring.ends.low}-{spring.ends.high}" class="spring">
+  <g
+    id="spring-{spring.ends.low}-{spring.ends.high}"
+    class="spring"
+    class.selected={workshop.selection == :spring(spring.ends)}
+  >
     <SpringPicture
       spring={spring}
       from={shapes.bead(low, motion.bend_of(spring.ends.low))}

@@ -4,12 +4,13 @@ import ./bench
 import ./gesture
 import ./hand
 import ./motion
+import ./workshop
 
 pub var scene = Scene.fifty
 
 pub fn open(chosen: Scene) {
   @scene = chosen
-  bench.refit(chosen.original())
+  workshop.load(chosen.original())
   start_over()
 }
 
@@ -19,4 +20,14 @@ pub fn start_over() {
   hand.stop()
   bench.start_over()
   motion.stop()
+}
+
+pub fn undo() {
+  gesture.cancel()
+  workshop.undo_step()
+}
+
+pub fn redo() {
+  gesture.cancel()
+  workshop.redo_step()
 }

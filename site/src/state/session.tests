@@ -11,7 +11,7 @@ test "choosing a board in the middle of a sweep gives a fresh one that nothing i
   wait(1s)
   expect tab.texts(css(".caption h2")) == ["Who came first?"]
   expect readings(tab) == ["18 left", "Frame let go", "0 right"] and tab.is_visible("0 snaps")
-  expect tab.count(css(".crossed.strained")) == 1
+  expect tab.count(css(".spring .crossed.strained")) == 1
 }
 
 test "the race remembers which gate was poked first" {

@@ -1,0 +1,150 @@
+// What's pushing on the selected gate, and the settings of that gate or spring.
+import icons { Icon }
+import ../rules/design { least_stiffness, load, max_load }
+import ../rules/forces { Forces, is_strained }
+import ../rules/parts { Gate, GateNumber, Lean, Spring, max_lean, max_stiffness, max_strength }
+import ../state/bench
+import ../state/workshop
+import ./legend { Legend }
+
+pub view Inspector() {
+  <section class="panel inspector" aria-label="The selected piece">
+    match workshop.selection {
+      some(:gate(number)) => {
+        gate = bench.machine.design.gates.get(number) else return
+        <GateDetails key={number} number={number} gate={gate}/>
+      }
+      some(:spring(ends)) => {
+        spring = bench.machine.design.spring(ends) else return
+        <SpringDetails key={ends} spring={spring}/>
+      }
+      none => <Legend/>
+    }
+  </section>
+}
+
+view Heading(title: Str) {
+  <header>
+    <h2>{title}</h2>
+    <button class="ghost small" on.click={workshop.remove_selection()}>
+      <Icon name={icons.trash_2}/>"Remove"
+    </button>
+  </header>
+}
+
+fn preference(lean: Lean) -> Text {
+  if lean == 0 { "neither" } else if lean > 0 { "right by {lean}" } else { "left by {-lean}" }
+}
+
+view GateDetails(number: GateNumber, gate: Gate) {
+  live least = least_stiffness(load(bench.machine.design.springs, number), gate.lean)
+
+  <Heading title="Gate {number}"/>
+  if bench.machine.forces(number) is some(forces) { <Balance forces={forces}/> }
+  <div class="setting">
+    <span>"Stiffness"</span>
+    <input
+      type="range"
+      aria-label="Stiffness"
+      min="1"
+      max={max_stiffness}
+      value={gate.stiffness}
+      on.input={workshop.preview_tuning(number, stiffness: value)}
+      on.change={workshop.commit()}
+    />
+    <output>"{gate.stiffness}"</output>
+  </div>
+  <div class="setting">
+    <span>"Prefers"</span>
+    <input
+      type="range"
+      aria-label="Prefers"
+      aria-valuetext={preference(gate.lean)}
+      min={-max_lean}
+      max={max_lean}
+      value={gate.lean}
+      on.input={workshop.preview_tuning(number, lean: value)}
+      on.change={workshop.commit_bracing()}
+    />
+    <output>{preference(gate.lean)}</output>
+  </div>
+  <p class="note">
+    "Its thresholds are {gate.threshold_to(:left)} to the left and {gate.threshold_to(:right)} to the right."
+    if @least > 1 and gate.stiffness == @least {
+      " It can't be softer and still carry its springs."
+    }
+  </p>
+  <SpringButtons number={number}/>
+}
+
+// The bar's mark stands at the threshold, three quarters of the way along.
+view Balance(forces: Forces) {
+  live percent = (75 * forces.total() / forces.threshold).clamp(0, 100)
+
+  <div class="balance to-{forces.to.name}">
+    <div class="bar"><div class="filled" style.width="{@percent}%"></div></div>
+    <p>
+      "Springs {forces.springs} + hand {forces.hand} = " <b>"{forces.total()}"</b>
+      ". Snaps {forces.to.name} above " <b>"{forces.threshold}"</b> "."
+    </p>
+  </div>
+}
+
+view SpringButtons(number: GateNumber) {
+  <div class="joined">
+    for spring in bench.machine.design.springs key spring.ends {
+      if not spring.ends.has(number) { continue }
+      <button class="small" on.click={workshop.select(:spring(spring.ends))}>
+        "Spring to {spring.ends.low + spring.ends.high - number}"
+      </button>
+    }
+  </div>
+}
+
+view SpringDetails(spring: Spring) {
+  live (low, high) = (spring.ends.low, spring.ends.high)
+  live spare = max_load
+    - max(load(bench.machine.design.springs, @low), load(bench.machine.design.springs, @high))
+
+  <Heading title="Spring from {@low} to {@high}"/>
+  <p class="state">
+    if is_strained(spring, bench.machine.history.sides) {
+      "It's strained, and pushes both gates by {spring.strength}."
+    } else {
+      "It's slack, and pushes neither gate."
+    }
+  </p>
+  <div class="setting">
+    <span>"Strength"</span>
+    <input
+      type="range"
+      aria-label="Strength"
+      min="1"
+      max={max_strength}
+      value={spring.strength}
+      on.input={workshop.preview_spring(Spring { ..spring, strength: value })}
+      on.change={workshop.commit_bracing()}
+    />
+    <output>"{spring.strength}"</output>
+  </div>
+  <label>
+    <input
+      type="checkbox"
+      role="switch"
+      checked={spring.is_crossed}
+      on.change={
+        workshop.preview_spring(Spring { ..spring, is_crossed: checked })
+        workshop.commit()
+      }
+    />
+    "Crossed"
+  </label>
+  <p class="note">
+    if spring.is_crossed {
+      "It wants its gates on opposite sides."
+    } else {
+      "It wants its gates on the same side."
+    }
+    if @spare == 0 { " One of them can't carry any more." }
+  </p>
+}

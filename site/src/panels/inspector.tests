@@ -1,0 +1,71 @@
+import test_tabs { BrowserTab, css, wait }
+import ../helpers { gate, on_right, open_board, order, slide }
+
+with test_tabs
+
+fn balance(tab: BrowserTab) -> List<Text> { tab.texts(css(".balance p")) }
+fn settings(tab: BrowserTab) -> List<Text> { tab.texts(css(".inspector output")) }
+
+test "a stalled gate shows what it's short of, and softening it lets the wave through" {
+  tab = open_board("Stiff gates")
+  expect tab.is_visible("How it works")
+  tab.press_in(gate(1), "enter")
+  wait(500ms)
+  tab.focus(gate(5))
+  expect balance(tab) == ["Springs 4 + hand 0 = 4. Snaps right above 5."]
+  expect tab.is_visible("Its thresholds are 11 to the left and 5 to the right.")
+  slide(tab, "Stiffness", 4)
+  wait(200ms)
+  expect on_right(tab) == "1 2 3 4"
+  slide(tab, "Stiffness", 3)
+  wait(1s)
+  expect order(tab) == "1→ 2→ 3→ 4→ 5→ 6→ 7→ 8→ 9→ 10→ 11→ 12→"
+  expect balance(tab) == ["Springs 0 + hand 0 = 0. Snaps left above 9."]
+}
+
+test "a gate that prefers the left is harder to push right" {
+  tab = open_board("One way only")
+  tab.focus(gate(2))
+  slide(tab, "Prefers", -7)
+  expect settings(tab) == ["3", "left by 7"] and tab.texts(css("#gate-2 .bead")) == ["10"]
+  expect tab.texts(css("#gate-2 .lean")) == ["‹‹"]
+}
+
+test "a gate can't be made too soft for its springs, and the page says why" {
+  tab = open_board("One way only")
+  tab.focus(gate(2))
+  slide(tab, "Prefers", 0)
+  expect settings(tab) == ["4", "neither"]
+  expect tab.is_visible("Gate 2 was stiffened to carry its springs.")
+  slide(tab, "Stiffness", 1)
+  expect tab.value("Stiffness") == "4" and tab.has_text(css(".note"), "It can't be softer")
+}
+
+test "crossing a spring strains it, and a strong enough one snaps a gate" {
+  tab = open_board("One way only")
+  tab.focus(gate(9))
+  tab.click("Spring to 8")
+  expect tab.is_visible("It's slack, and pushes neither gate.")
+  slide(tab, "Strength", 3)
+  tab.click("Crossed")
+  wait(200ms)
+  expect tab.is_visible("It's strained, and pushes both gates by 3.") and on_right(tab) == ""
+  slide(tab, "Strength", 5)
+  wait(1s)
+  expect on_right(tab) == "6 7 8"
+}
+
+test "removing a gate keeps its snaps, and Undo puts it back on its side with its springs" {
+  tab = open_board("One way only")
+  expect tab.is_disabled("Undo")
+  tab.press_in(gate(17), "enter")
+  wait(500ms)
+  tab.click("Remove")
+  expect on_right(tab) == "15 16 18" and tab.count(css(".spring")) == 14
+  expect order(tab) == "17→ 16→ 18→ 15→"
+  tab.click("Undo")
+  expect on_right(tab) == "15 16 17 18" and tab.count(css(".spring")) == 16
+  expect tab.is_disabled("Undo")
+  tab.click("Redo")
+  expect tab.count(gate(17)) == 0
+}

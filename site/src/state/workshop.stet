@@ -1,0 +1,99 @@
+// Changes to the board's design. A change shows at once, but only becomes a step that can be undone
+// when it's committed, so that a whole drag is one step.
+import extra/undo
+import widgets/toasts
+import ../rules/design { Design, Refusal }
+import ../rules/parts { Ends, GateNumber, Lean, Spring, Stiffness }
+import ./bench
+
+pub type Piece = gate(GateNumber) | spring(Ends)
+
+var committed = bench.machine.design
+var chosen: Piece? = none
+pub var steps = undo.History<Design>.new(max_steps: 200)
+
+// A piece that's no longer on the board doesn't count as selected.
+pub live selection: Piece? = match @chosen {
+  some(:gate(number)) if bench.machine.design.gates.has(number) => @chosen
+  some(:spring(ends)) if bench.machine.design.spring(ends) is not none => @chosen
+  else => none
+}
+
+pub fn select(piece: Piece?) { @chosen = piece }
+
+pub fn load(loaded: Design) {
+  bench.refit(loaded)
+  @committed = loaded
+  @chosen = none
+  @steps.clear()
+}
+
+pub fn commit() {
+  if bench.machine.design == @committed { return }
+  @steps.record(@committed)
+  @committed = bench.machine.design
+}
+
+// Commits a change that may have stiffened gates as a side effect, and says so if it did.
+pub fn commit_bracing() {
+  var stiffened = List<Text>()
+  for number, gate in bench.machine.design.gates {
+    if gate.stiffness > (@committed.gates.get(number)?.stiffness else gate.stiffness) {
+      stiffened.push("{number}")
+    }
+  }
+
+  if stiffened.size == 1 {
+    toasts.show("Gate {stiffened[0]} was stiffened to carry its springs.")
+  }
+
+  if stiffened.size > 1 {
+    toasts.show("Gates {stiffened.join(" and ")} were stiffened to carry their springs.")
+  }
+
+  commit()
+}
+
+pub fn undo_step() {
+  commit()
+  if @steps.undo(edit @committed) { bench.refit(@committed) }
+}
+
+pub fn redo_step() {
+  commit()
+  if @steps.redo(edit @committed) { bench.refit(@committed) }
+}
+
+// Each preview starts from the committed design, so a slider that passes through a value which
+// stiffens a gate leaves no trace of that.
+fn preview(change: fn(edit Design) fails Refusal) {
+  var draft = copy @committed
+  change(edit draft)
+  bench.refit(draft)
+}
+
+pub fn preview_tuning(number: GateNumber, stiffness: Stiffness? = none, lean: Lean? = none) {
+  gate = @committed.gates.get(number) else return
+  preview(
+    (edit draft) => draft.tune_gate(number, stiffness else gate.stiffness, lean else gate.lean)
+  ) catch refusal {
+    toasts.show(refusal.reason, kind: :warning)
+  }
+}
+
+// A strength that's too much for one of the gates is ignored.
+pub fn preview_spring(spring: Spring) {
+  preview((edit draft) => draft.join(spring)) catch _ { return }
+}
+
+pub fn remove_selection() {
+  var draft = copy bench.machine.design
+  match @selection else return {
+    :gate(number) => draft.remove_gate(number)
+    :spring(ends) => draft.cut(ends)
+  }
+
+  bench.refit(draft)
+  @chosen = none
+  commit()
+}
