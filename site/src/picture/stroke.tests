@@ -1,0 +1,45 @@
+fn drawn(edit design: Design, points: [(F64, F64)]) -> Stroke {
+  var stroke = Stroke.begin(edit design, Point { x: points[0].0, y: points[0].1 })
+  for (x, y) in points[1..] { stroke.extend(edit design, Point { x, y }) }
+  stroke
+}
+
+fn joints(design: Design) -> Text {
+  design.springs.map(spring => "{spring.ends.low}-{spring.ends.high}").join(" ")
+}
+
+test "one quick stroke makes an evenly spaced row" {
+  var design = Design()
+  _ = drawn(edit design, [(100.0, 100.0), (340.0, 100.0)])
+  expect design.gates.values().map(gate => gate.place.x) == [100, 172, 244, 316]
+  expect joints(design) == "1-2 2-3 3-4"
+}
+
+test "a stroke from a gate forks, and one that ends on a gate closes a ring" {
+  var design = Design()
+  _ = drawn(edit design, [(100.0, 100.0), (250.0, 100.0)])
+  _ = drawn(edit design, [(172.0, 100.0), (172.0, 192.0), (244.0, 192.0), (244.0, 100.0)])
+  expect joints(design) == "1-2 2-3 2-4 4-5 3-5"
+}
+
+test "going back over a row leaves its tuned springs alone" {
+  var design = Design()
+  _ = drawn(edit design, [(100.0, 100.0), (250.0, 100.0)])
+  design.join(Spring { ends: Ends { low: 1, high: 2 }, strength: 7 })
+  before = copy design
+  _ = drawn(edit design, [(244.0, 100.0), (100.0, 100.0), (244.0, 100.0)])
+  expect design == before
+}
+
+test "a stroke stays on the board, and says when the board is full" {
+  var design = Design()
+  _ = drawn(edit design, [(700.0, 10.0), (5000.0, -300.0)])
+  expect design.gates.values().map(gate => gate.place) == [Place { x: 700, y: 44 }]
+
+  design = Design()
+  for i in 0..64 {
+    design.add_gate(Gate { place: Place { x: 50 + i % 14 * 50, y: 50 + i / 14 * 76 } })
+  }
+
+  expect drawn(edit design, [(700.0, 470.0)]).problem == Refusal.full
+}
