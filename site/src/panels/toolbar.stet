@@ -1,10 +1,36 @@
 // The buttons for changing the board.
 import icons { Icon }
 import ../state/session
+import ../state/tools { Tool }
 import ../state/workshop
 
 pub view Toolbar() {
   <div class="toolbar">
+    <div class="segmented" role="group" aria-label="Tool">
+      for tool in Tool.all {
+        <button aria-pressed={tool == tools.tool} on.click={session.pick_tool(tool)}>
+          <ToolIcon tool={tool}/>
+          {tool.label}
+        </button>
+      }
+    </div>
+    <p class="hint">
+      if tools.first_end is some(first) {
+        "Now pick a gate to join to gate {first}."
+      } else {
+        {tools.tool.hint}
+      }
+    </p>
+    if tools.tool == :draw {
+      <button
+        class="ghost icon"
+        aria-label="Add a gate"
+        data-tip="Add a gate"
+        on.click={tools.add_gate()}
+      >
+        <Icon name={icons.plus}/>
+      </button>
+    }
     <button
       class="ghost icon"
       aria-label="Undo"
@@ -24,4 +50,13 @@ pub view Toolbar() {
       <Icon name={icons.redo_2}/>
     </button>
   </div>
+}
+
+view ToolIcon(tool: Tool) {
+  match tool {
+    :push => <Icon name={icons.pointer}/>
+    :draw => <Icon name={icons.pencil}/>
+    :join => <Icon name={icons.link}/>
+    :move => <Icon name={icons.move}/>
+  }
 }

@@ -18,7 +18,13 @@
 .gate:hover .reach { fill: #ffffff0d }
 .gate.selected .reach { fill: #ffffff0d; stroke: #ffffff40 }
 .spring.selected :global(.coil) { stroke: #fff; filter: drop-shadow(0 0 4px #fff) }
+.gate.first-end .reach { stroke: var(--strain); stroke-width: 2; stroke-dasharray: 5 4 }
 .gate:focus-visible .reach { stroke: var(--strain); stroke-width: 2 }
+
+.tool-draw .felt, .tool-draw .gate, .tool-draw .spring { cursor: crosshair }
+.tool-move .gate { cursor: move }
+.loose-spring { fill: none; stroke: var(--strain); stroke-width: 1.7; pointer-events: none }
+.invitation { fill: #66799a; font-size: 24px; text-anchor: middle; pointer-events: none }
 
 .finger { pointer-events: none; fill: #fff }
 

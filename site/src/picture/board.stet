@@ -5,7 +5,9 @@ import ../state/bench
 import ../state/gesture
 import ../state/hand
 import ../state/motion
+import ../state/tools
 import ../state/workshop
+import ./keys
 import ./pieces { GatePicture, SpringPicture }
 import ./shapes { Point }
 import ./targets { reach_x, reach_y }
@@ -16,32 +18,6 @@ const inset_y = 20
 const picture_width = board_width + 2 * inset_x
 const picture_height = board_height + 2 * inset_y
 
-var last_focused: GateNumber = 1
-
-// The board has one stop for the Tab key, and the arrow keys go on from there.
-live focused_gate = if bench.machine.design.gates.has(@last_focused) {
-  some(@last_focused)
-} else {
-  bench.machine.design.gates.keys().min()
-}
-
-fn press_key(number: GateNumber, event: KeyEvent) {
-  match event.key {
-    "Enter" | " " => if not event.repeat { hand.poke(number) }
-    "ArrowRight" | "ArrowDown" => focus_next(number, 1)
-    "ArrowLeft" | "ArrowUp" => focus_next(number, -1)
-    else => return
-  }
-
-  event.prevent_default()
-}
-
-fn focus_next(from: GateNumber, step: Int) {
-  numbers = bench.machine.design.gates.keys().sorted()
-  at = numbers.find(from) else return
-  Window.focus("gate-{numbers[(at + step).floor_mod(numbers.size)]}")
-}
-
 // The event gives pixels on the screen, and the picture may be drawn at any size.
 fn point_of(event: PointerEvent) -> Point {
   scale = picture_width / event.width
@@ -50,7 +26,7 @@ fn point_of(event: PointerEvent) -> Point {
 
 pub view Board() {
   <svg
-    class="board"
+    class="board tool-{tools.tool.name}"
     viewBox="{-inset_x} {-inset_y} {picture_width} {picture_height}"
     role="group"
     aria-label="The board"
@@ -64,6 +40,12 @@ pub view Board() {
       for spring in bench.machine.design.springs key spring.ends { <BoardSpring spring={spring}/> }
       for number, gate in bench.machine.design.gates { <BoardGate number={number} gate={gate}/> }
       <Finger/>
+      <LooseSpring/>
+      if bench.machine.design.gates.is_empty() and tools.tool == :draw {
+        <text class="invitation" x={board_width / 2} y={board_height / 2}>
+          "Drag here to draw a row of gates"
+        </text>
+      }
     </g>
   </svg>
 }
@@ -99,24 +81,37 @@ view Finger() {
   </g>
 }
 
+// The spring that the Join tool is dragging from a gate to the pointer.
+view LooseSpring() {
+  drag = gesture.current else return
+  :join(number) = drag.grip else return
+
+  if not drag.has_moved { return }
+
+  place = bench.machine.design.gates.get(number)?.place else return
+
+  <path
+    class="loose-spring"
+    d={shapes.coil(shapes.bead(place, motion.bend_of(number)), drag.tip, 14)}
+  />
+}
+
 view BoardGate(number: GateNumber, gate: Gate) {
   live side = bench.machine.side(number)
 
   <g
     id="gate-{number}"
     class="gate"
+    class.first-end={tools.first_end == number}
     class.selected={workshop.selection == :gate(number)}
     transform="translate({gate.place.x} {gate.place.y})"
     role="button"
     aria-label="Gate {number}, on the {@side.name}"
-    tabindex={if number == @focused_gate { 0 } else { -1 }}
-    on.focus={
-      @last_focused = number
-      workshop.select(:gate(number))
-    }
-    on.keydown={press_key(number, event)}
+    tabindex={if number == keys.tab_stop { 0 } else { -1 }}
+    on.focus={workshop.select(:gate(number))}
+    on.keydown={keys.press(number, event)}
     // A click that no pointer made comes from a screen reader.
-    on.click={if event.click_count == 0 { hand.poke(number) }}
+    on.click={if event.click_count == 0 { keys.activate(number) }}
   >
     <rect
       class="reach"

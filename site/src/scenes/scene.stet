@@ -11,6 +11,7 @@ pub table Scene | title: Str {
   rings         | "Two rings"
   race          | "Who came first?"
   staircase     | "Frame memory"
+  own           | "Your own"
 }
 
 pub table blurb(scene: Scene) -> Str {
@@ -22,6 +23,7 @@ pub table blurb(scene: Scene) -> Str {
   :rings       => "Poke gate 1, and the two halves of the wave meet to snap gate 9 together. Poke gate 17, and the wave can only go clockwise."
   :race        => "Poke gate 1 and then gate 10. Sweep left, and poke them the other way round. The crossed spring helps only the first to arrive, so the board remembers which it was."
   :staircase   => "There are no springs here. Drag the frame to and fro, a little less far each time, and every turn leaves a step in the pattern."
+  :own         => "Draw rows, forks and rings, and then push them. Select a gate to set how stiff it is, and which side it prefers."
 }
 
 pub fn Scene.original(self) -> Design {
@@ -34,5 +36,6 @@ pub fn Scene.original(self) -> Design {
     :rings => toys.rings()
     :race => toys.race()
     :staircase => toys.staircase()
+    :own => Design()
   }
 }

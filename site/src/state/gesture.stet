@@ -1,10 +1,13 @@
 // Turns the pointer's presses and drags on the board into what they mean.
 import ../picture/shapes { Point }
+import ../picture/stroke { Stroke }
 import ../picture/targets
 import ../rules/forces { Push, max_push }
 import ../rules/parts { GateNumber }
 import ./bench
 import ./hand
+import ./tools
+import ./workshop
 
 // A press that moves less than this is a tap.
 const tap_slop = 5.0
@@ -13,49 +16,90 @@ const tap_slop = 5.0
 const gate_travel = 5.0
 const frame_travel = 9.0
 
-pub type Grip = push(GateNumber) | frame
-pub data Gesture { pointer: Int, grip: Grip, start: Point, has_moved: Bool = false }
+pub type Grip = frame | push(GateNumber) | draw(Stroke) | join(GateNumber) | move(GateNumber, Point)
+pub data Gesture { pointer: Int, grip: Grip, start: Point, tip: Point, has_moved: Bool = false }
 
 pub var current: Gesture? = none
 
 // A second finger is ignored until the first has lifted.
 pub fn begin(pointer: Int, point: Point) {
   if @current is some(gesture) and gesture.pointer != pointer { return }
-  grip: Grip = if targets.gate_at(bench.machine.design, point) is some(number) {
-    :push(number)
-  } else {
-    :frame
+  cancel()
+  @current = Gesture { pointer, grip: grab(point), start: point, tip: point }
+}
+
+fn grab(point: Point) -> Grip {
+  if not targets.is_on_board(point) { return :frame }
+  if tools.tool == :draw {
+    return :draw(workshop.change((edit draft) => Stroke.begin(edit draft, point)))
   }
 
-  @current = Gesture { pointer, grip, start: point }
+  if tools.tool == :move and targets.spring_at(bench.machine, point) is not none { return :frame }
+
+  number = targets.gate_at(bench.machine.design, point) else return :frame
+  workshop.select(:gate(number))
+  match tools.tool {
+    :join => :join(number)
+    :move => :move(number, tools.point_of(number))
+    else => :push(number)
+  }
 }
 
 pub fn move(pointer: Int, point: Point) {
-  gesture = @current else return
+  var gesture = copy @current else return
   offset = point - gesture.start
   if gesture.pointer != pointer or (not gesture.has_moved and offset.length() < tap_slop) { return }
 
-  @current = Gesture { ..gesture, has_moved: true }
-  match gesture.grip {
-    :push(number) => hand.press_gate(number, push_for(offset.x / gate_travel))
+  match edit gesture.grip {
     :frame => hand.pull_frame(push_for(offset.x / frame_travel))
+    :push(number) => hand.press_gate(number, push_for(offset.x / gate_travel))
+    :draw(stroke) => workshop.change((edit draft) => stroke.extend(edit draft, point))
+    :join(number) => tools.set_first_end(number)
+    :move(number, from) => tools.move_gate(number, from + offset)
   }
+
+  gesture.tip = point
+  gesture.has_moved = true
+  @current = gesture
 }
 
 pub fn finish(pointer: Int) {
   gesture = @current else return
   if gesture.pointer != pointer { return }
-  cancel()
-  if gesture.grip is :push(number) and not gesture.has_moved { hand.poke(number) }
+  @current = none
+  hand.let_go()
+
+  match gesture.grip {
+    :draw(stroke) => finish_stroke(stroke)
+    :frame if not gesture.has_moved => select_spring_at(gesture.start)
+    :push(number) | :join(number) if not gesture.has_moved => tools.use_on(number)
+    :join(number) =>
+      tools.join(number, targets.gate_at(bench.machine.design, gesture.tip) else number)
+    else => workshop.commit()
+  }
+}
+
+fn finish_stroke(stroke: Stroke) {
+  workshop.commit_bracing()
+  if stroke.problem is some(refusal) { workshop.explain(refusal) }
+  if stroke.last is some(number) { workshop.select(:gate(number)) }
+}
+
+fn select_spring_at(point: Point) {
+  tools.set_first_end(none)
+  workshop.select(targets.spring_at(bench.machine, point).map(ends => :spring(ends)))
 }
 
 pub fn interrupt(pointer: Int) {
   if @current?.pointer == pointer { cancel() }
 }
 
+// Lets go, and takes back whatever the gesture had drawn or moved.
 pub fn cancel() {
-  @current = none
   hand.let_go()
+  gesture = @current.take() else return
+  if gesture.has_moved { tools.set_first_end(none) }
+  workshop.revert()
 }
 
 // A button that's let go in another window is never reported.

@@ -4,13 +4,16 @@ import ./bench
 import ./gesture
 import ./hand
 import ./motion
+import ./tools
 import ./workshop
 
 pub var scene = Scene.fifty
 
 pub fn open(chosen: Scene) {
+  gesture.cancel()
   @scene = chosen
   workshop.load(chosen.original())
+  tools.pick(if bench.machine.design.gates.is_empty() { :draw } else { :push })
   start_over()
 }
 
@@ -20,6 +23,11 @@ pub fn start_over() {
   hand.stop()
   bench.start_over()
   motion.stop()
+}
+
+pub fn pick_tool(tool: tools.Tool) {
+  gesture.cancel()
+  tools.pick(tool)
 }
 
 pub fn undo() {

@@ -28,6 +28,17 @@ pub fn load(loaded: Design) {
   @steps.clear()
 }
 
+// Shows a change on top of any that haven't been committed. If it fails, none of it is kept.
+pub fn change<R: Owned, E>(make_change: fn(edit Design) -> R fails E) -> R fails E {
+  var draft = copy bench.machine.design
+  answer = make_change(edit draft)
+  bench.refit(draft)
+  answer
+}
+
+pub fn revert() { bench.refit(@committed) }
+pub fn explain(refusal: Refusal) { toasts.show(refusal.reason, kind: :warning) }
+
 pub fn commit() {
   if bench.machine.design == @committed { return }
   @steps.record(@committed)
@@ -77,7 +88,7 @@ pub fn preview_tuning(number: GateNumber, stiffness: Stiffness? = none, lean: Le
   preview(
     (edit draft) => draft.tune_gate(number, stiffness else gate.stiffness, lean else gate.lean)
   ) catch refusal {
-    toasts.show(refusal.reason, kind: :warning)
+    explain(refusal)
   }
 }
 
@@ -87,13 +98,12 @@ pub fn preview_spring(spring: Spring) {
 }
 
 pub fn remove_selection() {
-  var draft = copy bench.machine.design
-  match @selection else return {
+  piece = @selection else return
+  change((edit draft) => match piece {
     :gate(number) => draft.remove_gate(number)
     :spring(ends) => draft.cut(ends)
-  }
+  })
 
-  bench.refit(draft)
   @chosen = none
   commit()
 }

@@ -1,0 +1,47 @@
+// What the keys do while a gate has the focus.
+import ../rules/parts { GateNumber }
+import ../state/bench
+import ../state/gesture
+import ../state/tools
+import ../state/workshop
+import ./shapes { Point }
+
+const nudge_distance = 10.0
+
+// The board has one stop for the Tab key, and the arrow keys go on from there.
+pub live tab_stop: GateNumber? = match workshop.selection {
+  some(:gate(number)) => number
+  some(:spring(ends)) => ends.low
+  none => bench.machine.design.gates.keys().min()
+}
+
+pub fn press(number: GateNumber, event: KeyEvent) {
+  if event.ctrl or event.meta or event.alt or gesture.current is not none { return }
+  match event.key {
+    "Enter" | " " => if not event.repeat { activate(number) }
+    "ArrowLeft" => arrow(number, -1, 0, event.shift)
+    "ArrowRight" => arrow(number, 1, 0, event.shift)
+    "ArrowUp" => arrow(number, 0, -1, event.shift)
+    "ArrowDown" => arrow(number, 0, 1, event.shift)
+    else => return
+  }
+
+  event.prevent_default()
+}
+
+pub fn activate(number: GateNumber) {
+  tools.use_on(number)
+  if tools.tool != :draw { return }
+  tools.add_gate()
+  if workshop.selection is some(:gate(added)) { Window.focus("gate-{added}") }
+}
+
+fn arrow(from: GateNumber, across: Int, down: Int, has_shift: Bool) {
+  if has_shift and tools.tool == :move {
+    return tools.nudge(from, Point { x: F64(across), y: F64(down) } * nudge_distance)
+  }
+
+  numbers = bench.machine.design.gates.keys().sorted()
+  at = numbers.find(from) else return
+  Window.focus("gate-{numbers[(at + across + down).floor_mod(numbers.size)]}")
+}

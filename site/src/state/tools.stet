@@ -1,0 +1,91 @@
+// Which tool is in the hand, and what it does to a gate that's tapped.
+import ../picture/shapes { Point }
+import ../picture/stroke
+import ../picture/targets
+import ../rules/design { Refusal }
+import ../rules/parts { Ends, Gate, GateNumber, Spring }
+import ./bench
+import ./hand
+import ./workshop
+
+pub table Tool | label: Str | hint: Str {
+  push         | "Push"     | "Tap or drag a gate, or drag the frame."
+  draw         | "Draw"     | "Drag out a row. Start on a gate to fork."
+  join         | "Join"     | "Pick two gates to join with a spring."
+  move         | "Move"     | "Drag a gate, or tap a gate or spring to tune it."
+}
+
+pub var tool = Tool.push
+
+// The first of the two gates that the Join tool needs.
+pub var first_end: GateNumber? = none
+
+pub fn pick(picked: Tool) {
+  @tool = picked
+  @first_end = none
+}
+
+pub fn set_first_end(number: GateNumber?) { @first_end = number }
+
+pub fn use_on(number: GateNumber) {
+  workshop.select(:gate(number))
+  match @tool {
+    :push => hand.poke(number)
+    :join => if @first_end is some(first) { join(first, number) } else { @first_end = number }
+    :draw | :move => return
+  }
+}
+
+// If the two are joined already, this just selects their spring.
+pub fn join(first: GateNumber, second: GateNumber) {
+  @first_end = none
+  ends = Ends.between(first, second) else return
+  if bench.machine.design.spring(ends) is none {
+    workshop.change((edit draft) => draft.join(Spring { ends })) catch refusal {
+      return workshop.explain(refusal)
+    }
+
+    workshop.commit_bracing()
+  }
+
+  workshop.select(:spring(ends))
+}
+
+// Adds a gate beside the selected one, and joins the two. It's how a keyboard draws.
+pub fn add_gate() {
+  from = if workshop.selection is some(:gate(number)) { some(number) } else { none }
+  {
+    place = stroke.place_after(bench.machine.design, point_of(from)) else fail Refusal.crowded
+    added = workshop.change((edit draft) => {
+      number = draft.add_gate(Gate { place })
+      if Ends.between(from else number, number) is some(ends) { draft.join(Spring { ends }) }
+      number
+    })
+
+    workshop.commit_bracing()
+    workshop.select(:gate(added))
+  } catch refusal {
+    workshop.explain(refusal)
+  }
+}
+
+// A gate stays where it is if there's no room at that point.
+pub fn move_gate(number: GateNumber, to: Point) {
+  workshop.change((edit draft) => draft.move_gate(number, targets.nearest_place(to))) catch _ {
+    return
+  }
+}
+
+pub fn nudge(number: GateNumber, offset: Point) {
+  move_gate(number, point_of(number) + offset)
+  workshop.commit()
+}
+
+// Without a gate, this is where a new row starts.
+pub fn point_of(gate: GateNumber?) -> Point {
+  if gate is some(number) and bench.machine.design.gates.get(number) is some(found) {
+    return Point.at(found.place)
+  }
+
+  Point { x: 76.0, y: 76.0 }
+}

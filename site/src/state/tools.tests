@@ -1,0 +1,95 @@
+import test_tabs { BrowserTab, css, wait }
+import ../helpers { board, drag_from, gate, on_right, open_board, order, slide }
+
+with test_tabs
+
+fn counts(tab: BrowserTab) -> (Int, Int) { (tab.count(css(".gate")), tab.count(css(".spring"))) }
+
+test "a row that's drawn in one stroke carries a wave, and is undone in one step" {
+  tab = open_board("Your own")
+  expect tab.is_visible("Drag here to draw a row of gates")
+  drag_from(tab, 100.0, 100.0, 250.0)
+  tab.pointer_up()
+  expect counts(tab) == (4, 3) and not tab.is_visible("Drag here to draw a row of gates")
+  tab.click("Push")
+  tab.click(gate(4))
+  wait(500ms)
+  expect order(tab) == "4→ 3→ 2→ 1→"
+  tab.click("Undo")
+  expect counts(tab) == (0, 0) and tab.is_disabled("Undo")
+}
+
+test "a stroke that's interrupted leaves nothing behind" {
+  tab = open_board("Your own")
+  tab.finger_down(board(), 100.0, 100.0)
+  tab.finger_move(board(), 300.0, 100.0)
+  expect counts(tab) == (3, 2)
+  tab.cancel_touch()
+  expect counts(tab) == (0, 0) and tab.is_disabled("Undo")
+}
+
+test "two gates are joined by two taps or by a drag, and only once" {
+  tab = open_board("One way only")
+  tab.click("Join")
+  for number in [1, 10, 10, 1] { tab.click(gate(number)) }
+  expect counts(tab) == (18, 17) and tab.is_visible("Spring from 1 to 10")
+  drag_from(tab, 720.0, 170.0, 0.0, 180.0)
+  tab.pointer_up()
+  expect counts(tab) == (18, 18) and tab.is_visible("Spring from 9 to 18") and on_right(tab) == ""
+}
+
+test "a spring that's dropped on nothing, or on its own gate, isn't made" {
+  tab = open_board("One way only")
+  tab.click("Join")
+  drag_from(tab, 80.0, 170.0, 0.0, 90.0)
+  expect tab.count(css(".loose-spring")) == 1
+  tab.pointer_up()
+  tab.click(gate(12))
+  tab.click(gate(12))
+  expect counts(tab) == (18, 16) and tab.count(css(".loose-spring, .first-end")) == 0
+}
+
+test "a seventh spring is refused, with the reason" {
+  tab = open_board("Frame memory")
+  tab.click("Join")
+  for other in 2..=8 {
+    tab.press_in(gate(1), "enter")
+    tab.press_in(gate(other), "enter")
+  }
+
+  expect counts(tab) == (50, 6) and tab.is_visible("A gate's springs can't add up to more than 24.")
+}
+
+test "a moved gate stops short of another, and isn't pushed" {
+  tab = open_board("One way only")
+  tab.click("Move")
+  drag_from(tab, 80.0, 170.0, 0.0, 100.0)
+  reached = tab.attribute(gate(1), "transform")
+  expect reached == "translate(80 270)"
+  tab.pointer_up()
+  for _ in 0..3 { tab.press_in(gate(1), "shift+down") }
+  expect tab.attribute(gate(1), "transform") == reached and on_right(tab) == ""
+  tab.press("shift+left")
+  expect tab.attribute(gate(1), "transform") == "translate(70 270)"
+}
+
+test "a tap on a spring selects it for tuning" {
+  tab = open_board("One way only")
+  tab.click("Move")
+  drag_from(tab, 345.0, 170.0, 0.0)
+  tab.pointer_up()
+  expect tab.is_visible("Spring from 4 to 5") and tab.value("Strength") == "6"
+  slide(tab, "Strength", 5)
+  tab.click("Push")
+  tab.click(gate(1))
+  wait(1s)
+  expect on_right(tab) == "1 2 3 4"
+}
+
+test "a row can be built from the keyboard" {
+  tab = open_board("Your own")
+  tab.click("Add a gate")
+  tab.press_in(gate(1), "enter")
+  tab.press("enter")
+  expect counts(tab) == (3, 2) and tab.is_focused(gate(3))
+}
