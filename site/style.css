@@ -52,10 +52,6 @@
   gap: 0.6rem;
 }
 
-.caption { min-height: 4.6rem; padding-inline: 3% }
-.caption h2 { margin: 0; font: 700 1.35rem var(--font-heading) }
-.caption p { margin: 0.15rem 0 0; font-size: 0.95rem; line-height: 1.35 }
-
 .sidebar {
   grid-area: sidebar;
   display: flex;

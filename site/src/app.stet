@@ -1,13 +1,13 @@
 import icons { Icon }
 import widgets/toasts
 import widgets/tooltips
+import ./panels/caption { Caption }
 import ./panels/frame_controls { FrameControls }
 import ./panels/history_panel { HistoryPanel }
 import ./panels/inspector { Inspector }
 import ./panels/shelf { Shelf }
 import ./panels/toolbar { Toolbar }
 import ./picture/board { Board }
-import ./scenes/scene
 import ./state/bench
 import ./state/session
 
@@ -16,10 +16,7 @@ view Page() {
     <Masthead/>
     <Shelf/>
     <main class="stage">
-      <hgroup class="caption">
-        <h2>{session.scene.title}</h2>
-        <p>{scene.blurb(session.scene)}</p>
-      </hgroup>
+      <Caption/>
       <Toolbar/>
       <Board/>
       <FrameControls/>
@@ -39,5 +36,6 @@ view Masthead() {
     <button class="ghost" aria-pressed={bench.is_slow} on.click={bench.set_slow(not bench.is_slow)}>
       <Icon name={icons.snail}/>"Slow motion"
     </button>
+    <button class="ghost" on.click={session.share()}><Icon name={icons.share_2}/>"Share"</button>
   </header>
 }

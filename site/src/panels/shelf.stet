@@ -2,18 +2,22 @@
 import ../rules/design { Design }
 import ../rules/parts { board_height, board_width }
 import ../scenes/scene { Scene }
+import ../state/library
 import ../state/session
+import ../state/workshop
 
 pub view Shelf() {
   <nav class="shelf" aria-label="Boards">
     <h2>"Toys"</h2>
-    for choice in Scene.all { <Choice choice={choice}/> }
+    for choice in Scene.all if choice != :shared or library.shared is not none {
+      <Choice choice={choice}/>
+    }
   </nav>
 }
 
 view Choice(choice: Scene) {
-  <button class="plain" aria-current={choice == session.scene} on.click={session.open(choice)}>
-    <Thumbnail design={choice.original()}/>
+  <button class="plain" aria-current={choice == workshop.scene} on.click={session.choose(choice)}>
+    <Thumbnail design={library.design_of(choice)}/>
     <span>{choice.title}</span>
   </button>
 }

@@ -33,6 +33,15 @@ pub const margin = 44
 pub data Place { x: Int, y: Int }
   where margin <= x <= board_width - margin and margin <= y <= board_height - margin
 
+// Returns none if that's off the board.
+pub fn Place.at(x: Int, y: Int) -> Place? {
+  if margin <= x <= board_width - margin and margin <= y <= board_height - margin {
+    Place { x, y }
+  } else {
+    none
+  }
+}
+
 // Whether gates at these two places would touch.
 pub fn Place.crowds(self, other: Place) -> Bool {
   (@x - other.x).abs() < 48 and (@y - other.y).abs() < 76

@@ -12,6 +12,7 @@ pub table Scene | title: Str {
   race          | "Who came first?"
   staircase     | "Frame memory"
   own           | "Your own"
+  shared        | "From a link"
 }
 
 pub table blurb(scene: Scene) -> Str {
@@ -24,6 +25,7 @@ pub table blurb(scene: Scene) -> Str {
   :race        => "Poke gate 1 and then gate 10. Sweep left, and poke them the other way round. The crossed spring helps only the first to arrive, so the board remembers which it was."
   :staircase   => "There are no springs here. Drag the frame to and fro, a little less far each time, and every turn leaves a step in the pattern."
   :own         => "Draw rows, forks and rings, and then push them. Select a gate to set how stiff it is, and which side it prefers."
+  :shared      => "Someone built this board and sent it to you. Poke a gate, and see what it does."
 }
 
 pub fn Scene.original(self) -> Design {
@@ -36,6 +38,6 @@ pub fn Scene.original(self) -> Design {
     :rings => toys.rings()
     :race => toys.race()
     :staircase => toys.staircase()
-    :own => Design()
+    :own | :shared => Design()
   }
 }

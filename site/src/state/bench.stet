@@ -3,9 +3,8 @@ import ../rules/design { Design }
 import ../rules/forces { Hand, Push }
 import ../rules/machine { Machine }
 import ../rules/parts { GateNumber }
-import ../scenes/toys
 
-pub var machine = Machine(toys.fifty())
+pub var machine = Machine(Design())
 pub var is_slow = false
 
 pub live is_resting = @machine.is_resting()

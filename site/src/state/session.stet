@@ -1,20 +1,42 @@
-// Which board is open.
+// The commands that affect the whole page. Each first ends any gesture that it would cut across.
+import widgets/toasts
 import ../scenes/scene { Scene }
 import ./bench
 import ./gesture
 import ./hand
+import ./library
 import ./motion
-import ./tools
+import ./tools { Tool }
 import ./workshop
 
-pub var scene = Scene.fifty
+task greet {
+  open(workshop.scene)
+  if library.is_link_broken {
+    toasts.show("The board in that link couldn't be read.", kind: :error)
+  }
+}
 
-pub fn open(chosen: Scene) {
+live saved_design = library.design_of(workshop.scene)
+
+// Undo's steps are dropped too, since they would erase the other tab's work.
+task follow_other_tabs {
+  restart on @saved_design
+
+  if @saved_design == workshop.committed { return }
   gesture.cancel()
-  @scene = chosen
-  workshop.load(chosen.original())
+  workshop.load(workshop.scene)
+}
+
+pub fn open(scene: Scene) {
+  gesture.cancel()
+  workshop.load(scene)
   tools.pick(if bench.machine.design.gates.is_empty() { :draw } else { :push })
   start_over()
+}
+
+pub fn choose(scene: Scene) {
+  open(scene)
+  library.remember(scene)
 }
 
 // Puts every gate back on the left, with an empty history.
@@ -25,7 +47,7 @@ pub fn start_over() {
   motion.stop()
 }
 
-pub fn pick_tool(tool: tools.Tool) {
+pub fn pick_tool(tool: Tool) {
   gesture.cancel()
   tools.pick(tool)
 }
@@ -38,4 +60,20 @@ pub fn undo() {
 pub fn redo() {
   gesture.cancel()
   workshop.redo_step()
+}
+
+pub fn restore() {
+  gesture.cancel()
+  workshop.restore_original()
+  start_over()
+}
+
+pub action share() {
+  skip if running
+
+  if await Clipboard.write(library.link_to(workshop.committed)) {
+    toasts.show("A link to this board has been copied.", kind: :success)
+  } else {
+    toasts.show("This browser wouldn't copy the link.", kind: :error)
+  }
 }

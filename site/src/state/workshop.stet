@@ -4,11 +4,14 @@ import extra/undo
 import widgets/toasts
 import ../rules/design { Design, Refusal }
 import ../rules/parts { Ends, GateNumber, Lean, Spring, Stiffness }
+import ../scenes/scene { Scene }
 import ./bench
+import ./library
 
 pub type Piece = gate(GateNumber) | spring(Ends)
 
-var committed = bench.machine.design
+pub var scene = library.first_scene()
+pub var committed = library.design_of(@scene)
 var chosen: Piece? = none
 pub var steps = undo.History<Design>.new(max_steps: 200)
 
@@ -21,9 +24,10 @@ pub live selection: Piece? = match @chosen {
 
 pub fn select(piece: Piece?) { @chosen = piece }
 
-pub fn load(loaded: Design) {
-  bench.refit(loaded)
-  @committed = loaded
+pub fn load(opened: Scene) {
+  @scene = opened
+  @committed = library.design_of(opened)
+  revert()
   @chosen = none
   @steps.clear()
 }
@@ -43,6 +47,12 @@ pub fn commit() {
   if bench.machine.design == @committed { return }
   @steps.record(@committed)
   @committed = bench.machine.design
+  library.keep(@scene, @committed)
+}
+
+pub fn restore_original() {
+  bench.refit(library.original(@scene))
+  commit()
 }
 
 // Commits a change that may have stiffened gates as a side effect, and says so if it did.
@@ -67,12 +77,17 @@ pub fn commit_bracing() {
 
 pub fn undo_step() {
   commit()
-  if @steps.undo(edit @committed) { bench.refit(@committed) }
+  if @steps.undo(edit @committed) { show_and_keep() }
 }
 
 pub fn redo_step() {
   commit()
-  if @steps.redo(edit @committed) { bench.refit(@committed) }
+  if @steps.redo(edit @committed) { show_and_keep() }
+}
+
+fn show_and_keep() {
+  revert()
+  library.keep(@scene, @committed)
 }
 
 // Each preview starts from the committed design, so a slider that passes through a value which

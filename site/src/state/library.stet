@@ -1,0 +1,52 @@
+// The boards as this person has left them, and the one that a link has brought.
+import browser
+import router
+import storage
+import ../rules/design { Design }
+import ../scenes/code
+import ../scenes/scene { Scene }
+
+// Only boards that differ from their originals are kept.
+live edited = storage.slot("boards", Map<Text, Text>())
+live last_opened = storage.slot("last-opened", "")
+
+var link = router.query("board")
+pub live shared: Design? = if @link is some(text) { code.read(text) } else { none }
+pub live is_link_broken = @link is not none and @shared is none
+
+pub fn first_scene() -> Scene {
+  if @shared is not none { return :shared }
+  Scene.from_name(@last_opened.value) else :fifty
+}
+
+pub fn remember(scene: Scene) {
+  if scene != :shared { @last_opened.set(scene.name) }
+}
+
+pub fn original(scene: Scene) -> Design {
+  if scene == :shared and @shared is some(design) { design } else { scene.original() }
+}
+
+pub fn design_of(scene: Scene) -> Design {
+  code.read(@edited.value.get(key_of(scene)) else "") else original(scene)
+}
+
+pub fn keep(scene: Scene, design: Design) {
+  (name, text, is_original) = (key_of(scene), code.write(design), design == original(scene))
+  @edited.change(boards => if is_original {
+    _ = boards.swap_remove(name)
+  } else {
+    boards[name] = copy text
+  })
+}
+
+// Each link has its own edits, so opening a second one loses nothing.
+fn key_of(scene: Scene) -> Text {
+  if scene == :shared { @link else "" } else { scene.name }
+}
+
+pub fn link_to(design: Design) -> Text {
+  (without_fragment, _) = window.location.href.cut('#')
+  (page, _) = without_fragment.cut('?')
+  "{page}?board={code.write(design)}"
+}

@@ -1,0 +1,62 @@
+import test_tabs { css, wait }
+import ../helpers { gate, on_right, open_board, open_page, slide }
+
+with test_tabs
+
+test "each board keeps its own edits through a reload, until it's restored" {
+  tab = open_board("One way only")
+  expect not tab.is_visible("Restore the original")
+  tab.focus(gate(2))
+  slide(tab, "Stiffness", 9)
+  tab.click("Forks")
+  expect tab.texts(css("#gate-2 .bead")) == ["3"] and tab.is_disabled("Undo")
+  tab.click("One way only")
+  tab.reload()
+  expect tab.texts(css("#gate-2 .bead")) == ["9"]
+  tab.click("Restore the original")
+  expect tab.texts(css("#gate-2 .bead")) == ["3"]
+  tab.click("Undo")
+  tab.reload()
+  expect tab.texts(css("#gate-2 .bead")) == ["9"]
+}
+
+test "an edit in one tab shows in another, whose Undo can't then erase it" {
+  first = open_board("Your own")
+  first.click("Add a gate")
+  second = open_page()
+  second.click("Draw")
+  second.click("Add a gate")
+  wait(100ms)
+  expect first.count(css(".gate")) == 2 and first.is_disabled("Undo") and second.is_enabled("Undo")
+}
+
+test "a board can still be built when it can't be saved" {
+  tab = open_board("Your own")
+  tab.set_storage_full(true)
+  for _ in 0..2 { tab.click("Add a gate") }
+  wait(100ms)
+  expect tab.count(css(".gate")) == 2
+}
+
+test "a copied link opens a working copy of the board, and leaves one's own alone" {
+  tab = open_board("Your own")
+  for _ in 0..2 { tab.click("Add a gate") }
+  tab.click("Share")
+  expect tab.is_visible("A link to this board has been copied.")
+  (_, query) = (tab.copied() else "").cut('?')
+  expect query == "board=1.76.76.3.6_2.148.76.3.6~1.2.4.0"
+
+  tab.click("Clear the board")
+  tab.visit("/?{query else ""}")
+  tab.press_in(gate(2), "enter")
+  wait(200ms)
+  expect tab.texts(css(".caption h2")) == ["From a link"] and on_right(tab) == "1 2"
+  tab.click("Your own")
+  expect tab.count(css(".gate")) == 0
+}
+
+test "a broken link says so, and opens the usual board" {
+  tab = open_page("/?board=1.76.76.3")
+  expect tab.is_visible("The board in that link couldn't be read.")
+  expect tab.count(css(".gate")) == 50 and not tab.is_visible("From a link")
+}
