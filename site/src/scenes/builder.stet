@@ -6,6 +6,11 @@ pub fn gate(x: Int, y: Int, stiffness: Stiffness = 3, lean: Lean = 6) -> Gate {
   Gate { place: Place { x, y }, stiffness, lean }
 }
 
+// Ordinary gates, side by side.
+pub fn line(count: Int, x: Int, y: Int, step: Int = 80) -> List<Gate> {
+  List<Gate>.filled_by(count, i => gate(x + step * i, y))
+}
+
 // Joins each of these gates to the next.
 pub fn chain(
   numbers: [GateNumber],

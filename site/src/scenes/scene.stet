@@ -10,6 +10,7 @@ pub table Scene | title: Str {
   junctions     | "Waiting for help"
   rings         | "Two rings"
   race          | "Who came first?"
+  counter       | "Counting pokes"
   staircase     | "Frame memory"
   own           | "Your own"
   shared        | "From a link"
@@ -23,6 +24,7 @@ pub table blurb(scene: Scene) -> Str {
   :junctions   => "Gates 7 and 14 are too stiff for one spring, so a wave waits there for another. It takes pokes at 1, 4 and 9 to reach the end."
   :rings       => "Poke gate 1, and the two halves of the wave meet to snap gate 9 together. Poke gate 17, and the wave can only go clockwise."
   :race        => "Poke gate 1 and then gate 10. Sweep left, and poke them the other way round. The crossed spring helps only the first to arrive, so the board remembers which it was."
+  :counter     => "Poke gate 1 again and again. Its springs take turns to help, so each poke lets the wave through one more gate."
   :staircase   => "There are no springs here. Drag the frame to and fro, a little less far each time, and every turn leaves a step in the pattern."
   :own         => "Draw rows, forks and rings, and then push them. Select a gate to set how stiff it is, and which side it prefers."
   :shared      => "Someone built this board and sent it to you. Poke a gate, and see what it does."
@@ -37,6 +39,7 @@ pub fn Scene.original(self) -> Design {
     :junctions => toys.junctions()
     :rings => toys.rings()
     :race => toys.race()
+    :counter => toys.counter()
     :staircase => toys.staircase()
     :own | :shared => Design()
   }

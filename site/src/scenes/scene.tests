@@ -33,6 +33,14 @@ expect order(poked(:rings, [17])) == "17 18 19 20 21 22 23 24"
 expect order(poked(:race, [1, 10])) == "1 2 3 4 5 6 7 8 9 10 11 12 13"
 expect order(poked(:race, [10, 1])) == "10 11 12 13 14 15 16 17 18 1 2 3 4"
 
+test "the counter's row goes on by one gate for each poke" {
+  pokes = each(0..=8)
+  machine = poked(:counter, List<GateNumber>.filled(pokes, 1))
+  for number in 2..=9 {
+    expect (machine.side(number) == :right) == (number - 1 <= pokes)
+  }
+}
+
 test "the frame resets the fifty in an order that's neither the wave's nor its reverse" {
   var machine = poked(:fifty, [1])
   for notch in 1..=16 { pull(edit machine, -notch) }

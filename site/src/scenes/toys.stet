@@ -3,7 +3,7 @@ import math { tau }
 import random
 import ../rules/design { Design }
 import ../rules/parts { Gate }
-import ./builder { build, chain, gate, row }
+import ./builder { build, chain, gate, line, row }
 
 // The row winds down the board. Its leans are uneven, so the frame resets it in scattered bursts.
 pub fn fifty() -> Design {
@@ -15,10 +15,6 @@ pub fn fifty() -> Design {
   })
 
   build(gates, row(1, 50))
-}
-
-fn line(count: Int, x: Int, y: Int, step: Int = 80) -> List<Gate> {
-  List<Gate>.filled_by(count, i => gate(x + step * i, y))
 }
 
 // The stiff gate in the middle of each row has a strong spring on its left, and a weak one on its
@@ -98,4 +94,17 @@ pub fn staircase() -> Design {
   })
 
   build(gates, [])
+}
+
+// Gate 1 helps every other gate of the row while it's on the right, and the rest while it's on the
+// left.
+pub fn counter() -> Design {
+  var gates = [gate(400, 420, stiffness: 12, lean: 0)] + line(8, 85, 130, step: 90)
+  var springs = row(1, 9)
+  for number in 3..=9 {
+    gates[number - 1].stiffness = 5
+    springs += chain([1, number], strength: 2, is_crossed: number % 2 == 1)
+  }
+
+  build(gates, springs)
 }
