@@ -6,6 +6,7 @@
   --left: #5cc8e8;
   --right: #ffab40;
   --strain: #fff6d6;
+  --placed: #7be3a0;
   --felt: #131c2b;
   --knob: linear-gradient(#d8ac74, #96653a);
   --font-heading: "Iowan Old Style", "Palatino Linotype", Palatino, Georgia, serif;

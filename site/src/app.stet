@@ -5,10 +5,12 @@ import ./panels/caption { Caption }
 import ./panels/frame_controls { FrameControls }
 import ./panels/history_panel { HistoryPanel }
 import ./panels/inspector { Inspector }
+import ./panels/puzzle_bar { PuzzleBar }
 import ./panels/shelf { Shelf }
 import ./panels/toolbar { Toolbar }
 import ./picture/board { Board }
 import ./state/bench
+import ./state/challenge
 import ./state/session
 
 view Page() {
@@ -17,7 +19,7 @@ view Page() {
     <Shelf/>
     <main class="stage">
       <Caption/>
-      <Toolbar/>
+      if challenge.puzzle is some(puzzle) { <PuzzleBar puzzle={puzzle}/> } else { <Toolbar/> }
       <Board/>
       <FrameControls/>
     </main>

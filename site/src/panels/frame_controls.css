@@ -15,6 +15,7 @@ input {
   cursor: ew-resize;
 }
 
+input:disabled { opacity: 0.35; cursor: not-allowed }
 input::-webkit-slider-runnable-track { height: 1.2rem; background: none }
 input::-moz-range-track, input::-moz-range-progress { background: none }
 

@@ -3,23 +3,29 @@ import icons { Icon }
 import ../rules/forces { max_push }
 import ../rules/parts { Side }
 import ../state/bench
+import ../state/challenge
 import ../state/hand
 
 pub view FrameControls() {
   live toward: Side = if hand.frame_push < 0 { :left } else { :right }
-  live reading = if hand.frame_push == 0 {
+  live reading = if not challenge.is_frame_free {
+    "Frame bolted down"
+  } else if hand.frame_push == 0 {
     "Frame let go"
   } else {
     "Frame pulled {@toward.name} by {hand.frame_push.abs()}"
   }
 
   <div class="frame-controls">
-    <button on.click={hand.sweep(:left)}><Icon name={icons.chevrons_left}/>"Sweep left"</button>
+    <button disabled={not challenge.is_frame_free} on.click={hand.sweep(:left)}>
+      <Icon name={icons.chevrons_left}/>"Sweep left"
+    </button>
     <div class="handle">
       <input
         type="range"
         aria-label="Pull the frame"
         aria-valuetext={@reading}
+        disabled={not challenge.is_frame_free}
         min={-max_push}
         max={max_push}
         value={hand.frame_push}
@@ -35,6 +41,8 @@ pub view FrameControls() {
         <span class="on-right">"{bench.machine.count_on(:right)} right"</span>
       </div>
     </div>
-    <button on.click={hand.sweep(:right)}>"Sweep right"<Icon name={icons.chevrons_right}/></button>
+    <button disabled={not challenge.is_frame_free} on.click={hand.sweep(:right)}>
+      "Sweep right"<Icon name={icons.chevrons_right}/>
+    </button>
   </div>
 }

@@ -4,6 +4,7 @@ import ../rules/design { least_stiffness, load, max_load }
 import ../rules/forces { Forces, is_strained }
 import ../rules/parts { Gate, GateNumber, Lean, Spring, max_lean, max_stiffness, max_strength }
 import ../state/bench
+import ../state/challenge
 import ../state/workshop
 import ./legend { Legend }
 
@@ -26,7 +27,11 @@ pub view Inspector() {
 view Heading(title: Str) {
   <header>
     <h2>{title}</h2>
-    <button class="ghost small" on.click={workshop.remove_selection()}>
+    <button
+      class="ghost small"
+      disabled={challenge.is_fixed}
+      on.click={workshop.remove_selection()}
+    >
       <Icon name={icons.trash_2}/>"Remove"
     </button>
   </header>
@@ -45,6 +50,7 @@ view GateDetails(number: GateNumber, gate: Gate) {
     <span>"Stiffness"</span>
     <input
       type="range"
+      disabled={challenge.is_fixed}
       aria-label="Stiffness"
       min="1"
       max={max_stiffness}
@@ -58,6 +64,7 @@ view GateDetails(number: GateNumber, gate: Gate) {
     <span>"Prefers"</span>
     <input
       type="range"
+      disabled={challenge.is_fixed}
       aria-label="Prefers"
       aria-valuetext={preference(gate.lean)}
       min={-max_lean}
@@ -118,6 +125,7 @@ view SpringDetails(spring: Spring) {
     <span>"Strength"</span>
     <input
       type="range"
+      disabled={challenge.is_fixed}
       aria-label="Strength"
       min="1"
       max={max_strength}
@@ -130,6 +138,7 @@ view SpringDetails(spring: Spring) {
   <label>
     <input
       type="checkbox"
+      disabled={challenge.is_fixed}
       role="switch"
       checked={spring.is_crossed}
       on.change={

@@ -22,6 +22,7 @@ button {
   display: flex;
   align-items: center;
   justify-content: start;
+  position: relative;
   gap: 0.5rem;
   padding: 0.3rem 0.35rem;
   border-radius: 0.5rem;
@@ -36,6 +37,18 @@ button:hover { background: var(--card); color: var(--foreground) }
 button[aria-current=true] { background: var(--secondary); color: var(--foreground); --dot: var(--right) }
 
 svg { flex: none; width: 2.75rem; height: 1.8rem; border-radius: 0.25rem; background: var(--felt) }
+.tick {
+  position: absolute;
+  inset: 0.1rem auto auto 2.4rem;
+  width: 1rem;
+  border-radius: 50%;
+  font-size: 0.7rem;
+  line-height: 1rem;
+  text-align: center;
+  background: var(--placed);
+  color: var(--felt);
+}
+
 .lines { stroke: #66799a; stroke-width: 14 }
 .dots { stroke: var(--dot); stroke-width: 46; stroke-linecap: round }
 

@@ -1,16 +1,18 @@
 // The list of boards to choose from.
 import ../rules/design { Design }
 import ../rules/parts { board_height, board_width }
-import ../scenes/scene { Scene }
+import ../scenes/scene { Group, Scene }
 import ../state/library
 import ../state/session
 import ../state/workshop
 
 pub view Shelf() {
   <nav class="shelf" aria-label="Boards">
-    <h2>"Toys"</h2>
-    for choice in Scene.all if choice != :shared or library.shared is not none {
-      <Choice choice={choice}/>
+    for group in Group.all {
+      <h2>{group.title}</h2>
+      for choice in Scene.all if choice.group() == group {
+        if choice != :shared or library.shared is not none { <Choice choice={choice}/> }
+      }
     }
   </nav>
 }
@@ -19,6 +21,7 @@ view Choice(choice: Scene) {
   <button class="plain" aria-current={choice == workshop.scene} on.click={session.choose(choice)}>
     <Thumbnail design={library.design_of(choice)}/>
     <span>{choice.title}</span>
+    if library.has_solved(choice) { <span class="tick" role="img" aria-label="solved">"✓"</span> }
   </button>
 }
 

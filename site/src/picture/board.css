@@ -21,6 +21,11 @@
 .gate.first-end .reach { stroke: var(--strain); stroke-width: 2; stroke-dasharray: 5 4 }
 .gate:focus-visible .reach { stroke: var(--strain); stroke-width: 2 }
 
+.bolted { cursor: default }
+.gate.covered { cursor: not-allowed }
+.goal { fill: none; stroke: var(--placed); stroke-width: 2; stroke-dasharray: 3.5 3 }
+.goal.placed { stroke-dasharray: none }
+
 .tool-draw .felt, .tool-draw .gate, .tool-draw .spring { cursor: crosshair }
 .tool-move .gate { cursor: move }
 .loose-spring { fill: none; stroke: var(--strain); stroke-width: 1.7; pointer-events: none }

@@ -2,13 +2,14 @@
 import ../rules/forces
 import ../rules/parts { Gate, GateNumber, Spring, board_height, board_width }
 import ../state/bench
+import ../state/challenge
 import ../state/gesture
 import ../state/hand
 import ../state/motion
 import ../state/tools
 import ../state/workshop
 import ./keys
-import ./pieces { GatePicture, SpringPicture }
+import ./pieces { GatePicture, Glass, SpringPicture }
 import ./shapes { Point }
 import ./targets { reach_x, reach_y }
 
@@ -27,6 +28,7 @@ fn point_of(event: PointerEvent) -> Point {
 pub view Board() {
   <svg
     class="board tool-{tools.tool.name}"
+    class.bolted={not challenge.is_frame_free}
     viewBox="{-inset_x} {-inset_y} {picture_width} {picture_height}"
     role="group"
     aria-label="The board"
@@ -98,15 +100,20 @@ view LooseSpring() {
 
 view BoardGate(number: GateNumber, gate: Gate) {
   live side = bench.machine.side(number)
+  live is_covered = not challenge.can_reach(number)
+  live goal = challenge.puzzle?.goal.get(number)
+  live remarks = (if @is_covered { ", under glass" } else { "" })
+    + (if @goal is some(wanted) { ", wanted on the {wanted.name}" } else { "" })
 
   <g
     id="gate-{number}"
     class="gate"
+    class.covered={@is_covered}
     class.first-end={tools.first_end == number}
     class.selected={workshop.selection == :gate(number)}
     transform="translate({gate.place.x} {gate.place.y})"
     role="button"
-    aria-label="Gate {number}, on the {@side.name}"
+    aria-label="Gate {number}, on the {@side.name}{@remarks}"
     tabindex={if number == keys.tab_stop { 0 } else { -1 }}
     on.focus={workshop.select(:gate(number))}
     on.keydown={keys.press(number, event)}
@@ -128,6 +135,15 @@ view BoardGate(number: GateNumber, gate: Gate) {
       bend={motion.bend_of(number)}
       glow={motion.glow_of(number)}
     />
+    if @is_covered { <Glass/> }
+    if @goal is some(wanted) {
+      <circle
+        class="goal"
+        class.placed={wanted == @side}
+        cx={F64(wanted.sign) * shapes.bulge}
+        r="12.5"
+      />
+    }
   </g>
 }
 

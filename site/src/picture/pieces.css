@@ -39,3 +39,6 @@ text {
   stroke-width: 4;
   paint-order: stroke;
 }
+
+.glass { fill: #bfe6ff12; stroke: #bfe6ff55 }
+.glint { stroke: #ffffff66; stroke-width: 1.5; stroke-linecap: round }

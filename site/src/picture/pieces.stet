@@ -51,3 +51,8 @@ pub view SpringPicture(spring: Spring, from: Point, to: Point, turns: Int, is_st
     }
   </g>
 }
+
+pub view Glass() {
+  <rect class="glass" x="-35" y="-48" width="70" height="93" rx="10"/>
+  <path class="glint" d="M -29 -26 L -16 -42 M -29 -35 L -23 -42"/>
+}

@@ -1,5 +1,6 @@
 // The boards that someone can choose from, and what the page says about each.
 import ../rules/design { Design }
+import ./puzzles { Puzzle }
 import ./toys
 
 pub table Scene | title: Str {
@@ -12,6 +13,10 @@ pub table Scene | title: Str {
   race          | "Who came first?"
   counter       | "Counting pokes"
   staircase     | "Frame memory"
+  light_touch   | "A light touch"
+  brackets      | "Brackets"
+  lock          | "Combination lock"
+  tangle        | "The tangle"
   own           | "Your own"
   shared        | "From a link"
 }
@@ -26,6 +31,10 @@ pub table blurb(scene: Scene) -> Str {
   :race        => "Poke gate 1 and then gate 10. Sweep left, and poke them the other way round. The crossed spring helps only the first to arrive, so the board remembers which it was."
   :counter     => "Poke gate 1 again and again. Its springs take turns to help, so each poke lets the wave through one more gate."
   :staircase   => "There are no springs here. Drag the frame to and fro, a little less far each time, and every turn leaves a step in the pattern."
+  :light_touch => "Get the wave to gate 8, and leave the two loose gates on the left. You can reach gate 1 and the frame."
+  :brackets    => "Make three pairs of brackets, using only the frame. A hard pull undoes every softer one that came before it."
+  :lock        => "Snap all four keys and the bolt to the right. Poke each key once, in the only order that opens it."
+  :tangle      => "Get all five gates under glass onto the right at once. Ten taps will do it."
   :own         => "Draw rows, forks and rings, and then push them. Select a gate to set how stiff it is, and which side it prefers."
   :shared      => "Someone built this board and sent it to you. Poke a gate, and see what it does."
 }
@@ -41,6 +50,27 @@ pub fn Scene.original(self) -> Design {
     :race => toys.race()
     :counter => toys.counter()
     :staircase => toys.staircase()
+    :light_touch | :brackets | :lock | :tangle => @puzzle()?.design else Design()
     :own | :shared => Design()
   }
+}
+
+pub fn Scene.puzzle(self) -> Puzzle? {
+  match self {
+    :light_touch => puzzles.light_touch()
+    :brackets => puzzles.brackets()
+    :lock => puzzles.lock()
+    :tangle => puzzles.tangle()
+    else => none
+  }
+}
+
+pub table Group | title: Str {
+  toys          | "Toys"
+  puzzles       | "Puzzles"
+  workshop      | "Workshop"
+}
+
+pub fn Scene.group(self) -> Group {
+  if self is :own | :shared { :workshop } else if @puzzle() is none { :toys } else { :puzzles }
 }

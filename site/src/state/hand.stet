@@ -2,20 +2,28 @@
 import ../rules/forces { Push, max_push }
 import ../rules/parts { GateNumber, Side }
 import ./bench
+import ./challenge
 
 type Move = poke(GateNumber) | sweep(Side) | ease_off
 
 pub live frame_push: Push = if bench.machine.hand is :on_frame(push) { push } else { 0 }
 
-pub fn poke(number: GateNumber) { perform(:poke(number)) }
-pub fn sweep(side: Side) { perform(:sweep(side)) }
+pub fn poke(number: GateNumber) {
+  if challenge.can_reach(number) { perform(:poke(number)) }
+}
+
+pub fn sweep(side: Side) {
+  if challenge.is_frame_free { perform(:sweep(side)) }
+}
 
 pub fn press_gate(number: GateNumber, push: Push) {
+  if not challenge.can_reach(number) { return }
   perform.stop()
   bench.press(number, push)
 }
 
 pub fn pull_frame(push: Push) {
+  if not challenge.is_frame_free { return }
   perform.stop()
   bench.put_hand(:on_frame(push))
 }

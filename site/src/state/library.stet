@@ -1,13 +1,17 @@
 // The boards as this person has left them, and the one that a link has brought.
 import browser
+import json { Json }
 import router
 import storage
 import ../rules/design { Design }
 import ../scenes/code
 import ../scenes/scene { Scene }
 
-// Only boards that differ from their originals are kept.
-live edited = storage.slot("boards", Map<Text, Text>())
+// Only boards that differ from their originals are kept, each as its code.
+data Saved { boards: Map<Text, Text> = Map(), solved: List<Text> = [] }
+Saved is Json
+
+live saved = storage.slot("saved", Saved {})
 live last_opened = storage.slot("last-opened", "")
 
 var link = router.query("board")
@@ -28,16 +32,22 @@ pub fn original(scene: Scene) -> Design {
 }
 
 pub fn design_of(scene: Scene) -> Design {
-  code.read(@edited.value.get(key_of(scene)) else "") else original(scene)
+  code.read(@saved.value.boards.get(key_of(scene)) else "") else original(scene)
 }
 
 pub fn keep(scene: Scene, design: Design) {
   (name, text, is_original) = (key_of(scene), code.write(design), design == original(scene))
-  @edited.change(boards => if is_original {
-    _ = boards.swap_remove(name)
+  @saved.change(it => if is_original {
+    _ = it.boards.swap_remove(name)
   } else {
-    boards[name] = copy text
+    it.boards[name] = copy text
   })
+}
+
+pub fn has_solved(scene: Scene) -> Bool { @saved.value.solved.has(scene.name) }
+
+pub fn mark_solved(scene: Scene) {
+  @saved.change(it => if not it.solved.has(scene.name) { it.solved.push(scene.name) })
 }
 
 // Each link has its own edits, so opening a second one loses nothing.

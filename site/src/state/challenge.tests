@@ -1,0 +1,70 @@
+import test_tabs { BrowserTab, css, wait }
+import ../helpers { drag_from, gate, on_right, open_board, slide }
+
+with test_tabs
+
+fn progress(tab: BrowserTab) -> Text { tab.texts(css(".puzzle-bar p")).join("") }
+
+fn poke(tab: BrowserTab, numbers: [Int]) {
+  for number in numbers {
+    tab.press_in(gate(number), "enter")
+    wait(600ms)
+  }
+}
+
+fn pull(tab: BrowserTab, push: Int) {
+  slide(tab, "Pull the frame", push)
+  tab.press_in("Pull the frame", "enter")
+  wait(600ms)
+}
+
+test "a puzzle's glass, bolts and design can't be got round" {
+  tab = open_board("Combination lock")
+  tab.click(gate(8))
+  poke(tab, [5])
+  for (x, y) in [(430.0, 445.0), (400.0, -8.0)] {
+    drag_from(tab, x, y, 200.0)
+    wait(200ms)
+    tab.pointer_up()
+  }
+
+  expect on_right(tab) == ""
+    and tab.is_disabled("Sweep right")
+    and tab.is_disabled("Pull the frame")
+  expect tab.name_of(gate(8)) == "Gate 8, on the left, under glass, wanted on the right"
+  expect tab.is_disabled("Stiffness") and tab.is_disabled("Remove") and not tab.is_visible("Draw")
+}
+
+test "the lock opens for the right order only, and stays ticked after a reload" {
+  set_time_limit(120s)
+  tab = open_board("Combination lock")
+  poke(tab, [1, 2, 3, 4])
+  expect progress(tab) == "Leave a bead in each green ring. 4 of 5 in place."
+  expect tab.count(css(".goal.placed")) == 4 and tab.count(css(".tick")) == 0
+  tab.click("Start over")
+  poke(tab, [3, 1, 2, 4])
+  expect progress(tab) == "Solved in 8 snaps!"
+  tab.click("Next puzzle")
+  tab.reload()
+  expect tab.texts(css(".caption h2")) == ["A light touch"]
+  expect tab.texts(css("button:has(.tick) span:not(.tick)")) == ["Combination lock"]
+}
+
+test "a pattern isn't a solution until the frame is let go" {
+  set_time_limit(120s)
+  tab = open_board("A light touch")
+  poke(tab, [1])
+  pull(tab, 3)
+  slide(tab, "Pull the frame", -3)
+  wait(500ms)
+  expect progress(tab) == "Leave a bead in each green ring. 3 of 3 in place."
+  tab.press_in("Pull the frame", "enter")
+  expect progress(tab) == "Solved in 10 snaps!"
+}
+
+test "ten taps solve the tangle" {
+  set_time_limit(120s)
+  tab = open_board("The tangle")
+  poke(tab, [1, 3, 2, 1, 1, 2, 3, 2, 3, 3])
+  expect progress(tab).starts_with("Solved")
+}
