@@ -36,16 +36,6 @@
   background: none;
 }
 
-.masthead {
-  grid-area: masthead;
-  display: flex;
-  flex-wrap: wrap;
-  align-items: center;
-  gap: 0.25rem;
-}
-
-.masthead h1 { margin: 0 auto 0 0; font-size: 1.5rem }
-
 .stage {
   grid-area: stage;
   display: flex;

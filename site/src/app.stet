@@ -1,20 +1,28 @@
-import icons { Icon }
 import widgets/toasts
 import widgets/tooltips
 import ./panels/caption { Caption }
 import ./panels/frame_controls { FrameControls }
 import ./panels/history_panel { HistoryPanel }
 import ./panels/inspector { Inspector }
+import ./panels/masthead { Masthead }
 import ./panels/puzzle_bar { PuzzleBar }
 import ./panels/shelf { Shelf }
 import ./panels/toolbar { Toolbar }
 import ./picture/board { Board }
-import ./state/bench
 import ./state/challenge
-import ./state/session
+import ./state/commands
+import ./state/sound
 
 view Page() {
-  <div class="page dark">
+  <div
+    class="page dark"
+    on.pointerdown={sound.wake()}
+    on.pointerup={sound.wake()}
+    on.keydown={
+      commands.press(event)
+      sound.wake()
+    }
+  >
     <Masthead/>
     <Shelf/>
     <main class="stage">
@@ -27,17 +35,4 @@ view Page() {
     <toasts.ToastList/>
     <tooltips.Tooltips/>
   </div>
-}
-
-view Masthead() {
-  <header class="masthead">
-    <h1>"A Row of Snapping Gates"</h1>
-    <button class="ghost" on.click={session.start_over()}>
-      <Icon name={icons.rotate_ccw}/>"Start over"
-    </button>
-    <button class="ghost" aria-pressed={bench.is_slow} on.click={bench.set_slow(not bench.is_slow)}>
-      <Icon name={icons.snail}/>"Slow motion"
-    </button>
-    <button class="ghost" on.click={session.share()}><Icon name={icons.share_2}/>"Share"</button>
-  </header>
 }

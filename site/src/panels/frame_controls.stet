@@ -5,6 +5,7 @@ import ../rules/parts { Side }
 import ../state/bench
 import ../state/challenge
 import ../state/hand
+import ../state/session
 
 pub view FrameControls() {
   live toward: Side = if hand.frame_push < 0 { :left } else { :right }
@@ -17,7 +18,7 @@ pub view FrameControls() {
   }
 
   <div class="frame-controls">
-    <button disabled={not challenge.is_frame_free} on.click={hand.sweep(:left)}>
+    <button disabled={not challenge.is_frame_free} on.click={session.sweep(:left)}>
       <Icon name={icons.chevrons_left}/>"Sweep left"
     </button>
     <div class="handle">
@@ -41,7 +42,7 @@ pub view FrameControls() {
         <span class="on-right">"{bench.machine.count_on(:right)} right"</span>
       </div>
     </div>
-    <button disabled={not challenge.is_frame_free} on.click={hand.sweep(:right)}>
+    <button disabled={not challenge.is_frame_free} on.click={session.sweep(:right)}>
       "Sweep right"<Icon name={icons.chevrons_right}/>
     </button>
   </div>

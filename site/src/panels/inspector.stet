@@ -5,6 +5,7 @@ import ../rules/forces { Forces, is_strained }
 import ../rules/parts { Gate, GateNumber, Lean, Spring, max_lean, max_stiffness, max_strength }
 import ../state/bench
 import ../state/challenge
+import ../state/session
 import ../state/workshop
 import ./legend { Legend }
 
@@ -27,11 +28,7 @@ pub view Inspector() {
 view Heading(title: Str) {
   <header>
     <h2>{title}</h2>
-    <button
-      class="ghost small"
-      disabled={challenge.is_fixed}
-      on.click={workshop.remove_selection()}
-    >
+    <button class="ghost small" disabled={challenge.is_fixed} on.click={session.remove_selection()}>
       <Icon name={icons.trash_2}/>"Remove"
     </button>
   </header>

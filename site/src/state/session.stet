@@ -1,5 +1,6 @@
 // The commands that affect the whole page. Each first ends any gesture that it would cut across.
 import widgets/toasts
+import ../rules/parts { Side }
 import ../scenes/scene { Scene }
 import ./bench
 import ./gesture
@@ -45,6 +46,24 @@ pub fn start_over() {
   hand.stop()
   bench.start_over()
   motion.stop()
+}
+
+pub fn drop_everything() {
+  gesture.cancel()
+  hand.stop()
+  tools.set_first_end(none)
+  workshop.select(none)
+}
+
+pub fn sweep(side: Side) {
+  gesture.cancel()
+  hand.sweep(side)
+}
+
+pub fn remove_selection() {
+  gesture.cancel()
+  tools.set_first_end(none)
+  workshop.remove_selection()
 }
 
 pub fn pick_tool(tool: Tool) {

@@ -1,0 +1,61 @@
+// The keyboard's shortcuts.
+import widgets/shortcuts { Command }
+import ../rules/parts { Side }
+import ./bench
+import ./challenge
+import ./session
+import ./sound
+import ./tools { Tool }
+
+pub type Shortcut =
+  | sweep(Side)
+  | start_over
+  | slow_motion
+  | mute
+  | cancel
+  | pick(Tool)
+  | remove
+  | undo
+  | redo
+
+const for_playing: List<Command<Shortcut>> = [
+  Command { id: :sweep(:left), label: "Sweep left", keys: "a" },
+  Command { id: :sweep(:right), label: "Sweep right", keys: "d" },
+  Command { id: :start_over, label: "Start over", keys: "r" },
+  Command { id: :slow_motion, label: "Slow motion", keys: "s" },
+  Command { id: :mute, label: "Sound", keys: "m" },
+  Command { id: :cancel, label: "Let go, and select nothing", keys: "escape" },
+]
+
+const for_building: List<Command<Shortcut>> = [
+  Command { id: :pick(:push), label: "Push", keys: "1" },
+  Command { id: :pick(:draw), label: "Draw", keys: "2" },
+  Command { id: :pick(:join), label: "Join", keys: "3" },
+  Command { id: :pick(:move), label: "Move", keys: "4" },
+  Command { id: :remove, label: "Remove what's selected", keys: "backspace" },
+  Command { id: :remove, label: "Remove what's selected", keys: "delete" },
+  Command { id: :undo, label: "Undo an edit", keys: "mod+z" },
+  Command { id: :redo, label: "Redo an edit", keys: "mod+shift+z" },
+]
+
+pub live available = if challenge.is_fixed { for_playing } else { for_playing + for_building }
+
+var listener = shortcuts.Listener()
+
+pub fn press(event: KeyEvent) {
+  if @listener.press(event, @available) is some(shortcut) { run(shortcut) }
+}
+
+fn run(shortcut: Shortcut) {
+  match shortcut {
+    :sweep(side) => session.sweep(side)
+    :start_over => session.start_over()
+    :slow_motion => bench.set_slow(not bench.is_slow)
+    :mute => sound.toggle()
+    :cancel => session.drop_everything()
+    :pick(tool) => session.pick_tool(tool)
+    :remove => session.remove_selection()
+    :undo => session.undo()
+    :redo => session.redo()
+  }
+}
