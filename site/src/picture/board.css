@@ -40,3 +40,18 @@
   text-anchor: middle;
   dominant-baseline: central;
 }
+
+.beckon { fill: none; stroke: #fff; stroke-width: 2; animation: beckon 1.4s ease-out 6 }
+
+@keyframes beckon {
+  to { r: 30px; stroke-opacity: 0 }
+}
+
+@media (prefers-reduced-motion: reduce) {
+  .beckon { animation: none }
+  .sliding { transition: none }
+}
+
+@media (width < 36rem) {
+  .goal, .beckon { r: 16px }
+}

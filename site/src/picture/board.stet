@@ -19,10 +19,17 @@ const inset_y = 20
 const picture_width = board_width + 2 * inset_x
 const picture_height = board_height + 2 * inset_y
 
+live invites_first_poke = workshop.scene == :fifty and bench.machine.history.snaps.is_empty()
+
 // The event gives pixels on the screen, and the picture may be drawn at any size.
 fn point_of(event: PointerEvent) -> Point {
   scale = picture_width / event.width
   Point { x: event.x * scale - inset_x, y: event.y * scale - inset_y }
+}
+
+// A tap may wander by a few pixels of the screen, however small the board is drawn.
+fn slop_of(event: PointerEvent) -> F64 {
+  (if event.touch { 9.0 } else { 5.0 }) * picture_width / event.width
 }
 
 pub view Board() {
@@ -32,7 +39,9 @@ pub view Board() {
     viewBox="{-inset_x} {-inset_y} {picture_width} {picture_height}"
     role="group"
     aria-label="The board"
-    on.pointerdown={if event.button == 0 { gesture.begin(event.id, point_of(event)) }}
+    on.pointerdown={
+      if event.button == 0 { gesture.begin(event.id, point_of(event), slop_of(event)) }
+    }
     on.pointermove={gesture.move(event.id, point_of(event))}
     on.pointerup={gesture.finish(event.id)}
     on.pointercancel={gesture.interrupt(event.id)}
@@ -136,6 +145,7 @@ view BoardGate(number: GateNumber, gate: Gate) {
       glow={motion.glow_of(number)}
     />
     if @is_covered { <Glass/> }
+    if number == 1 and @invites_first_poke { <circle class="beckon" cx={-shapes.bulge} r="13"/> }
     if @goal is some(wanted) {
       <circle
         class="goal"

@@ -42,3 +42,11 @@ text {
 
 .glass { fill: #bfe6ff12; stroke: #bfe6ff55 }
 .glint { stroke: #ffffff66; stroke-width: 1.5; stroke-linecap: round }
+
+/* A phone draws the board at under half its size, so the numbers on it are enlarged. */
+@media (width < 36rem) {
+  .bead circle { r: 12px }
+  .bead text { font-size: 17px }
+  .gate-number { font-size: 17px; translate: 0 -2px }
+  .pull { font-size: 20px }
+}

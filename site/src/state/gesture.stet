@@ -9,23 +9,29 @@ import ./hand
 import ./tools
 import ./workshop
 
-// A press that moves less than this is a tap.
-const tap_slop = 5.0
-
 // How far the pointer goes for each unit of push.
 const gate_travel = 5.0
 const frame_travel = 9.0
 
 pub type Grip = frame | push(GateNumber) | draw(Stroke) | join(GateNumber) | move(GateNumber, Point)
-pub data Gesture { pointer: Int, grip: Grip, start: Point, tip: Point, has_moved: Bool = false }
+
+// A press that never gets as far as `slop` from its start is a tap.
+pub data Gesture {
+  pointer: Int,
+  grip: Grip,
+  start: Point,
+  slop: F64,
+  tip: Point,
+  has_moved: Bool = false,
+}
 
 pub var current: Gesture? = none
 
 // A second finger is ignored until the first has lifted.
-pub fn begin(pointer: Int, point: Point) {
+pub fn begin(pointer: Int, point: Point, slop: F64) {
   if @current is some(gesture) and gesture.pointer != pointer { return }
   cancel()
-  @current = Gesture { pointer, grip: grab(point), start: point, tip: point }
+  @current = Gesture { pointer, grip: grab(point), start: point, slop, tip: point }
 }
 
 fn grab(point: Point) -> Grip {
@@ -48,7 +54,9 @@ fn grab(point: Point) -> Grip {
 pub fn move(pointer: Int, point: Point) {
   var gesture = copy @current else return
   offset = point - gesture.start
-  if gesture.pointer != pointer or (not gesture.has_moved and offset.length() < tap_slop) { return }
+  if gesture.pointer != pointer or (not gesture.has_moved and offset.length() < gesture.slop) {
+    return
+  }
 
   match edit gesture.grip {
     :frame => hand.pull_frame(push_for(offset.x / frame_travel))

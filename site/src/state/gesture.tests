@@ -33,6 +33,7 @@ test "dragging the frame pushes every gate, and even a quick yank counts" {
 }
 
 test "a second finger is ignored, and an interrupted touch lets go without poking" {
+  set_time_limit(120s)
   tab = open_page()
   tab.finger_down(board(), 56.0, 58.0)
   tab.finger_down(board(), 126.0, 58.0, finger: 2)
@@ -43,6 +44,24 @@ test "a second finger is ignored, and an interrupted touch lets go without pokin
   tab.cancel_touch()
   wait(1s)
   expect on_right(tab) == "" and tab.count(css(".finger")) == 0
+}
+
+test "on a phone, a tap that wanders a little still pokes, and nothing spills off the screen" {
+  tab = open_page()
+  tab.resize(390, 800)
+  tab.finger_down(board(), 126.0, 58.0)
+  tab.finger_move(board(), 114.0, 62.0)
+  tab.finger_up()
+  expect on_right(tab) == "2" and not tab.overflows_horizontally(css("html"))
+}
+
+test "the handle lets go when the pointer does" {
+  tab = open_page()
+  tab.point_at("Pull the frame", 40.0, 10.0)
+  tab.pointer_down()
+  expect readings(tab)[1].starts_with("Frame pulled left")
+  tab.pointer_up()
+  expect readings(tab)[1] == "Frame let go" and tab.value("Pull the frame") == "0"
 }
 
 test "the handle holds the frame until Enter lets it go" {

@@ -24,12 +24,17 @@ task follow_other_tabs {
   restart on @saved_design
 
   if @saved_design == workshop.committed { return }
-  gesture.cancel()
+  interrupt()
   workshop.load(workshop.scene)
 }
 
-pub fn open(scene: Scene) {
+fn interrupt() {
   gesture.cancel()
+  tools.set_first_end(none)
+}
+
+fn open(scene: Scene) {
+  interrupt()
   workshop.load(scene)
   tools.pick(if bench.machine.design.gates.is_empty() { :draw } else { :push })
   start_over()
@@ -42,47 +47,45 @@ pub fn choose(scene: Scene) {
 
 // Puts every gate back on the left, with an empty history.
 pub fn start_over() {
-  gesture.cancel()
+  interrupt()
   hand.stop()
   bench.start_over()
   motion.stop()
 }
 
 pub fn drop_everything() {
-  gesture.cancel()
+  interrupt()
   hand.stop()
-  tools.set_first_end(none)
   workshop.select(none)
 }
 
 pub fn sweep(side: Side) {
-  gesture.cancel()
+  interrupt()
   hand.sweep(side)
 }
 
 pub fn remove_selection() {
-  gesture.cancel()
-  tools.set_first_end(none)
+  interrupt()
   workshop.remove_selection()
 }
 
 pub fn pick_tool(tool: Tool) {
-  gesture.cancel()
+  interrupt()
   tools.pick(tool)
 }
 
 pub fn undo() {
-  gesture.cancel()
+  interrupt()
   workshop.undo_step()
 }
 
 pub fn redo() {
-  gesture.cancel()
+  interrupt()
   workshop.redo_step()
 }
 
 pub fn restore() {
-  gesture.cancel()
+  interrupt()
   workshop.restore_original()
   start_over()
 }

@@ -49,6 +49,16 @@ test "a spring that's dropped on nothing, or on its own gate, isn't made" {
   expect counts(tab) == (18, 16) and tab.count(css(".loose-spring, .first-end")) == 0
 }
 
+test "a half-made spring is dropped if its gate is taken away" {
+  tab = open_board("Your own")
+  for _ in 0..2 { tab.click("Add a gate") }
+  tab.click("Join")
+  tab.click(gate(2))
+  expect tab.is_visible("Now pick a gate to join to gate 2.")
+  tab.click("Undo")
+  expect tab.is_visible("Pick two gates to join with a spring.")
+}
+
 test "a seventh spring is refused, with the reason" {
   tab = open_board("Frame memory")
   tab.click("Join")
