@@ -1,4 +1,5 @@
 .inspector { flex: none; min-height: 15.5rem; font-size: 0.85rem }
+h2 { flex: 1 }
 p { margin: 0 }
 .note { color: var(--muted-foreground); font-size: 0.8rem; line-height: 1.3 }
 

@@ -31,6 +31,14 @@ view Heading(title: Str) {
     <button class="ghost small" disabled={challenge.is_fixed} on.click={session.remove_selection()}>
       <Icon name={icons.trash_2}/>"Remove"
     </button>
+    <button
+      class="ghost small icon"
+      aria-label="How it works"
+      data-tip="How it works"
+      on.click={workshop.select(none)}
+    >
+      <Icon name={icons.info}/>
+    </button>
   </header>
 }
 

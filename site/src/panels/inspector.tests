@@ -8,7 +8,7 @@ fn settings(tab: BrowserTab) -> List<Text> { tab.texts(css(".inspector output"))
 
 test "a stalled gate shows what it's short of, and softening it lets the wave through" {
   tab = open_board("Stiff gates")
-  expect tab.is_visible("How it works")
+  expect tab.texts(css(".inspector h2")) == ["How it works"]
   tab.press_in(gate(1), "enter")
   wait(500ms)
   tab.focus(gate(5))
@@ -21,6 +21,8 @@ test "a stalled gate shows what it's short of, and softening it lets the wave th
   wait(1s)
   expect order(tab) == "1→ 2→ 3→ 4→ 5→ 6→ 7→ 8→ 9→ 10→ 11→ 12→"
   expect balance(tab) == ["Springs 0 + hand 0 = 0. Snaps left above 9."]
+  tab.click("How it works")
+  expect tab.texts(css(".inspector h2")) == ["How it works"]
 }
 
 test "a gate that prefers the left is harder to push right" {

@@ -50,7 +50,13 @@ svg { flex: none; width: 2.75rem; height: 1.8rem; border-radius: 0.25rem; backgr
 }
 
 .lines { stroke: #66799a; stroke-width: 14 }
+.blank { stroke: var(--dot); stroke-width: 36 }
 .dots { stroke: var(--dot); stroke-width: 46; stroke-linecap: round }
+
+@media (height < 46rem) and (width >= 62rem) {
+  button { min-height: 0; padding-block: 0.15rem }
+  svg { height: 1.6rem }
+}
 
 @media (width < 62rem) {
   .shelf { flex-direction: row; align-items: center; padding-bottom: 0.4rem }

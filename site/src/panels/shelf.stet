@@ -34,6 +34,7 @@ view Thumbnail(design: Design) {
 
   <svg viewBox="0 0 {board_width} {board_height}" aria-hidden="true">
     <path class="lines" d={@lines.join(" ")}/>
+    if design.gates.is_empty() { <path class="blank" d="M 400 140 V 380 M 280 260 H 520"/> }
     <path class="dots" d={@dots}/>
   </svg>
 }

@@ -15,8 +15,8 @@
 
 .gate { cursor: pointer; outline: none }
 .reach { fill: transparent }
-.gate:hover .reach { fill: #ffffff0d }
-.gate.selected .reach { fill: #ffffff0d; stroke: #ffffff40 }
+.gate:hover .reach { fill: #ffffff08 }
+.gate.selected { --clamp: #e9eef6; --on-clamp: var(--felt) }
 .spring.selected :global(.coil) { stroke: #fff; filter: drop-shadow(0 0 4px #fff) }
 .gate.first-end .reach { stroke: var(--strain); stroke-width: 2; stroke-dasharray: 5 4 }
 .gate:focus-visible .reach { stroke: var(--strain); stroke-width: 2 }
@@ -28,18 +28,7 @@
 
 .tool-draw .felt, .tool-draw .gate, .tool-draw .spring { cursor: crosshair }
 .tool-move .gate { cursor: move }
-.loose-spring { fill: none; stroke: var(--strain); stroke-width: 1.7; pointer-events: none }
 .invitation { fill: #66799a; font-size: 24px; text-anchor: middle; pointer-events: none }
-
-.finger { pointer-events: none; fill: #fff }
-
-.finger text {
-  fill: var(--felt);
-  font-size: 12px;
-  font-weight: 700;
-  text-anchor: middle;
-  dominant-baseline: central;
-}
 
 .beckon { fill: none; stroke: #fff; stroke-width: 2; animation: beckon 1.4s ease-out 6 }
 

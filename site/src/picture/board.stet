@@ -9,6 +9,7 @@ import ../state/motion
 import ../state/tools
 import ../state/workshop
 import ./keys
+import ./overlays { Finger, LooseSpring }
 import ./pieces { GatePicture, Glass, SpringPicture }
 import ./shapes { Point }
 import ./targets { reach_x, reach_y }
@@ -18,6 +19,10 @@ const inset_x = 44
 const inset_y = 20
 const picture_width = board_width + 2 * inset_x
 const picture_height = board_height + 2 * inset_y
+
+// Slack springs only need their numbers where they aren't all alike.
+live has_mixed_springs =
+  Set.of(bench.machine.design.springs.map(spring => spring.strength)).size > 1
 
 live invites_first_poke = workshop.scene == :fifty and bench.machine.history.snaps.is_empty()
 
@@ -76,37 +81,6 @@ view Frame() {
   }
 }
 
-// An arrow behind the bead, which grows with the finger's push.
-view Finger() {
-  :on_gate(number, push) = bench.machine.hand else return
-  place = bench.machine.design.gates.get(number)?.place else return
-
-  if push == 0 { return }
-
-  bead = shapes.bead(place, motion.bend_of(number))
-  (way, tail) = (if push > 0 { 1 } else { -1 }, 34 + push.abs())
-
-  <g class="finger" transform="translate({bead.x} {bead.y})">
-    <path transform="scale({way} 1)" d="M -10 0 L -21 -12 V -8 H {-tail} V 8 H -21 V 12 Z"/>
-    <text x={-way * (tail + 19) / 2}>"{push.abs()}"</text>
-  </g>
-}
-
-// The spring that the Join tool is dragging from a gate to the pointer.
-view LooseSpring() {
-  drag = gesture.current else return
-  :join(number) = drag.grip else return
-
-  if not drag.has_moved { return }
-
-  place = bench.machine.design.gates.get(number)?.place else return
-
-  <path
-    class="loose-spring"
-    d={shapes.coil(shapes.bead(place, motion.bend_of(number)), drag.tip, 14)}
-  />
-}
-
 view BoardGate(number: GateNumber, gate: Gate) {
   live side = bench.machine.side(number)
   live is_covered = not challenge.can_reach(number)
@@ -150,7 +124,7 @@ view BoardGate(number: GateNumber, gate: Gate) {
       <circle
         class="goal"
         class.placed={wanted == @side}
-        cx={F64(wanted.sign) * shapes.bulge}
+        cx={(if wanted == @side { motion.bend_of(number) } else { F64(wanted.sign) }) * shapes.bulge}
         r="12.5"
       />
     }
@@ -171,6 +145,7 @@ view BoardSpring(spring: Spring) {
       to={shapes.bead(high, motion.bend_of(spring.ends.high))}
       turns={shapes.turns_between(low, high)}
       is_strained={forces.is_strained(spring, bench.machine.history.sides)}
+      is_labeled={@has_mixed_springs}
     />
   </g>
 }

@@ -19,9 +19,9 @@ text {
 }
 
 .glow { fill: var(--side); stroke: var(--side); stroke-width: 1.5 }
-.clamp { fill: #34435a }
-.gate-number { fill: #cfd9e8; font-size: 11.5px; font-weight: 600 }
-.lean { fill: #cfd9e8; font-size: 12px }
+.clamp { fill: var(--clamp, #34435a) }
+.gate-number { fill: var(--on-clamp, #cfd9e8); font-size: 11.5px; font-weight: 600 }
+.lean { fill: var(--on-clamp, #cfd9e8); font-size: 12px }
 .bead circle { fill: var(--side); stroke: var(--felt); stroke-width: 1.5 }
 .bead text { fill: var(--felt); font-size: 11px }
 

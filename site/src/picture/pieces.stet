@@ -30,9 +30,17 @@ pub view GatePicture(number: GateNumber, gate: Gate, side: Side, bend: F64, glow
   </g>
 }
 
-// A strained spring lights up, and shows how hard it's pushing.
-pub view SpringPicture(spring: Spring, from: Point, to: Point, turns: Int, is_strained: Bool) {
+// A strained spring lights up, and always shows its strength.
+pub view SpringPicture(
+  spring: Spring,
+  from: Point,
+  to: Point,
+  turns: Int,
+  is_strained: Bool,
+  is_labeled: Bool = false,
+) {
   live middle = "translate({(from.x + to.x) / 2.0} {(from.y + to.y) / 2.0})"
+  live label = shapes.beside(from, to, 17.0)
 
   <g class="spring-picture" class.crossed={spring.is_crossed} class.strained={is_strained}>
     <path
@@ -46,8 +54,8 @@ pub view SpringPicture(spring: Spring, from: Point, to: Point, turns: Int, is_st
         <path d="M -3.5 -3.5 L 3.5 3.5 M -3.5 3.5 L 3.5 -3.5"/>
       </g>
     }
-    if is_strained {
-      <text class="pull" transform={@middle} y="-17">"{spring.strength}"</text>
+    if is_strained or is_labeled {
+      <text class="pull" x={@label.x} y={@label.y}>"{spring.strength}"</text>
     }
   </g>
 }

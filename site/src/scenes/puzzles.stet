@@ -59,14 +59,14 @@ pub fn brackets() -> Puzzle {
 // Each tumbler snaps while one key is on the right and the next is still on the left.
 pub fn lock() -> Puzzle {
   keys = List<Gate>.filled_by(4, i => gate(130 + 180 * i, 75, stiffness: 8, lean: 0))
-  tumblers = List<Gate>.filled_by(3, i => gate(200 + 200 * i, 290, stiffness: 7, lean: 0))
+  tumblers = List<Gate>.filled_by(3, i => gate(170 + 270 * i, 290, stiffness: 7, lean: 0))
   var springs = List<Spring>()
   for (first, tumbler, next) in [(1, 5, 2), (3, 6, 1), (2, 7, 4)] {
     springs += chain([first, tumbler]) + chain([tumbler, next], is_crossed: true)
     springs += chain([tumbler, 8], strength: 2)
   }
 
-  design = build(keys + tumblers + [gate(430, 445, stiffness: 5)], springs)
+  design = build(keys + tumblers + [gate(380, 450, stiffness: 5)], springs)
   Puzzle { design, keys: [1, 2, 3, 4], is_frame_free: false, goal: wanted([1, 2, 3, 4, 8]) }
 }
 

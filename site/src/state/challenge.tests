@@ -22,7 +22,7 @@ test "a puzzle's glass, bolts and design can't be got round" {
   tab = open_board("Combination lock")
   tab.click(gate(8))
   poke(tab, [5])
-  for (x, y) in [(430.0, 445.0), (400.0, -8.0)] {
+  for (x, y) in [(380.0, 450.0), (400.0, -8.0)] {
     drag_from(tab, x, y, 200.0)
     wait(200ms)
     tab.pointer_up()

@@ -35,3 +35,12 @@ test "Start over stops a wave, and clears the board and its history together" {
   wait(500ms)
   expect on_right(tab) == "" and tab.is_visible("0 snaps")
 }
+
+test "slack springs show their strengths only on a board where those differ" {
+  tab = open_page()
+  expect tab.count(css(".spring .pull")) == 0
+  tab.click("One way only")
+  expect tab.count(css(".spring .pull")) == 16
+  expect tab.texts(css("#spring-4-5 .pull")) == ["6"]
+    and tab.texts(css("#spring-5-6 .pull")) == ["4"]
+}
