@@ -1,5 +1,5 @@
 import test_tabs { css, wait }
-import ./helpers { bead_offset, gate, on_right, open_page }
+import ./helpers { bead_offset, gate, on_right, open_board, open_page, readings }
 
 with test_tabs
 
@@ -36,4 +36,14 @@ test "two quick pokes both count" {
   tab.click(gate(1))
   tab.click(gate(50))
   expect on_right(tab) == "1 50"
+}
+
+test "after random use and a reload, the page still counts the gates that it draws" {
+  set_time_limit(120s)
+  tab = open_board("Who came first?")
+  tab.run_random_steps(40)
+  tab.reload()
+  (left, right) = (tab.count(css(".gate .side-left")), tab.count(css(".gate .side-right")))
+  expect left + right == tab.count(css(".gate"))
+  expect readings(tab)[0] == "{left} left" and readings(tab)[2] == "{right} right"
 }

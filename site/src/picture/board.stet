@@ -124,7 +124,9 @@ view BoardGate(number: GateNumber, gate: Gate) {
       <circle
         class="goal"
         class.placed={wanted == @side}
-        cx={(if wanted == @side { motion.bend_of(number) } else { F64(wanted.sign) }) * shapes.bulge}
+        cx={
+          (if wanted == @side { motion.bend_of(number) } else { F64(wanted.sign) }) * shapes.bulge
+        }
         r="12.5"
       />
     }

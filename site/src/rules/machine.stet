@@ -2,7 +2,8 @@
 import ./design { Design }
 import ./energy { energy, snap_lowers_energy }
 import ./forces { Forces, Hand, Push, max_push }
-import ./history { History, Snap, side_after }
+import ./history { History, Snap }
+import ./law
 import ./parts { GateNumber, Side }
 
 pub type Machine {
@@ -11,35 +12,9 @@ pub type Machine {
   pub readonly hand: Hand,
 }
   // Whatever is done to a machine, its history only grows at the end, and only by earned snaps.
-  claim every method { follows(old @history.snaps, @history.snaps, @design, @hand) }
-
-spec fn follows(before: [Snap], after: [Snap], design: Design, hand: Hand) -> Bool {
-  before.size <= after.size
-    and after[..before.size] == before
-    and every i in before.size..after.size { is_earned(after[i], after[..i], design, hand) }
-}
-
-// The brief's rule, worked out afresh from the earlier snaps: the springs and the hand together
-// exceeded this gate's own threshold, and the snap lists their true values.
-spec fn is_earned(snap: Snap, earlier: [Snap], design: Design, hand: Hand) -> Bool {
-  gate = design.gates.get(snap.gate) else return false
-  springs = design.springs.sum(spring => {
-    are_apart = side_after(earlier, spring.ends.low) != side_after(earlier, spring.ends.high)
-    is_attached = spring.ends.low == snap.gate or spring.ends.high == snap.gate
-    if is_attached and are_apart != spring.is_crossed { spring.strength } else { 0 }
-  })
-
-  rightward = match hand {
-    :off => 0
-    :on_gate(held, push) => if held == snap.gate { push } else { 0 }
-    :on_frame(push) => push
+  claim every method {
+    law.follows(old @history.snaps, @history.snaps, @design, @hand)
   }
-
-  snap.springs == springs
-    and snap.hand == (if snap.to == :right { rightward } else { -rightward })
-    and snap.threshold == gate.threshold_to(snap.to)
-    and snap.springs + snap.hand > snap.threshold
-}
 
 pub fn Machine.new(take design: Design) -> Machine {
   Machine { design, history: History(), hand: :off }
@@ -59,7 +34,11 @@ pub fn Machine.forces(self, number: GateNumber) -> Forces? {
 
 fn Machine.excess(self, number: GateNumber) -> Int { @forces(number)?.excess() else 0 }
 
-pub fn Machine.is_resting(self) -> Bool { @design.gates.all((number, _) => @excess(number) <= 0) }
+pub fn Machine.is_resting(self) -> Bool {
+  claim result == law.all_hold(@history.snaps, @design, @hand)
+
+  @design.gates.all((number, _) => @excess(number) <= 0)
+}
 
 pub fn Machine.put_hand(edit self, hand: Hand) { @hand = hand }
 
@@ -121,7 +100,7 @@ fn Machine.snap_if_overloaded(edit self, number: GateNumber) {
   proof snap_lowers_energy(number, @design, @hand, before, @history.sides)
 }
 
-// Runs beats until the machine is at rest.
+// Runs beats until the machine is at rest. The page runs the same beats, with a pause after each.
 pub fn Machine.settle(edit self) {
   claim terminates
   claim @is_resting()

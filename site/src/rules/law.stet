@@ -1,0 +1,49 @@
+// The brief's rule for a snap, worked out afresh from the list of earlier snaps. It never runs, and
+// it's kept apart from forces.stet on purpose, so that a slip in one can't hide in the other.
+import ./design { Design }
+import ./forces { Hand }
+import ./history { Snap, side_after }
+import ./parts { GateNumber, Side }
+
+// The history has only grown at its end, and only by snaps that were earned.
+pub spec fn follows(before: [Snap], after: [Snap], design: Design, hand: Hand) -> Bool {
+  before.size <= after.size
+    and after[..before.size] == before
+    and every i in before.size..after.size { is_earned(after[i], after[..i], design, hand) }
+}
+
+// The springs and the hand together exceeded the gate's own threshold, and the snap lists the true
+// value of each.
+spec fn is_earned(snap: Snap, earlier: [Snap], design: Design, hand: Hand) -> Bool {
+  gate = design.gates.get(snap.gate) else return false
+  snap.springs == from_springs(snap.gate, earlier, design)
+    and snap.hand == from_hand(snap.gate, snap.to, hand)
+    and snap.threshold == gate.threshold_to(snap.to)
+    and snap.springs + snap.hand > snap.threshold
+}
+
+// No gate is being pushed past its threshold.
+pub spec fn all_hold(snaps: [Snap], design: Design, hand: Hand) -> Bool {
+  every number, gate in design.gates {
+    to = side_after(snaps, number).other()
+    from_springs(number, snaps, design) + from_hand(number, to, hand) <= gate.threshold_to(to)
+  }
+}
+
+spec fn from_springs(gate: GateNumber, earlier: [Snap], design: Design) -> Int {
+  design.springs.sum(spring => {
+    are_apart = side_after(earlier, spring.ends.low) != side_after(earlier, spring.ends.high)
+    is_attached = spring.ends.low == gate or spring.ends.high == gate
+    if is_attached and are_apart != spring.is_crossed { spring.strength } else { 0 }
+  })
+}
+
+spec fn from_hand(gate: GateNumber, to: Side, hand: Hand) -> Int {
+  rightward = match hand {
+    :off => 0
+    :on_gate(held, push) => if held == gate { push } else { 0 }
+    :on_frame(push) => push
+  }
+
+  if to == :right { rightward } else { -rightward }
+}
