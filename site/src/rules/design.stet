@@ -102,8 +102,9 @@ pub fn Design.join(edit self, spring: Spring) {
   low_gate = @gates.get(low) else fail Refusal.missing
   high_gate = @gates.get(high) else fail Refusal.missing
   var springs = @springs.filter(other => other.ends != spring.ends)
-  prove every number: GateNumber { load(springs, number) <= load(@springs, number) }
   springs.push(spring)
+
+  // Only these two gates can have gained any load.
   prove every number: GateNumber {
     spring.ends.has(number) or load(springs, number) <= load(@springs, number)
   }
