@@ -71,3 +71,18 @@ test "removing a gate keeps its snaps, and Undo puts it back on its side with it
   tab.click("Redo")
   expect tab.count(gate(17)) == 0
 }
+
+test "dragging a slider across the middle is one step, and leaves the gate no stiffer" {
+  tab = open_board("One way only")
+  tab.focus(gate(2))
+  box = tab.bounding_box("Prefers")
+  tab.point_at("Prefers", 0.75 * box.width, 10.0)
+  tab.pointer_down()
+  tab.point_at("Prefers", 0.5 * box.width, 10.0)
+  expect settings(tab) == ["4", "neither"]
+  tab.point_at("Prefers", 0.0, 10.0)
+  tab.pointer_up()
+  expect settings(tab) == ["3", "left by 12"]
+  tab.click("Undo")
+  expect settings(tab) == ["3", "right by 6"] and tab.is_disabled("Undo")
+}

@@ -1,5 +1,5 @@
 import test_tabs { css, wait }
-import ../helpers { bead_offset, gate, on_right, open_page, order, readings }
+import ../helpers { bead_offset, gate, history, on_right, open_page, order, readings }
 
 with test_tabs
 
@@ -43,4 +43,13 @@ test "slack springs show their strengths only on a board where those differ" {
   expect tab.count(css(".spring .pull")) == 16
   expect tab.texts(css("#spring-4-5 .pull")) == ["6"]
     and tab.texts(css("#spring-5-6 .pull")) == ["4"]
+}
+
+test "a sweep resets a row in its own order, starting from the gate that's easiest to bring back" {
+  tab = open_page("/?board=1.100.100.3.9_2.200.100.3.2_3.300.100.3.5~1.2.4.0_2.3.4.0")
+  tab.press_in(gate(1), "enter")
+  wait(500ms)
+  tab.click("Sweep left")
+  wait(2s)
+  expect history(tab)[3..] == ["4 | 2 ← | 0 | 6 | 5", "5 | 3 ← | 4 | 6 | 8", "6 | 1 ← | 4 | 9 | 12"]
 }

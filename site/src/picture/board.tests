@@ -1,0 +1,32 @@
+import test_tabs { BrowserTab, css, wait }
+import ../helpers { gate, open_board, slide }
+
+with test_tabs
+
+fn path_of(tab: BrowserTab, selector: Str) -> Text { tab.attribute(css(selector), "d") else "" }
+
+test "a strip bulges to its side, and a spring runs from bead to bead" {
+  tab = open_board("One way only")
+  expect path_of(tab, "#gate-1 .strip") == "M 0 -29 C 0 -24 -17 -18 -17 0 C -17 18 0 24 0 29"
+  expect path_of(tab, "#spring-1-2 .coil").starts_with("M 63 170 ")
+  tab.press_in(gate(1), "enter")
+  wait(2s)
+  expect path_of(tab, "#gate-1 .strip") == "M 0 -29 C 0 -24 17 -18 17 0 C 17 18 0 24 0 29"
+  expect path_of(tab, "#spring-1-2 .coil").starts_with("M 97 170 ")
+  expect path_of(tab, "#spring-1-2 .coil").ends_with(" 177 170")
+}
+
+test "the frame slides with the pull, and the selected gate's bar fills toward its mark" {
+  tab = open_board("One way only")
+  tab.focus(gate(5))
+  slide(tab, "Pull the frame", 2)
+  expect (tab.attribute(css(".sliding"), "style") else "").contains("translate: 2px")
+  expect (tab.attribute(css(".filled"), "style") else "").contains("width: 30%")
+}
+
+test "a board's thumbnail shows the gates and springs that it has now" {
+  tab = open_board("Your own")
+  for _ in 0..2 { tab.click("Add a gate") }
+  expect path_of(tab, "[aria-current=true] .dots") == "M 76 76 h 0 M 148 76 h 0"
+  expect path_of(tab, "[aria-current=true] .lines") == "M 76 76 L 148 76"
+}
