@@ -16,7 +16,8 @@ import ./state/sound
 view Page() {
   <div
     class="page dark"
-    on.pointerdown={sound.wake()}
+    // A finger only unlocks sound as it lifts.
+    on.pointerdown={if not event.touch { sound.wake() }}
     on.pointerup={sound.wake()}
     on.keydown={
       commands.press(event)
