@@ -86,3 +86,16 @@ test "dragging a slider across the middle is one step, and leaves the gate no st
   tab.click("Undo")
   expect settings(tab) == ["3", "right by 6"] and tab.is_disabled("Undo")
 }
+
+test "a spring that's dragged to its strongest and back leaves its gates no stiffer" {
+  tab = open_board("One way only")
+  tab.focus(gate(3))
+  tab.click("Spring to 4")
+  box = tab.bounding_box("Strength")
+  tab.point_at("Strength", box.width - 2.0, 10.0)
+  tab.pointer_down()
+  expect settings(tab) == ["8"] and tab.texts(css("#gate-4 .bead")) == ["4"]
+  tab.point_at("Strength", 0.0, 10.0)
+  tab.pointer_up()
+  expect settings(tab) == ["1"] and tab.texts(css("#gate-4 .bead")) == ["3"]
+}
