@@ -22,7 +22,13 @@ It's a web page written in Stet, whose pages are experimental. It has only been 
 - **Keys** lists the keyboard's controls. **Share** copies a link to the board.
 
 Edits to each board and solved puzzles are kept in the browser. The gates' sides and the history
-aren't: a reload, a link, another board or **Start over** begins with every gate on the left.
+aren't. A board begins afresh, with every gate on the left and an empty history, when:
+
+- the page loads or reloads, as it does for a link;
+- a board is chosen, from the shelf or after a solved puzzle, even if it's the one that's open;
+- you press **Start over** or its key, **Restore the original** or **Clear the board**.
+
+Nothing else does that. An edit, Undo, Redo and another tab's edit all keep the sides and the history.
 
 ## The rules
 
@@ -49,6 +55,9 @@ These hold for every board and every sequence of pushes and edits. They're in si
   of the way to that side, however hard it's pushed. Drawing that shape is only tested.
 - **The history lists every snap once, in order.** Replaying it gives each gate's side, each entry
   takes its gate off the side where the earlier ones left it, and it only grows at its end.
+- **Only loading the page, and the controls listed above, can begin an empty history.** That's
+  claimed in site/src/app.stet, of every handler and task. It stops at state/bench.stet, the one file
+  that can assign the machine: that it never swaps in an old copy or the empty one is only tested.
 - **A gate snaps only when its springs and the hand together exceed its own threshold,** and its
   entry has the true value of all three.
 - A board is at rest exactly when no gate is pushed past its threshold, and a poke always snaps the

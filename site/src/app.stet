@@ -9,9 +9,26 @@ import ./panels/puzzle_bar { PuzzleBar }
 import ./panels/shelf { Shelf }
 import ./panels/toolbar { Toolbar }
 import ./picture/board { Board }
+import ./rules/history { History }
+import ./state/bench
 import ./state/challenge
 import ./state/commands
+import ./state/session
 import ./state/sound
+
+// A machine's history only grows, so losing it takes a new one. The page makes one as it loads, and
+// after that only for the controls that are meant to begin afresh.
+claim never uses History.new except [
+  bench.empty_machine,
+  session.greet,
+  shelf.Choice,
+  puzzle_bar.NextButton,
+  caption.RestoreButton,
+  masthead.StartOverButton,
+  commands.start_over,
+]
+
+claim before commands.start_over() { commands.shortcut_for returned some(:start_over) }
 
 view Page() {
   <div

@@ -8,12 +8,14 @@ pub view Caption() {
   <div class="caption">
     <header>
       <h2>{workshop.scene.title}</h2>
-      if workshop.committed != library.original(workshop.scene) {
-        <button class="link" on.click={session.restore()}>
-          if workshop.scene == :own { "Clear the board" } else { "Restore the original" }
-        </button>
-      }
+      if workshop.committed != library.original(workshop.scene) { <RestoreButton/> }
     </header>
     <p>{scene.blurb(workshop.scene)}</p>
   </div>
+}
+
+view RestoreButton() {
+  <button class="link" on.click={session.restore()}>
+    if workshop.scene == :own { "Clear the board" } else { "Restore the original" }
+  </button>
 }

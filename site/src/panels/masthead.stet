@@ -12,9 +12,7 @@ pub view Masthead() {
 
   <header class="masthead">
     <h1>"A Row of Snapping Gates"</h1>
-    <button class="ghost" on.click={session.start_over()}>
-      <Icon name={icons.rotate_ccw}/><span>"Start over"</span>
-    </button>
+    <StartOverButton/>
     <button class="ghost" aria-pressed={bench.is_slow} on.click={bench.set_slow(not bench.is_slow)}>
       <Icon name={icons.snail}/><span>"Slow motion"</span>
     </button>
@@ -33,6 +31,12 @@ pub view Masthead() {
     </button>
   </header>
   if @shows_keys { <KeysDialog on.close={@shows_keys = false}/> }
+}
+
+view StartOverButton() {
+  <button class="ghost" on.click={session.start_over()}>
+    <Icon name={icons.rotate_ccw}/><span>"Start over"</span>
+  </button>
 }
 
 view KeysDialog(on.close) {

@@ -7,8 +7,6 @@ import ../state/library
 import ../state/session
 
 pub view PuzzleBar(puzzle: Puzzle) {
-  live unsolved = Scene.all.first_where(it => it.group() == :puzzles and not library.has_solved(it))
-
   <div class="puzzle-bar" class.solved={challenge.is_solved}>
     <p role="status">
       if challenge.is_solved {
@@ -17,10 +15,14 @@ pub view PuzzleBar(puzzle: Puzzle) {
         "Leave a bead in each green ring. {puzzle.count_placed(bench.machine)} of {puzzle.goal.size} in place."
       }
     </p>
-    if challenge.is_solved {
-      <button class="primary small" on.click={session.choose(@unsolved else :own)}>
-        if @unsolved is none { "Build your own" } else { "Next puzzle" }
-      </button>
-    }
+    if challenge.is_solved { <NextButton/> }
   </div>
+}
+
+view NextButton() {
+  live unsolved = Scene.all.first_where(it => it.group() == :puzzles and not library.has_solved(it))
+
+  <button class="primary small" on.click={session.choose(@unsolved else :own)}>
+    if @unsolved is none { "Build your own" } else { "Next puzzle" }
+  </button>
 }

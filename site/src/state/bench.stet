@@ -4,7 +4,8 @@ import ../rules/forces { Hand, Push }
 import ../rules/machine { Machine }
 import ../rules/parts { GateNumber }
 
-pub var machine = Machine(Design())
+// Only `start_over` may replace this, and a claim in app.stet says who may call that.
+pub var machine = empty_machine()
 pub var is_slow = false
 
 pub live is_resting = @machine.is_resting()
@@ -18,6 +19,9 @@ task run_waves {
     @machine.beat()
   }
 }
+
+// What's on the bench until the first board is opened.
+fn empty_machine() -> Machine { Machine(Design()) }
 
 pub fn start_over() { @machine = Machine(@machine.design) }
 pub fn refit(design: Design) { @machine.refit(design) }

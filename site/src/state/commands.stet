@@ -43,13 +43,15 @@ pub live available = if challenge.is_fixed { for_playing } else { for_playing + 
 var listener = shortcuts.Listener()
 
 pub fn press(event: KeyEvent) {
-  if @listener.press(event, @available) is some(shortcut) { run(shortcut) }
+  if shortcut_for(event) is some(shortcut) { run(shortcut) }
 }
+
+fn shortcut_for(event: KeyEvent) -> Shortcut? { @listener.press(event, @available) }
 
 fn run(shortcut: Shortcut) {
   match shortcut {
     :sweep(side) => session.sweep(side)
-    :start_over => session.start_over()
+    :start_over => start_over()
     :slow_motion => bench.set_slow(not bench.is_slow)
     :mute => sound.toggle()
     :cancel => session.drop_everything()
@@ -59,3 +61,6 @@ fn run(shortcut: Shortcut) {
     :redo => session.redo()
   }
 }
+
+// This has its own name so that the claims in app.stet can allow this one key, and no other.
+fn start_over() { session.start_over() }

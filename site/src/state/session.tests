@@ -1,5 +1,7 @@
-import test_tabs { css, wait }
-import ../helpers { bead_offset, gate, history, on_right, open_page, order, readings }
+import test_tabs { BrowserTab, css, wait }
+import ../helpers {
+  bead_offset, gate, history, on_right, open_board, open_page, order, readings, slide,
+}
 
 with test_tabs
 
@@ -34,6 +36,69 @@ test "Start over stops a wave, and clears the board and its history together" {
   expect bead_offset(tab, 1) == -17.0
   wait(500ms)
   expect on_right(tab) == "" and tab.is_visible("0 snaps")
+}
+
+// A board that has been edited, and has had a wave that stalled.
+fn open_used_board() -> BrowserTab {
+  tab = open_board("Stiff gates")
+  tab.focus(gate(24))
+  slide(tab, "Stiffness", 9)
+  tab.press_in(gate(1), "enter")
+  wait(500ms)
+  expect has_kept_wave(tab)
+  tab
+}
+
+fn has_kept_wave(tab: BrowserTab) -> Bool {
+  on_right(tab) == "1 2 3 4" and order(tab) == "1→ 2→ 3→ 4→"
+}
+
+fn is_fresh(tab: BrowserTab) -> Bool { on_right(tab) == "" and tab.is_visible("0 snaps") }
+
+test "the other buttons and keys keep the sides and the history" {
+  set_time_limit(120s)
+  tab = open_used_board()
+  for label in [
+    "Undo", "Redo", "Draw", "Add a gate", "Remove", "Push", "Slow motion", "Mute", "Share", "Keys",
+    "Close",
+  ] {
+    tab.click(label)
+    expect has_kept_wave(tab)
+  }
+
+  for key in ["delete", "ctrl+z", "ctrl+shift+z", "2", "3", "4", "1", "s", "m", "escape"] {
+    tab.press_in(gate(if key == "delete" { 24 } else { 23 }), key)
+    expect has_kept_wave(tab)
+  }
+}
+
+test "another tab's edit keeps the sides and the history, and so does its Restore" {
+  set_time_limit(120s)
+  tab = open_used_board()
+  other = open_page()
+  other.press_in(gate(20), "delete")
+  wait(100ms)
+  expect tab.count(gate(20)) == 0 and has_kept_wave(tab)
+  other.click("Restore the original")
+  wait(100ms)
+  expect tab.count(gate(20)) == 1 and has_kept_wave(tab)
+}
+
+test "restoring a board, or choosing it again, begins afresh" {
+  tab = open_used_board()
+  tab.click(each("Restore the original", "Stiff gates"))
+  expect is_fresh(tab)
+}
+
+test "clearing one's own board begins afresh, and Undo brings back only its design" {
+  tab = open_board("Your own")
+  tab.click("Add a gate")
+  tab.click("Push")
+  tab.press_in(gate(1), "enter")
+  expect on_right(tab) == "1" and order(tab) == "1→"
+  tab.click("Clear the board")
+  tab.click("Undo")
+  expect tab.count(css(".gate")) == 1 and is_fresh(tab)
 }
 
 test "slack springs show their strengths only on a board where those differ" {
