@@ -52,7 +52,8 @@ The brief leaves the physics open, so these are the page's own choices.
 These hold for every board and every sequence of pushes and edits. They're in site/src/rules.
 
 - **A gate is on exactly one of its two sides.** The shape that it settles into bulges at least 40%
-  of the way to that side, however hard it's pushed. Drawing that shape is only tested.
+  of the way to that side, however hard it's pushed. That the strip gets to that shape and is drawn
+  in it is only tested, with and without reduced motion.
 - **The history lists every snap once, in order.** Replaying it gives each gate's side, each entry
   takes its gate off the side where the earlier ones left it, and it only grows at its end.
 - **Only loading the page, and the controls listed above, can begin an empty history.** That's

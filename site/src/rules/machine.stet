@@ -32,6 +32,13 @@ pub fn Machine.forces(self, number: GateNumber) -> Forces? {
   Forces.on(number, gate, @design.springs, @history.sides, @hand)
 }
 
+// The shape that a gate's strip settles into, from -1 on the left to 1 on the right.
+pub fn Machine.resting_bend(self, number: GateNumber) -> F64 {
+  claim if @side(number) == :right { 0.4 <= result <= 1.15 } else { -1.15 <= result <= -0.4 }
+
+  F64(@forces(number)?.bulge_percent() else (100 * @side(number).sign)) / 100.0
+}
+
 fn Machine.excess(self, number: GateNumber) -> Int { @forces(number)?.excess() else 0 }
 
 pub fn Machine.is_resting(self) -> Bool {

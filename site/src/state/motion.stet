@@ -18,6 +18,11 @@ var wobbles = List.filled(max_gates + 1, Wobble {})
 live targets = List.filled_by(max_gates + 1, i => target_of(i))
 live is_still = every i in 0..=max_gates { @wobbles[i] == Wobble { bend: @targets[i] } }
 
+// Once the strips have stopped moving, each is plainly on its gate's side.
+tested claim wobble.running or every number in 1..=max_gates {
+  @wobbles[number].bend * F64(bench.machine.side(number).sign) >= 0.4
+}
+
 pub fn bend_of(number: GateNumber) -> F64 { @wobbles[number].bend }
 pub fn glow_of(number: GateNumber) -> F64 { @wobbles[number].glow }
 
@@ -26,9 +31,7 @@ pub fn stop() { @wobbles = @targets.map(bend => Wobble { bend }) }
 
 fn target_of(index: Int) -> F64 {
   number = GateNumber.of(index) else return -1.0
-  percent =
-    bench.machine.forces(number)?.bulge_percent() else (100 * bench.machine.side(number).sign)
-  F64(percent) / 100.0
+  bench.machine.resting_bend(number)
 }
 
 fn Wobble.toward(self, target: F64, ms: F64) -> Wobble {
