@@ -64,7 +64,10 @@ These hold for every board and every sequence of pushes and edits. They're in si
 - A board is at rest exactly when no gate is pushed past its threshold, and a poke always snaps the
   gate that's poked.
 - **Every wave comes to rest,** as long as the hand and the design stay as they are.
-- With the frame pulled all the way, every gate of a board at rest is on that side.
+- **With the frame pulled all the way, to 25, every gate of a board at rest is on that side.** A sweep
+  that isn't cut short goes on to that pull, unless it has counted no gate on the other side, and a
+  long enough drag is turned into it. That the buttons, the drags and the handle then bring it to
+  the board is only tested, on the hardest gates that can be built.
 - No spring dangles, and every gate can carry its springs.
 
 ## What's only tested

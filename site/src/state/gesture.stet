@@ -118,4 +118,10 @@ task cancel_on_leaving {
   }
 }
 
-fn push_for(units: F64) -> Push { units.to_int_clamped(-max_push, max_push) }
+fn push_for(units: F64) -> Push {
+  // A long enough drag gives the full pull, which is what resets any board.
+  claim if units >= F64(max_push) { result == max_push }
+  claim if units <= F64(-max_push) { result == -max_push }
+
+  units.to_int_clamped(-max_push, max_push)
+}

@@ -1,5 +1,6 @@
 // What the hand does. There's only one, so each thing that it starts ends the one before.
 import ../rules/forces { Push, max_push }
+import ../rules/machine { Machine }
 import ../rules/parts { GateNumber, Side }
 import ./bench
 import ./challenge
@@ -60,6 +61,10 @@ action perform(move: Move) {
 
 // Pulls the frame a notch at a time, until every gate is on that side.
 fn pull_by_notches(side: Side) {
+  // It gives up only after the full pull, which is what resets any board.
+  claim Machine.count_on(_, side.other()) returned 0
+    or bench.put_hand(:on_frame(max_push * side.sign)) called
+
   for notch in 1..=max_push {
     bench.put_hand(:on_frame(notch * side.sign))
     await sleep(bench.beat_time)

@@ -1,0 +1,84 @@
+import test_tabs { BrowserTab, wait }
+import ../helpers {
+  board, drag_from, gate, history, on_right, open_board, open_page, readings, slide,
+}
+
+with test_tabs
+
+// No gate can hold harder than these. The first takes over 24 to go right, and the second to go
+// left.
+fn open_hardest_gates() -> BrowserTab { open_page("/?board=1.400.100.12.-12_2.400.300.12.12~") }
+
+test "a sweep goes on to the full pull if a gate needs it" {
+  set_time_limit(120s)
+  tab = open_hardest_gates()
+  tab.click("Sweep right")
+  wait(3s)
+  expect readings(tab) == ["0 left", "Frame let go", "2 right"]
+  tab.click("Sweep left")
+  wait(3s)
+  expect readings(tab) == ["2 left", "Frame let go", "0 right"]
+  expect history(tab) == [
+    "1 | 2 → | 0 | 13 | 12",
+    "2 | 1 → | 0 | 25 | 24",
+    "3 | 1 ← | 0 | 13 | 12",
+    "4 | 2 ← | 0 | 25 | 24",
+  ]
+}
+
+test "dragging the frame gives the full pull each way, and nothing less resets the hardest gates" {
+  tab = open_hardest_gates()
+  drag_from(tab, 400.0, -8.0, 20.0)
+  for (dx, reading, expected) in [
+    (220.0, "right by 24", "2"),
+    (230.0, "right by 25", "1 2"),
+    (-220.0, "left by 24", "2"),
+    (-400.0, "left by 25", ""),
+  ] {
+    tab.point_at(board(), 400.0 + dx, -8.0)
+    wait(200ms)
+    expect readings(tab)[1] == "Frame pulled {reading}" and on_right(tab) == expected
+  }
+}
+
+test "the ends of the handle give the full pull" {
+  tab = open_hardest_gates()
+  for (key, reading, expected) in [("end", "right by 25", "1 2"), ("home", "left by 25", "")] {
+    tab.press_in("Pull the frame", key)
+    wait(200ms)
+    expect readings(tab)[1] == "Frame pulled {reading}" and on_right(tab) == expected
+  }
+}
+
+test "the hardest gates give way to a drag, and to a tap" {
+  tab = open_hardest_gates()
+  for (y, dx) in [(100.0, 130.0), (300.0, 130.0), (300.0, -130.0)] {
+    drag_from(tab, 400.0, y, dx)
+    tab.pointer_up()
+  }
+
+  for _ in 0..2 { tab.click(gate(1)) }
+  expect history(tab) == [
+    "1 | 1 → | 0 | 25 | 24",
+    "2 | 2 → | 0 | 25 | 12",
+    "3 | 2 ← | 0 | 25 | 24",
+    "4 | 1 ← | 0 | 13 | 12",
+    "5 | 1 → | 0 | 25 | 24",
+  ]
+}
+
+test "a frame that's let go stays for the whole of its wave, unless a gate needs the hand" {
+  is_cut_short = each(false, true)
+  tab = open_board("Stiff gates")
+  tab.press_in(gate(1), "enter")
+  wait(500ms)
+
+  // Gate 5 needs a pull of 2, and gate 13 needs 3 when the wave gets there, eight beats later.
+  slide(tab, "Pull the frame", 3)
+  tab.press_in("Pull the frame", "enter")
+  wait(300ms)
+  expect readings(tab) == ["16 left", "Frame pulled right by 3", "8 right"]
+  if is_cut_short { tab.press_in(gate(24), "enter") }
+  wait(2s)
+  expect readings(tab)[1..] == ["Frame let go", if is_cut_short { "15 right" } else { "20 right" }]
+}
