@@ -61,8 +61,10 @@ These hold for every board and every sequence of pushes and edits. They're in si
   that can assign the machine: that it never swaps in an old copy or the empty one is only tested.
 - **A gate snaps only when its springs and the hand together exceed its own threshold,** and its
   entry has the true value of all three.
-- A board is at rest exactly when no gate is pushed past its threshold, and a poke always snaps the
-  gate that's poked.
+- A board is at rest exactly when no gate is pushed past its threshold.
+- A poke always snaps the gate that's poked, with the least push that will, and at least 1. A press
+  snaps its gate at once exactly when it's enough. Neither moves another gate until the next beat,
+  and moving the hand or changing the design moves none.
 - **Every wave comes to rest,** as long as the hand and the design stay as they are.
 - **With the frame pulled all the way, to 25, every gate of a board at rest is on that side.** A sweep
   that isn't cut short goes on to that pull, unless it has counted no gate on the other side, and a
@@ -72,7 +74,8 @@ These hold for every board and every sequence of pushes and edits. They're in si
 
 ## What's only tested
 
-- The order of the snaps within a beat, which is compared with a slow model.
+- Which gates snap in a beat, and in what order. Beats, pokes and presses are compared with a slow
+  model.
 - That the toys do what their captions say, and the fewest moves for each puzzle.
 - That gates don't overlap, and that a saved or shared board reads back the same.
 - Everything on the screen: the gestures, the timing, the drawings, the history's table and chart,

@@ -24,10 +24,14 @@ spec fn is_earned(snap: Snap, earlier: [Snap], design: Design, hand: Hand) -> Bo
 
 // No gate is being pushed past its threshold.
 pub spec fn all_hold(snaps: [Snap], design: Design, hand: Hand) -> Bool {
-  every number, gate in design.gates {
-    to = side_after(snaps, number).other()
-    from_springs(number, snaps, design) + from_hand(number, to, hand) <= gate.threshold_to(to)
-  }
+  every number, _ in design.gates { not gives_way(number, snaps, design, hand) }
+}
+
+// This gate is on the board, and is being pushed past its threshold.
+pub spec fn gives_way(number: GateNumber, snaps: [Snap], design: Design, hand: Hand) -> Bool {
+  gate = design.gates.get(number) else return false
+  to = side_after(snaps, number).other()
+  from_springs(number, snaps, design) + from_hand(number, to, hand) > gate.threshold_to(to)
 }
 
 spec fn from_springs(gate: GateNumber, earlier: [Snap], design: Design) -> Int {

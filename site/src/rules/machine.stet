@@ -17,6 +17,8 @@ pub type Machine {
   }
 
 pub fn Machine.new(take design: Design) -> Machine {
+  claim result.history.snaps.is_empty() and result.hand == :off and result.design == design
+
   Machine { design, history: History(), hand: :off }
 }
 
@@ -47,10 +49,20 @@ pub fn Machine.is_resting(self) -> Bool {
   @design.gates.all((number, _) => @excess(number) <= 0)
 }
 
-pub fn Machine.put_hand(edit self, hand: Hand) { @hand = hand }
+pub fn Machine.put_hand(edit self, hand: Hand) {
+  claim identical(self, Machine { ..old self, hand })
+
+  @hand = hand
+}
 
 // A gate answers a finger at once, without waiting for a beat.
 pub fn Machine.press(edit self, number: GateNumber, push: Push) {
+  claim identical(self, Machine { ..old self, hand: :on_gate(number, push), history: @history })
+  claim @history.snaps.size
+    == old @history.snaps.size
+      + (if law.gives_way(number, old @history.snaps, @design, @hand) { 1 } else { 0 })
+  claim every other: GateNumber { other == number or @side(other) == old @side(other) }
+
   @hand = :on_gate(number, push)
   @snap_if_overloaded(number)
 }
@@ -58,13 +70,25 @@ pub fn Machine.press(edit self, number: GateNumber, push: Push) {
 // Presses a gate just hard enough to snap it, and leaves the finger there.
 pub fn Machine.poke(edit self, number: GateNumber) {
   claim (@side(number) != old @side(number)) == @design.gates.has(number)
+  claim every other: GateNumber { other == number or @side(other) == old @side(other) }
+  claim if @design.gates.has(number) {
+    @hand.is_on(number)
+      and @history.snaps.last() is some(snap)
+      and snap.gate == number
+      and snap.hand >= 1
+      and (snap.hand == 1 or snap.springs + snap.hand == snap.threshold + 1)
+  }
 
   forces = @forces(number) else return
   @press(number, max(forces.threshold - forces.springs + 1, 1) * forces.to.sign)
 }
 
 // The gates stay on their sides, and the history is kept.
-pub fn Machine.refit(edit self, take design: Design) { @design = design }
+pub fn Machine.refit(edit self, take design: Design) {
+  claim identical(self, Machine { ..old self, design })
+
+  @design = design
+}
 
 // Snaps the gates that are over their thresholds, starting with the one that's furthest over. A
 // gate that an earlier snap relieves stays where it is, and one that it overloads waits for the

@@ -68,67 +68,129 @@ test "of two gates that share a crossed spring, the first to snap relieves the o
   expect order(machine) == "1→"
 }
 
-// A slow model, which keeps a set of the gates that are on the right.
-type Model { on_right: Set<Int> = Set(), order: List<Text> = [] }
+// A slow model, written from README.md's rules. It keeps a set of the gates that are on the right.
+pub data Model {
+  design: Design,
+  hand: Hand = :off,
+  on_right: Set<Int> = Set(),
+  snaps: List<Snap> = [],
+}
 
-fn Model.excess(self, design: Design, hand: Hand, number: GateNumber) -> Int {
-  gate = design.gates.get(number) else return 0
+// The snap that this gate would make next.
+fn Model.next_snap(self, number: GateNumber) -> Snap? {
+  gate = try @design.gates.get(number)
   is_right = @on_right.has(number)
-  var push = match hand {
-    :on_frame(amount) => Int(amount)
-    :on_gate(held, amount) if held == number => Int(amount)
-    else => 0
+  (rightward, is_poke) = match @hand {
+    :on_frame(amount) => (Int(amount), false)
+    :on_gate(held, amount) if held == number => (Int(amount), true)
+    else => (0, false)
   }
 
-  for spring in design.springs {
+  var springs = 0
+  for spring in @design.springs {
     if spring.ends.low != number and spring.ends.high != number { continue }
     wants_right = @on_right.has(spring.ends.low + spring.ends.high - number) != spring.is_crossed
-    if wants_right and not is_right { push += spring.strength }
-    if is_right and not wants_right { push -= spring.strength }
+    if wants_right != is_right { springs += spring.strength }
   }
 
-  if is_right {
-    -push - gate.stiffness - max(gate.lean, 0)
-  } else {
-    push - gate.stiffness + min(gate.lean, 0)
+  Snap {
+    gate: number,
+    to: if is_right { :left } else { :right },
+    springs,
+    hand: if is_right { -rightward } else { rightward },
+    threshold: gate.stiffness + max(if is_right { gate.lean } else { -gate.lean }, 0),
+    is_poke,
   }
 }
 
-fn Model.beat(edit self, design: Design, hand: Hand) {
+fn Model.excess(self, number: GateNumber) -> Int {
+  snap = @next_snap(number) else return 0
+  snap.springs + snap.hand - snap.threshold
+}
+
+fn Model.try_snap(edit self, number: GateNumber) {
+  snap = @next_snap(number) else return
+  if @excess(number) <= 0 { return }
+  if @on_right.has(number) { @on_right.swap_remove(number) } else { @on_right.add(number) }
+  @snaps.push(snap)
+}
+
+pub fn Model.beat(edit self) {
   var due = List<(Int, GateNumber)>()
-  for number, _ in design.gates { due.push((-@excess(design, hand, number), number)) }
+  for number, _ in @design.gates { due.push((-@excess(number), number)) }
   for (shortfall, number) in due.sorted() {
-    if shortfall >= 0 or @excess(design, hand, number) <= 0 { continue }
-    if @on_right.has(number) { @on_right.swap_remove(number) } else { @on_right.add(number) }
-    @order.push("{number}{if @on_right.has(number) { "→" } else { "←" }}")
+    if shortfall < 0 { @try_snap(number) }
   }
 }
 
-type Step = rebuild(Edit) | press(Few, Push) | drag(Push) | let_go | wait
+pub fn Model.press(edit self, number: GateNumber, push: Push) {
+  @hand = :on_gate(number, push)
+  @try_snap(number)
+}
 
-test "a machine agrees with the model, even if it's rebuilt in the middle of a wave" (
+// Presses harder and harder, until the gate gives.
+pub fn Model.poke(edit self, number: GateNumber) {
+  if not @design.gates.has(number) { return }
+  was_right = @on_right.has(number)
+  for push in 1..=25 {
+    if @on_right.has(number) == was_right {
+      @press(number, if was_right { -push } else { push })
+    }
+  }
+}
+
+type Action =
+  | rebuild(Edit)
+  | hold(Few, Push)
+  | press(Few, Push)
+  | poke(Few)
+  | drag(Push)
+  | let_go
+  | wait
+
+// Several actions may come between two beats.
+data Step { action: Action, is_hurried: Bool }
+
+test "a machine agrees with the model, even if it's poked or rebuilt in the middle of a wave" (
   edits: List<Edit>,
   steps: List<Step>,
 ) {
-  var design = row(6), hand = Hand.off, model = Model {}
-  for change in edits { apply(edit design, change) }
-  var machine = Machine(design)
+  var model = Model { design: row(6) }
+  for change in edits { apply(edit model.design, change) }
+  var machine = Machine(model.design)
   for step in steps {
-    match step {
-      :rebuild(change) => apply(edit design, change)
-      :press(number, push) => hand = :on_gate(number, push)
-      :drag(push) => hand = :on_frame(push)
-      :let_go => hand = :off
+    match step.action {
+      :rebuild(change) => {
+        apply(edit model.design, change)
+        machine.refit(model.design)
+      }
+      :hold(number, push) => put_both_hands(edit machine, edit model, :on_gate(number, push))
+      :press(number, push) => {
+        machine.press(number, push)
+        model.press(number, push)
+      }
+      :poke(number) => {
+        machine.poke(number)
+        model.poke(number)
+      }
+      :drag(push) => put_both_hands(edit machine, edit model, :on_frame(push))
+      :let_go => put_both_hands(edit machine, edit model, :off)
       :wait => {}
     }
 
-    machine.refit(design)
-    machine.put_hand(hand)
-    machine.beat()
-    model.beat(design, hand)
-    expect order(machine) == model.order.join(" ")
-    expect design.gates.all(
+    if not step.is_hurried {
+      machine.beat()
+      model.beat()
+    }
+
+    expect machine.history.snaps == model.snaps and machine.hand == model.hand
+    expect model.design.gates.all(
       (number, _) => (machine.side(number) == :right) == model.on_right.has(number)
     )
   }
+}
+
+fn put_both_hands(edit machine: Machine, edit model: Model, hand: Hand) {
+  machine.put_hand(hand)
+  model.hand = hand
 }
