@@ -40,8 +40,11 @@ The brief leaves the physics open, so these are the page's own choices.
   crossed spring pushes while they're on the same side.
 - There's one hand, on one gate or on the frame. On the frame, it pushes every gate alike. A frame
   that's let go stays until the wave that it began is over, unless the hand is needed elsewhere.
-- Time passes in beats. In each, the gate that's furthest over its threshold snaps first, and the
-  lower number wins a tie.
+- Time passes in beats of 70 ms, or 450 ms in slow motion. In each, the gate that's furthest over its
+  threshold snaps first, and the lower number wins a tie.
+- A tap, or Enter, presses a gate just hard enough to snap it at once, and holds it for two and a half
+  beats, unless the hand is needed elsewhere. From rest, that gives its wave two beats before the
+  gate is free to spring back. To hold it longer, drag it.
 - A gate's two thresholds have to add up to at least the strength of its springs, or it could
   chatter forever. An edit stiffens a gate if it has to, and says so.
 - A board has up to 64 gates, and a gate's springs add up to 24 at most. A removed gate's snaps stay
@@ -76,7 +79,9 @@ These hold for every board and every sequence of pushes and edits. They're in si
 
 - Which gates snap in a beat, and in what order. Beats, pokes and presses are compared with a slow
   model.
-- That the toys do what their captions say, and the fewest moves for each puzzle.
+- That the toys do what their captions say, and the fewest moves for each puzzle. A move there is a
+  tap, a press that outlasts its wave or a pull, made on a board at rest.
+- How long a tap holds its gate, and how long a frame stays once it's let go.
 - That gates don't overlap, and that a saved or shared board reads back the same.
 - Everything on the screen: the gestures, the timing, the drawings, the history's table and chart,
   Undo, saving, and a puzzle's glass and bolts.

@@ -8,8 +8,24 @@ fn row(count: GateNumber) -> Design {
   design
 }
 
-fn push_and_let_go(edit machine: Machine, hand: Hand) {
+pub fn push_and_let_go(edit machine: Machine, hand: Hand) {
   machine.put_hand(hand)
+  machine.settle()
+  machine.put_hand(:off)
+  machine.settle()
+}
+
+// A tap on a board at rest, as the page makes it: the finger stays for two beats.
+pub fn tap(edit machine: Machine, number: GateNumber) {
+  machine.poke(number)
+  for _ in 0..2 { machine.beat() }
+  machine.put_hand(:off)
+  machine.settle()
+}
+
+// A finger that stays until the wave is over, as it can in a drag.
+pub fn poke_and_hold(edit machine: Machine, number: GateNumber) {
+  machine.poke(number)
   machine.settle()
   machine.put_hand(:off)
   machine.settle()

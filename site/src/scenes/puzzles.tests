@@ -1,21 +1,20 @@
 import ../rules/forces { Push }
+import ../rules/machine { poke_and_hold, push_and_let_go, tap }
 
-type Move = poke(GateNumber) | pull(Push)
+type Move = tap(GateNumber) | hold(GateNumber) | pull(Push)
 
 fn play(edit machine: Machine, move: Move) {
   match move {
-    :poke(number) => machine.poke(number)
-    :pull(push) => machine.put_hand(:on_frame(push))
+    :tap(number) => tap(edit machine, number)
+    :hold(number) => poke_and_hold(edit machine, number)
+    :pull(push) => push_and_let_go(edit machine, :on_frame(push))
   }
-
-  machine.settle()
-  machine.put_hand(:off)
-  machine.settle()
 }
 
-// Searches every position that pokes and pulls can reach, nearest first.
+// Searches every position that taps, longer presses and pulls can reach, nearest first.
 fn fewest_moves(puzzle: Puzzle) -> Int? {
-  var moves = puzzle.keys.map(number => Move.poke(number))
+  var moves =
+    puzzle.keys.map(number => Move.tap(number)) + puzzle.keys.map(number => Move.hold(number))
   if puzzle.is_frame_free { moves += List<Move>.filled_by(51, i => :pull(i - 25)) }
   var seen = Set<List<Side>>(), waiting = Deque<(Machine, Int)>()
   waiting.push_back((Machine(puzzle.design), 0))
@@ -41,6 +40,10 @@ expect fewest_moves(tangle()) == 10
 test "only one order of the four keys opens the lock" {
   order: List<GateNumber> = [each(1..=4), each(1..=4), each(1..=4), each(1..=4)]
   var machine = Machine(lock().design)
-  for number in order { play(edit machine, :poke(number)) }
+  is_held = each(false, true)
+  for number in order {
+    play(edit machine, if is_held { :hold(number) } else { :tap(number) })
+  }
+
   expect lock().is_solved_by(machine) == (order == [3, 1, 2, 4])
 }

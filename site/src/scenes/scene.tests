@@ -1,17 +1,17 @@
 // Each board has to do what its blurb says.
-import ../rules/machine { Machine }
+import ../rules/machine { Machine, poke_and_hold, tap }
 import ../rules/parts { GateNumber }
 
 fn poked(scene: Scene, numbers: [GateNumber]) -> Machine {
-  var machine = Machine(scene.original())
+  var tapped = Machine(scene.original()), held = Machine(scene.original())
   for number in numbers {
-    machine.poke(number)
-    machine.settle()
-    machine.put_hand(:off)
-    machine.settle()
+    tap(edit tapped, number)
+    poke_and_hold(edit held, number)
   }
 
-  machine
+  // No blurb depends on how long the finger stays.
+  expect tapped.history.snaps == held.history.snaps
+  tapped
 }
 
 fn order(machine: Machine) -> Text { machine.history.snaps.map(snap => "{snap.gate}").join(" ") }

@@ -1,6 +1,6 @@
-import test_tabs { BrowserTab, wait }
+import test_tabs { BrowserTab, css, wait }
 import ../helpers {
-  board, drag_from, gate, history, on_right, open_board, open_page, readings, slide,
+  board, drag_from, gate, history, on_right, open_board, open_page, order, readings, slide,
 }
 
 with test_tabs
@@ -81,4 +81,47 @@ test "a frame that's let go stays for the whole of its wave, unless a gate needs
   if is_cut_short { tab.press_in(gate(24), "enter") }
   wait(2s)
   expect readings(tab)[1..] == ["Frame let go", if is_cut_short { "15 right" } else { "20 right" }]
+}
+
+test "a tap keeps the finger on its gate for two and a half beats" {
+  (is_slow, hold_time) = each((false, 175ms), (true, 1125ms))
+  tab = open_board("One way only")
+  if is_slow { tab.click("Slow motion") }
+  tab.click(gate(1))
+  wait(hold_time - 5ms)
+  expect tab.texts(css(".finger")) == ["4"] and on_right(tab) == "1 2 3"
+  wait(10ms)
+  expect tab.count(css(".finger")) == 0 and on_right(tab) == "1 2 3"
+}
+
+// In each ring, gate 1 springs back unless it's held until the wave has got round to its other
+// spring.
+const ring_of_three = "1.100.100.1.-8_2.200.100.3.6_3.200.200.5.6~1.2.4.0_2.3.4.0_1.3.2.0"
+
+const ring_of_four =
+  "1.100.100.1.-8_2.200.100.3.6_3.200.200.3.6_4.100.200.5.6~1.2.4.0_2.3.4.0_3.4.4.0_1.4.2.0"
+
+test "a tap outlasts a wave of two beats but not one of three, which takes a longer press" {
+  (ring, is_held, expected) = each(
+    (ring_of_three, false, "1→ 2→ 3→"),
+    (ring_of_four, false, "1→ 2→ 3→ 1←"),
+    (ring_of_four, true, "1→ 2→ 3→ 4→"),
+  )
+  tab = open_page("/?board={ring}")
+  if is_held { drag_from(tab, 100.0, 100.0, 52.0) } else { tab.click(gate(1)) }
+  wait(500ms)
+  if is_held { tab.pointer_up() }
+  wait(500ms)
+  expect order(tab) == expected
+}
+
+test "a second tap takes the finger off the first gate, and gets its own full time" {
+  tab = open_page("/?board={ring_of_three}")
+  tab.click(gate(1))
+  wait(30ms)
+  tab.click(gate(3))
+  wait(170ms)
+  expect tab.count(css(".finger")) == 1
+  wait(10ms)
+  expect tab.count(css(".finger")) == 0 and order(tab) == "1→ 3→ 2→"
 }
