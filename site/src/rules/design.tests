@@ -1,3 +1,4 @@
+import random { Rng }
 import ./parts { Side, Strength }
 
 pub fn place_of(number: GateNumber) -> Place {
@@ -88,6 +89,20 @@ pub fn apply(edit design: Design, change: Edit) {
   } catch Refusal(_) {
     return
   }
+}
+
+// Six gates in a ring. They're as soft as their springs allow, so that waves travel.
+pub fn random_ring(edit rng: Rng) -> Design {
+  var design = loose_gates(6)
+  for number in 1..=6 {
+    design.tune_gate(number, 1, rng.below(21) - 8)
+  }
+
+  for number in 1..=6 {
+    apply(edit design, :join(number, number % 6 + 1, 2 + rng.below(6), rng.below(5) == 0))
+  }
+
+  design
 }
 
 test "no edits make two gates touch, or give two gates a second spring" (changes: List<Edit>) {
