@@ -83,7 +83,11 @@ These hold for every board and every sequence of pushes and edits. They're in si
   tap, a press that outlasts its wave or a pull, made on a board at rest.
 - How long a tap holds its gate, and how long a frame stays once it's let go.
 - That gates don't overlap, and that a saved or shared board reads back the same.
-- Everything on the screen: the gestures, the timing, the drawings, the history's table and chart,
+- That the page shows what the machine does. Random taps, drags, sweeps and edits are compared with
+  the slow model, each left to play out. They're also made on top of each other and of waves, with
+  the brief's rules checked against the screen after every step and beat. Both use a few fixed seeds,
+  on small boards.
+- Everything else on the screen: the gestures, the timing, the drawings, the history's table and chart,
   Undo, saving, and a puzzle's glass and bolts.
 
 The sound has no tests, apart from its Mute button.

@@ -15,11 +15,16 @@ pub fn on_right(tab: BrowserTab) -> Text {
   tab.texts(css(".gate .side-right .gate-number")).join(" ")
 }
 
+pub fn translation_of(tab: BrowserTab, target: Str) -> (F64, F64) {
+  transform = tab.attribute(target, "transform") else panic("there's no transform")
+  numbers = transform.replace("translate(", "").replace(")", "").words().list()
+  [x, y] = numbers.filter_map(it => it.to_float()) else panic("the transform has another form")
+  (x, y)
+}
+
 // How far right of its clamps a gate's bead is drawn.
 pub fn bead_offset(tab: BrowserTab, number: Int) -> F64 {
-  transform = tab.attribute(css("#gate-{number} .bead"), "transform") else panic("there's no bead")
-  (x, _) = transform.replace("translate(", "").cut(' ')
-  x.to_float() else panic("the bead's transform has another form")
+  translation_of(tab, css("#gate-{number} .bead")).0
 }
 
 pub fn board() -> Text { css("svg.board") }
