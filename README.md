@@ -73,6 +73,9 @@ These hold for every board and every sequence of pushes and edits. They're in si
   that isn't cut short goes on to that pull, unless it has counted no gate on the other side, and a
   long enough drag is turned into it. That the buttons, the drags and the handle then bring it to
   the board is only tested, on the hardest gates that can be built.
+- No handler pushes a gate, or pulls the frame, without first being told that the open puzzle allows
+  it. Which gates are under glass and which frames are bolted is only tested, and so is that
+  opening a puzzle stops a sweep.
 - No spring dangles, and every gate can carry its springs.
 
 ## What's only tested
@@ -88,7 +91,7 @@ These hold for every board and every sequence of pushes and edits. They're in si
   the brief's rules checked against the screen after every step and beat. Both use a few fixed seeds,
   on small boards.
 - Everything else on the screen: the gestures, the timing, the drawings, the history's table and chart,
-  Undo, saving, and a puzzle's glass and bolts.
+  Undo, saving, and that a puzzle can't be rebuilt.
 
 The sound has no tests, apart from its Mute button.
 

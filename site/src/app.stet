@@ -10,6 +10,7 @@ import ./panels/shelf { Shelf }
 import ./panels/toolbar { Toolbar }
 import ./picture/board { Board }
 import ./rules/history { History }
+import ./rules/machine { Machine }
 import ./state/bench
 import ./state/challenge
 import ./state/commands
@@ -29,6 +30,14 @@ claim never uses History.new except [
 ]
 
 claim before commands.start_over() { commands.shortcut_for returned some(:start_over) }
+
+// The hand never touches a gate that's under glass.
+claim before Machine.poke(_, number) { challenge.can_reach(number) returned true }
+claim before Machine.press(_, number, _) { challenge.can_reach(number) returned true }
+claim before Machine.put_hand(_, hand) { hand is not :on_gate(_, _) }
+
+// Nor does it pull a frame that's bolted down.
+claim before Machine.put_hand(_, hand) { hand == :off or challenge.can_pull() returned true }
 
 view Page() {
   <div

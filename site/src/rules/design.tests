@@ -94,9 +94,7 @@ pub fn apply(edit design: Design, change: Edit) {
 // Six gates in a ring. They're as soft as their springs allow, so that waves travel.
 pub fn random_ring(edit rng: Rng) -> Design {
   var design = loose_gates(6)
-  for number in 1..=6 {
-    design.tune_gate(number, 1, rng.below(21) - 8)
-  }
+  for number in 1..=6 { design.tune_gate(number, 1, rng.below(21) - 8) }
 
   for number in 1..=6 {
     apply(edit design, :join(number, number % 6 + 1, 2 + rng.below(6), rng.below(5) == 0))

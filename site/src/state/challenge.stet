@@ -10,6 +10,7 @@ pub live is_frame_free = @puzzle?.is_frame_free else true
 pub live is_solved = @puzzle?.is_solved_by(bench.machine) else false
 
 pub fn can_reach(number: GateNumber) -> Bool { @puzzle?.keys.has(number) else true }
+pub fn can_pull() -> Bool { @is_frame_free }
 
 task remember_solution {
   run while @is_solved

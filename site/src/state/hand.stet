@@ -14,7 +14,7 @@ pub fn poke(number: GateNumber) {
 }
 
 pub fn sweep(side: Side) {
-  if challenge.is_frame_free { perform(:sweep(side)) }
+  if challenge.can_pull() { perform(:sweep(side)) }
 }
 
 pub fn press_gate(number: GateNumber, push: Push) {
@@ -24,7 +24,7 @@ pub fn press_gate(number: GateNumber, push: Push) {
 }
 
 pub fn pull_frame(push: Push) {
-  if not challenge.is_frame_free { return }
+  if not challenge.can_pull() { return }
   perform.stop()
   bench.put_hand(:on_frame(push))
 }
