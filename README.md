@@ -76,7 +76,11 @@ These hold for every board and every sequence of pushes and edits. They're in si
 - No handler pushes a gate, or pulls the frame, without first being told that the open puzzle allows
   it. Which gates are under glass and which frames are bolted is only tested, and so is that
   opening a puzzle stops a sweep.
-- No spring dangles, and every gate can carry its springs.
+- No spring dangles, two gates share one spring at most, and every gate can carry its springs.
+- No two gates touch. How close counts as touching is only tested.
+- A new gate takes the lowest free number. Joining, cutting and removing leave the other springs
+  alone, and joining and removing leave the other gates alone. That a fair edit is accepted is only
+  tested.
 
 ## What's only tested
 
@@ -85,7 +89,7 @@ These hold for every board and every sequence of pushes and edits. They're in si
 - That the toys do what their captions say, and the fewest moves for each puzzle. A move there is a
   tap, a press that outlasts its wave or a pull, made on a board at rest.
 - How long a tap holds its gate, and how long a frame stays once it's let go.
-- That gates don't overlap, and that a saved or shared board reads back the same.
+- That an edit says which gates it stiffened, and that a saved or shared board reads back the same.
 - That the page shows what the machine does. Random taps, drags, sweeps and edits are compared with
   the slow model, each left to play out. They're also made on top of each other and of waves, with
   the brief's rules checked against the screen after every step and beat. Both use a few fixed seeds,

@@ -19,6 +19,14 @@ pub type Design {
   claim every spring in @springs { @gates.has(spring.ends.low) and @gates.has(spring.ends.high) }
   // Every gate can carry its springs, which is why every wave comes to rest.
   claim every number, gate in @gates { load(@springs, number) <= min(gate.capacity(), max_load) }
+  // No two gates touch.
+  claim every number, gate in @gates {
+    every other, it in @gates { other == number or not gate.place.crowds(it.place) }
+  }
+  // Two gates share one spring at most.
+  claim every later in 0..@springs.size {
+    every earlier in 0..later { @springs[earlier].ends != @springs[later].ends }
+  }
 
 pub fn Design.new() -> Design { Design {} }
 
@@ -39,6 +47,10 @@ fn braced(gate: Gate, carried: Int) -> Gate {
   claim carried <= result.capacity()
   claim if carried <= gate.capacity() { result == gate }
 
+  // Otherwise only its stiffness changes, and one less wouldn't have been enough.
+  claim result == Gate { ..gate, stiffness: result.stiffness }
+  claim result == gate or result.capacity() - 2 < carried
+
   Gate { ..gate, stiffness: max(gate.stiffness, least_stiffness(carried, gate.lean)) }
 }
 
@@ -56,6 +68,10 @@ pub fn Design.has_room(self, place: Place, ignoring: GateNumber? = none) -> Bool
 
 // The gate gets the lowest number that's free.
 pub fn Design.add_gate(edit self, gate: Gate) -> ignorable GateNumber {
+  claim if succeeds {
+    not old @gates.has(result) and every lower in 1..result { old @gates.has(lower) }
+  }
+
   for number in 1..=max_gates {
     if @gates.has(number) { continue }
     @add_gate_as(number, gate)
@@ -75,6 +91,11 @@ pub fn Design.add_gate_as(edit self, number: GateNumber, gate: Gate) {
 // The gate's springs go with it.
 pub fn Design.remove_gate(edit self, number: GateNumber) {
   claim not @gates.has(number)
+  claim every other: GateNumber {
+    other == number or @gates.get(other) == old @gates.get(other)
+  }
+
+  claim @springs == old @springs.filter(spring => not spring.ends.has(number))
 
   @springs.retain(spring => not spring.ends.has(number))
   @gates.retain((other, _) => other != number)
@@ -97,6 +118,10 @@ pub fn Design.tune_gate(edit self, number: GateNumber, stiffness: Stiffness, lea
 // Adds a spring, in place of any between the same two gates, and stiffens them if it has to.
 pub fn Design.join(edit self, spring: Spring) {
   claim if fails { identical(self, old self) } else { @springs.has(spring) }
+  claim every other in old @springs { other.ends == spring.ends or @springs.has(other) }
+  claim every number: GateNumber {
+    spring.ends.has(number) or @gates.get(number) == old @gates.get(number)
+  }
 
   Ends { low, high } = spring.ends
   low_gate = @gates.get(low) else fail Refusal.missing
@@ -118,6 +143,7 @@ pub fn Design.join(edit self, spring: Spring) {
 
 pub fn Design.cut(edit self, ends: Ends) {
   claim every spring in @springs { spring.ends != ends }
+  claim every spring in old @springs { spring.ends == ends or @springs.has(spring) }
 
   @springs.retain(spring => spring.ends != ends)
 }

@@ -61,7 +61,11 @@ pub fn Gate.threshold_to(self, side: Side) -> Int {
 
 // The most that a gate's springs may add up to. With any more, it could be pulled straight back
 // after each snap, and chatter forever.
-pub fn Gate.capacity(self) -> Int { @threshold_to(:left) + @threshold_to(:right) }
+pub fn Gate.capacity(self) -> Int {
+  claim result == 2 * @stiffness + @lean.abs()
+
+  @threshold_to(:left) + @threshold_to(:right)
+}
 
 // The two gates that a spring joins.
 pub data Ends { low: GateNumber, high: GateNumber } where low < high

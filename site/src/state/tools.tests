@@ -1,5 +1,5 @@
 import test_tabs { BrowserTab, css, wait }
-import ../helpers { board, drag_from, gate, on_right, open_board, order, slide }
+import ../helpers { board, drag_from, gate, on_right, open_board, open_page, order, slide }
 
 with test_tabs
 
@@ -68,6 +68,45 @@ test "a seventh spring is refused, with the reason" {
   }
 
   expect counts(tab) == (50, 6) and tab.is_visible("A gate's springs can't add up to more than 24.")
+}
+
+test "a spring that needs stiffer gates says which, whether it's joined, drawn or strengthened" {
+  (way, expected) = each(
+    ("Join", "Gates 1 and 2 were stiffened to carry their springs."),
+    ("Draw", "Gates 1 and 2 were stiffened to carry their springs."),
+    ("Add a gate", "Gate 1 was stiffened to carry its springs."),
+    ("Strength", "Gate 1 was stiffened to carry its springs."),
+  )
+  tab = open_page("/?board=1.100.100.1.0_2.172.100.1.0_3.100.300.3.6~1.3.1.0")
+  tab.focus(gate(1))
+  match way {
+    "Join" => {
+      tab.click("Join")
+      for number in [1, 2] { tab.click(gate(number)) }
+    }
+    "Draw" => {
+      tab.click("Draw")
+      drag_from(tab, 100.0, 100.0, 72.0)
+      tab.pointer_up()
+    }
+    "Add a gate" => for label in ["Draw", "Add a gate"] { tab.click(label) }
+    else => {
+      tab.click("Spring to 3")
+      slide(tab, "Strength", 5)
+    }
+  }
+
+  expect tab.is_visible(expected) and tab.texts(css("#gate-1 .bead")) == ["3"]
+}
+
+test "a new gate takes a removed one's number and side, so the history still adds up" {
+  tab = open_page("/?board=1.100.100.3.6_2.300.100.3.6~")
+  tab.click(gate(1))
+  wait(200ms)
+  for label in ["Remove", "Draw", "Add a gate", "Push"] { tab.click(label) }
+  expect on_right(tab) == "1" and order(tab) == "1→"
+  tab.click(gate(1))
+  expect on_right(tab) == "" and order(tab) == "1→ 1←"
 }
 
 test "a moved gate stops short of another, and isn't pushed" {
