@@ -58,7 +58,8 @@ These hold for every board and every sequence of pushes and edits. They're in si
   of the way to that side, however hard it's pushed. That the strip gets to that shape and is drawn
   in it is only tested, with and without reduced motion.
 - **The history lists every snap once, in order.** Replaying it gives each gate's side, each entry
-  takes its gate off the side where the earlier ones left it, and it only grows at its end.
+  takes its gate off the side where the earlier ones left it, and it only grows at its end. The
+  table is given each entry once, newest first. That it draws them all is only tested.
 - **Only loading the page, and the controls listed above, can begin an empty history.** That's
   claimed in site/src/app.stet, of every handler and task. It stops at state/bench.stet, the one file
   that can assign the machine: that it never swaps in an old copy or the empty one is only tested.

@@ -9,6 +9,14 @@ data Entry { order: Int, gate: Int, to: Side, springs: Int, hand: Int, threshold
 Entry is fields.Fields
 
 fn newest_first(snaps: [Snap]) -> List<Entry> {
+  // The table is given every snap once, with its place in the history and its own pushes.
+  claim result.size == snaps.size
+  claim every i, snap in snaps {
+    entry = result[snaps.size - 1 - i]
+    (entry.order, entry.gate, entry.to) == (i + 1, Int(snap.gate), snap.to)
+      and (entry.springs, entry.hand, entry.threshold) == (snap.springs, snap.hand, snap.threshold)
+  }
+
   var entries = List<Entry>()
   for i, snap in reverse snaps {
     Snap { gate, to, springs, hand, threshold, .. } = snap

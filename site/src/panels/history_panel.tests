@@ -45,3 +45,30 @@ test "a long history is all kept, and the chart shows its end" {
   expect tab.count(css(".dot.to-left")) == 100 and tab.count(css(".dot.to-right")) == 50
   expect tab.texts(css(".snaps td")).first() == "200"
 }
+
+test "scrolling through a long history passes every snap once, in order" {
+  set_time_limit(120s)
+  tab = open_page()
+  tab.press_in(gate(1), "enter")
+  wait(4s)
+  tab.click("Sweep left")
+  wait(5s)
+
+  var seen = Set<Text>()
+  for _ in 0..20 {
+    for row in history(tab).reversed() { seen.add(row) }
+    tab.scroll_by(css(".snaps"), 0.0, 200.0)
+    wait(100ms)
+  }
+
+  expect seen.size == 100
+  var brought_back = Set<Text>(), place = 100
+  for row in seen {
+    [number, snap, ..] = row.split_text(" | ").list() else panic("a row is too short")
+    expect number == "{place}"
+    if place > 50 { brought_back.add(snap) } else { expect snap == "{place} →" }
+    place -= 1
+  }
+
+  for number in 1..=50 { expect brought_back.has("{number} ←") }
+}
