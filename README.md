@@ -28,7 +28,7 @@ aren't. A board begins afresh, with every gate on the left and an empty history,
 - a board is chosen, from the shelf or after a solved puzzle, even if it's the one that's open;
 - you press **Start over** or its key, **Restore the original** or **Clear the board**.
 
-Nothing else does that. An edit, Undo, Redo and another tab's edit all keep the sides and the history.
+Nothing else does that. An edit, Undo, Redo and another tab's edit keep the sides and the history.
 
 ## The rules
 
@@ -40,11 +40,11 @@ The brief leaves the physics open, so these are the page's own choices.
   crossed spring pushes while they're on the same side.
 - There's one hand, on one gate or on the frame. On the frame, it pushes every gate alike. A frame
   that's let go stays until the wave that it began is over, unless the hand is needed elsewhere.
-- Time passes in beats of 70 ms, or 450 ms in slow motion. In each, the gate that's furthest over its
-  threshold snaps first, and the lower number wins a tie.
-- A tap, or Enter, presses a gate just hard enough to snap it at once, and holds it for two and a half
-  beats, unless the hand is needed elsewhere. From rest, that gives its wave two beats before the
-  gate is free to spring back. To hold it longer, drag it.
+- Time passes in beats of 70 ms, or 450 ms in slow motion. In each, the gate that's furthest over
+  its threshold snaps first, and the lower number wins a tie.
+- A tap, or Enter, presses a gate just hard enough to snap it at once, and holds it for two and a
+  half beats, unless the hand is needed elsewhere. From rest, that gives its wave two beats before
+  the gate is free to spring back. To hold it longer, drag it.
 - A gate's two thresholds have to add up to at least the strength of its springs, or it could
   chatter forever. An edit stiffens a gate if it has to, and says so.
 - A board has up to 64 gates, and a gate's springs add up to 24 at most. A removed gate's snaps stay
@@ -52,7 +52,8 @@ The brief leaves the physics open, so these are the page's own choices.
 
 ## What's proved
 
-These hold for every board and every sequence of pushes and edits. They're in site/src/rules.
+These hold for every board and every sequence of pushes and edits. Most are in site/src/rules. Those
+about handlers and tasks also assume that a page runs as Stet's experimental model says.
 
 - **A gate is on exactly one of its two sides.** The shape that it settles into bulges at least 40%
   of the way to that side, however hard it's pushed. That the strip gets to that shape and is drawn
@@ -61,19 +62,23 @@ These hold for every board and every sequence of pushes and edits. They're in si
   takes its gate off the side where the earlier ones left it, and it only grows at its end. The
   table is given each entry once, newest first. That it draws them all is only tested.
 - **Only loading the page, and the controls listed above, can begin an empty history.** That's
-  claimed in site/src/app.stet, of every handler and task. It stops at state/bench.stet, the one file
-  that can assign the machine: that it never swaps in an old copy or the empty one is only tested.
+  claimed in site/src/app.stet, of every handler and task. It stops at state/bench.stet, the one
+  file that can assign the machine: that it never swaps in an old copy or the empty one is only
+  tested.
 - **A gate snaps only when its springs and the hand together exceed its own threshold,** and its
   entry has the true value of all three.
 - A board is at rest exactly when no gate is pushed past its threshold.
 - A poke always snaps the gate that's poked, with the least push that will, and at least 1. A press
   snaps its gate at once exactly when it's enough. Neither moves another gate until the next beat,
   and moving the hand or changing the design moves none.
-- **Every wave comes to rest,** as long as the hand and the design stay as they are.
-- **With the frame pulled all the way, to 25, every gate of a board at rest is on that side.** A sweep
-  that isn't cut short goes on to that pull, unless it has counted no gate on the other side, and a
-  long enough drag is turned into it. That the buttons, the drags and the handle then bring it to
-  the board is only tested, on the hardest gates that can be built.
+- A poke, a press and a beat never panic, so none of this holds just because the machine gave up.
+  The claims about edits, gestures and the table cover only the calls that don't panic.
+- **Every wave comes to rest,** as long as the hand and the design stay as they are. That the page's
+  clock keeps the beats coming is only tested.
+- **With the frame pulled all the way, to 25, every gate of a board at rest is on that side.** A
+  sweep that isn't cut short goes on to that pull, unless it has counted no gate on the other side,
+  and a long enough drag is turned into it. That the buttons, the drags and the handle then bring it
+  to the board is only tested, on the hardest gates that can be built.
 - No handler pushes a gate, or pulls the frame, without first being told that the open puzzle allows
   it. Which gates are under glass and which frames are bolted is only tested, and so is that
   opening a puzzle stops a sweep.
@@ -93,10 +98,13 @@ These hold for every board and every sequence of pushes and edits. They're in si
 - That an edit says which gates it stiffened, and that a saved or shared board reads back the same.
 - That the page shows what the machine does. Random taps, drags, sweeps and edits are compared with
   the slow model, each left to play out. They're also made on top of each other and of waves, with
-  the brief's rules checked against the screen after every step and beat. Both use a few fixed seeds,
-  on small boards.
-- Everything else on the screen: the gestures, the timing, the drawings, the history's table and chart,
-  Undo, saving, and that a puzzle can't be rebuilt.
+  the brief's rules checked against the screen after every step and beat. Both use a few fixed
+  seeds, on small boards.
+- Everything else on the screen: the gestures, the timing, the drawings, the history's table and
+  chart, Undo, saving, and that a puzzle can't be rebuilt.
+
+In every page test, state/motion.stet also checks that the strips are on their gates' sides whenever
+they've stopped. A release doesn't check that.
 
 The sound has no tests, apart from its Mute button.
 

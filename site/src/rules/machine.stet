@@ -36,6 +36,7 @@ pub fn Machine.forces(self, number: GateNumber) -> Forces? {
 
 // The shape that a gate's strip settles into, from -1 on the left to 1 on the right.
 pub fn Machine.resting_bend(self, number: GateNumber) -> F64 {
+  claim never panics
   claim if @side(number) == :right { 0.4 <= result <= 1.15 } else { -1.15 <= result <= -0.4 }
 
   F64(@forces(number)?.bulge_percent() else (100 * @side(number).sign)) / 100.0
@@ -44,6 +45,7 @@ pub fn Machine.resting_bend(self, number: GateNumber) -> F64 {
 fn Machine.excess(self, number: GateNumber) -> Int { @forces(number)?.excess() else 0 }
 
 pub fn Machine.is_resting(self) -> Bool {
+  claim never panics
   claim result == law.all_hold(@history.snaps, @design, @hand)
 
   @design.gates.all((number, _) => @excess(number) <= 0)
@@ -57,6 +59,7 @@ pub fn Machine.put_hand(edit self, hand: Hand) {
 
 // A gate answers a finger at once, without waiting for a beat.
 pub fn Machine.press(edit self, number: GateNumber, push: Push) {
+  claim never panics
   claim identical(self, Machine { ..old self, hand: :on_gate(number, push), history: @history })
   claim @history.snaps.size
     == old @history.snaps.size
@@ -69,6 +72,7 @@ pub fn Machine.press(edit self, number: GateNumber, push: Push) {
 
 // Presses a gate just hard enough to snap it, and leaves the finger there.
 pub fn Machine.poke(edit self, number: GateNumber) {
+  claim never panics
   claim (@side(number) != old @side(number)) == @design.gates.has(number)
   claim every other: GateNumber { other == number or @side(other) == old @side(other) }
   claim if @design.gates.has(number) {
@@ -94,6 +98,7 @@ pub fn Machine.refit(edit self, take design: Design) {
 // gate that an earlier snap relieves stays where it is, and one that it overloads waits for the
 // next beat.
 pub fn Machine.beat(edit self) {
+  claim never panics
   claim @design == old @design and @hand == old @hand
   claim old @is_resting() or @stored_energy() < old @stored_energy()
 
