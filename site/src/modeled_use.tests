@@ -174,13 +174,13 @@ fn Game.edit_design(edit self, change: Edit) {
 
 // Brings the model to rest. Returns how long that takes, with a last beat in which nothing snaps.
 fn Game.play_out(edit self) -> Duration {
-  var time = 0ms
-  loop {
+  for beats in 1..=200 {
     count = @model.snaps.size
     @model.beat()
-    time += 70ms
-    if @model.snaps.size == count { return time }
+    if @model.snaps.size == count { return 70ms * beats }
   }
+
+  panic("the model never came to rest")
 }
 
 fn Game.let_go(edit self) {
