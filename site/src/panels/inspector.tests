@@ -99,3 +99,15 @@ test "a spring that's dragged to its strongest and back leaves its gates no stif
   tab.pointer_up()
   expect settings(tab) == ["1"] and tab.texts(css("#gate-4 .bead")) == ["3"]
 }
+
+test "a setting is saved and can be undone, even if Escape comes before its slider is let go" {
+  tab = open_board("One way only")
+  tab.focus(gate(2))
+  tab.point_at("Stiffness", 0.8 * tab.bounding_box("Stiffness").width, 10.0)
+  tab.pointer_down()
+  tab.press("escape")
+  tab.pointer_up()
+  expect tab.texts(css("#gate-2 .bead")) == ["10"] and tab.is_enabled("Undo")
+  tab.reload()
+  expect tab.texts(css("#gate-2 .bead")) == ["10"]
+}
