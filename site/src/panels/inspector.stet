@@ -10,7 +10,13 @@ import ../state/workshop
 import ./legend { Legend }
 
 pub view Inspector() {
-  <section class="panel inspector" aria-label="The selected piece">
+  <section
+    class="panel inspector"
+    aria-label="The selected piece"
+    // These come from any of its controls. A touch that's interrupted sends no change.
+    on.change={workshop.commit_preview()}
+    on.pointercancel={workshop.commit_preview()}
+  >
     match workshop.selection {
       some(:gate(number)) => {
         gate = bench.machine.design.gates.get(number) else return
@@ -61,7 +67,6 @@ view GateDetails(number: GateNumber, gate: Gate) {
       max={max_stiffness}
       value={gate.stiffness}
       on.input={workshop.preview_tuning(number, stiffness: value)}
-      on.change={workshop.commit()}
     />
     <output>"{gate.stiffness}"</output>
   </div>
@@ -76,7 +81,6 @@ view GateDetails(number: GateNumber, gate: Gate) {
       max={max_lean}
       value={gate.lean}
       on.input={workshop.preview_tuning(number, lean: value)}
-      on.change={workshop.commit_bracing()}
     />
     <output>{preference(gate.lean)}</output>
   </div>
@@ -136,7 +140,6 @@ view SpringDetails(spring: Spring) {
       max={max_strength}
       value={spring.strength}
       on.input={workshop.preview_spring(Spring { ..spring, strength: value })}
-      on.change={workshop.commit_bracing()}
     />
     <output>"{spring.strength}"</output>
   </div>
@@ -146,10 +149,7 @@ view SpringDetails(spring: Spring) {
       disabled={challenge.is_fixed}
       role="switch"
       checked={spring.is_crossed}
-      on.change={
-        workshop.preview_spring(Spring { ..spring, is_crossed: checked })
-        workshop.commit()
-      }
+      on.change={workshop.preview_spring(Spring { ..spring, is_crossed: checked })}
     />
     "Crossed"
   </label>

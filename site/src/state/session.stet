@@ -17,6 +17,11 @@ task greet {
   }
 }
 
+// What shows is what's saved, unless a gesture or a slider is in the middle of changing it.
+tested claim bench.machine.design == workshop.committed
+  or gesture.current is not none
+  or workshop.is_previewing
+
 live saved_design = library.design_of(workshop.scene)
 
 // Undo's steps are dropped too, since they would erase the other tab's work.

@@ -10,10 +10,17 @@ import ./library
 
 pub type Piece = gate(GateNumber) | spring(Ends)
 
+// A slider's value shows at once, and is committed when the slider is let go. Every slider but the
+// one for stiffness may stiffen a gate as a side effect.
+data Preview { may_brace: Bool }
+
 pub var scene = library.first_scene()
 pub var committed = library.design_of(@scene)
 var chosen: Piece? = none
 pub var steps = undo.History<Design>.new(max_steps: 200)
+var previewed: Preview? = none
+
+pub live is_previewing = @previewed is not none
 
 // A piece that's no longer on the board doesn't count as selected.
 pub live selection: Piece? = match @chosen {
@@ -40,10 +47,15 @@ pub fn change<R: Owned, E>(make_change: fn(edit Design) -> R fails E) -> R fails
   answer
 }
 
-pub fn revert() { bench.refit(@committed) }
+pub fn revert() {
+  @previewed = none
+  bench.refit(@committed)
+}
+
 pub fn explain(refusal: Refusal) { toasts.show(refusal.reason, kind: :warning) }
 
 pub fn commit() {
+  @previewed = none
   if bench.machine.design == @committed { return }
   @steps.record(@committed)
   @committed = bench.machine.design
@@ -92,16 +104,30 @@ fn show_and_keep() {
 
 // Each preview starts from the committed design, so a slider that passes through a value which
 // stiffens a gate leaves no trace of that.
-fn preview(change: fn(edit Design) fails Refusal) {
+fn preview(may_brace: Bool, change: fn(edit Design) fails Refusal) {
   var draft = copy @committed
   change(edit draft)
   bench.refit(draft)
+  @previewed = Preview { may_brace }
+}
+
+pub fn commit_preview() {
+  pending = @previewed else return
+  if pending.may_brace { commit_bracing() } else { commit() }
+}
+
+// A slider goes when its piece is no longer selected, and then never says that it was let go.
+task commit_abandoned_preview {
+  restart on @selection
+
+  commit_preview()
 }
 
 pub fn preview_tuning(number: GateNumber, stiffness: Stiffness? = none, lean: Lean? = none) {
   gate = @committed.gates.get(number) else return
   preview(
-    (edit draft) => draft.tune_gate(number, stiffness else gate.stiffness, lean else gate.lean)
+    may_brace: stiffness is none,
+    (edit draft) => draft.tune_gate(number, stiffness else gate.stiffness, lean else gate.lean),
   ) catch refusal {
     explain(refusal)
   }
@@ -109,7 +135,7 @@ pub fn preview_tuning(number: GateNumber, stiffness: Stiffness? = none, lean: Le
 
 // A strength that's too much for one of the gates is ignored.
 pub fn preview_spring(spring: Spring) {
-  preview((edit draft) => draft.join(spring)) catch _ { return }
+  preview(may_brace: true, (edit draft) => draft.join(spring)) catch _ { return }
 }
 
 pub fn remove_selection() {
