@@ -111,3 +111,29 @@ test "a setting is saved and can be undone, even if Escape comes before its slid
   tab.reload()
   expect tab.texts(css("#gate-2 .bead")) == ["10"]
 }
+
+test "a spring that's dragged and put back isn't an edit, so Redo is kept" {
+  tab = open_board("One way only")
+  tab.press_in(gate(18), "delete")
+  tab.click("Undo")
+  tab.focus(gate(2))
+  tab.click("Spring to 3")
+  width = tab.bounding_box("Strength").width
+  tab.point_at("Strength", 0.43 * width, 10.0)
+  tab.pointer_down()
+  for along in [0.0, 0.43] { tab.point_at("Strength", along * width, 10.0) }
+  tab.pointer_up()
+  expect settings(tab) == ["4"]
+  tab.click("How it works")
+  expect tab.is_disabled("Undo") and tab.is_enabled("Redo")
+}
+
+test "a spring that's crossed and uncrossed leaves nothing to restore" {
+  tab = open_board("One way only")
+  tab.focus(gate(2))
+  tab.click("Spring to 3")
+  for is_changed in [true, false] {
+    tab.click("Crossed")
+    expect tab.is_visible("Restore the original") == is_changed
+  }
+}
