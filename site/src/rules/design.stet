@@ -23,9 +23,10 @@ pub type Design {
   claim every number, gate in @gates {
     every other, it in @gates { other == number or not gate.place.crowds(it.place) }
   }
-  // Two gates share one spring at most.
+  // The springs are in order of their ends. So two gates share one spring at most, and boards that
+  // look alike are equal, however they were built.
   claim every later in 0..@springs.size {
-    every earlier in 0..later { @springs[earlier].ends != @springs[later].ends }
+    every earlier in 0..later { @springs[earlier].ends < @springs[later].ends }
   }
 
 pub fn Design.new() -> Design { Design {} }

@@ -69,6 +69,7 @@ pub fn Gate.capacity(self) -> Int {
 
 // The two gates that a spring joins.
 pub data Ends { low: GateNumber, high: GateNumber } where low < high
+pub Ends is Ordered
 
 // Returns none if the two are the same gate.
 pub fn Ends.between(a: GateNumber, b: GateNumber) -> Ends? {
