@@ -19,7 +19,7 @@ test "a stroke from a gate forks, and one that ends on a gate closes a ring" {
   var design = Design()
   _ = drawn(edit design, [(100.0, 100.0), (250.0, 100.0)])
   _ = drawn(edit design, [(172.0, 100.0), (172.0, 192.0), (244.0, 192.0), (244.0, 100.0)])
-  expect joints(design) == "1-2 2-3 2-4 4-5 3-5"
+  expect joints(design) == "1-2 2-3 2-4 3-5 4-5"
 }
 
 test "going back over a row leaves its tuned springs alone" {

@@ -129,6 +129,7 @@ pub fn Design.join(edit self, spring: Spring) {
   high_gate = @gates.get(high) else fail Refusal.missing
   var springs = @springs.filter(other => other.ends != spring.ends)
   springs.push(spring)
+  springs.sort_by(other => other.ends)
 
   // Only these two gates can have gained any load.
   prove every number: GateNumber {
