@@ -1,5 +1,5 @@
 import test_tabs { BrowserTab, css, wait }
-import ../helpers { gate, on_right, open_board, order, slide }
+import ../helpers { gate, on_right, open_board, open_page, order, slide }
 
 with test_tabs
 
@@ -136,4 +136,19 @@ test "a spring that's crossed and uncrossed leaves nothing to restore" {
     tab.click("Crossed")
     expect tab.is_visible("Restore the original") == is_changed
   }
+}
+
+// Gate 1's other springs add up to 16 and this much, and its spring to gate 5 is selected.
+fn open_loaded_gate(third_strength: Int) -> BrowserTab {
+  gates = "1.100.100.12.0_2.200.100.5.6_3.300.200.5.6_4.100.300.5.6_5.300.300.5.6"
+  tab = open_page("/?board={gates}~1.2.8.0_1.3.8.0_1.4.{third_strength}.0_1.5.1.0")
+  tab.focus(gate(1))
+  tab.click("Spring to 5")
+  tab
+}
+
+test "a spring that's asked for too much gets all that its gates can carry, and the page says so" {
+  tab = open_loaded_gate(3)
+  tab.press_in("Strength", "end")
+  expect settings(tab) == ["5"] and tab.has_text(css(".note"), "One of them can't carry any more.")
 }
