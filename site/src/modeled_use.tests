@@ -74,7 +74,8 @@ fn Game.make(edit self, move: Move) {
       spring = @select_spring(pick) else return
       if strength == spring.strength { return }
       slide(@tab, "Strength", strength)
-      @edit_design(:join(spring.ends.low, spring.ends.high, strength, spring.is_crossed))
+      reached = @nearest_bearable(spring, strength)
+      @edit_design(:join(spring.ends.low, spring.ends.high, reached, spring.is_crossed))
     }
     :cross(pick) => {
       spring = @select_spring(pick) else return
@@ -162,6 +163,14 @@ fn Game.select_spring(self, pick: Few) -> Spring? {
   @tab.focus(gate(spring.ends.low))
   @tab.click("Spring to {spring.ends.high}")
   spring
+}
+
+fn Game.nearest_bearable(self, spring: Spring, asked: Strength) -> Strength {
+  others = @model.design.springs.filter(other => other != spring)
+  room = [spring.ends.low, spring.ends.high].map(
+    end => 24 - others.filter(other => other.ends.has(end)).sum(other => Int(other.strength))
+  )
+  min(asked, min(room[0], room[1]))
 }
 
 fn Game.edit_design(edit self, change: Edit) {

@@ -152,3 +152,21 @@ test "a spring that's asked for too much gets all that its gates can carry, and 
   tab.press_in("Strength", "end")
   expect settings(tab) == ["5"] and tab.has_text(css(".note"), "One of them can't carry any more.")
 }
+
+test "a slider that jumps to any value ends on the nearest that's allowed" {
+  set_time_limit(120s)
+  room = each(1, 4, 7)
+  tab = open_loaded_gate(8 - room)
+  for asked in 2..=8 {
+    for strength in [1, asked] { slide(tab, "Strength", strength) }
+    expect settings(tab) == ["{min(asked, room)}"]
+  }
+
+  // This gate's spring of 8 needs a stiffness of 4, once it prefers neither side.
+  tab.focus(gate(2))
+  slide(tab, "Prefers", 0)
+  for asked in 1..=6 {
+    for stiffness in [12, asked] { slide(tab, "Stiffness", stiffness) }
+    expect settings(tab) == ["{max(asked, 4)}", "neither"]
+  }
+}
