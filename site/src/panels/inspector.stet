@@ -1,6 +1,6 @@
 // What's pushing on the selected gate, and the settings of that gate or spring.
 import icons { Icon }
-import ../rules/design { least_stiffness, load, max_load }
+import ../rules/design { least_stiffness, load }
 import ../rules/forces { Forces, is_strained }
 import ../rules/parts { Gate, GateNumber, Lean, Spring, max_lean, max_stiffness, max_strength }
 import ../state/bench
@@ -119,8 +119,6 @@ view SpringButtons(number: GateNumber) {
 
 view SpringDetails(spring: Spring) {
   live (low, high) = (spring.ends.low, spring.ends.high)
-  live spare = max_load
-    - max(load(bench.machine.design.springs, @low), load(bench.machine.design.springs, @high))
 
   <Heading title="Spring from {@low} to {@high}"/>
   <p class="state">
@@ -159,6 +157,6 @@ view SpringDetails(spring: Spring) {
     } else {
       "It wants its gates on the same side."
     }
-    if @spare == 0 { " One of them can't carry any more." }
+    if bench.machine.design.spare_load(spring.ends) == 0 { " One of them can't carry any more." }
   </p>
 }

@@ -59,6 +59,11 @@ pub fn Design.spring(self, ends: Ends) -> Spring? {
   @springs.first_where(spring => spring.ends == ends)
 }
 
+// How much stronger a spring between these two gates could be.
+pub fn Design.spare_load(self, ends: Ends) -> Int {
+  max_load - max(load(@springs, ends.low), load(@springs, ends.high))
+}
+
 pub fn Design.places_of(self, ends: Ends) -> (Place, Place)? {
   (try @gates.get(ends.low)?.place, try @gates.get(ends.high)?.place)
 }

@@ -133,9 +133,13 @@ pub fn preview_tuning(number: GateNumber, stiffness: Stiffness? = none, lean: Le
   }
 }
 
-// A strength that's too much for one of the gates is ignored.
+// The spring ends up weaker than this if one of its gates can't carry so much.
 pub fn preview_spring(spring: Spring) {
-  preview(may_brace: true, (edit draft) => draft.join(spring)) catch _ { return }
+  before = @committed.spring(spring.ends) else return
+  strength = min(spring.strength, before.strength + @committed.spare_load(spring.ends))
+  preview(may_brace: true, (edit draft) => draft.join(Spring { ..spring, strength })) catch refusal {
+    explain(refusal)
+  }
 }
 
 pub fn remove_selection() {
