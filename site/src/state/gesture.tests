@@ -96,3 +96,11 @@ test "the arrow keys go from gate to gate, and Space pokes" {
   tab.press("space")
   expect on_right(tab) == "50"
 }
+
+test "a click on a bead pokes its own gate while the frame is pulled aside" {
+  tab = open_page()
+  tab.press_in("Pull the frame", "home")
+  wait(500ms)
+  tab.click(css("#gate-5 .bead"))
+  expect on_right(tab) == "5"
+}
