@@ -1,5 +1,5 @@
-import test_tabs { css, wait }
-import ../helpers { bead_offset, board, drag_from, gate, on_right, open_page, readings }
+import test_tabs { BrowserTab, css, wait }
+import ../helpers { bead_offset, board, drag_from, gate, on_right, open_page, readings, slide }
 
 with test_tabs
 
@@ -103,4 +103,42 @@ test "a click on a bead pokes its own gate while the frame is pulled aside" {
   wait(500ms)
   tab.click(css("#gate-5 .bead"))
   expect on_right(tab) == "5"
+}
+
+// These gates stay on the left for any pull short of 25 to the right.
+fn open_pulled(tool: Str, pull: Int) -> BrowserTab {
+  tab = open_page("/?board=1.300.200.12.-12_2.370.200.12.-12_3.300.400.12.-12~1.3.4.0")
+  tab.click(tool)
+  slide(tab, "Pull the frame", pull)
+  wait(300ms)
+  tab
+}
+
+fn tap_at(tab: BrowserTab, x: F64, y: F64) {
+  drag_from(tab, x, y, 0.0)
+  tab.pointer_up()
+}
+
+fn selected(tab: BrowserTab) -> Text { tab.texts(css(".inspector h2")).join("") }
+
+test "every tool acts on what's drawn under the pointer, however far the frame has slid" {
+  set_time_limit(120s)
+  pull = each(-25, 0, 24)
+  slid = F64(pull)
+  for (x, number) in [(272.0, 1), (328.0, 1), (342.0, 2), (398.0, 2)] {
+    tab = open_pulled("Push", pull)
+    tap_at(tab, x + slid, 200.0)
+    expect on_right(tab) == "{number}"
+    tab.close()
+  }
+
+  tab = open_pulled("Move", pull)
+  tap_at(tab, 283.0 + slid, 300.0)
+  expect selected(tab) == "Spring from 1 to 3"
+
+  tab.click("Draw")
+  slide(tab, "Pull the frame", pull)
+  wait(300ms)
+  tap_at(tab, 600.0 + slid, 100.0)
+  expect tab.attribute(gate(4), "transform") == "translate(600 100)"
 }
