@@ -15,7 +15,8 @@ const frame_travel = 9.0
 
 pub type Grip = frame | push(GateNumber) | draw(Stroke) | join(GateNumber) | move(GateNumber, Point)
 
-// A press that never gets as far as `slop` from its start is a tap.
+// A press that never gets as far as `slop` from its start is a tap. `start` is a point of the
+// picture, so that a drag is measured against something still, and `tip` is a point of the board.
 pub data Gesture {
   pointer: Int,
   grip: Grip,
@@ -30,9 +31,15 @@ pub var current: Gesture? = none
 // A second finger is ignored until the first has lifted.
 pub fn begin(pointer: Int, point: Point, slop: F64) {
   if @current is some(gesture) and gesture.pointer != pointer { return }
+
+  // Canceling lets go of the frame, so this has to come first.
+  tip = on_board(point)
   cancel()
-  @current = Gesture { pointer, grip: grab(point), start: point, slop, tip: point }
+  @current = Gesture { pointer, grip: grab(tip), start: point, slop, tip }
 }
+
+// The board slides across the picture as its frame is pulled.
+fn on_board(point: Point) -> Point { point - Point { x: F64(hand.frame_push), y: 0.0 } }
 
 fn grab(point: Point) -> Grip {
   if not targets.is_on_board(point) { return :frame }
@@ -58,15 +65,16 @@ pub fn move(pointer: Int, point: Point) {
     return
   }
 
+  tip = on_board(point)
   match edit gesture.grip {
     :frame => hand.pull_frame(push_for(offset.x / frame_travel))
     :push(number) => hand.press_gate(number, push_for(offset.x / gate_travel))
-    :draw(stroke) => workshop.change((edit draft) => stroke.extend(edit draft, point))
+    :draw(stroke) => workshop.change((edit draft) => stroke.extend(edit draft, tip))
     :join(number) => tools.set_first_end(number)
     :move(number, from) => tools.move_gate(number, from + offset)
   }
 
-  gesture.tip = point
+  gesture.tip = tip
   gesture.has_moved = true
   @current = gesture
 }
@@ -79,7 +87,7 @@ pub fn finish(pointer: Int) {
 
   match gesture.grip {
     :draw(stroke) => finish_stroke(stroke)
-    :frame if not gesture.has_moved => select_spring_at(gesture.start)
+    :frame if not gesture.has_moved => select_spring_at(gesture.tip)
     :push(number) | :join(number) if not gesture.has_moved => tools.use_on(number)
     :join(number) =>
       tools.join(number, targets.gate_at(bench.machine.design, gesture.tip) else number)
