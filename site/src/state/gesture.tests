@@ -142,3 +142,19 @@ test "every tool acts on what's drawn under the pointer, however far the frame h
   tap_at(tab, 600.0 + slid, 100.0)
   expect tab.attribute(gate(4), "transform") == "translate(600 100)"
 }
+
+test "a finger can select a spring that's between two close gates" {
+  tab = open_page()
+  tab.click("Move")
+  tab.finger_down(board(), 76.0, 58.0)
+  tab.finger_up()
+  expect selected(tab) == "Spring from 1 to 2"
+}
+
+test "dragging a gate that's beside another selects the one that's dragged" {
+  tab = open_page("/?board=1.100.100.3.6_2.148.100.3.6~")
+  tab.click("Move")
+  drag_from(tab, 121.0, 100.0, 0.0, 100.0)
+  tab.pointer_up()
+  expect tab.attribute(gate(1), "transform") == "translate(100 200)" and selected(tab) == "Gate 1"
+}
