@@ -158,3 +158,28 @@ test "dragging a gate that's beside another selects the one that's dragged" {
   tab.pointer_up()
   expect tab.attribute(gate(1), "transform") == "translate(100 200)" and selected(tab) == "Gate 1"
 }
+
+test "a tap, a click and a drag select the nearest gate, and leave the keyboard on it" {
+  set_time_limit(120s)
+  way = each("finger", "click", "drag")
+  tab = open_page("/?board=1.100.100.3.6_2.148.100.3.6_3.100.176.3.6~")
+
+  // These lie on both sides of each place where two gates' boxes overlap.
+  for (x, y, number) in [
+    (121.0, 80.0, 1), (127.0, 80.0, 2), (121.0, 120.0, 1), (100.0, 141.0, 3), (100.0, 135.0, 1),
+  ] {
+    if way == "finger" {
+      tab.finger_down(board(), x, y)
+      tab.finger_up()
+    } else {
+      drag_from(tab, x, y, 0.0, if way == "drag" { 20.0 } else { 0.0 })
+      tab.pointer_up()
+    }
+
+    expect selected(tab) == "Gate {number}" and tab.is_focused(gate(number))
+    wait(500ms)
+  }
+
+  tab.press("right")
+  expect selected(tab) == "Gate 2"
+}
