@@ -50,6 +50,7 @@ pub view Board() {
     on.pointermove={gesture.move(event.id, point_of(event))}
     on.pointerup={gesture.finish(event.id)}
     on.pointercancel={gesture.interrupt(event.id)}
+    on.mouseup={keys.end_click()}
   >
     <g class="sliding" style.translate="{hand.frame_push}px">
       <Frame/>
@@ -98,7 +99,8 @@ view BoardGate(number: GateNumber, gate: Gate) {
     role="button"
     aria-label="Gate {number}, on the {@side.name}{@remarks}"
     tabindex={if number == keys.tab_stop { 0 } else { -1 }}
-    on.focus={workshop.select(:gate(number))}
+    on.mousedown={if event.button == 0 { keys.begin_click() }}
+    on.focus={keys.take_focus(number)}
     on.keydown={keys.press(number, event)}
     // A click that no pointer made comes from a screen reader.
     on.click={if event.click_count == 0 { keys.activate(number) }}

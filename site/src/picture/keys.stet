@@ -15,6 +15,21 @@ pub live tab_stop: GateNumber? = match workshop.selection {
   none => bench.machine.design.gates.keys().min()
 }
 
+// A click or a tap focuses whichever gate's box is on top, which needn't be the piece that it was
+// meant for. So that focus selects nothing, and afterward it follows the selection.
+var is_clicking = false
+
+pub fn begin_click() { @is_clicking = true }
+
+pub fn end_click() {
+  if @is_clicking and workshop.selection is some(:gate(number)) { Window.focus("gate-{number}") }
+  @is_clicking = false
+}
+
+pub fn take_focus(number: GateNumber) {
+  if not @is_clicking { workshop.select(:gate(number)) }
+}
+
 pub fn press(number: GateNumber, event: KeyEvent) {
   if event.ctrl or event.meta or event.alt or gesture.current is not none { return }
   match event.key {
