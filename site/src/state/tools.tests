@@ -142,3 +142,11 @@ test "a row can be built from the keyboard" {
   tab.press("enter")
   expect counts(tab) == (3, 2) and tab.is_focused(gate(3))
 }
+
+test "a tap on one of several springs that run close together selects that one" {
+  tab = open_board("Counting pokes")
+  tab.click("Move")
+  drag_from(tab, 387.5, 391.0, 0.0)
+  tab.pointer_up()
+  expect tab.texts(css(".inspector h2")) == ["Spring from 1 to 6"]
+}
