@@ -38,14 +38,16 @@ pub fn spring_at(machine: Machine, point: Point) -> Ends? {
     if is_on_bead or (point - Point.at(gate.place)).length() < 12.0 { return none }
   }
 
+  var near = List<(F64, Ends)>()
   for spring in machine.design.springs {
     (low, high) = machine.design.places_of(spring.ends) else continue
     from = resting_bead(machine, spring.ends.low, low)
     to = resting_bead(machine, spring.ends.high, high)
-    if distance_to_line(point, from, to) < 11.0 { return spring.ends }
+    distance = distance_to_line(point, from, to)
+    if distance < 11.0 { near.push((distance, spring.ends)) }
   }
 
-  none
+  near.min_by(found => found.0)?.1
 }
 
 fn resting_bead(machine: Machine, number: GateNumber, place: Place) -> Point {
