@@ -72,3 +72,10 @@ test "scrolling through a long history passes every snap once, in order" {
 
   for number in 1..=50 { expect brought_back.has("{number} ←") }
 }
+
+test "the thresholds aren't cut off at the table's edge" {
+  tab = open_page()
+  tab.click("Sweep right")
+  wait(1s)
+  expect not tab.overflows_horizontally(css(".snaps"))
+}
