@@ -47,3 +47,21 @@ test "after random use and a reload, the page still counts the gates that it dra
   expect left + right == tab.count(css(".gate"))
   expect readings(tab)[0] == "{left} left" and readings(tab)[2] == "{right} right"
 }
+
+test "nothing is cut off or has to be scrolled sideways, in a window of any size" {
+  set_time_limit(120s)
+  tab = open_board("Counting pokes")
+  for label in ["Sweep right", "Sweep left", "Sweep right"] {
+    tab.click(label)
+    wait(3s)
+  }
+
+  // This gate has the most springs, so it makes the sidebar its tallest.
+  tab.focus(gate(1))
+  for (width, height) in [(1920, 1080), (1280, 800), (1000, 600), (768, 1024), (360, 640)] {
+    tab.resize(width, height)
+    for part in ["html", ".stage", ".sidebar", ".inspector", ".snaps", ".snaps th", ".snaps td"] {
+      expect (width, part, tab.overflows_horizontally(css(part))) == (width, part, false)
+    }
+  }
+}
