@@ -10,10 +10,13 @@
 text { fill: var(--muted-foreground); font-size: 10px }
 text.end { text-anchor: end }
 
+/* The columns need all of the panel's width, to fit beside a scroll bar and the sidebar's. */
 .snaps {
   flex: 1 1 0;
   min-height: 7rem;
-  margin: 0;
+  margin: 0 -0.5rem;
+  padding: 0;
+  scrollbar-width: thin;
   font-size: 0.8rem;
   --row-background: var(--card);
 }
