@@ -125,3 +125,15 @@ test "a second tap takes the finger off the first gate, and gets its own full ti
   wait(10ms)
   expect tab.count(css(".finger")) == 0 and order(tab) == "1→ 3→ 2→"
 }
+
+test "Shift and the arrows push a gate a notch at a time, and hold it until Enter" {
+  tab = open_page("/?board={ring_of_four}")
+  for _ in 0..9 { tab.press_in(gate(1), "shift+right") }
+  wait(500ms)
+  expect tab.texts(css(".finger")) == ["9"] and order(tab) == ""
+  tab.press("shift+right")
+  wait(500ms)
+  tab.press("enter")
+  wait(500ms)
+  expect tab.count(css(".finger")) == 0 and order(tab) == "1→ 2→ 3→ 4→"
+}
