@@ -22,6 +22,7 @@ test "a puzzle's glass, bolts and design can't be got round" {
   tab = open_board("Combination lock")
   tab.click(gate(8))
   poke(tab, [5])
+  for _ in 0..8 { tab.press_in(gate(5), "shift+right") }
   for (x, y) in [(380.0, 450.0), (400.0, -8.0)] {
     drag_from(tab, x, y, 200.0)
     wait(200ms)

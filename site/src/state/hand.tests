@@ -1,7 +1,10 @@
+import random
 import test_tabs { BrowserTab, css, wait }
 import ../helpers {
   board, drag_from, gate, history, on_right, open_board, open_page, order, readings, slide,
 }
+import ../rules/design { place_of, random_ring }
+import ../scenes/code
 
 with test_tabs
 
@@ -136,4 +139,35 @@ test "Shift and the arrows push a gate a notch at a time, and hold it until Ente
   tab.press("enter")
   wait(500ms)
   expect tab.count(css(".finger")) == 0 and order(tab) == "1→ 2→ 3→ 4→"
+}
+
+test "the keyboard makes the same history as any slow drags of the gates" {
+  set_time_limit(120s)
+  var rng = random.new(each(1..=3))
+  link = "/?board={code.write(random_ring(edit rng))}"
+  (by_mouse, by_keys) = (open_page(link), open_page(link))
+  wait(1s)
+  for way_to_let_go in ["enter", "escape", "tab", "down"] {
+    number = 1 + rng.below(6)
+    (x, y) = (F64(place_of(number).x), F64(place_of(number).y))
+    drag_from(by_mouse, x, y, 0.0, dy: 20.0)
+    by_keys.focus(gate(number))
+
+    // It goes some way to the right, and then back to the left.
+    var push = 0
+    for step in List.filled(4 + rng.below(6), 1) + List.filled(rng.below(16), -1) {
+      push += step
+      by_mouse.point_at(board(), x + 5.0 * F64(push) + F64(push.clamp(-1, 1)), y + 20.0)
+      by_keys.press(if step > 0 { "shift+right" } else { "shift+left" })
+      wait(100ms)
+    }
+
+    expect by_keys.texts(css(".finger")) == by_mouse.texts(css(".finger"))
+    by_mouse.pointer_up()
+    by_keys.press(way_to_let_go)
+    wait(1s)
+    expect by_keys.count(css(".finger")) == 0 and history(by_keys) == history(by_mouse)
+  }
+
+  expect history(by_keys).size >= 4
 }
