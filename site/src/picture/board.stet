@@ -101,6 +101,7 @@ view BoardGate(number: GateNumber, gate: Gate) {
     tabindex={if number == keys.tab_stop { 0 } else { -1 }}
     on.mousedown={if event.button == 0 { keys.begin_click() }}
     on.focus={keys.take_focus(number)}
+    on.blur={keys.lose_focus(number)}
     on.keydown={keys.press(number, event)}
     // A click that no pointer made comes from a screen reader.
     on.click={if event.click_count == 0 { keys.activate(number) }}

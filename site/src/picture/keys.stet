@@ -2,6 +2,7 @@
 import ../rules/parts { GateNumber }
 import ../state/bench
 import ../state/gesture
+import ../state/hand
 import ../state/tools
 import ../state/workshop
 import ./shapes { Point }
@@ -30,6 +31,11 @@ pub fn take_focus(number: GateNumber) {
   if not @is_clicking { workshop.select(:gate(number)) }
 }
 
+// The keys hold a gate only while it has the focus.
+pub fn lose_focus(number: GateNumber) {
+  if gesture.current is none and hand.hold_on(number) is not none { hand.let_go() }
+}
+
 pub fn press(number: GateNumber, event: KeyEvent) {
   if event.ctrl or event.meta or event.alt or gesture.current is not none { return }
   match event.key {
@@ -45,6 +51,7 @@ pub fn press(number: GateNumber, event: KeyEvent) {
 }
 
 pub fn activate(number: GateNumber) {
+  if hand.hold_on(number) is not none { return hand.let_go() }
   tools.use_on(number)
   if tools.tool != :draw { return }
   tools.add_gate()
@@ -54,6 +61,11 @@ pub fn activate(number: GateNumber) {
 fn arrow(from: GateNumber, across: Int, down: Int, has_shift: Bool) {
   if has_shift and tools.tool == :move {
     return tools.nudge(from, Point { x: F64(across), y: F64(down) } * nudge_distance)
+  }
+
+  if has_shift and tools.tool == :push and across != 0 {
+    workshop.select(:gate(from))
+    return hand.press_further(from, if across > 0 { :right } else { :left })
   }
 
   numbers = bench.machine.design.gates.keys().sorted()

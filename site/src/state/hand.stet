@@ -23,6 +23,16 @@ pub fn press_gate(number: GateNumber, push: Push) {
   bench.press(number, push)
 }
 
+// How hard a press is holding this gate. A poke doesn't count, since it lets go by itself.
+pub fn hold_on(number: GateNumber) -> Push? {
+  :on_gate(held, push) = bench.machine.hand else return none
+  if held == number and not perform.running { push } else { none }
+}
+
+pub fn press_further(number: GateNumber, toward: Side) {
+  press_gate(number, ((hold_on(number) else 0) + toward.sign).clamp(-max_push, max_push))
+}
+
 pub fn pull_frame(push: Push) {
   if not challenge.can_pull() { return }
   perform.stop()
