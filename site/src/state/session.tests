@@ -84,10 +84,24 @@ test "another tab's edit keeps the sides and the history, and so does its Restor
   expect tab.count(gate(20)) == 1 and has_kept_wave(tab)
 }
 
-test "restoring a board, or choosing it again, begins afresh" {
+test "restoring a board begins afresh" {
   tab = open_used_board()
-  tab.click(each("Restore the original", "Stiff gates"))
+  tab.click("Restore the original")
   expect is_fresh(tab)
+}
+
+test "choosing the board that's already open keeps its sides and its history" {
+  tab = open_used_board()
+  tab.click("Stiff gates")
+  expect has_kept_wave(tab)
+}
+
+test "a board that was cleared by mistake can be brought back after a click on its name" {
+  tab = open_board("Your own")
+  for label in ["Add a gate", "Clear the board", "Your own"] { tab.click(label) }
+  expect tab.is_enabled("Undo")
+  tab.click("Undo")
+  expect tab.count(css(".gate")) == 1
 }
 
 test "clearing one's own board begins afresh, and Undo brings back only its design" {
