@@ -99,7 +99,7 @@ view BoardGate(number: GateNumber, gate: Gate) {
     role="button"
     aria-label="Gate {number}, on the {@side.name}{@remarks}"
     tabindex={if number == keys.tab_stop { 0 } else { -1 }}
-    on.mousedown={if event.button == 0 { keys.begin_click() }}
+    on.mousedown={if event.button == 0 { keys.begin_click(number) }}
     on.focus={keys.take_focus(number)}
     on.blur={keys.lose_focus(number)}
     on.keydown={keys.press(number, event)}

@@ -18,21 +18,23 @@ pub live tab_stop: GateNumber? = match workshop.selection {
 
 // A click or a tap focuses whichever gate's box is on top, which needn't be the piece that it was
 // meant for. So that focus selects nothing, and afterward it follows the selection.
-var is_clicking = false
+var clicked: GateNumber? = none
 
-pub fn begin_click() { @is_clicking = true }
+pub fn begin_click(number: GateNumber) { @clicked = number }
 
 pub fn end_click() {
-  if @is_clicking and workshop.selection is some(:gate(number)) { Window.focus("gate-{number}") }
-  @is_clicking = false
+  if @clicked.take() is none { return }
+  if workshop.selection is some(:gate(number)) { Window.focus("gate-{number}") }
 }
 
 pub fn take_focus(number: GateNumber) {
-  if not @is_clicking { workshop.select(:gate(number)) }
+  if @clicked != number { workshop.select(:gate(number)) }
 }
 
-// The keys hold a gate only while it has the focus.
 pub fn lose_focus(number: GateNumber) {
+  if @clicked == number { @clicked = none }
+
+  // The keys hold a gate only while it has the focus.
   if gesture.current is none and hand.hold_on(number) is not none { hand.let_go() }
 }
 

@@ -183,3 +183,12 @@ test "a tap, a click and a drag select the nearest gate, and leave the keyboard 
   tab.press("right")
   expect selected(tab) == "Gate 2"
 }
+
+test "the focus still selects a gate while the mouse is down on one" {
+  tab = open_page()
+  drag_from(tab, 56.0, 58.0, 0.0)
+  for number in [2, 1] {
+    tab.focus(gate(number))
+    expect selected(tab) == "Gate {number}"
+  }
+}
