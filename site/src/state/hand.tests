@@ -141,33 +141,43 @@ test "Shift and the arrows push a gate a notch at a time, and hold it until Ente
   expect tab.count(css(".finger")) == 0 and order(tab) == "1→ 2→ 3→ 4→"
 }
 
-test "the keyboard makes the same history as any slow drags of the gates" {
-  set_time_limit(120s)
-  var rng = random.new(each(1..=3))
-  link = "/?board={code.write(random_ring(edit rng))}"
-  (by_mouse, by_keys) = (open_page(link), open_page(link))
+// Pushes a few gates of a random ring some way to the right, and then back to the left. Returns
+// what the finger showed at the end of each push, and then the history.
+fn push_to_and_fro(seed: Int, by_keys: Bool) -> List<Text> {
+  var rng = random.new(seed), fingers = List<Text>()
+  tab = open_page("/?board={code.write(random_ring(edit rng))}")
   wait(1s)
   for way_to_let_go in ["enter", "escape", "tab", "down"] {
     number = 1 + rng.below(6)
     (x, y) = (F64(place_of(number).x), F64(place_of(number).y))
-    drag_from(by_mouse, x, y, 0.0, dy: 20.0)
-    by_keys.focus(gate(number))
+    if by_keys { tab.focus(gate(number)) } else { drag_from(tab, x, y, 0.0, dy: 20.0) }
 
-    // It goes some way to the right, and then back to the left.
     var push = 0
     for step in List.filled(4 + rng.below(6), 1) + List.filled(rng.below(16), -1) {
       push += step
-      by_mouse.point_at(board(), x + 5.0 * F64(push) + F64(push.clamp(-1, 1)), y + 20.0)
-      by_keys.press(if step > 0 { "shift+right" } else { "shift+left" })
+      if by_keys {
+        tab.press(if step > 0 { "shift+right" } else { "shift+left" })
+      } else {
+        tab.point_at(board(), x + 5.0 * F64(push) + F64(push.clamp(-1, 1)), y + 20.0)
+      }
+
       wait(100ms)
     }
 
-    expect by_keys.texts(css(".finger")) == by_mouse.texts(css(".finger"))
-    by_mouse.pointer_up()
-    by_keys.press(way_to_let_go)
+    fingers += tab.texts(css(".finger"))
+    if by_keys { tab.press(way_to_let_go) } else { tab.pointer_up() }
     wait(1s)
-    expect by_keys.count(css(".finger")) == 0 and history(by_keys) == history(by_mouse)
+    expect tab.count(css(".finger")) == 0
   }
 
-  expect history(by_keys).size >= 4
+  rows = history(tab)
+  expect rows.size >= 4
+  tab.close()
+  fingers + rows
+}
+
+test "the keyboard makes the same history as any slow drags of the gates" {
+  set_time_limit(120s)
+  seed = each(1..=3)
+  expect push_to_and_fro(seed, by_keys: true) == push_to_and_fro(seed, by_keys: false)
 }
