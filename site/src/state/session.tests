@@ -132,3 +132,21 @@ test "a sweep resets a row in its own order, starting from the gate that's easie
   wait(2s)
   expect history(tab)[3..] == ["4 | 2 ← | 0 | 6 | 5", "5 | 3 ← | 4 | 6 | 8", "6 | 1 ← | 4 | 9 | 12"]
 }
+
+test "on every board, choosing it again changes nothing that shows" {
+  set_time_limit(120s)
+  tab = open_page("/?board=1.100.100.3.6_2.300.100.3.6~")
+  for title in tab.texts(css(".shelf button span")) {
+    tab.click(title)
+    if tab.count(css(".toolbar")) == 1 {
+      for label in ["Draw", "Add a gate", "Move"] { tab.click(label) }
+    }
+
+    tab.press("d")
+    tab.press_in(gate(1), "enter")
+    wait(200ms)
+    before = tab.screen()
+    tab.click(css(".shelf [aria-current=true]"))
+    expect tab.screen() == before
+  }
+}
