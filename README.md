@@ -25,7 +25,7 @@ Edits to each board and solved puzzles are kept in the browser. The gates' sides
 aren't. A board begins afresh, with every gate on the left and an empty history, when:
 
 - the page loads or reloads, as it does for a link;
-- a board is chosen, from the shelf or after a solved puzzle, even if it's the one that's open;
+- another board is chosen, from the shelf or after a solved puzzle;
 - you press **Start over** or its key, **Restore the original** or **Clear the board**.
 
 Nothing else does that. An edit, Undo, Redo and another tab's edit keep the sides and the history.

@@ -46,7 +46,7 @@ fn open(scene: Scene) {
 }
 
 pub fn choose(scene: Scene) {
-  open(scene)
+  if scene != workshop.scene { open(scene) }
   library.remember(scene)
 }
 
