@@ -13,13 +13,14 @@ pub spec fn follows(before: [Snap], after: [Snap], design: Design, hand: Hand) -
 }
 
 // The springs and the hand together exceeded the gate's own threshold, and the snap lists the true
-// value of each.
+// value of each, and whether the finger was on its gate.
 spec fn is_earned(snap: Snap, earlier: [Snap], design: Design, hand: Hand) -> Bool {
   gate = design.gates.get(snap.gate) else return false
   snap.springs == from_springs(snap.gate, earlier, design)
     and snap.hand == from_hand(snap.gate, snap.to, hand)
     and snap.threshold == gate.threshold_to(snap.to)
     and snap.springs + snap.hand > snap.threshold
+    and snap.is_poke == (hand is :on_gate(held, _) and held == snap.gate)
 }
 
 // No gate is being pushed past its threshold.

@@ -2,7 +2,7 @@
 import ./design { Design }
 import ./energy { energy, snap_lowers_energy }
 import ./forces { Forces, Hand, Push, max_push }
-import ./history { History, Snap }
+import ./history { History, Snap, side_after }
 import ./law
 import ./parts { GateNumber, Side }
 
@@ -15,6 +15,8 @@ pub type Machine {
   claim every method {
     law.follows(old @history.snaps, @history.snaps, @design, @hand)
   }
+  // So a snap can't be earned by softening its gate. A refit snaps nothing.
+  claim every method except [refit] { @design == old @design }
 
 pub fn Machine.new(take design: Design) -> Machine {
   claim result.history.snaps.is_empty() and result.hand == :off and result.design == design
@@ -22,9 +24,16 @@ pub fn Machine.new(take design: Design) -> Machine {
   Machine { design, history: History(), hand: :off }
 }
 
-pub fn Machine.side(self, number: GateNumber) -> Side { @history.sides[number] }
+pub fn Machine.side(self, number: GateNumber) -> Side {
+  claim result == side_after(@history.snaps, number)
+
+  @history.sides[number]
+}
 
 pub fn Machine.count_on(self, side: Side) -> Int {
+  // A sweep stops when this is zero.
+  claim (result == 0) == every number, _ in @design.gates { @side(number) != side }
+
   @design.gates.count((number, _) => @side(number) == side)
 }
 
@@ -99,7 +108,7 @@ pub fn Machine.refit(edit self, take design: Design) {
 // next beat.
 pub fn Machine.beat(edit self) {
   claim never panics
-  claim @design == old @design and @hand == old @hand
+  claim @hand == old @hand
   claim old @is_resting() or @stored_energy() < old @stored_energy()
 
   var due = @design.gates.keys().filter(number => @excess(number) > 0)

@@ -137,7 +137,10 @@ pub fn preview_tuning(number: GateNumber, stiffness: Stiffness? = none, lean: Le
 pub fn preview_spring(spring: Spring) {
   before = @committed.spring(spring.ends) else return
   strength = min(spring.strength, before.strength + @committed.spare_load(spring.ends))
-  preview(may_brace: true, (edit draft) => draft.join(Spring { ..spring, strength })) catch refusal {
+  preview(may_brace: true, (edit draft) => draft.join(Spring {
+    ..spring,
+    strength,
+  })) catch refusal {
     explain(refusal)
   }
 }
