@@ -72,6 +72,12 @@ pub fn Design.has_room(self, place: Place, ignoring: GateNumber? = none) -> Bool
   @gates.all((number, gate) => number == ignoring or not gate.place.crowds(place))
 }
 
+spec fn keeps_other_gates(before: Design, after: Design, number: GateNumber) -> Bool {
+  every other: GateNumber {
+    other == number or after.gates.get(other) == before.gates.get(other)
+  }
+}
+
 // The gate gets the lowest number that's free.
 pub fn Design.add_gate(edit self, gate: Gate) -> ignorable GateNumber {
   claim if succeeds {
@@ -89,6 +95,7 @@ pub fn Design.add_gate(edit self, gate: Gate) -> ignorable GateNumber {
 
 pub fn Design.add_gate_as(edit self, number: GateNumber, gate: Gate) {
   claim if fails { identical(self, old self) } else { @gates.get(number) == gate }
+  claim @springs == old @springs and keeps_other_gates(old self, self, number)
 
   if @gates.has(number) or not @has_room(gate.place) { fail Refusal.crowded }
   @gates[number] = gate
@@ -97,10 +104,7 @@ pub fn Design.add_gate_as(edit self, number: GateNumber, gate: Gate) {
 // The gate's springs go with it.
 pub fn Design.remove_gate(edit self, number: GateNumber) {
   claim not @gates.has(number)
-  claim every other: GateNumber {
-    other == number or @gates.get(other) == old @gates.get(other)
-  }
-
+  claim keeps_other_gates(old self, self, number)
   claim @springs == old @springs.filter(spring => not spring.ends.has(number))
 
   @springs.retain(spring => not spring.ends.has(number))
@@ -109,6 +113,10 @@ pub fn Design.remove_gate(edit self, number: GateNumber) {
 
 pub fn Design.move_gate(edit self, number: GateNumber, place: Place) {
   claim if fails { identical(self, old self) }
+  claim @springs == old @springs and keeps_other_gates(old self, self, number)
+  claim if succeeds {
+    old @gates.get(number) is some(before) and @gates.get(number) == Gate { ..before, place }
+  }
 
   gate = @gates.get(number) else fail Refusal.missing
   if not @has_room(place, ignoring: number) { fail Refusal.crowded }
@@ -117,16 +125,35 @@ pub fn Design.move_gate(edit self, number: GateNumber, place: Place) {
 
 // The gate ends up stiffer than this if its springs need that.
 pub fn Design.tune_gate(edit self, number: GateNumber, stiffness: Stiffness, lean: Lean) {
+  claim succeeds == old @gates.has(number)
+  claim @springs == old @springs and keeps_other_gates(old self, self, number)
+  claim if old @gates.get(number) is some(before) {
+    @gates.get(number) is some(after)
+      and (after.place, after.lean) == (before.place, lean)
+      and after.stiffness >= stiffness
+      and (after.stiffness == stiffness or after.capacity() - 2 < load(@springs, number))
+  }
+
   gate = @gates.get(number) else fail Refusal.missing
   @gates[number] = braced(Gate { ..gate, stiffness, lean }, load(@springs, number))
 }
 
 // Adds a spring, in place of any between the same two gates, and stiffens them if it has to.
 pub fn Design.join(edit self, spring: Spring) {
+  spec kept = old @springs.filter(other => other.ends != spring.ends)
+  claim succeeds == every number in [spring.ends.low, spring.ends.high] {
+    old @gates.has(number) and load(kept, number) + spring.strength <= 24
+  }
+
   claim if fails { identical(self, old self) } else { @springs.has(spring) }
+  claim every other in @springs { other == spring or old @springs.has(other) }
   claim every other in old @springs { other.ends == spring.ends or @springs.has(other) }
   claim every number: GateNumber {
     spring.ends.has(number) or @gates.get(number) == old @gates.get(number)
+  }
+
+  claim every number, before in old @gates {
+    @gates.get(number) is some(after) and (after.place, after.lean) == (before.place, before.lean)
   }
 
   Ends { low, high } = spring.ends
@@ -149,8 +176,7 @@ pub fn Design.join(edit self, spring: Spring) {
 }
 
 pub fn Design.cut(edit self, ends: Ends) {
-  claim every spring in @springs { spring.ends != ends }
-  claim every spring in old @springs { spring.ends == ends or @springs.has(spring) }
+  claim @springs == old @springs.filter(spring => spring.ends != ends) and @gates == old @gates
 
   @springs.retain(spring => spring.ends != ends)
 }
