@@ -84,6 +84,15 @@ test "another tab's edit keeps the sides and the history, and so does its Restor
   expect tab.count(gate(20)) == 1 and has_kept_wave(tab)
 }
 
+test "removing a board's last gate keeps the history" {
+  tab = open_page("/?board=1.100.100.3.6~")
+  tab.press_in(gate(1), "enter")
+  tab.press("delete")
+  expect tab.count(css(".gate")) == 0 and order(tab) == "1→"
+  tab.click("Undo")
+  expect on_right(tab) == "1" and order(tab) == "1→"
+}
+
 test "restoring a board begins afresh" {
   tab = open_used_board()
   tab.click("Restore the original")
