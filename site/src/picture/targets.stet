@@ -40,7 +40,7 @@ pub fn spring_at(machine: Machine, point: Point) -> Ends? {
 
   var near = List<(F64, Ends)>()
   for spring in machine.design.springs {
-    (low, high) = machine.design.places_of(spring.ends) else continue
+    (low, high) = machine.design.places_of(spring.ends) else panic("a spring dangles")
     from = resting_bead(machine, spring.ends.low, low)
     to = resting_bead(machine, spring.ends.high, high)
     distance = distance_to_line(point, from, to)

@@ -50,7 +50,7 @@ pub fn Scene.original(self) -> Design {
     :race => toys.race()
     :counter => toys.counter()
     :staircase => toys.staircase()
-    :light_touch | :brackets | :lock | :tangle => @puzzle()?.design else Design()
+    :light_touch | :brackets | :lock | :tangle => @puzzle()?.design else panic("it has no puzzle")
     :own | :shared => Design()
   }
 }
