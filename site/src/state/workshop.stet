@@ -137,12 +137,8 @@ pub fn preview_tuning(number: GateNumber, stiffness: Stiffness? = none, lean: Le
 pub fn preview_spring(spring: Spring) {
   before = @committed.spring(spring.ends) else return
   strength = min(spring.strength, before.strength + @committed.spare_load(spring.ends))
-  preview(may_brace: true, (edit draft) => draft.join(Spring {
-    ..spring,
-    strength,
-  })) catch refusal {
-    explain(refusal)
-  }
+  bearable = Spring { ..spring, strength }
+  preview(may_brace: true, (edit draft) => draft.join(bearable)) catch refusal { explain(refusal) }
 }
 
 pub fn remove_selection() {
