@@ -18,7 +18,7 @@ It's a web page written in Stet, whose pages are experimental. It has only been 
 - **Draw:** drag out a row. Start on a gate to fork, and end on one to close a ring. **Join** adds
   one spring, and **Move** moves a gate.
 - Select a gate to set its stiffness and the side that it prefers, or a spring to set its strength
-  and cross it.
+  and cross it. A slider that's asked for too much stops at the nearest value that's allowed.
 - **Keys** lists the keyboard's controls. **Share** copies a link to the board.
 
 Edits to each board and solved puzzles are kept in the browser. The gates' sides and the history
@@ -29,6 +29,7 @@ aren't. A board begins afresh, with every gate on the left and an empty history,
 - you press **Start over** or its key, **Restore the original** or **Clear the board**.
 
 Nothing else does that. An edit, Undo, Redo and another tab's edit keep the sides and the history.
+Undo's steps last until the page reloads, another board is chosen or another tab edits this one.
 
 ## The rules
 
@@ -44,7 +45,7 @@ The brief leaves the physics open, so these are the page's own choices.
   its threshold snaps first, and the lower number wins a tie.
 - A tap, or Enter, presses a gate just hard enough to snap it at once, and holds it for two and a
   half beats, unless the hand is needed elsewhere. From rest, that gives its wave two beats before
-  the gate is free to spring back. To hold it longer, drag it, or press it with Shift and the arrows.
+  the gate is free to spring back. To hold it longer, drag it, or press it with Shift and ← or →.
 - A gate's two thresholds have to add up to at least the strength of its springs, or it could
   chatter forever. An edit stiffens a gate if it has to, and says so.
 - A board has up to 64 gates, and a gate's springs add up to 24 at most. A removed gate's snaps stay
@@ -66,7 +67,7 @@ about handlers and tasks also assume that a page runs as Stet's experimental mod
   file that can assign the machine: that it never swaps in an old copy or the empty one is only
   tested.
 - **A gate snaps only when its springs and the hand together exceed its own threshold,** and its
-  entry has the true value of all three.
+  entry has the true value of all three. No poke, press or beat changes a gate or a spring.
 - A board is at rest exactly when no gate is pushed past its threshold.
 - A poke always snaps the gate that's poked, with the least push that will, and at least 1. A press
   snaps its gate at once exactly when it's enough. Neither moves another gate until the next beat,
@@ -76,17 +77,21 @@ about handlers and tasks also assume that a page runs as Stet's experimental mod
 - **Every wave comes to rest,** as long as the hand and the design stay as they are. That the page's
   clock keeps the beats coming is only tested.
 - **With the frame pulled all the way, to 25, every gate of a board at rest is on that side.** A
-  sweep that isn't cut short goes on to that pull, unless it has counted no gate on the other side,
+  sweep that isn't cut short goes on to that pull, unless no gate is left on the other side,
   and a long enough drag is turned into it. That the buttons, the drags and the handle then bring it
   to the board is only tested, on the hardest gates that can be built.
 - No handler pushes a gate, or pulls the frame, without first being told that the open puzzle allows
   it. Which gates are under glass and which frames are bolted is only tested, and so is that
   opening a puzzle stops a sweep.
-- No spring dangles, two gates share one spring at most, and every gate can carry its springs.
+- No spring dangles, two gates share one spring at most, and every gate can carry its springs. The
+  springs are kept in one order, so boards that look alike are equal, however they were built.
 - No two gates touch. How close counts as touching is only tested.
-- A new gate takes the lowest free number. Joining, cutting and removing leave the other springs
-  alone, and joining and removing leave the other gates alone. That a fair edit is accepted is only
-  tested.
+- A new gate takes the lowest free number. Tuning, moving, joining, cutting and removing leave the
+  other gates and springs alone. A tuned gate gets the preference that was asked for, and is no
+  stiffer than was asked unless its springs need that.
+- A join is accepted exactly when both gates are on the board and can carry it. That a new or moved
+  gate is accepted where there's room is only tested, and so is that each control makes the right
+  edit.
 
 ## What's only tested
 
@@ -95,7 +100,10 @@ about handlers and tasks also assume that a page runs as Stet's experimental mod
 - That the toys do what their captions say, and the fewest moves for each puzzle. A move there is a
   tap, a press that outlasts its wave or a pull, made on a board at rest.
 - How long a tap holds its gate, and how long a frame stays once it's let go.
-- That an edit says which gates it stiffened, and that a saved or shared board reads back the same.
+- That an edit says which gates it stiffened, that it's saved however its drag ends, and that a
+  saved or shared board reads back the same.
+- That a press lands on the piece that's drawn under it, and that the keys push a gate as a drag
+  does.
 - That the page shows what the machine does. Random taps, drags, sweeps and edits are compared with
   the slow model, each left to play out. They're also made on top of each other and of waves, with
   the brief's rules checked against the screen after every step and beat. Both use a few fixed
@@ -104,7 +112,8 @@ about handlers and tasks also assume that a page runs as Stet's experimental mod
   chart, Undo, saving, and that a puzzle can't be rebuilt.
 
 In every page test, state/motion.stet also checks that the strips are on their gates' sides whenever
-they've stopped. A release doesn't check that.
+they've stopped, and state/session.stet that no edit is left uncommitted once its drag is over. A
+release doesn't check either.
 
 The sound has no tests, apart from its Mute button.
 
