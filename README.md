@@ -89,9 +89,9 @@ about handlers and tasks also assume that a page runs as Stet's experimental mod
 - A new gate takes the lowest free number. Tuning, moving, joining, cutting and removing leave the
   other gates and springs alone. A tuned gate gets the preference that was asked for, and is no
   stiffer than was asked unless its springs need that.
-- A join is accepted exactly when both gates are on the board and can carry it. That a new or moved
-  gate is accepted where there's room is only tested, and so is that each control makes the right
-  edit.
+- A join is accepted exactly when both gates are on the board and neither's springs would add up to
+  more than 24. That a new or moved gate is accepted where there's room is only tested, and so is
+  that each control makes the right edit.
 
 ## What's only tested
 
