@@ -56,3 +56,11 @@ pub fn open_board(title: Str) -> BrowserTab {
 }
 
 pub fn slide(tab: BrowserTab, label: Str, to: Int) { tab.type(label, "{to}") }
+
+// Draws a row from the top left, and goes back to the Push tool.
+pub fn draw_row(tab: BrowserTab, count: Int) {
+  tab.click("Draw")
+  drag_from(tab, 100.0, 100.0, 72.0 * F64(count - 1) + 5.0)
+  tab.pointer_up()
+  tab.click("Push")
+}

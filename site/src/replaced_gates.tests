@@ -1,0 +1,91 @@
+// Gates that come and go, and take each other's numbers.
+import test_tabs { BrowserTab, css, wait }
+import ./helpers { drag_from, draw_row, gate, history, on_right, open_board, open_page, order }
+import ./rules/design { loose_gates, place_of }
+import ./scenes/code
+
+with test_tabs
+
+const joined_pair = "/?board=1.100.100.3.6_2.200.100.3.6~1.2.4.0"
+
+fn tap(tab: BrowserTab, number: Int) {
+  tab.click("Push")
+  tab.click(gate(number))
+  wait(1s)
+}
+
+fn click_each(tab: BrowserTab, labels: [Str]) {
+  for label in labels {
+    tab.click(label)
+    wait(200ms)
+  }
+}
+
+fn remove(tab: BrowserTab, number: Int) { tab.press_in(gate(number), "delete") }
+
+// The table only draws the rows that are in view.
+fn show_every_row(tab: BrowserTab) { tab.resize(1280, 2600) }
+
+test "a row that's drawn in place of another is a fresh row" {
+  tab = open_board("Your own")
+  show_every_row(tab)
+  draw_row(tab, 6)
+  tap(tab, 1)
+  tab.click("Undo")
+  draw_row(tab, 9)
+  wait(1s)
+  expect tab.count(css(".gate .side-left")) == 9 and order(tab) == "1→ 2→ 3→ 4→ 5→ 6→"
+  tap(tab, 1)
+  expect order(tab) == "1→ 2→ 3→ 4→ 5→ 6→ 1→ 2→ 3→ 4→ 5→ 6→ 7→ 8→ 9→"
+}
+
+test "a removed gate that Undo brings back is on its own side" {
+  tab = open_page(joined_pair)
+  tap(tab, 1)
+  rows: List<Text> = ["1 | 1 → | 0 | 4 | 3", "2 | 2 → | 4 | 0 | 3"]
+  expect history(tab) == rows
+  remove(tab, 2)
+  click_each(tab, ["Undo"])
+  expect on_right(tab) == "1 2" and history(tab) == rows
+}
+
+test "a new gate starts on the left, from where its spring may snap it" {
+  tab = open_page(joined_pair)
+  tap(tab, 1)
+  remove(tab, 2)
+  tab.click("Draw")
+  tab.focus(gate(1))
+  tab.click("Add a gate")
+  expect on_right(tab) == "1"
+  wait(1s)
+  expect history(tab)[2..] == ["3 | 2 → | 4 | 0 | 3"]
+  click_each(tab, ["Undo", "Undo"])
+  expect on_right(tab) == "1 2" and order(tab) == "1→ 2→ 2→"
+}
+
+test "Undo and Redo bring back the gate that went, whichever had its number meanwhile" {
+  tab = open_page("/?board=1.100.100.3.6~")
+  remove(tab, 1)
+  click_each(tab, ["Draw", "Add a gate"])
+  tap(tab, 1)
+  click_each(tab, ["Undo", "Undo"])
+  expect tab.count(css(".gate .side-left")) == 1 and order(tab) == "1→"
+  click_each(tab, ["Redo", "Redo"])
+  expect on_right(tab) == "1" and order(tab) == "1→"
+}
+
+test "a full board has room for a new gate in place of a removed one, and for no more" {
+  set_time_limit(120s)
+  tab = open_page("/?board={code.write(loose_gates(64))}")
+  show_every_row(tab)
+  tab.click("Sweep right")
+  wait(1s)
+  remove(tab, 10)
+  tab.click("Draw")
+  drag_from(tab, F64(place_of(10).x), F64(place_of(10).y), 0.0)
+  tab.pointer_up()
+  wait(1s)
+  expect tab.texts(css(".gate .side-left .gate-number")) == ["10"] and history(tab).size == 64
+  tab.click("Add a gate")
+  expect tab.is_visible("A board holds 64 gates at most.") and tab.count(css(".gate")) == 64
+}
