@@ -64,3 +64,8 @@ pub fn draw_row(tab: BrowserTab, count: Int) {
   tab.pointer_up()
   tab.click("Push")
 }
+
+// What the page stores under "saved" when this one board has been edited.
+pub fn saved_board(name: Str, code: Str) -> Text {
+  `{"boards":{"` + name + `":"` + code + `"},"solved":[]}`
+}

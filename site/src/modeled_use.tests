@@ -2,11 +2,11 @@
 // what README.md says of a tap, a drag, a sweep and Undo.
 import random { Rng }
 import test_tabs { BrowserTab, css, wait }
-import ./helpers { drag_from, gate, history, on_right, open_page, slide }
+import ./helpers { drag_from, gate, history, on_right, open_page, saved_board, slide }
 import ./rules/design { Design, Edit, Few, apply, ends_of, place_of, random_ring }
 import ./rules/forces { Push }
-import ./rules/machine { Model }
-import ./rules/parts { Lean, Side, Spring, Stiffness, Strength }
+import ./rules/machine { Model, OwnSnaps }
+import ./rules/parts { Gate, Lean, Side, Spring, Stiffness, Strength }
 import ./scenes/code
 
 with test_tabs
@@ -22,25 +22,61 @@ type Move =
   | strengthen(Few, Strength)
   | cross(Few)
   | remove(Few)
+  | draw
+  | abandon_drawing
+  | toggle_in_other_tab(Few)
+  | start_over
   | undo
   | redo
 
-type Game { tab: BrowserTab, model: Model, earlier: List<Design> = [], later: List<Design> = [] }
+// A design to go back to, and the gates that would come back with it.
+data Step { design: Design, gone: OwnSnaps }
+
+type Game {
+  tab: BrowserTab,
+  link: Text,
+  model: Model,
+  earlier: List<Step> = [],
+  later: List<Step> = [],
+}
+
+fn Game.new(design: Design) -> Game {
+  link = code.write(design)
+  var game = Game { tab: open_page("/?board={link}"), link, model: Model { design } }
+  game.let_go()
+  game
+}
 
 // A run takes some seconds in Chromium, so the seeds are few. Widen their range to search further.
 test "whatever moves and edits are made, the page lists the model's snaps" {
   set_time_limit(120s)
   var rng = random.new(each(1..=6))
-  design = random_ring(edit rng)
-  var game = Game { tab: open_page("/?board={code.write(design)}"), model: Model { design } }
-  game.let_go()
-  for _ in 0..30 {
-    game.make(random_move(edit rng))
-    game.let_go()
-    game.compare()
-  }
+  var game = Game(random_ring(edit rng))
+  for _ in 0..30 { game.play(random_move(edit rng)) }
 
   expect game.model.snaps.size >= 10
+}
+
+test "however gates come and go, each has its own side and snaps" {
+  set_time_limit(120s)
+  var rng = random.new(each(1..=4))
+  var game = Game(random_ring(edit rng))
+  for _ in 0..50 { game.play(random_coming_or_going(edit rng)) }
+}
+
+// These keep to three numbers, so that each has many gates in turn.
+fn random_coming_or_going(edit rng: Rng) -> Move {
+  number = 1 + rng.below(3)
+  match rng.below(24) {
+    0..=4 => :tap(number)
+    5..=8 => :remove(number)
+    9..=12 => :draw
+    13 => :abandon_drawing
+    14 => :toggle_in_other_tab(number)
+    15 => :start_over
+    16..=20 => :undo
+    else => :redo
+  }
 }
 
 fn random_move(edit rng: Rng) -> Move {
@@ -59,6 +95,12 @@ fn random_move(edit rng: Rng) -> Move {
     16 => :undo
     else => :redo
   }
+}
+
+fn Game.play(edit self, move: Move) {
+  @make(move)
+  @let_go()
+  @compare()
 }
 
 fn Game.make(edit self, move: Move) {
@@ -86,15 +128,68 @@ fn Game.make(edit self, move: Move) {
       @tab.press_in(gate(number), "delete")
       @edit_design(:remove(number))
     }
-    :undo => if @earlier.pop() is some(design) {
-      @tab.click("Undo")
-      @later.push(replace(edit @model.design, design))
+    :draw => @draw(is_kept: true)
+    :abandon_drawing => @draw(is_kept: false)
+    :toggle_in_other_tab(number) => @toggle_in_other_tab(number)
+    :start_over => {
+      @tab.click("Start over")
+      @model = Model { design: @model.design }
+      for edit step in @earlier { step.gone.clear() }
+      for edit step in @later { step.gone.clear() }
     }
-    :redo => if @later.pop() is some(design) {
+    :undo => if @earlier.pop() is some(step) {
+      @tab.click("Undo")
+      @later.push(go_to(edit @model, step))
+    }
+    :redo => if @later.pop() is some(step) {
       @tab.click("Redo")
-      @earlier.push(replace(edit @model.design, design))
+      @earlier.push(go_to(edit @model, step))
     }
   }
+}
+
+// Returns the step that would take this one back.
+fn go_to(edit model: Model, step: Step) -> Step {
+  design = copy model.design
+  Step { design, gone: model.rebuild(step.design, returning: step.gone) }
+}
+
+// Draws a gate in the first gap. The frame snaps it while the pointer is still down, if it's to be
+// taken back.
+fn Game.draw(edit self, is_kept: Bool) {
+  number = List<Few>.filled_by(6, i => i + 1).first_where(it => not @model.design.gates.has(it))
+    else return
+  @tab.click("Draw")
+  drag_from(@tab, F64(place_of(number).x), F64(place_of(number).y), 0.0)
+  if is_kept {
+    @edit_design(:add(number))
+  } else {
+    before = copy @model.design
+    apply(edit @model.design, :add(number))
+    slide(@tab, "Pull the frame", 4)
+    @model.hand = :on_frame(4)
+    wait(@play_out())
+    @tab.press("escape")
+    @model.rebuild(before)
+  }
+
+  @tab.pointer_up()
+  @tab.click("Push")
+}
+
+// Removes the gate if it's there, and otherwise adds one with its number.
+fn Game.toggle_in_other_tab(edit self, number: Few) {
+  var design = copy @model.design
+  if design.gates.has(number) {
+    design.remove_gate(number)
+  } else {
+    design.add_gate_as(number, Gate { place: place_of(number) })
+  }
+
+  @tab.store(:local, "saved", saved_board(@link, code.write(design)))
+  @model.rebuild(design)
+  @earlier.clear()
+  @later.clear()
 }
 
 fn Game.tap(edit self, number: Few) {
@@ -133,9 +228,7 @@ fn Game.sweep(edit self, side: Side) {
   for notch in 1..=25 {
     @model.hand = :on_frame(notch * side.sign)
     time += @play_out()
-    if @model.design.gates.all((number, _) => @model.on_right.has(number) == (side == :right)) {
-      break
-    }
+    if @model.design.gates.all((number, _) => @model.is_right(number) == (side == :right)) { break }
   }
 
   wait(time)
@@ -174,10 +267,10 @@ fn Game.nearest_bearable(self, spring: Spring, asked: Strength) -> Strength {
 }
 
 fn Game.edit_design(edit self, change: Edit) {
-  before = copy @model.design
-  apply(edit @model.design, change)
-  if @model.design == before { return }
-  @earlier.push(before)
+  var design = copy @model.design
+  apply(edit design, change)
+  if design == @model.design { return }
+  @earlier.push(go_to(edit @model, Step { design, gone: Map() }))
   @later.clear()
 }
 
@@ -209,6 +302,6 @@ fn Game.compare(self) {
   shown = history(@tab)
   expect @tab.texts(css(".snap-count")) == [rows.size.with_noun("snap", "snaps")]
   expect shown.size >= min(rows.size, 8) and shown == rows[rows.size - shown.size..]
-  right = @model.design.gates.keys().filter(number => @model.on_right.has(number))
+  right = @model.design.gates.keys().filter(number => @model.is_right(number))
   expect on_right(@tab) == right.map(number => "{number}").join(" ")
 }

@@ -84,18 +84,29 @@ test "of two gates that share a crossed spring, the first to snap relieves the o
   expect order(machine) == "1→"
 }
 
-// A slow model, written from README.md's rules. It keeps a set of the gates that are on the right.
-pub data Model {
-  design: Design,
-  hand: Hand = :off,
-  on_right: Set<Int> = Set(),
-  snaps: List<Snap> = [],
+// For each gate, where its own snaps are in the history.
+pub type OwnSnaps = Map<GateNumber, List<Int>>
+
+// A slow model, written from README.md's rules. Each gate carries its own snaps, and takes them
+// with it when it leaves the board.
+pub data Model { design: Design, hand: Hand = :off, own: OwnSnaps = Map(), snaps: List<Snap> = [] }
+
+pub fn Model.is_right(self, number: GateNumber) -> Bool { (@own.get(number)?.size else 0) % 2 == 1 }
+
+// Returns the gates that went, for an Undo or a Redo to bring back.
+pub fn Model.rebuild(edit self, design: Design, returning: OwnSnaps = Map()) -> ignorable OwnSnaps {
+  var gone = copy @own
+  gone.retain((number, _) => not design.gates.has(number))
+  @own.retain((number, _) => design.gates.has(number))
+  for number, places in returning { @own[number] = places }
+  @design = design
+  gone
 }
 
 // The snap that this gate would make next.
 fn Model.next_snap(self, number: GateNumber) -> Snap? {
   gate = try @design.gates.get(number)
-  is_right = @on_right.has(number)
+  is_right = @is_right(number)
   (rightward, is_poke) = match @hand {
     :on_frame(amount) => (Int(amount), false)
     :on_gate(held, amount) if held == number => (Int(amount), true)
@@ -105,7 +116,7 @@ fn Model.next_snap(self, number: GateNumber) -> Snap? {
   var springs = 0
   for spring in @design.springs {
     if spring.ends.low != number and spring.ends.high != number { continue }
-    wants_right = @on_right.has(spring.ends.low + spring.ends.high - number) != spring.is_crossed
+    wants_right = @is_right(spring.ends.low + spring.ends.high - number) != spring.is_crossed
     if wants_right != is_right { springs += spring.strength }
   }
 
@@ -127,7 +138,7 @@ fn Model.excess(self, number: GateNumber) -> Int {
 fn Model.try_snap(edit self, number: GateNumber) {
   snap = @next_snap(number) else return
   if @excess(number) <= 0 { return }
-  if @on_right.has(number) { @on_right.swap_remove(number) } else { @on_right.add(number) }
+  @own.get_or_insert(number, []).push(@snaps.size)
   @snaps.push(snap)
 }
 
@@ -147,9 +158,9 @@ pub fn Model.press(edit self, number: GateNumber, push: Push) {
 // Presses harder and harder, until the gate gives.
 pub fn Model.poke(edit self, number: GateNumber) {
   if not @design.gates.has(number) { return }
-  was_right = @on_right.has(number)
+  was_right = @is_right(number)
   for push in 1..=25 {
-    if @on_right.has(number) == was_right {
+    if @is_right(number) == was_right {
       @press(number, if was_right { -push } else { push })
     }
   }
@@ -177,8 +188,10 @@ test "a machine agrees with the model, even if it's poked or rebuilt in the midd
   for step in steps {
     match step.action {
       :rebuild(change) => {
-        apply(edit model.design, change)
-        machine.refit(model.design)
+        var design = copy model.design
+        apply(edit design, change)
+        model.rebuild(design)
+        machine.refit(design)
       }
       :hold(number, push) => put_both_hands(edit machine, edit model, :on_gate(number, push))
       :press(number, push) => {
@@ -201,7 +214,7 @@ test "a machine agrees with the model, even if it's poked or rebuilt in the midd
 
     expect machine.history.snaps == model.snaps and machine.hand == model.hand
     expect model.design.gates.all(
-      (number, _) => (machine.side(number) == :right) == model.on_right.has(number)
+      (number, _) => (machine.side(number) == :right) == model.is_right(number)
     )
   }
 }
