@@ -48,8 +48,12 @@ The brief leaves the physics open, so these are the page's own choices.
   the gate is free to spring back. To hold it longer, drag it, or press it with Shift and ← or →.
 - A gate's two thresholds have to add up to at least the strength of its springs, or it could
   chatter forever. An edit stiffens a gate if it has to, and says so.
-- A board has up to 64 gates, and a gate's springs add up to 24 at most. A removed gate's snaps stay
-  in the history. The next new gate takes the lowest free number, on the side where that was left.
+- A board has up to 64 gates, however many have come and gone. A gate's springs add up to 24 at most.
+- A new gate takes the lowest free number, and starts on the left with no snaps of its own. A gate
+  that Undo or Redo brings back is the one that went, with its own side and snaps.
+- A number that's on the board before and after an edit, Undo, Redo or another tab's edit is the same
+  gate. One that another tab's edit brings is a new gate. A stroke that's still being drawn is taken
+  back first, so its gates are never mistaken for those.
 
 ## What's proved
 

@@ -1,35 +1,77 @@
 // Which side each gate is on, and the snaps that put it there. The two are kept in one value, so
 // that no gate can change sides without its snap being listed.
 import ./parts { GateNumber, Side, max_gates }
+import ./roster { Roster, Serial }
 
 // `springs` and `hand` are the pushes toward `to` at the moment of the snap. A poke is a snap of
 // the gate that was under the finger.
-pub data Snap { gate: GateNumber, to: Side, springs: Int, hand: Int, threshold: Int, is_poke: Bool }
-
-// A side for each gate's number. The first is unused.
-pub type Sides = List<Side> where it.size == max_gates + 1
-
-pub type History { pub readonly sides: Sides, pub readonly snaps: List<Snap> }
-  // No snap is missing: replaying the list gives the side that each gate is on.
-  claim every gate: GateNumber { @sides[gate] == side_after(@snaps, gate) }
-  // None is listed twice: each took its gate off the side that the earlier ones had left it on.
-  claim every i, snap in @snaps { snap.to != side_after(@snaps[..i], snap.gate) }
-
-// Where these snaps leave a gate. Every gate starts on the left.
-pub spec fn side_after(snaps: [Snap], gate: GateNumber) -> Side {
-  last = snaps.last() else return :left
-  if last.gate == gate { last.to } else { side_after(snaps[..snaps.size - 1], gate) }
+pub data Snap {
+  gate: GateNumber,
+  serial: Serial,
+  to: Side,
+  springs: Int,
+  hand: Int,
+  threshold: Int,
+  is_poke: Bool,
 }
 
-pub fn History.new() -> History {
-  History { sides: List.filled(max_gates + 1, Side.left), snaps: [] }
+// The side of the gate that has each number. The first is unused.
+pub type Sides = List<Side> where it.size == max_gates + 1
+
+pub type History {
+  pub readonly roster: Roster,
+  pub readonly sides: Sides,
+  pub readonly snaps: List<Snap>,
+}
+  // No snap is missing: replaying a gate's own snaps gives the side that it's on.
+  claim every gate: GateNumber {
+    @sides[gate] == side_after(@snaps, gate, @roster.serial_of(gate))
+  }
+  // None is listed twice: each took its gate off the side that the earlier ones had left it on.
+  claim every i, snap in @snaps { snap.to != side_after(@snaps[..i], snap.gate, snap.serial) }
+  // So a gate with a higher serial has no snaps.
+  claim every snap in @snaps { snap.serial <= @roster.latest }
+
+// Where its own snaps leave a gate. Every gate starts on the left.
+pub spec fn side_after(snaps: [Snap], gate: GateNumber, serial: Serial?) -> Side {
+  claim result == :left or any snap in snaps { snap.gate == gate and snap.serial == serial }
+
+  last = snaps.last() else return :left
+  is_own = last.gate == gate and last.serial == serial
+  if is_own { last.to } else { side_after(snaps[..snaps.size - 1], gate, serial) }
+}
+
+pub fn History.new(take roster: Roster) -> History {
+  History { roster, sides: List.filled(max_gates + 1, Side.left), snaps: [] }
 }
 
 pub fn History.record(edit self, snap: Snap) {
-  proved require snap.to != @sides[snap.gate]
-  claim @snaps == old @snaps + [snap]
+  proved require snap.serial == @roster.serial_of(snap.gate) and snap.to != @sides[snap.gate]
+  claim @snaps == old @snaps + [snap] and identical(@roster, old @roster)
   claim @sides == (old @sides).with_item_at(snap.gate, snap.to)
 
   @sides[snap.gate] = snap.to
   @snaps.push(snap)
+}
+
+pub fn History.change_roster(edit self, take roster: Roster) {
+  proved require roster.latest >= @roster.latest
+  claim @snaps == old @snaps and identical(@roster, roster)
+
+  for number in 1..=max_gates {
+    serial = roster.serial_of(number)
+    if serial != @roster.serial_of(number) { @sides[number] = last_side(@snaps, number, serial) }
+  }
+
+  @roster = roster
+}
+
+fn last_side(snaps: [Snap], gate: GateNumber, serial: Serial?) -> Side {
+  claim result == side_after(snaps, gate, serial)
+
+  for snap in reverse snaps {
+    if snap.gate == gate and snap.serial == serial { return snap.to }
+  }
+
+  :left
 }

@@ -4,19 +4,27 @@ import ./design { Design }
 import ./forces { Hand }
 import ./history { Snap, side_after }
 import ./parts { GateNumber, Side }
+import ./roster { Roster }
 
 // The history has only grown at its end, and only by snaps that were earned.
-pub spec fn follows(before: [Snap], after: [Snap], design: Design, hand: Hand) -> Bool {
+pub spec fn follows(
+  before: [Snap],
+  after: [Snap],
+  design: Design,
+  roster: Roster,
+  hand: Hand,
+) -> Bool {
   before.size <= after.size
     and after[..before.size] == before
-    and every i in before.size..after.size { is_earned(after[i], after[..i], design, hand) }
+    and every i in before.size..after.size { is_earned(after[i], after[..i], design, roster, hand) }
 }
 
 // The springs and the hand together exceeded the gate's own threshold, and the snap lists the true
-// value of each, and whether the finger was on its gate.
-spec fn is_earned(snap: Snap, earlier: [Snap], design: Design, hand: Hand) -> Bool {
+// value of each, which gate it was, and whether the finger was on that.
+spec fn is_earned(snap: Snap, earlier: [Snap], design: Design, roster: Roster, hand: Hand) -> Bool {
   gate = design.gates.get(snap.gate) else return false
-  snap.springs == from_springs(snap.gate, earlier, design)
+  snap.serial == roster.serial_of(snap.gate)
+    and snap.springs == from_springs(snap.gate, earlier, design, roster)
     and snap.hand == from_hand(snap.gate, snap.to, hand)
     and snap.threshold == gate.threshold_to(snap.to)
     and snap.springs + snap.hand > snap.threshold
@@ -24,21 +32,29 @@ spec fn is_earned(snap: Snap, earlier: [Snap], design: Design, hand: Hand) -> Bo
 }
 
 // No gate is being pushed past its threshold.
-pub spec fn all_hold(snaps: [Snap], design: Design, hand: Hand) -> Bool {
-  every number, _ in design.gates { not gives_way(number, snaps, design, hand) }
+pub spec fn all_hold(snaps: [Snap], design: Design, roster: Roster, hand: Hand) -> Bool {
+  every number, _ in design.gates { not gives_way(number, snaps, design, roster, hand) }
 }
 
 // This gate is on the board, and is being pushed past its threshold.
-pub spec fn gives_way(number: GateNumber, snaps: [Snap], design: Design, hand: Hand) -> Bool {
+pub spec fn gives_way(
+  number: GateNumber,
+  snaps: [Snap],
+  design: Design,
+  roster: Roster,
+  hand: Hand,
+) -> Bool {
   gate = design.gates.get(number) else return false
-  to = side_after(snaps, number).other()
-  from_springs(number, snaps, design) + from_hand(number, to, hand) > gate.threshold_to(to)
+  to = side_after(snaps, number, roster.serial_of(number)).other()
+  from_springs(number, snaps, design, roster) + from_hand(number, to, hand) > gate.threshold_to(to)
 }
 
-spec fn from_springs(gate: GateNumber, earlier: [Snap], design: Design) -> Int {
+spec fn from_springs(gate: GateNumber, earlier: [Snap], design: Design, roster: Roster) -> Int {
   design.springs.sum(spring => {
-    are_apart = side_after(earlier, spring.ends.low) != side_after(earlier, spring.ends.high)
-    is_attached = spring.ends.low == gate or spring.ends.high == gate
+    (low, high) = (spring.ends.low, spring.ends.high)
+    are_apart = side_after(earlier, low, roster.serial_of(low))
+      != side_after(earlier, high, roster.serial_of(high))
+    is_attached = low == gate or high == gate
     if is_attached and are_apart != spring.is_crossed { spring.strength } else { 0 }
   })
 }

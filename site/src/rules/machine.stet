@@ -5,27 +5,42 @@ import ./forces { Forces, Hand, Push, max_push }
 import ./history { History, Snap, side_after }
 import ./law
 import ./parts { GateNumber, Side }
+import ./roster { Roster, Serial }
 
 pub type Machine {
   pub readonly design: Design,
   pub readonly history: History,
   pub readonly hand: Hand,
 }
+  // The roster has the gates that are on the board, and no others.
+  claim every number: GateNumber {
+    @history.roster.serials.has(number) == @design.gates.has(number)
+  }
   // Whatever is done to a machine, its history only grows at the end, and only by earned snaps.
   claim every method {
-    law.follows(old @history.snaps, @history.snaps, @design, @hand)
+    law.follows(old @history.snaps, @history.snaps, @design, @history.roster, @hand)
   }
   // So a snap can't be earned by softening its gate. A refit snaps nothing.
-  claim every method except [refit] { @design == old @design }
+  claim every method except [refit] {
+    @design == old @design and identical(@history.roster, old @history.roster)
+  }
 
-pub fn Machine.new(take design: Design) -> Machine {
+// The gates that are in `roster` are still the same gates.
+pub fn Machine.new(take design: Design, roster: Roster = Roster()) -> Machine {
   claim result.history.snaps.is_empty() and result.hand == :off and result.design == design
+  claim result.history.roster.latest >= roster.latest
+  claim every number, serial in roster.serials {
+    not design.gates.has(number) or result.serial_of(number) == serial
+  }
 
-  Machine { design, history: History(), hand: :off }
+  history = History(roster.changed_to(design, returning: Roster()))
+  Machine { design, history, hand: :off }
 }
 
+pub fn Machine.serial_of(self, number: GateNumber) -> Serial? { @history.roster.serial_of(number) }
+
 pub fn Machine.side(self, number: GateNumber) -> Side {
-  claim result == side_after(@history.snaps, number)
+  claim result == side_after(@history.snaps, number, @serial_of(number))
 
   @history.sides[number]
 }
@@ -55,7 +70,7 @@ fn Machine.excess(self, number: GateNumber) -> Int { @forces(number)?.excess() e
 
 pub fn Machine.is_resting(self) -> Bool {
   claim never panics
-  claim result == law.all_hold(@history.snaps, @design, @hand)
+  claim result == law.all_hold(@history.snaps, @design, @history.roster, @hand)
 
   @design.gates.all((number, _) => @excess(number) <= 0)
 }
@@ -72,7 +87,12 @@ pub fn Machine.press(edit self, number: GateNumber, push: Push) {
   claim identical(self, Machine { ..old self, hand: :on_gate(number, push), history: @history })
   claim @history.snaps.size
     == old @history.snaps.size
-      + (if law.gives_way(number, old @history.snaps, @design, @hand) { 1 } else { 0 })
+      + (if law.gives_way(number, old @history.snaps, @design, @history.roster, @hand) {
+        1
+      } else {
+        0
+      })
+
   claim every other: GateNumber { other == number or @side(other) == old @side(other) }
 
   @hand = :on_gate(number, push)
@@ -96,10 +116,28 @@ pub fn Machine.poke(edit self, number: GateNumber) {
   @press(number, max(forces.threshold - forces.springs + 1, 1) * forces.to.sign)
 }
 
-// The gates stay on their sides, and the history is kept.
-pub fn Machine.refit(edit self, take design: Design) {
-  claim identical(self, Machine { ..old self, design })
+// A number that the design brings is a new gate's, unless that gate is in `returning`.
+pub fn Machine.refit(edit self, take design: Design, returning: Roster = Roster()) {
+  claim identical(self, Machine { ..old self, design, history: @history })
+  claim @history.snaps == old @history.snaps
+  claim @history.roster.latest >= old @history.roster.latest
+  claim every number, _ in design.gates {
+    if old @design.gates.has(number) {
+      // A gate that stays is the same gate, on the same side.
+      @serial_of(number) == old @serial_of(number) and @side(number) == old @side(number)
+    } else if returning.serials.has(number) {
+      // One that returns is the gate that went.
+      @serial_of(number) == returning.serial_of(number)
+    } else {
+      // A new one is on the left, has no snaps, and isn't any gate that was here before.
+      @side(number) == :left
+        and @serial_of(number) is some(serial)
+        and serial > old @history.roster.latest
+        and every snap in @history.snaps { snap.serial != serial }
+    }
+  }
 
+  @history.change_roster(@history.roster.changed_to(design, returning))
   @design = design
 }
 
@@ -139,9 +177,10 @@ fn Machine.snap_if_overloaded(edit self, number: GateNumber) {
   if forces.excess() <= 0 { return }
 
   Forces { to, springs, hand, threshold } = forces
+  serial = @serial_of(number) else panic("a gate isn't on the roster")
   is_poke = @hand.is_on(number)
   spec before = @history.sides
-  @history.record(Snap { gate: number, to, springs, hand, threshold, is_poke })
+  @history.record(Snap { gate: number, serial, to, springs, hand, threshold, is_poke })
   proof snap_lowers_energy(number, @design, @hand, before, @history.sides)
 }
 

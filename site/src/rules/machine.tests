@@ -64,7 +64,7 @@ test "a gate that's pushed against its neighbors springs back" {
   push_and_let_go(edit machine, :on_gate(2, -10))
   expect order(machine) == "1→ 2→ 3→ 2← 2→"
   expect machine.history.snaps.last()
-    == Snap { gate: 2, to: :right, springs: 8, hand: 0, threshold: 3, is_poke: false }
+    == Snap { gate: 2, serial: 1, to: :right, springs: 8, hand: 0, threshold: 3, is_poke: false }
 }
 
 test "the frame snaps the gate that's furthest over its threshold first" {
@@ -103,7 +103,7 @@ pub fn Model.rebuild(edit self, design: Design, returning: OwnSnaps = Map()) -> 
   gone
 }
 
-// The snap that this gate would make next.
+// The snap that this gate would make next. The model has no use for serials.
 fn Model.next_snap(self, number: GateNumber) -> Snap? {
   gate = try @design.gates.get(number)
   is_right = @is_right(number)
@@ -122,6 +122,7 @@ fn Model.next_snap(self, number: GateNumber) -> Snap? {
 
   Snap {
     gate: number,
+    serial: 0,
     to: if is_right { :left } else { :right },
     springs,
     hand: if is_right { -rightward } else { rightward },
@@ -212,7 +213,8 @@ test "a machine agrees with the model, even if it's poked or rebuilt in the midd
       model.beat()
     }
 
-    expect machine.history.snaps == model.snaps and machine.hand == model.hand
+    expect machine.history.snaps.map(snap => Snap { ..snap, serial: 0 }) == model.snaps
+    expect machine.hand == model.hand
     expect model.design.gates.all(
       (number, _) => (machine.side(number) == :right) == model.is_right(number)
     )

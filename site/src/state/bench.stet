@@ -3,6 +3,7 @@ import ../rules/design { Design }
 import ../rules/forces { Hand, Push }
 import ../rules/machine { Machine }
 import ../rules/parts { GateNumber }
+import ../rules/roster { Roster }
 
 // Only `start_over` may replace this, and a claim in app.stet says who may call that.
 pub var machine = empty_machine()
@@ -23,8 +24,15 @@ task run_waves {
 // What's on the bench until the first board is opened.
 fn empty_machine() -> Machine { Machine(Design()) }
 
-pub fn start_over() { @machine = Machine(@machine.design) }
-pub fn refit(design: Design) { @machine.refit(design) }
+// The roster is kept, since Undo's steps outlast this.
+pub fn start_over() {
+  @machine = Machine(@machine.design, roster: @machine.history.roster)
+}
+
+pub fn refit(design: Design, returning: Roster = Roster()) {
+  @machine.refit(design, returning: returning)
+}
+
 pub fn set_slow(is_on: Bool) { @is_slow = is_on }
 pub fn put_hand(hand: Hand) { @machine.put_hand(hand) }
 pub fn press(number: GateNumber, push: Push) { @machine.press(number, push) }

@@ -99,14 +99,14 @@ test "a spring that needs stiffer gates says which, whether it's joined, drawn o
   expect tab.is_visible(expected) and tab.texts(css("#gate-1 .bead")) == ["3"]
 }
 
-test "a new gate takes a removed one's number and side, so the history still adds up" {
+test "a new gate takes a removed one's number, and not its side" {
   tab = open_page("/?board=1.100.100.3.6_2.300.100.3.6~")
   tab.click(gate(1))
   wait(200ms)
   for label in ["Remove", "Draw", "Add a gate", "Push"] { tab.click(label) }
-  expect on_right(tab) == "1" and order(tab) == "1→"
+  expect on_right(tab) == "" and order(tab) == "1→"
   tab.click(gate(1))
-  expect on_right(tab) == "" and order(tab) == "1→ 1←"
+  expect on_right(tab) == "1" and order(tab) == "1→ 1→"
 }
 
 test "a moved gate stops short of another, and isn't pushed" {

@@ -4,6 +4,7 @@ import extra/undo
 import widgets/toasts
 import ../rules/design { Design, Refusal }
 import ../rules/parts { Ends, GateNumber, Lean, Spring, Stiffness }
+import ../rules/roster { Roster }
 import ../scenes/scene { Scene }
 import ./bench
 import ./library
@@ -14,12 +15,16 @@ pub type Piece = gate(GateNumber) | spring(Ends)
 // one for stiffness may stiffen a gate as a side effect.
 data Preview { may_brace: Bool }
 
+// A design and the gates that it had, so that Undo and Redo bring back the very gates that went.
+pub data Version { design: Design, roster: Roster }
+
 pub var scene = library.first_scene()
-pub var committed = library.design_of(@scene)
+var version = Version { design: library.design_of(@scene), roster: Roster() }
 var chosen: Piece? = none
-pub var steps = undo.History<Design>.new(max_steps: 200)
+pub var steps = undo.History<Version>.new(max_steps: 200)
 var previewed: Preview? = none
 
+pub live committed = @version.design
 pub live is_previewing = @previewed is not none
 
 // A piece that's no longer on the board doesn't count as selected.
@@ -33,10 +38,15 @@ pub fn select(piece: Piece?) { @chosen = piece }
 
 pub fn load(opened: Scene) {
   @scene = opened
-  @committed = library.design_of(opened)
-  revert()
+  @previewed = none
+  bench.refit(library.design_of(opened))
+  @version = shown_version()
   @chosen = none
   @steps.clear()
+}
+
+fn shown_version() -> Version {
+  Version { design: bench.machine.design, roster: bench.machine.history.roster }
 }
 
 // Shows a change on top of any that haven't been committed. If it fails, none of it is kept.
@@ -49,7 +59,7 @@ pub fn change<R: Owned, E>(make_change: fn(edit Design) -> R fails E) -> R fails
 
 pub fn revert() {
   @previewed = none
-  bench.refit(@committed)
+  bench.refit(@version.design, returning: @version.roster)
 }
 
 pub fn explain(refusal: Refusal) { toasts.show(refusal.reason, kind: :warning) }
@@ -57,8 +67,8 @@ pub fn explain(refusal: Refusal) { toasts.show(refusal.reason, kind: :warning) }
 pub fn commit() {
   @previewed = none
   if bench.machine.design == @committed { return }
-  @steps.record(@committed)
-  @committed = bench.machine.design
+  @steps.record(@version)
+  @version = shown_version()
   library.keep(@scene, @committed)
 }
 
@@ -89,12 +99,12 @@ pub fn commit_bracing() {
 
 pub fn undo_step() {
   commit()
-  if @steps.undo(edit @committed) { show_and_keep() }
+  if @steps.undo(edit @version) { show_and_keep() }
 }
 
 pub fn redo_step() {
   commit()
-  if @steps.redo(edit @committed) { show_and_keep() }
+  if @steps.redo(edit @version) { show_and_keep() }
 }
 
 fn show_and_keep() {
