@@ -45,6 +45,11 @@ pub fn history(tab: BrowserTab) -> List<Text> {
   rows.reversed()
 }
 
+// The places in the history of the rows that are drawn as a removed gate's.
+pub fn marked(tab: BrowserTab) -> Text {
+  tab.texts(css(".snaps tr:has(.removed) td:first-child")).reversed().join(" ")
+}
+
 pub fn order(tab: BrowserTab) -> Text {
   tab.texts(css(".snaps b")).reversed().map(cell => cell.replace(" ", "")).join(" ")
 }

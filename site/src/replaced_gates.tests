@@ -1,6 +1,8 @@
 // Gates that come and go, and take each other's numbers.
 import test_tabs { BrowserTab, css, wait }
-import ./helpers { drag_from, draw_row, gate, history, on_right, open_board, open_page, order }
+import ./helpers {
+  drag_from, draw_row, gate, history, marked, on_right, open_board, open_page, order,
+}
 import ./rules/design { loose_gates, place_of }
 import ./scenes/code
 
@@ -35,8 +37,10 @@ test "a row that's drawn in place of another is a fresh row" {
   draw_row(tab, 9)
   wait(1s)
   expect tab.count(css(".gate .side-left")) == 9 and order(tab) == "1→ 2→ 3→ 4→ 5→ 6→"
+  expect marked(tab) == "1 2 3 4 5 6"
   tap(tab, 1)
   expect order(tab) == "1→ 2→ 3→ 4→ 5→ 6→ 1→ 2→ 3→ 4→ 5→ 6→ 7→ 8→ 9→"
+  expect marked(tab) == "1 2 3 4 5 6"
 }
 
 test "a removed gate that Undo brings back is on its own side" {
@@ -45,8 +49,9 @@ test "a removed gate that Undo brings back is on its own side" {
   rows: List<Text> = ["1 | 1 → | 0 | 4 | 3", "2 | 2 → | 4 | 0 | 3"]
   expect history(tab) == rows
   remove(tab, 2)
+  expect marked(tab) == "2"
   click_each(tab, ["Undo"])
-  expect on_right(tab) == "1 2" and history(tab) == rows
+  expect on_right(tab) == "1 2" and history(tab) == rows and marked(tab) == ""
 }
 
 test "a new gate starts on the left, from where its spring may snap it" {
@@ -58,9 +63,9 @@ test "a new gate starts on the left, from where its spring may snap it" {
   tab.click("Add a gate")
   expect on_right(tab) == "1"
   wait(1s)
-  expect history(tab)[2..] == ["3 | 2 → | 4 | 0 | 3"]
+  expect history(tab)[2..] == ["3 | 2 → | 4 | 0 | 3"] and marked(tab) == "2"
   click_each(tab, ["Undo", "Undo"])
-  expect on_right(tab) == "1 2" and order(tab) == "1→ 2→ 2→"
+  expect on_right(tab) == "1 2" and order(tab) == "1→ 2→ 2→" and marked(tab) == "3"
 }
 
 test "Undo and Redo bring back the gate that went, whichever had its number meanwhile" {
@@ -69,9 +74,9 @@ test "Undo and Redo bring back the gate that went, whichever had its number mean
   click_each(tab, ["Draw", "Add a gate"])
   tap(tab, 1)
   click_each(tab, ["Undo", "Undo"])
-  expect tab.count(css(".gate .side-left")) == 1 and order(tab) == "1→"
+  expect tab.count(css(".gate .side-left")) == 1 and order(tab) == "1→" and marked(tab) == "1"
   click_each(tab, ["Redo", "Redo"])
-  expect on_right(tab) == "1" and order(tab) == "1→"
+  expect on_right(tab) == "1" and order(tab) == "1→" and marked(tab) == ""
 }
 
 test "a full board has room for a new gate in place of a removed one, and for no more" {
@@ -86,6 +91,7 @@ test "a full board has room for a new gate in place of a removed one, and for no
   tab.pointer_up()
   wait(1s)
   expect tab.texts(css(".gate .side-left .gate-number")) == ["10"] and history(tab).size == 64
+  expect marked(tab) == "10"
   tab.click("Add a gate")
   expect tab.is_visible("A board holds 64 gates at most.") and tab.count(css(".gate")) == 64
 }
