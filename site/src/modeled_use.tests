@@ -294,14 +294,17 @@ fn Game.let_go(edit self) {
 fn Game.compare(self) {
   var rows = List<Text>()
   for i, snap in @model.snaps {
+    mark = if @model.is_removed(i) { " (removed gate)" } else { "" }
     rows.push(
-      "{i + 1} | {snap.gate} {snap.to.arrow} | {snap.springs} | {snap.hand} | {snap.threshold}"
+      "{i + 1} | {snap.gate} {snap.to.arrow}{mark} | {snap.springs} | {snap.hand} | {snap.threshold}"
     )
   }
 
   shown = history(@tab)
   expect @tab.texts(css(".snap-count")) == [rows.size.with_noun("snap", "snaps")]
   expect shown.size >= min(rows.size, 8) and shown == rows[rows.size - shown.size..]
+  charted = rows[max(rows.size - 150, 0)..]
+  expect @tab.count(css(".dot.removed")) == charted.count(row => row.contains("removed"))
   right = @model.design.gates.keys().filter(number => @model.is_right(number))
   expect on_right(@tab) == right.map(number => "{number}").join(" ")
 }

@@ -3,7 +3,7 @@
 import random { Rng }
 import test_tabs { BrowserTab, css, wait }
 import ./helpers {
-  bead_offset, board, gate, history, open_board, open_page, readings, slide, translation_of,
+  bead_offset, board, gate, history, marked, open_board, open_page, readings, slide, translation_of,
 }
 import ./rules/design { ends_of, place_of, random_ring }
 import ./rules/parts { Gate, Spring }
@@ -74,7 +74,7 @@ fn rows_in(tab: BrowserTab) -> List<Row> {
     Row {
       order: number_in(cells[0]),
       gate: number_in(cells[1].cut(' ').0),
-      way: if cells[1].ends_with("→") { 1 } else { -1 },
+      way: if cells[1].contains("→") { 1 } else { -1 },
       springs: number_in(cells[2]),
       hand: number_in(cells[3]),
       threshold: number_in(cells[4]),
@@ -230,15 +230,18 @@ test "the screen keeps the brief's rules while pokes, drags and edits overlap" {
 }
 
 // Whether the rows that are drawn are in order, were earned, and end on the sides that are drawn.
-// It needs no earlier look, so it can follow steps that reload the page or begin afresh.
+// Only a marked row may be another gate's. This needs no earlier look, so it can follow steps that
+// reload the page or begin afresh.
 fn table_fits_board(tab: BrowserTab) -> Bool {
   rows = rows_in(tab)
   left = numbers_at(tab, ".gate .side-left .gate-number")
   right = numbers_at(tab, ".gate .side-right .gate-number")
+  removed = marked(tab).words().list().map(word => number_in(word))
   var sides = Map<Int, Int>()
   for i, row in rows {
     if row.order != rows[0].order + i or row.springs + row.hand <= row.threshold { return false }
-    if sides.get(row.gate) == row.way { return false }
+    if removed.has(row.order) { continue }
+    if sides.get(row.gate) == row.way or not (left + right).has(row.gate) { return false }
     sides[row.gate] = row.way
   }
 

@@ -1,5 +1,5 @@
 import test_tabs { css, wait }
-import ../helpers { gate, history, open_page, order }
+import ../helpers { gate, history, marked, open_page, order }
 
 with test_tabs
 
@@ -92,4 +92,19 @@ test "a removed gate's snaps are crossed out in the chart too, and a screen read
     == "Which gate snapped when, with 1 snap marked as a removed gate's"
   expect tab.count(css(".dot")) == 2 and tab.attribute(css(".dot.removed"), "cy") == "67.5"
   expect tab.count(css(".chart .cross")) == 1 and tab.is_visible(key)
+}
+
+test "the table still fits its panel when its widest rows are marked" {
+  set_time_limit(120s)
+  tab = open_page()
+  tab.click("Sweep right")
+  wait(1s)
+  tab.press_in(gate(50), "delete")
+  for (width, height) in [(1920, 1080), (1000, 600), (360, 640)] {
+    tab.resize(width, height)
+    expect marked(tab) == "50"
+    for part in ["html", ".sidebar", ".history", ".snaps", ".snaps td"] {
+      expect (width, part, tab.overflows_horizontally(css(part))) == (width, part, false)
+    }
+  }
 }

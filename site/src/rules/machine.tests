@@ -93,6 +93,9 @@ pub data Model { design: Design, hand: Hand = :off, own: OwnSnaps = Map(), snaps
 
 pub fn Model.is_right(self, number: GateNumber) -> Bool { (@own.get(number)?.size else 0) % 2 == 1 }
 
+// Whether the snap at this place in the history belongs to no gate that's on the board.
+pub fn Model.is_removed(self, place: Int) -> Bool { not @own.any((_, places) => places.has(place)) }
+
 // Returns the gates that went, for an Undo or a Redo to bring back.
 pub fn Model.rebuild(edit self, design: Design, returning: OwnSnaps = Map()) -> ignorable OwnSnaps {
   var gone = copy @own
