@@ -51,6 +51,8 @@ The brief leaves the physics open, so these are the page's own choices.
 - A board has up to 64 gates, however many have come and gone. A gate's springs add up to 24 at most.
 - A new gate takes the lowest free number, and starts on the left with no snaps of its own. A gate
   that Undo or Redo brings back is the one that went, with its own side and snaps.
+- Every snap stays in the history, with its gate's number. While that gate is off the board, the snap
+  is marked × in the table and the chart, and a screen reader is told that it's a removed gate's.
 - A number that's on the board before and after an edit, Undo, Redo or another tab's edit is the same
   gate. One that another tab's edit brings is a new gate. A stroke that's still being drawn is taken
   back first, so its gates are never mistaken for those.

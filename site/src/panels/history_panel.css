@@ -7,8 +7,15 @@
 .plot { fill: var(--felt) }
 .dot { fill: currentColor }
 .poke { stroke: #fff; stroke-width: 1.3 }
+.dot.removed { fill: none }
+.cross { stroke: currentColor; stroke-width: 1.2 }
 text { fill: var(--muted-foreground); font-size: 10px }
 text.end { text-anchor: end }
+
+.key { margin: 0; font-size: 0.75rem }
+.history:has(.key) { min-height: 20.75rem }
+b.removed { color: var(--muted-foreground); font-weight: 400 }
+b.removed::before { content: "×" / ""; margin-right: 0.15em; color: var(--foreground) }
 
 /* The columns need all of the panel's width, to fit beside a scroll bar and the sidebar's. */
 .snaps {

@@ -2,13 +2,28 @@
 import fields
 import extra/data_table
 import ../rules/history { Snap }
-import ../rules/parts { Side }
+import ../rules/parts { GateNumber, Side }
+import ../rules/roster { Serial }
 import ../state/bench
 
-data Entry { order: Int, gate: Int, to: Side, springs: Int, hand: Int, threshold: Int }
+// The serial of each gate that's on the board.
+type Serials = Map<GateNumber, Serial>
+
+fn is_removed(snap: Snap, serials: Serials) -> Bool { serials.get(snap.gate) != snap.serial }
+
+data Entry {
+  order: Int,
+  gate: Int,
+  to: Side,
+  springs: Int,
+  hand: Int,
+  threshold: Int,
+  is_marked: Bool,
+}
+
 Entry is fields.Fields
 
-fn newest_first(snaps: [Snap]) -> List<Entry> {
+fn newest_first(snaps: [Snap], serials: Serials) -> List<Entry> {
   // The table is given every snap once, with its place in the history and its own pushes.
   claim result.size == snaps.size
   claim every i, snap in snaps {
@@ -17,10 +32,17 @@ fn newest_first(snaps: [Snap]) -> List<Entry> {
       and (entry.springs, entry.hand, entry.threshold) == (snap.springs, snap.hand, snap.threshold)
   }
 
+  // A snap is marked exactly when its own gate isn't on the board.
+  claim every i, snap in snaps {
+    result[snaps.size - 1 - i].is_marked
+      == not any number, serial in serials { number == snap.gate and serial == snap.serial }
+  }
+
   var entries = List<Entry>()
   for i, snap in reverse snaps {
     Snap { gate, to, springs, hand, threshold, .. } = snap
-    entries.push(Entry { order: i + 1, gate, to, springs, hand, threshold })
+    is_marked = is_removed(snap, serials)
+    entries.push(Entry { order: i + 1, gate, to, springs, hand, threshold, is_marked })
   }
 
   entries
@@ -28,6 +50,7 @@ fn newest_first(snaps: [Snap]) -> List<Entry> {
 
 pub view HistoryPanel() {
   live snaps = bench.machine.history.snaps
+  live serials = bench.machine.history.roster.serials
   live columns = [
     data_table.column("order", "#", sortable: false, width: 48),
     data_table.column("gate", "Gate", sortable: false, width: 54),
@@ -35,15 +58,22 @@ pub view HistoryPanel() {
     data_table.column("hand", "Hand", sortable: false, width: 48),
     data_table.column("threshold", "Threshold", sortable: false, width: 74),
   ]
-  live table =
-    data_table.table(newest_first(@snaps), entry => "{entry.order}", @columns, is_paged: false)
+  live table = data_table.table(
+    newest_first(@snaps, @serials),
+    entry => "{entry.order}",
+    @columns,
+    is_paged: false,
+  )
 
   <section class="panel history" aria-label="History">
     <header>
       <h2>"History"</h2>
       <span class="snap-count muted">{@snaps.size.with_noun("snap", "snaps")}</span>
     </header>
-    <Chart snaps={@snaps} highest_gate={bench.machine.design.gates.keys().max() else 1}/>
+    <Chart snaps={@snaps} serials={@serials}/>
+    if @snaps.any(snap => is_removed(snap, @serials)) {
+      <p class="key muted">"× marks the snap of a removed gate."</p>
+    }
     <data_table.Table
       table={@table}
       label="Snaps, newest first"
@@ -53,7 +83,12 @@ pub view HistoryPanel() {
     >
       view cell(entry, field) {
         match field {
-          "gate" => <b class="to-{entry.to.name}">"{entry.gate} {entry.to.arrow}"</b>
+          "gate" => {
+            <b class="to-{entry.to.name}" class.removed={entry.is_marked}>
+              "{entry.gate} {entry.to.arrow}"
+            </b>
+            if entry.is_marked { <span class="sr-only">" (removed gate)"</span> }
+          }
           else => "{@table.cell_text(entry, field)}"
         }
       }
@@ -66,14 +101,26 @@ const plot_width = 264.0
 const plot_height = 90.0
 
 // Time runs across and gates run down, so a wave makes a slope and a scattered reset makes a cloud.
-view Chart(snaps: [Snap], highest_gate: Int) {
+view Chart(snaps: [Snap], serials: Serials) {
+  live highest_gate: Int = serials.keys().max() else 1
   live first = max(snaps.size - most_charted, 0)
-  live columns = max(snaps.size - @first, 2 * highest_gate)
+  live columns = max(snaps.size - @first, 2 * @highest_gate)
 
   // A snap of a gate that has since been removed still needs its row.
-  live rows = max(highest_gate, snaps[@first..].map(snap => Int(snap.gate)).max() else 1)
+  live rows = max(@highest_gate, snaps[@first..].map(snap => Int(snap.gate)).max() else 1)
+  live marked = snaps[@first..].count(snap => is_removed(snap, serials))
+  live remark = if @marked == 0 {
+    ""
+  } else {
+    ", with {@marked.with_noun("snap", "snaps")} marked as a removed gate's"
+  }
 
-  <svg class="chart" viewBox="-30 -6 300 116" role="img" aria-label="Which gate snapped when">
+  <svg
+    class="chart"
+    viewBox="-30 -6 300 116"
+    role="img"
+    aria-label="Which gate snapped when{@remark}"
+  >
     <rect class="plot" x="-5" y="-5" width={plot_width + 10.0} height={plot_height + 10.0} rx="5"/>
     <text class="end" x="-9" y={plot_height / F64(2 * @rows) + 3.0}>"1"</text>
     <text class="end" x="-9" y={plot_height / 2.0 + 3.0}>"gate"</text>
@@ -83,13 +130,27 @@ view Chart(snaps: [Snap], highest_gate: Int) {
     <text y="107">"from snap {@first + 1}"</text>
     <text class="end" x={plot_width} y="107">"a ring marks a poke"</text>
     for i in @first..snaps.size {
-      <circle
-        class="dot to-{snaps[i].to.name}"
-        class.poke={snaps[i].is_poke}
-        cx={((F64(i - @first) + 0.5) * plot_width / F64(@columns)).round_to(1)}
-        cy={((F64(snaps[i].gate) - 0.5) * plot_height / F64(@rows)).round_to(1)}
-        r={if snaps[i].is_poke or @columns < 50 { 3.0 } else { 1.7 }}
+      <Dot
+        snap={snaps[i]}
+        x={((F64(i - @first) + 0.5) * plot_width / F64(@columns)).round_to(1)}
+        y={((F64(snaps[i].gate) - 0.5) * plot_height / F64(@rows)).round_to(1)}
+        radius={if snaps[i].is_poke or @columns < 50 { 3.0 } else { 1.7 }}
+        is_marked={is_removed(snaps[i], serials)}
       />
     }
   </svg>
+}
+
+view Dot(snap: Snap, x: F64, y: F64, radius: F64, is_marked: Bool) {
+  <circle
+    class="dot to-{snap.to.name}"
+    class.poke={snap.is_poke}
+    class.removed={is_marked}
+    cx={x}
+    cy={y}
+    r={radius}
+  />
+  if is_marked {
+    <path class="cross to-{snap.to.name}" d="M {x} {y} m -2.5 -2.5 l 5 5 m -5 0 l 5 -5"/>
+  }
 }

@@ -80,11 +80,11 @@ test "the thresholds aren't cut off at the table's edge" {
   expect not tab.overflows_horizontally(css(".snaps"))
 }
 
-test "a removed gate's snaps are crossed out in the chart too, and a screen reader is told" {
+test "a removed gate's snaps are marked in the chart too, and a screen reader is told" {
   tab = open_page("/?board=1.100.100.3.6_2.200.100.3.6~1.2.4.0")
   tab.press_in(gate(1), "enter")
   wait(500ms)
-  key = "A crossed-out snap is a removed gate's."
+  key = "× marks the snap of a removed gate."
   expect tab.name_of(css(".chart")) == "Which gate snapped when" and not tab.is_visible(key)
   tab.press_in(gate(2), "delete")
   expect history(tab) == ["1 | 1 → | 0 | 4 | 3", "2 | 2 → (removed gate) | 4 | 0 | 3"]
