@@ -1,7 +1,7 @@
 // Gates that come and go, and take each other's numbers.
 import test_tabs { BrowserTab, css, wait }
 import ./helpers {
-  drag_from, draw_row, gate, history, marked, on_right, open_board, open_page, order,
+  bead_offset, drag_from, draw_row, gate, history, marked, on_right, open_board, open_page, order,
 }
 import ./rules/design { loose_gates, place_of }
 import ./scenes/code
@@ -94,4 +94,35 @@ test "a full board has room for a new gate in place of a removed one, and for no
   expect marked(tab) == "10"
   tab.click("Add a gate")
   expect tab.is_visible("A board holds 64 gates at most.") and tab.count(css(".gate")) == 64
+}
+
+test "a new gate isn't snapped by the finger that tapped the last one with its number" {
+  tab = open_page("/?board=1.100.100.3.6~")
+  tab.click("Slow motion")
+  tab.click(gate(1))
+  expect tab.count(css(".finger")) == 1
+  for label in ["Remove", "Draw", "Add a gate"] { tab.click(label) }
+  wait(2s)
+  expect on_right(tab) == "" and order(tab) == "1→"
+}
+
+test "a gate that comes onto the board is drawn on its own side at once, and doesn't seem to snap" {
+  tab = open_page("/?board=1.100.100.3.6~")
+  tap(tab, 1)
+  pause = each(0s, 1s)
+  for (labels, offset) in [
+    ("Remove,Draw,Add a gate", -17.0),
+    ("Undo,Undo", 17.0),
+    ("Redo,Redo", -17.0),
+  ] {
+    for label in labels.split(',') {
+      wait(pause)
+      tab.click(label)
+    }
+
+    for _ in 0..3 {
+      expect bead_offset(tab, 1) == offset and tab.count(css(".glow")) == 0
+      wait(100ms)
+    }
+  }
 }
