@@ -118,8 +118,14 @@ pub fn Machine.poke(edit self, number: GateNumber) {
 
 // A number that the design brings is a new gate's, unless that gate is in `returning`.
 pub fn Machine.refit(edit self, take design: Design, returning: Roster = Roster()) {
-  claim identical(self, Machine { ..old self, design, history: @history })
-  claim @history.snaps == old @history.snaps
+  claim @design == design and @history.snaps == old @history.snaps
+
+  // A finger stays only with the gate that it was put on.
+  claim @hand == match old @hand {
+    :on_gate(held, _) if not (old @design.gates.has(held) and design.gates.has(held)) => Hand.off
+    else => old @hand
+  }
+
   claim @history.roster.latest >= old @history.roster.latest
   claim every number, _ in design.gates {
     if old @design.gates.has(number) {

@@ -102,6 +102,8 @@ pub fn Model.rebuild(edit self, design: Design, returning: OwnSnaps = Map()) -> 
   gone.retain((number, _) => not design.gates.has(number))
   @own.retain((number, _) => design.gates.has(number))
   for number, places in returning { @own[number] = places }
+  staying = @design.gates.keys().filter(number => design.gates.has(number))
+  if @hand is :on_gate(held, _) and not staying.has(held) { @hand = :off }
   @design = design
   gone
 }

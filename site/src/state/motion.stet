@@ -23,6 +23,14 @@ tested claim wobble.running or every number in 1..=max_gates {
   @wobbles[number].bend * F64(bench.machine.side(number).sign) >= 0.4
 }
 
+// Even while they move, a gate that has never snapped is drawn on the left, and doesn't glow.
+tested claim every number, _ in bench.machine.design.gates {
+  (bend_of(number) < 0.0 and glow_of(number) == 0.0)
+    or bench.machine.history.snaps.any(
+      snap => snap.gate == number and snap.serial == bench.machine.serial_of(number)
+    )
+}
+
 pub fn bend_of(number: GateNumber) -> F64 { @wobbles[number].bend }
 pub fn glow_of(number: GateNumber) -> F64 { @wobbles[number].glow }
 
