@@ -46,6 +46,7 @@ The brief leaves the physics open, so these are the page's own choices.
 - A tap, or Enter, presses a gate just hard enough to snap it at once, and holds it for two and a
   half beats, unless the hand is needed elsewhere. From rest, that gives its wave two beats before
   the gate is free to spring back. To hold it longer, drag it, or press it with Shift and ← or →.
+  The finger lifts if its gate leaves the board.
 - A gate's two thresholds have to add up to at least the strength of its springs, or it could
   chatter forever. An edit stiffens a gate if it has to, and says so.
 - A board has up to 64 gates, however many have come and gone. A gate's springs add up to 24 at most.

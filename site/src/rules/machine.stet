@@ -143,6 +143,10 @@ pub fn Machine.refit(edit self, take design: Design, returning: Roster = Roster(
     }
   }
 
+  if @hand is :on_gate(held, _) and not (@design.gates.has(held) and design.gates.has(held)) {
+    @hand = :off
+  }
+
   @history.change_roster(@history.roster.changed_to(design, returning))
   @design = design
 }

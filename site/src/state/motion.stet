@@ -1,10 +1,11 @@
 // The strips' springy motion. It only follows the machine, and has no say in what snaps.
 import ../rules/parts { GateNumber, max_gates }
+import ../rules/roster { Serial }
 import ./bench
 
 // A bend runs from -1 on the left to 1 on the right. The glow is 1 as a strip goes through its
 // middle, and then fades.
-data Wobble { bend: F64 = -1.0, speed: F64 = 0.0, glow: F64 = 0.0 }
+data Wobble { serial: Serial? = none, bend: F64 = -1.0, speed: F64 = 0.0, glow: F64 = 0.0 }
 
 const pull = 1500.0
 const drag = 24.0
@@ -16,11 +17,16 @@ const step_ms = 4.0
 var wobbles = List.filled(max_gates + 1, Wobble {})
 
 live targets = List.filled_by(max_gates + 1, i => target_of(i))
-live is_still = every i in 0..=max_gates { @wobbles[i] == Wobble { bend: @targets[i] } }
+live is_still = @wobbles == @targets
+
+// A gate that has just come onto the board is in its resting shape, whatever had its number before.
+live shown = List.filled_by(max_gates + 1, i => {
+  if @wobbles[i].serial == @targets[i].serial { @wobbles[i] } else { @targets[i] }
+})
 
 // Once the strips have stopped moving, each is plainly on its gate's side.
 tested claim wobble.running or every number in 1..=max_gates {
-  @wobbles[number].bend * F64(bench.machine.side(number).sign) >= 0.4
+  bend_of(number) * F64(bench.machine.side(number).sign) >= 0.4
 }
 
 // Even while they move, a gate that has never snapped is drawn on the left, and doesn't glow.
@@ -31,15 +37,15 @@ tested claim every number, _ in bench.machine.design.gates {
     )
 }
 
-pub fn bend_of(number: GateNumber) -> F64 { @wobbles[number].bend }
-pub fn glow_of(number: GateNumber) -> F64 { @wobbles[number].glow }
+pub fn bend_of(number: GateNumber) -> F64 { @shown[number].bend }
+pub fn glow_of(number: GateNumber) -> F64 { @shown[number].glow }
 
 // Puts each strip straight into its resting shape.
-pub fn stop() { @wobbles = @targets.map(bend => Wobble { bend }) }
+pub fn stop() { @wobbles = @targets }
 
-fn target_of(index: Int) -> F64 {
-  number = GateNumber.of(index) else return -1.0
-  bench.machine.resting_bend(number)
+fn target_of(index: Int) -> Wobble {
+  number = GateNumber.of(index) else return Wobble {}
+  Wobble { serial: bench.machine.serial_of(number), bend: bench.machine.resting_bend(number) }
 }
 
 fn Wobble.toward(self, target: F64, ms: F64) -> Wobble {
@@ -53,7 +59,8 @@ fn Wobble.toward(self, target: F64, ms: F64) -> Wobble {
 
   glow = if bend * @bend < 0.0 { 1.0 } else { max(@glow - ms / glow_ms, 0.0) }
   has_arrived = (target - bend).abs() < 0.01 and speed.abs() < 0.3
-  if has_arrived { Wobble { bend: target, glow } } else { Wobble { bend, speed, glow } }
+  if has_arrived { (bend, speed) = (target, 0.0) }
+  Wobble { ..self, bend, speed, glow }
 }
 
 task wobble {
@@ -66,7 +73,7 @@ task wobble {
     ms = min(now - last_frame, 100.0) * (if bench.is_slow { 0.3 } else { 1.0 })
     last_frame = now
     @wobbles = List.filled_by(max_gates + 1, i => {
-      if is_calm { Wobble { bend: @targets[i] } } else { @wobbles[i].toward(@targets[i], ms) }
+      if is_calm { @targets[i] } else { @shown[i].toward(@targets[i].bend, ms) }
     })
   }
 }
