@@ -1,0 +1,61 @@
+import test_tabs { BrowserTab, css, wait }
+import ../helpers { draw_row, gate, on_right, open_board, order }
+
+with test_tabs
+
+fn open_tapped_row() -> BrowserTab {
+  tab = open_board("Your own")
+  draw_row(tab, 9)
+  tab.click(gate(1))
+  wait(2s)
+  tab
+}
+
+test "Clear the board asks first, and Undo still brings the design back" {
+  tab = open_tapped_row()
+  tab.click("Clear the board")
+  expect tab.count(css(".gate")) == 9
+  expect tab.has_text(css("dialog"), "Your edits and the history will go.")
+  expect tab.is_focused("Cancel")
+  tab.press("escape")
+  expect tab.count(css("dialog")) == 0 and tab.texts(css(".inspector h2")) == ["Gate 1"]
+  expect on_right(tab) == "1 2 3 4 5 6 7 8 9" and order(tab) == "1→ 2→ 3→ 4→ 5→ 6→ 7→ 8→ 9→"
+
+  for label in ["Clear the board", "Clear"] { tab.click(label) }
+  expect tab.count(css(".gate")) == 0 and tab.is_visible("0 snaps")
+  tab.click("Undo")
+  expect tab.count(css(".gate .side-left")) == 9 and tab.is_visible("0 snaps")
+}
+
+test "Restore the original asks first" {
+  (answer, gates) = each(("Cancel", 17), ("Restore", 18))
+  tab = open_board("One way only")
+  tab.press_in(gate(9), "delete")
+  tab.click("Restore the original")
+  expect tab.count(css(".gate")) == 17
+  expect tab.has_text(css("dialog"), "Your edits and the history will go.")
+  tab.click(answer)
+  expect tab.count(css(".gate")) == gates
+}
+
+test "the page's keys do nothing while the question is open, wherever one has clicked" {
+  set_time_limit(120s)
+  tab = open_tapped_row()
+  before = (tab.screen(), tab.texts(css(".gate.selected")))
+  for clicked in ["nothing", "its words", "outside"] {
+    tab.click("Clear the board")
+    if clicked == "its words" { tab.click("Your edits and the history will go.") }
+    if clicked == "outside" {
+      tab.point_at(css("dialog"), -100.0, -100.0)
+      tab.pointer_down()
+      tab.pointer_up()
+    }
+
+    for key in ["a", "r", "s", "m", "2", "delete", "backspace", "ctrl+z", "escape"] {
+      tab.press(key)
+    }
+
+    wait(1s)
+    expect (tab.screen(), tab.texts(css(".gate.selected"))) == before
+  }
+}
