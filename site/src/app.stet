@@ -1,3 +1,4 @@
+import widgets/dialog
 import widgets/toasts
 import widgets/tooltips
 import ./panels/caption { Caption }
@@ -16,6 +17,7 @@ import ./state/challenge
 import ./state/commands
 import ./state/session
 import ./state/sound
+import ./state/workshop
 
 // A machine's history only grows, so losing it takes a new one. The page makes one as it loads, and
 // after that only for the controls that are meant to begin afresh.
@@ -30,6 +32,9 @@ claim never uses History.new except [
 ]
 
 claim before commands.start_over() { commands.shortcut_for returned some(:start_over) }
+
+// A board's edits are only thrown away after a yes.
+claim before workshop.restore_original() { dialog.confirm returned true }
 
 // The hand never touches a gate that's under glass.
 claim before Machine.poke(_, number) { challenge.can_reach(number) returned true }

@@ -59,3 +59,19 @@ test "the page's keys do nothing while the question is open, wherever one has cl
     expect (tab.screen(), tab.texts(css(".gate.selected"))) == before
   }
 }
+
+test "no one click on a named button changes what's saved of a board" {
+  set_time_limit(120s)
+  title = each("Your own", "One way only")
+  tab = open_board(title)
+  for label in ["Draw", "Add a gate"] { tab.click(label) }
+  tab.press("escape")
+  saved = tab.stored(:local, "saved")
+  expect saved is not none
+  for label in tab.texts(css("button")).filter(text => not text.is_empty()) {
+    tab.click(label)
+    tab.press("escape")
+    tab.click(css(".shelf button", text: title))
+    expect (label, tab.stored(:local, "saved")) == (label, saved)
+  }
+}
