@@ -26,7 +26,8 @@ aren't. A board begins afresh, with every gate on the left and an empty history,
 
 - the page loads or reloads, as it does for a link;
 - another board is chosen, from the shelf or after a solved puzzle;
-- you press **Start over** or its key, **Restore the original** or **Clear the board**.
+- you press **Start over** or its key;
+- you go ahead with **Restore the original** or **Clear the board**, which both ask first.
 
 Nothing else does that. An edit, Undo, Redo and another tab's edit keep the sides and the history.
 Undo's steps last until the page reloads, another board is chosen or another tab edits this one.

@@ -64,6 +64,7 @@ view Page() {
       <FrameControls/>
     </main>
     <aside class="sidebar"><Inspector/><HistoryPanel/></aside>
+    <dialog.ConfirmDialog/>
     <toasts.ToastList/>
     <tooltips.Tooltips/>
   </div>

@@ -74,3 +74,9 @@ pub fn draw_row(tab: BrowserTab, count: Int) {
 pub fn saved_board(name: Str, code: Str) -> Text {
   `{"boards":{"` + name + `":"` + code + `"},"solved":[]}`
 }
+
+// Presses Restore the original or Clear the board, and goes ahead.
+pub fn confirm_restore(tab: BrowserTab) {
+  tab.click(css(".caption button"))
+  tab.click(css("dialog button.danger"))
+}

@@ -1,4 +1,5 @@
 // The open board's title, and what to try on it.
+import widgets/dialog
 import ../scenes/scene
 import ../state/library
 import ../state/session
@@ -15,7 +16,25 @@ pub view Caption() {
 }
 
 view RestoreButton() {
-  <button class="link" on.click={session.restore()}>
-    if workshop.scene == :own { "Clear the board" } else { "Restore the original" }
-  </button>
+  live (verb, object) = if workshop.scene == :own {
+    ("Clear", "the board")
+  } else {
+    ("Restore", "the original")
+  }
+
+  action ask() {
+    skip if running
+
+    warning = "Your edits and the history will go."
+    if await dialog.confirm(
+      "{@verb} {@object}?",
+      detail: warning,
+      accept: @verb,
+      is_destructive: true,
+    ) {
+      session.restore()
+    }
+  }
+
+  <button class="link" on.click={ask()}>"{@verb} {@object}"</button>
 }

@@ -1,5 +1,5 @@
 import test_tabs { BrowserTab, css, wait }
-import ../helpers { draw_row, gate, on_right, open_board, order }
+import ../helpers { board, draw_row, gate, on_right, open_board, order }
 
 with test_tabs
 
@@ -44,7 +44,7 @@ test "the page's keys do nothing while the question is open, wherever one has cl
   before = (tab.screen(), tab.texts(css(".gate.selected")))
   for clicked in ["nothing", "its words", "outside"] {
     tab.click("Clear the board")
-    if clicked == "its words" { tab.click("Your edits and the history will go.") }
+    if clicked == "its words" { tab.click(css("dialog p")) }
     if clicked == "outside" {
       tab.point_at(css("dialog"), -100.0, -100.0)
       tab.pointer_down()
@@ -74,4 +74,44 @@ test "no one click on a named button changes what's saved of a board" {
     tab.click(css(".shelf button", text: title))
     expect (label, tab.stored(:local, "saved")) == (label, saved)
   }
+}
+
+test "an Escape that's held a little too long still leaves the selection" {
+  tab = open_tapped_row()
+  tab.click("Clear the board")
+  tab.key_down("escape")
+  tab.key_repeat("escape")
+  tab.key_up("escape")
+  expect tab.count(css("dialog")) == 0 and tab.texts(css(".inspector h2")) == ["Gate 1"]
+}
+
+test "the page's keys do nothing from a notice that shows over the question" {
+  tab = open_tapped_row()
+  for label in ["Share", "Clear the board"] { tab.click(label) }
+  tab.press_in("Dismiss", "r")
+  tab.press("enter")
+  expect not tab.is_visible("A link to this board has been copied.")
+  tab.press("r")
+  tab.click("Cancel")
+  expect tab.is_visible("9 snaps")
+}
+
+test "a finger that lifts while the question is open lets go of its gate" {
+  tab = open_tapped_row()
+  tab.finger_down(board(), 100.0, 100.0)
+  tab.finger_move(board(), 80.0, 100.0)
+  tab.press_in("Clear the board", "enter")
+  tab.finger_up()
+  tab.click("Cancel")
+  expect tab.count(css(".finger")) == 0
+}
+
+test "the answer still decides about the history if another tab has cleared the board meanwhile" {
+  (answer, count) = each(("Cancel", "9 snaps"), ("Clear", "0 snaps"))
+  tab = open_tapped_row()
+  tab.click("Clear the board")
+  tab.store(:local, "saved", none)
+  wait(1s)
+  tab.click(answer)
+  expect tab.count(css(".gate")) == 0 and tab.is_visible(count)
 }

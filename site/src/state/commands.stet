@@ -43,6 +43,8 @@ pub live available = if challenge.is_fixed { for_playing } else { for_playing + 
 var listener = shortcuts.Listener()
 
 pub fn press(event: KeyEvent) {
+  // An Escape that has closed a dialog may still be down.
+  if event.repeat and event.key == "Escape" { return }
   if shortcut_for(event) is some(shortcut) { run(shortcut) }
 }
 

@@ -1,5 +1,5 @@
 import test_tabs { css, wait }
-import ../helpers { gate, on_right, open_board, open_page, slide }
+import ../helpers { gate, on_right, open_board, open_page, confirm_restore, slide }
 
 with test_tabs
 
@@ -13,7 +13,7 @@ test "each board keeps its own edits through a reload, until it's restored" {
   tab.click("One way only")
   tab.reload()
   expect tab.texts(css("#gate-2 .bead")) == ["9"]
-  tab.click("Restore the original")
+  confirm_restore(tab)
   expect tab.texts(css("#gate-2 .bead")) == ["3"]
   tab.click("Undo")
   tab.reload()
@@ -46,7 +46,7 @@ test "a copied link opens a working copy of the board, and leaves one's own alon
   (_, query) = (tab.copied() else "").cut('?')
   expect query == "board=1.76.76.3.6_2.148.76.3.6~1.2.4.0"
 
-  tab.click("Clear the board")
+  confirm_restore(tab)
   tab.visit("/?{query else ""}")
   tab.press_in(gate(2), "enter")
   wait(200ms)

@@ -1,6 +1,7 @@
 import test_tabs { BrowserTab, css, wait }
 import ../helpers {
-  bead_offset, gate, history, on_right, open_board, open_page, order, readings, slide,
+  bead_offset, gate, history, on_right, open_board, open_page, order, readings, confirm_restore,
+  slide,
 }
 
 with test_tabs
@@ -79,7 +80,7 @@ test "another tab's edit keeps the sides and the history, and so does its Restor
   other.press_in(gate(20), "delete")
   wait(100ms)
   expect tab.count(gate(20)) == 0 and has_kept_wave(tab)
-  other.click("Restore the original")
+  confirm_restore(other)
   wait(100ms)
   expect tab.count(gate(20)) == 1 and has_kept_wave(tab)
 }
@@ -95,7 +96,7 @@ test "removing a board's last gate keeps the history" {
 
 test "restoring a board begins afresh" {
   tab = open_used_board()
-  tab.click("Restore the original")
+  confirm_restore(tab)
   expect is_fresh(tab)
 }
 
@@ -107,7 +108,7 @@ test "choosing the board that's already open keeps its sides and its history" {
 
 test "a board that was cleared by mistake can be brought back after a click on its name" {
   tab = open_board("Your own")
-  for label in ["Add a gate", "Clear the board", "Your own"] { tab.click(label) }
+  for label in ["Add a gate", "Clear the board", "Clear", "Your own"] { tab.click(label) }
   expect tab.is_enabled("Undo")
   tab.click("Undo")
   expect tab.count(css(".gate")) == 1
@@ -119,7 +120,7 @@ test "clearing one's own board begins afresh, and Undo brings back only its desi
   tab.click("Push")
   tab.press_in(gate(1), "enter")
   expect on_right(tab) == "1" and order(tab) == "1→"
-  tab.click("Clear the board")
+  confirm_restore(tab)
   tab.click("Undo")
   expect tab.count(css(".gate")) == 1 and is_fresh(tab)
 }

@@ -1,5 +1,5 @@
 import test_tabs { BrowserTab, css, wait }
-import ../helpers { board, gate, open_page }
+import ../helpers { board, gate, open_page, confirm_restore }
 
 with test_tabs
 
@@ -44,7 +44,7 @@ test "however an edit ends, the board that shows is the one that's saved" {
     if ending == "cancel" { tab.cancel_touch() } else { tab.finger_up() }
     wait(100ms)
     expect (ending, drawing(other)) == (ending, drawing(tab))
-    if drawing(tab) != original { tab.click("Restore the original") }
+    if drawing(tab) != original { confirm_restore(tab) }
     tab.focus("Start over")
   }
 }
