@@ -1,5 +1,5 @@
-import test_tabs { css, wait }
-import ../helpers { gate, on_right, open_board, open_page, confirm_restore, slide }
+import test_tabs { BrowserTab, css, wait }
+import ../helpers { gate, on_right, open_board, open_page, confirm_restore, saved_board, slide }
 
 with test_tabs
 
@@ -59,4 +59,34 @@ test "a broken link says so, and opens the usual board" {
   tab = open_page("/?board=1.76.76.3")
   expect tab.is_visible("The board in that link couldn't be read.")
   expect tab.count(css(".gate")) == 50 and not tab.is_visible("From a link")
+}
+
+fn open_with_saved(text: Str, address: Str = "/") -> BrowserTab {
+  tab = open_page(address)
+  tab.store(:local, "saved", text, is_heard: false)
+  tab.reload()
+  tab
+}
+
+fn warns(tab: BrowserTab) -> Bool {
+  ["couldn't be read.", "will replace what was saved."].all(
+    words => tab.has_text(css("body"), words)
+  )
+}
+
+test "a saved board that can't be read says so, and is kept until it's edited" {
+  tab = open_with_saved(saved_board("forks", "nonsense"))
+  expect not warns(tab)
+  tab.click("Forks")
+  expect tab.count(css(".gate")) == 25
+  expect tab.is_visible(
+    "Your saved copy of Forks couldn't be read. Editing will replace what was saved."
+  )
+  tab.click(gate(1))
+  wait(2s)
+  tab.reload()
+  expect warns(tab) and tab.stored(:local, "saved") == saved_board("forks", "nonsense")
+  tab.press_in(gate(25), "delete")
+  tab.reload()
+  expect tab.count(css(".gate")) == 24 and not warns(tab)
 }
