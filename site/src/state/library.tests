@@ -90,3 +90,54 @@ test "a saved board that can't be read says so, and is kept until it's edited" {
   tab.reload()
   expect tab.count(css(".gate")) == 24 and not warns(tab)
 }
+
+test "whatever is damaged, each way of opening a board says so, and no push changes what's saved" {
+  set_time_limit(120s)
+  sent = "1.100.100.3.6~"
+  (title, name) = each(("Forks", "forks"), ("Your own", "own"), ("From a link", sent))
+  damaged = each(
+    saved_board(name, ""),
+    saved_board(name, "1.9999.100.3.6~"),
+    "nonsense",
+    `{"boards":{"own":7}}`,
+  )
+  tab = open_with_saved(damaged, address: "/?board={sent}")
+  tab.set_frame_rate(2)
+  for _ in 0..2 {
+    tab.click("Brackets")
+    wait(11s)
+    expect not warns(tab)
+    tab.click(title)
+    expect warns(tab)
+  }
+
+  tab.press("d")
+  wait(1s)
+  for key in ["r", "ctrl+z", "escape"] { tab.press(key) }
+  if title == "From a link" { tab.reload() } else { tab.visit("/") }
+  expect warns(tab) and tab.stored(:local, "saved") == damaged
+}
+
+test "solving a puzzle leaves unreadable boards alone, and still leads on to the next" {
+  damaged = each("nonsense", saved_board("forks", "nonsense"))
+  tab = open_with_saved(damaged)
+  tab.click("A light touch")
+  tab.press_in(gate(1), "enter")
+  for push in [3, -3] {
+    wait(600ms)
+    slide(tab, "Pull the frame", push)
+    tab.press_in("Pull the frame", "enter")
+  }
+
+  wait(600ms)
+  tab.click("Next puzzle")
+  expect tab.texts(css(".caption h2")) == ["Brackets"] and tab.count(css(".tick")) == 1
+  expect (tab.stored(:local, "saved") else "").contains("nonsense")
+}
+
+test "the open board says so if another tab saves something unreadable for it" {
+  tab = open_board("Forks")
+  tab.store(:local, "saved", saved_board("forks", "nonsense"))
+  wait(100ms)
+  expect warns(tab)
+}
