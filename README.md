@@ -32,6 +32,11 @@ aren't. A board begins afresh, with every gate on the left and an empty history,
 Nothing else does that. An edit, Undo, Redo and another tab's edit keep the sides and the history.
 Undo's steps last until the page reloads, another board is chosen or another tab edits this one.
 
+A saved board that can't be read opens as its original, and says so each time. What was saved stays
+until the board is edited. If the whole record of boards is unreadable, every board but the puzzles
+says so, an edit to any of them replaces it, and a puzzle solved before that is only ticked until the
+page reloads.
+
 ## The rules
 
 The brief leaves the physics open, so these are the page's own choices.

@@ -35,6 +35,17 @@ pub fn design_of(scene: Scene) -> Design {
   code.read(@saved.value.boards.get(key_of(scene)) else "") else original(scene)
 }
 
+// What to say if this board shows as its original only because what was saved can't be read. A
+// puzzle can't be edited, so it has lost nothing when all the boards are unreadable.
+pub fn damage_to(scene: Scene) -> Text? {
+  if @saved.is_unreadable and scene.puzzle() is none {
+    return "Your saved boards couldn't be read."
+  }
+
+  text = try @saved.value.boards.get(key_of(scene))
+  if code.read(text) is none { "Your saved copy of {scene.title} couldn't be read." } else { none }
+}
+
 pub fn keep(scene: Scene, design: Design) {
   (name, text, is_original) = (key_of(scene), code.write(design), design == original(scene))
   @saved.change(it => if is_original {
@@ -44,9 +55,19 @@ pub fn keep(scene: Scene, design: Design) {
   })
 }
 
-pub fn has_solved(scene: Scene) -> Bool { @saved.value.solved.has(scene.name) }
+// Only an edit may replace what can't be read, so until then a solved puzzle is just noted here.
+var solved_unsaved = Set<Scene>()
+
+pub fn has_solved(scene: Scene) -> Bool {
+  @saved.value.solved.has(scene.name) or @solved_unsaved.has(scene)
+}
 
 pub fn mark_solved(scene: Scene) {
+  if @saved.is_unreadable {
+    @solved_unsaved.add(scene)
+    return
+  }
+
   @saved.change(it => if not it.solved.has(scene.name) { it.solved.push(scene.name) })
 }
 

@@ -17,6 +17,15 @@ task greet {
   }
 }
 
+live damage = library.damage_to(workshop.scene)
+
+task report_damage {
+  restart on workshop.scene, @damage
+
+  problem = @damage else return
+  toasts.show("{problem} Editing will replace what was saved.", kind: :error, duration: 10s)
+}
+
 // What shows is what's saved, unless a gesture or a slider is in the middle of changing it.
 tested claim bench.machine.design == workshop.committed
   or gesture.current is not none
