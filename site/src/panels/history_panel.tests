@@ -1,5 +1,5 @@
 import test_tabs { css, wait }
-import ../helpers { gate, history, marked, open_page, order }
+import ../helpers { gate, history, marked, open_board, open_page, order }
 
 with test_tabs
 
@@ -107,4 +107,10 @@ test "the table still fits its panel when its widest rows are marked" {
       expect (width, part, tab.overflows_horizontally(css(part))) == (width, part, false)
     }
   }
+}
+
+test "an empty board's chart doesn't print its labels over each other" {
+  tab = open_board("Your own")
+  word = tab.bounding_box(css(".chart text", text: "gate"))
+  expect not word.overlaps(tab.bounding_box(css(".chart text", text: "1")))
 }

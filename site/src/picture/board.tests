@@ -1,4 +1,4 @@
-import test_tabs { BrowserTab, css, wait }
+import test_tabs { BoundingBox, BrowserTab, css, wait }
 import ../helpers { gate, open_board, slide }
 
 with test_tabs
@@ -29,4 +29,25 @@ test "a board's thumbnail shows the gates and springs that it has now" {
   for _ in 0..2 { tab.click("Add a gate") }
   expect path_of(tab, "[aria-current=true] .dots") == "M 76 76 h 0 M 148 76 h 0"
   expect path_of(tab, "[aria-current=true] .lines") == "M 76 76 L 148 76"
+}
+
+// Each spring's number is on the felt and touches no gate, and two can't be read as one.
+fn expect_clear_numbers(tab: BrowserTab) {
+  numbers = tab.bounding_boxes(css(".spring .pull"))
+  gates = tab.bounding_boxes(css(".gate .gate-picture, .gate .glass, .gate .goal"))
+  felt = tab.bounding_box(css(".felt"))
+  for i, box in numbers {
+    expect gates.filter(other => other.overlaps(box)).is_empty()
+    spaced = BoundingBox { ..box, x: box.x - box.width / 2.0, width: 2.0 * box.width }
+    expect numbers[..i].filter(other => other.overlaps(spaced)).is_empty()
+    expect felt.x <= box.x <= felt.x + felt.width - box.width
+    expect felt.y <= box.y <= felt.y + felt.height - box.height
+  }
+}
+
+test "the springs' numbers on the rings and the counter all show whole" {
+  (title, count) = each(("Two rings", 24), ("Counting pokes", 15))
+  tab = open_board(title)
+  expect tab.count(css(".spring .pull")) == count
+  expect_clear_numbers(tab)
 }
