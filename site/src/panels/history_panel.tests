@@ -114,3 +114,10 @@ test "an empty board's chart doesn't print its labels over each other" {
   word = tab.bounding_box(css(".chart text", text: "gate"))
   expect not word.overlaps(tab.bounding_box(css(".chart text", text: "1")))
 }
+
+test "the chart's labels are apart, however few or many gates there are" {
+  highest = each(1, 2, 3, 64)
+  tab = open_page("/?board={highest}.100.100.3.6~")
+  labels = tab.bounding_boxes(css(".chart text"))
+  for i, label in labels { expect not labels[..i].any(other => other.overlaps(label)) }
+}

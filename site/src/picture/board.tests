@@ -1,5 +1,7 @@
 import test_tabs { BoundingBox, BrowserTab, css, wait }
-import ../helpers { gate, open_board, slide }
+import ../helpers { gate, open_board, open_page, slide }
+import ../rules/design { Design }
+import ../scenes/scene { Scene }
 
 with test_tabs
 
@@ -50,4 +52,55 @@ test "the springs' numbers on the rings and the counter all show whole" {
   tab = open_board(title)
   expect tab.count(css(".spring .pull")) == count
   expect_clear_numbers(tab)
+}
+
+// How far a point is from the zigzag that's drawn for a spring, whose corners are close together.
+fn distance_to_coil(path: Str, point: Point) -> F64 {
+  numbers = path.words().list().filter_map(word => word.to_float())
+  distances = numbers.chunks(2).map(pair => (Point { x: pair[0], y: pair[1] } - point).length())
+  distances.min() else panic("the coil is empty")
+}
+
+// Each number is close to its own spring, and at least a third further from any other.
+fn expect_numbers_by_their_springs(tab: BrowserTab, design: Design) {
+  ids = design.springs.map(spring => "#spring-{spring.ends.low}-{spring.ends.high}")
+  coils = ids.map(id => path_of(tab, "{id} .coil"))
+  for i, id in ids {
+    if tab.count(css("{id} .pull")) == 0 { continue }
+    [x, y] = ["x", "y"].filter_map(name => tab.attribute(css("{id} .pull"), name)?.to_float())
+      else panic("the number has no place")
+    distances = coils.map(path => distance_to_coil(path, Point { x, y }))
+    expect 8.0 < distances[i] < 18.0
+    expect (id, distances.count(distance => distance < distances[i] * 4.0 / 3.0)) == (id, 1)
+  }
+}
+
+test "on every board as it opens, each spring's number is clear, and plainly that spring's" {
+  set_time_limit(120s)
+  tab = open_page()
+  var checked = 0
+  for scene in Scene.all.filter(it => it != :shared) {
+    tab.click(scene.title)
+    if tab.count(css(".spring .pull")) == 0 { continue }
+    expect_numbers_by_their_springs(tab, scene.original())
+
+    // A phone has larger numbers.
+    for width in [360, 1280] {
+      tab.resize(width, 800)
+      expect_clear_numbers(tab)
+    }
+
+    checked += 1
+  }
+
+  expect checked == 6
+}
+
+test "the numbers are still clear once a wave has moved the springs" {
+  scene = each(Scene.rings, Scene.counter)
+  tab = open_board(scene.title)
+  tab.click(gate(1))
+  wait(2s)
+  expect_clear_numbers(tab)
+  expect_numbers_by_their_springs(tab, scene.original())
 }
