@@ -63,6 +63,8 @@ The brief leaves the physics open, so these are the page's own choices.
 - A number that's on the board before and after an edit, Undo, Redo or another tab's edit is the same
   gate. One that another tab's edit brings is a new gate. A stroke that's still being drawn is taken
   back first, so its gates are never mistaken for those.
+- A spring's number sits beside it, as near to its middle as is clear of the gates, the other numbers
+  and the other springs. If a board is too crowded for that, the number stays above the middle.
 
 ## What's proved
 

@@ -106,8 +106,9 @@ view Chart(snaps: [Snap], serials: Serials) {
   live first = max(snaps.size - most_charted, 0)
   live columns = max(snaps.size - @first, 2 * @highest_gate)
 
-  // A snap of a gate that has since been removed still needs its row.
-  live rows = max(@highest_gate, snaps[@first..].map(snap => Int(snap.gate)).max() else 1)
+  // A snap of a gate that has since been removed still needs its row. There are at least two, since
+  // a single row's number would be level with the word "gate".
+  live rows = max(max(@highest_gate, 2), snaps[@first..].map(snap => Int(snap.gate)).max() else 1)
   live marked = snaps[@first..].count(snap => is_removed(snap, serials))
   live remark = if @marked == 0 {
     ""
@@ -124,9 +125,7 @@ view Chart(snaps: [Snap], serials: Serials) {
     <rect class="plot" x="-5" y="-5" width={plot_width + 10.0} height={plot_height + 10.0} rx="5"/>
     <text class="end" x="-9" y={plot_height / F64(2 * @rows) + 3.0}>"1"</text>
     <text class="end" x="-9" y={plot_height / 2.0 + 3.0}>"gate"</text>
-    if @rows > 1 {
-      <text class="end" x="-9" y={plot_height - plot_height / F64(2 * @rows) + 3.0}>"{@rows}"</text>
-    }
+    <text class="end" x="-9" y={plot_height - plot_height / F64(2 * @rows) + 3.0}>"{@rows}"</text>
     <text y="107">"from snap {@first + 1}"</text>
     <text class="end" x={plot_width} y="107">"a ring marks a poke"</text>
     for i in @first..snaps.size {

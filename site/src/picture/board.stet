@@ -9,6 +9,7 @@ import ../state/motion
 import ../state/tools
 import ../state/workshop
 import ./keys
+import ./labels { Spot }
 import ./overlays { Finger, LooseSpring }
 import ./pieces { GatePicture, Glass, SpringPicture }
 import ./shapes { Point }
@@ -23,6 +24,8 @@ const picture_height = board_height + 2 * inset_y
 // Slack springs only need their numbers where they aren't all alike.
 live has_mixed_springs =
   Set.of(bench.machine.design.springs.map(spring => spring.strength)).size > 1
+
+live spots = labels.place(bench.machine)
 
 live invites_first_poke = workshop.scene == :fifty and bench.machine.history.snaps.is_empty()
 
@@ -54,7 +57,9 @@ pub view Board() {
   >
     <g class="sliding" style.translate="{hand.frame_push}px">
       <Frame/>
-      for spring in bench.machine.design.springs key spring.ends { <BoardSpring spring={spring}/> }
+      for i, spring in bench.machine.design.springs key spring.ends {
+        <BoardSpring spring={spring} spot={@spots[i]}/>
+      }
       for number, gate in bench.machine.design.gates { <BoardGate number={number} gate={gate}/> }
       <Finger/>
       <LooseSpring/>
@@ -136,7 +141,7 @@ view BoardGate(number: GateNumber, gate: Gate) {
   </g>
 }
 
-view BoardSpring(spring: Spring) {
+view BoardSpring(spring: Spring, spot: Spot) {
   (low, high) = bench.machine.design.places_of(spring.ends) else return
 
   <g
@@ -151,6 +156,7 @@ view BoardSpring(spring: Spring) {
       turns={shapes.turns_between(low, high)}
       is_strained={forces.is_strained(spring, bench.machine.history.sides)}
       is_labeled={@has_mixed_springs}
+      spot={spot}
     />
   </g>
 }

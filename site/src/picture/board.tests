@@ -36,7 +36,7 @@ test "a board's thumbnail shows the gates and springs that it has now" {
 // Each spring's number is on the felt and touches no gate, and two can't be read as one.
 fn expect_clear_numbers(tab: BrowserTab) {
   numbers = tab.bounding_boxes(css(".spring .pull"))
-  gates = tab.bounding_boxes(css(".gate .gate-picture, .gate .glass, .gate .goal"))
+  gates = tab.bounding_boxes(css(".gate .gate-picture > *, .gate .glass, .gate .goal"))
   felt = tab.bounding_box(css(".felt"))
   for i, box in numbers {
     expect gates.filter(other => other.overlaps(box)).is_empty()

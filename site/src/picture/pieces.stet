@@ -1,5 +1,6 @@
 // The drawings of one gate and one spring.
 import ../rules/parts { Gate, GateNumber, Side, Spring }
+import ./labels { Spot }
 import ./shapes { Point, bulge, half_height }
 
 // The top clamp has the gate's number, the bottom one points to the side that it prefers, and the
@@ -38,9 +39,10 @@ pub view SpringPicture(
   turns: Int,
   is_strained: Bool,
   is_labeled: Bool = false,
+  spot: Spot = Spot {},
 ) {
   live middle = "translate({(from.x + to.x) / 2.0} {(from.y + to.y) / 2.0})"
-  live label = shapes.beside(from, to, 17.0)
+  live label = spot.beside(from, to)
 
   <g class="spring-picture" class.crossed={spring.is_crossed} class.strained={is_strained}>
     <path

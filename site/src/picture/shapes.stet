@@ -47,10 +47,10 @@ pub fn coil(from: Point, to: Point, turns: Int) -> Text {
   path + " L {round(to.x)} {round(to.y)}"
 }
 
-// The point that's this far from the middle of a line, on its upper side.
-pub fn beside(from: Point, to: Point, distance: F64) -> Point {
+// The point that's a fraction of the way along a line, and this far from it on its upper side.
+pub fn beside(from: Point, to: Point, along: F64, distance: F64) -> Point {
   way = if from.x <= to.x { to - from } else { from - to }
-  (from + to) / 2.0 + Point { x: way.y, y: -way.x } * (distance / max(way.length(), 1.0))
+  from + (to - from) * along + Point { x: way.y, y: -way.x } * (distance / max(way.length(), 1.0))
 }
 
 fn round(value: F64) -> F64 { value.round_to(1) }

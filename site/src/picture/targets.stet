@@ -54,7 +54,7 @@ fn resting_bead(machine: Machine, number: GateNumber, place: Place) -> Point {
   shapes.bead(place, F64(machine.side(number).sign))
 }
 
-fn distance_to_line(point: Point, from: Point, to: Point) -> F64 {
+pub fn distance_to_line(point: Point, from: Point, to: Point) -> F64 {
   (line, offset) = (to - from, point - from)
   along = (line.x * offset.x + line.y * offset.y) / max(line.length().powi(2), 1.0)
   (offset - line * along.clamp(0.0, 1.0)).length()
