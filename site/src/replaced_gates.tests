@@ -1,7 +1,8 @@
 // Gates that come and go, and take each other's numbers.
 import test_tabs { BrowserTab, css, wait }
 import ./helpers {
-  bead_offset, drag_from, draw_row, gate, history, marked, on_right, open_board, open_page, order,
+  bead_offset, confirm_restore, drag_from, draw_row, gate, history, marked, on_right, open_board,
+  open_page, order,
 }
 import ./rules/design { loose_gates, place_of }
 import ./scenes/code
@@ -125,4 +126,24 @@ test "a gate that comes onto the board is drawn on its own side at once, and doe
       wait(100ms)
     }
   }
+}
+
+test "a gate that Restore adds is a new one, and Undo still finds the one that was removed" {
+  tab = open_page("/?board=1.100.100.3.6_2.300.100.3.6~")
+  remove(tab, 2)
+  confirm_restore(tab)
+  for number in [1, 2] { tap(tab, number) }
+  click_each(tab, ["Undo", "Undo"])
+  expect tab.count(css(".gate")) == 2 and on_right(tab) == "1" and marked(tab) == "2"
+  click_each(tab, ["Redo", "Redo"])
+  expect on_right(tab) == "1 2" and marked(tab) == ""
+}
+
+test "a board whose gate has been replaced by one just like it still counts as the original" {
+  tab = open_page("/?board=1.100.100.3.6~")
+  remove(tab, 1)
+  expect tab.is_visible("Restore the original")
+  draw_row(tab, 1)
+  expect not tab.is_visible("Restore the original")
+  expect tab.stored(:local, "saved") == `{"boards":{},"solved":[]}`
 }
