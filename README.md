@@ -19,13 +19,15 @@ It's a web page written in Stet, whose pages are experimental. It has only been 
   one spring, and **Move** moves a gate.
 - Select a gate to set its stiffness and the side that it prefers, or a spring to set its strength
   and cross it. A slider that's asked for too much stops at the nearest value that's allowed.
-- **Keys** lists the keyboard's controls. **Share** copies a link to the board.
+- **Keys** lists the keyboard's controls. The keys can't hop one gate over another, as a drag can,
+  so move the other aside first.
+- **Share** copies a link to the board.
 
 Edits to each board and solved puzzles are kept in the browser. The gates' sides and the history
 aren't. A board begins afresh, with every gate on the left and an empty history, when:
 
 - the page loads or reloads, as it does for a link;
-- another board is chosen, from the shelf or after a solved puzzle;
+- another board is chosen, from the shelf or after a solved puzzle, even if it was open before;
 - you press **Start over** or its key;
 - you go ahead with **Restore the original** or **Clear the board**, which both ask first.
 
@@ -34,8 +36,8 @@ Undo's steps last until the page reloads, another board is chosen or another tab
 
 A saved board that can't be read opens as its original, and says so each time. What was saved stays
 until the board is edited. If the whole record of boards is unreadable, every board but the puzzles
-says so, an edit to any of them replaces it, and a puzzle solved before that is only ticked until the
-page reloads.
+says so, an edit to any of them replaces it, and a puzzle solved before that is only ticked until
+the page reloads.
 
 ## The rules
 
@@ -55,16 +57,19 @@ The brief leaves the physics open, so these are the page's own choices.
   The finger lifts if its gate leaves the board.
 - A gate's two thresholds have to add up to at least the strength of its springs, or it could
   chatter forever. An edit stiffens a gate if it has to, and says so.
-- A board has up to 64 gates, however many have come and gone. A gate's springs add up to 24 at most.
+- A board has up to 64 gates, however many have come and gone. A gate's springs add up to 24 at
+  most.
 - A new gate takes the lowest free number, and starts on the left with no snaps of its own. A gate
   that Undo or Redo brings back is the one that went, with its own side and snaps.
-- Every snap stays in the history, with its gate's number. While that gate is off the board, the snap
-  is marked × in the table and the chart, and a screen reader is told that it's a removed gate's.
-- A number that's on the board before and after an edit, Undo, Redo or another tab's edit is the same
-  gate. One that another tab's edit brings is a new gate. A stroke that's still being drawn is taken
-  back first, so its gates are never mistaken for those.
-- A spring's number sits beside it, as near to its middle as is clear of the gates, the other numbers
-  and the other springs. If a board is too crowded for that, the number stays above the middle.
+- Every snap stays in the history, with its gate's number. While that gate is off the board, the
+  snap is marked × in the table and the chart, and a screen reader is told that it's a removed
+  gate's.
+- A number that's on the board before and after an edit, Undo, Redo or another tab's edit is the
+  same gate. One that another tab's edit brings is a new gate. A stroke that's still being drawn is
+  taken back first, so its gates are never mistaken for those.
+- A spring's number sits beside it, as near to its middle as is clear of the gates, the other
+  numbers and the other springs. If a board is too crowded for that, the number stays above the
+  middle.
 
 ## What's proved
 
@@ -74,9 +79,16 @@ about handlers and tasks also assume that a page runs as Stet's experimental mod
 - **A gate is on exactly one of its two sides.** The shape that it settles into bulges at least 40%
   of the way to that side, however hard it's pushed. That the strip gets to that shape and is drawn
   in it is only tested, with and without reduced motion.
-- **The history lists every snap once, in order.** Replaying it gives each gate's side, each entry
-  takes its gate off the side where the earlier ones left it, and it only grows at its end. The
-  table is given each entry once, newest first. That it draws them all is only tested.
+- **The history lists every snap once, in order.** Each gate is on the side where its own snaps left
+  it, and on the left if it has none. Each entry takes its gate off the side where the earlier ones
+  left it, and the history only grows at its end. The table is given each entry once, newest first,
+  and marked exactly when its own gate is off the board. That it draws them so is only tested.
+- **A new gate starts on the left, with no snaps of its own.** A change of design adds, drops and
+  reorders no snap. A gate that stays is the same gate, on the same side, one that's brought back
+  has its own side and snaps, and a finger never passes to another gate. That only Undo and Redo
+  bring gates back, and that they ask for the right ones, is only tested.
+- **Restore the original and Clear the board only go ahead after a yes.** What the question says,
+  that canceling changes nothing, and that no other button throws the edits away are only tested.
 - **Only loading the page, and the controls listed above, can begin an empty history.** That's
   claimed in site/src/app.stet, of every handler and task. It stops at state/bench.stet, the one
   file that can assign the machine: that it never swaps in an old copy or the empty one is only
@@ -86,7 +98,7 @@ about handlers and tasks also assume that a page runs as Stet's experimental mod
 - A board is at rest exactly when no gate is pushed past its threshold.
 - A poke always snaps the gate that's poked, with the least push that will, and at least 1. A press
   snaps its gate at once exactly when it's enough. Neither moves another gate until the next beat,
-  and moving the hand or changing the design moves none.
+  and moving the hand moves none.
 - A poke, a press and a beat never panic, so none of this holds just because the machine gave up.
   The claims about edits, gestures and the table cover only the calls that don't panic.
 - **Every wave comes to rest,** as long as the hand and the design stay as they are. That the page's
@@ -117,18 +129,21 @@ about handlers and tasks also assume that a page runs as Stet's experimental mod
 - How long a tap holds its gate, and how long a frame stays once it's let go.
 - That an edit says which gates it stiffened, that it's saved however its drag ends, and that a
   saved or shared board reads back the same.
+- That a saved board which can't be read says so, and is left alone until it's edited.
+- That the springs' numbers are clear on every toy and puzzle as it opens, on a phone too.
 - That a press lands on the piece that's drawn under it, and that the keys push a gate as a drag
   does.
-- That the page shows what the machine does. Random taps, drags, sweeps and edits are compared with
-  the slow model, each left to play out. They're also made on top of each other and of waves, with
-  the brief's rules checked against the screen after every step and beat. Both use a few fixed
-  seeds, on small boards.
+- That the page shows what the machine does. Random taps, drags, sweeps and edits, including new
+  gates and another tab's edits, are compared with the slow model, each left to play out. Most of
+  them are also made on top of each other and of waves, with the brief's rules checked against the
+  screen after every step and beat. Both use a few fixed seeds, on small boards.
 - Everything else on the screen: the gestures, the timing, the drawings, the history's table and
   chart, Undo, saving, and that a puzzle can't be rebuilt.
 
 In every page test, state/motion.stet also checks that the strips are on their gates' sides whenever
-they've stopped, and state/session.stet that no edit is left uncommitted once its drag is over. A
-release doesn't check either.
+they've stopped, and that a gate which has never snapped is always drawn on the left.
+state/session.stet checks that no edit is left uncommitted once its drag is over. A release checks
+none of these.
 
 The sound has no tests, apart from its Mute button.
 
