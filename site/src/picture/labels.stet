@@ -33,7 +33,8 @@ const clearance = 29.0
 data Area { middle: Point, half_size: Point }
 
 fn Area.touches_number_at(self, point: Point) -> Bool {
-  (point.x - @middle.x).abs() < @half_size.x + digit.x and (point.y - @middle.y).abs() < @half_size.y + digit.y
+  (point.x - @middle.x).abs() < @half_size.x + digit.x
+    and (point.y - @middle.y).abs() < @half_size.y + digit.y
 }
 
 // A spot for each spring, in order: the first that's clear while the gates are in their resting
@@ -60,8 +61,8 @@ pub fn place(machine: Machine) -> List<Spot> {
 }
 
 fn is_clear(point: Point, taken: [Area], lines: [(Point, Point)], own: Int) -> Bool {
-  // The next springs in the list often share a gate with this one. On a crowded board, starting with
-  // them rules out most spots at once.
+  // The next springs in the list often share a gate with this one. On a crowded board, starting
+  // with them rules out most spots at once.
   for step in 1..lines.size {
     (from, to) = lines[(own + step) % lines.size]
     if distance_to_line(point, from, to) < clearance { return false }
