@@ -43,7 +43,7 @@ pub fn damage_to(scene: Scene) -> Text? {
   }
 
   text = try @saved.value.boards.get(key_of(scene))
-  if code.read(text) is none { "Your saved copy of {scene.title} couldn't be read." } else { none }
+  if code.read(text) is none { "The saved board “{scene.title}” couldn't be read." } else { none }
 }
 
 pub fn keep(scene: Scene, design: Design) {

@@ -80,7 +80,7 @@ test "a saved board that can't be read says so, and is kept until it's edited" {
   tab.click("Forks")
   expect tab.count(css(".gate")) == 25
   expect tab.is_visible(
-    "Your saved copy of Forks couldn't be read. Editing will replace what was saved."
+    "The saved board “Forks” couldn't be read. Editing will replace what was saved."
   )
   tab.click(gate(1))
   wait(2s)
