@@ -19,9 +19,14 @@ It's a web page written in Stet, whose pages are experimental. It has only been 
   one spring, and **Move** moves a gate.
 - Select a gate to set its stiffness and the side that it prefers, or a spring to set its strength
   and cross it. A slider that's asked for too much stops at the nearest value that's allowed.
+- **Look back** with the timeline under the board: drag it, step by a snap or a stop, or pick a row
+  of the table. **Replay** plays the snaps from there, and **Back to now** or Escape returns.
+- **Play on from here** drops the snaps after the stop that you're looking at. **Take back** does
+  that in one press, for the last stop before the newest snap. Neither asks.
 - **Keys** lists the keyboard's controls. The keys can't hop one gate over another, as a drag can,
   so move the other aside first.
-- **Share** copies a link to the board.
+- **Share** copies a link to today's board. If you open a link and choose another board, a reload
+  stays on that one, and the link's board is still on the shelf.
 
 Edits to each board and solved puzzles are kept in the browser. The gates' sides and the history
 aren't. A board begins afresh, with every gate on the left and an empty history, when:
@@ -61,15 +66,39 @@ The brief leaves the physics open, so these are the page's own choices.
   most.
 - A new gate takes the lowest free number, and starts on the left with no snaps of its own. A gate
   that Undo or Redo brings back is the one that went, with its own side and snaps.
-- Every snap stays in the history, with its gate's number. While that gate is off the board, the
-  snap is marked × in the table and the chart, and a screen reader is told that it's a removed
-  gate's.
+- Every snap stays in the history, with its gate's number, until you go back past it or begin
+  afresh. While that gate is off the board, the snap is marked × in the table and the chart, and a
+  screen reader is told that it's a removed gate's.
 - A number that's on the board before and after an edit, Undo, Redo or another tab's edit is the
   same gate. One that another tab's edit brings is a new gate. A stroke that's still being drawn is
   taken back first, so its gates are never mistaken for those.
 - A spring's number sits beside it, as near to its middle as is clear of the gates, the other
   numbers and the other springs. If a board is too crowded for that, the number stays above the
   middle.
+
+### Looking back and going back
+
+None of this is saved or shared.
+
+- A stop is snap 0, or a snap after which the board came to rest with the hand off. An edit that
+  ends a wave counts, and a later edit doesn't unmake a stop.
+- The past shows the gates, places, tuning, springs, sides and hand of just after that snap. Snap 0
+  has the gates of snap 1, all on the left, and no hand. The table keeps every row and today's marks.
+- Now is one step past the newest snap, since the board may have been edited or let go after it.
+  Stepping and dragging are silent and instant, and pause a replay.
+- Looking back first lets go. A slider keeps its value, and an unfinished stroke, join or move is
+  taken back. A wave, tap or sweep runs on, unseen and unheard, and so does another tab's edit.
+- In the past, a tap with any tool only selects. Pushes, edits, Undo, Redo and Take back do nothing.
+  The selection goes by number, and carries over between the past and the present.
+- Escape in the past only returns to now, so it takes a second one to stop a sweep. Beginning afresh
+  returns to now too.
+- Replay shows one snap a beat, and ends at now. From now, it starts at the last stop before the
+  newest snap.
+- Going back is only to a stop. It ends any tap or sweep, and keeps today's design and Undo's steps.
+  Each gate is where its own remaining snaps left it, from where its springs may snap it again.
+  Holding down a key goes back only once.
+- Only the present can solve a puzzle, and a tick once earned stays. In the past, a puzzle counts the
+  beads that were in place then.
 
 ## What's proved
 
