@@ -14,17 +14,23 @@ Saved is Json
 live saved = storage.slot("saved", Saved {})
 live last_opened = storage.slot("last-opened", "")
 
-var link = router.query("board")
+// While another board is open, the address calls a link's board "shelved". A reload then keeps it
+// on the shelf, without opening it.
+var link = router.query("board") else router.query("shelved")
+var came_by_link = router.query("board") is not none
+
 pub live shared: Design? = if @link is some(text) { code.read(text) } else { none }
-pub live is_link_broken = @link is not none and @shared is none
+pub live is_link_broken = @came_by_link and @shared is none
 
 pub fn first_scene() -> Scene {
-  if @shared is not none { return :shared }
+  if @came_by_link and @shared is not none { return :shared }
   Scene.from_name(@last_opened.value) else :fifty
 }
 
 pub fn remember(scene: Scene) {
   if scene != :shared { @last_opened.set(scene.name) }
+  text = @link else return
+  if scene == :shared { router.replace("?board={text}") } else { router.replace("?shelved={text}") }
 }
 
 pub fn original(scene: Scene) -> Design {

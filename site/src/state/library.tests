@@ -141,3 +141,31 @@ test "the open board says so if another tab saves something unreadable for it" {
   wait(100ms)
   expect warns(tab)
 }
+
+test "a reload stays on the board that was chosen after a link, and the link still opens its own" {
+  address = "/?board=1.100.100.3.6~"
+  tab = open_page(address)
+  tab.click("Forks")
+  tab.reload()
+  expect tab.texts(css(".caption h2")) == ["Forks"] and tab.count(css(".gate")) == 25
+  tab.visit(address)
+  expect tab.texts(css(".caption h2")) == ["From a link"] and tab.count(css(".gate")) == 1
+}
+
+test "a link's board keeps its place on the shelf and its edits, and a reload stays on it too" {
+  tab = open_page("/?board=1.100.100.3.-6_2.300.100.3.6~")
+  tab.press_in(gate(2), "delete")
+  tab.click("Forks")
+  tab.reload()
+  tab.click("From a link")
+  expect tab.count(css(".gate")) == 1 and tab.address() == "/?board=1.100.100.3.-6_2.300.100.3.6~"
+  tab.reload()
+  expect tab.texts(css(".caption h2")) == ["From a link"] and tab.count(css(".gate")) == 1
+}
+
+test "a broken link isn't reported again once another board has been chosen" {
+  tab = open_page("/?board=1.76.76.3")
+  tab.click("Forks")
+  tab.reload()
+  expect tab.count(css(".gate")) == 25 and tab.count(css(".toast")) == 0
+}
