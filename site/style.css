@@ -38,6 +38,7 @@
 
 .stage {
   grid-area: stage;
+  container-type: inline-size;
   display: flex;
   flex-direction: column;
   gap: 0.6rem;

@@ -41,6 +41,7 @@ input::-moz-range-thumb {
 .readings {
   display: grid;
   grid-template-columns: 1fr auto 1fr;
+  gap: 0.75rem;
   font-size: 0.8rem;
   font-variant-numeric: tabular-nums;
   color: var(--muted-foreground);
@@ -49,7 +50,8 @@ input::-moz-range-thumb {
 .on-left { color: var(--left) }
 .on-right { color: var(--right); text-align: end }
 
-@media (width < 36rem) {
+/* The stage is narrow on a phone, and also where the shelf and the sidebar only just fit beside it. */
+@container (width < 39rem) {
   .frame-controls { grid-template-columns: 1fr 1fr }
   .handle { grid-area: 1 / span 2 }
 }
