@@ -1,5 +1,7 @@
 // Which side each gate is on, and the snaps that put it there. The two are kept in one value, so
 // that no gate can change sides without its snap being listed.
+import ./design { Design }
+import ./forces { Hand }
 import ./parts { GateNumber, Side, max_gates }
 import ./roster { Roster, Serial }
 
@@ -15,6 +17,9 @@ pub data Snap {
   is_poke: Bool,
 }
 
+// The board that a snap happened on. Its sides aren't kept, since the snaps give those.
+pub data Setting { design: Design, roster: Roster, hand: Hand }
+
 // The side of the gate that has each number. The first is unused.
 pub type Sides = List<Side> where it.size == max_gates + 1
 
@@ -22,7 +27,10 @@ pub type History {
   pub readonly roster: Roster,
   pub readonly sides: Sides,
   pub readonly snaps: List<Snap>,
+  pub readonly settings: List<Setting>,
 }
+  // Each snap has its setting, at the same place.
+  claim @settings.size == @snaps.size
   // No snap is missing: replaying a gate's own snaps gives the side that it's on.
   claim every gate: GateNumber {
     @sides[gate] == side_after(@snaps, gate, @roster.serial_of(gate))
@@ -42,21 +50,23 @@ pub spec fn side_after(snaps: [Snap], gate: GateNumber, serial: Serial?) -> Side
 }
 
 pub fn History.new(take roster: Roster) -> History {
-  History { roster, sides: List.filled(max_gates + 1, Side.left), snaps: [] }
+  History { roster, sides: List.filled(max_gates + 1, Side.left), snaps: [], settings: [] }
 }
 
-pub fn History.record(edit self, snap: Snap) {
+pub fn History.record(edit self, snap: Snap, design: Design, hand: Hand) {
   proved require snap.serial == @roster.serial_of(snap.gate) and snap.to != @sides[snap.gate]
   claim @snaps == old @snaps + [snap] and identical(@roster, old @roster)
   claim @sides == (old @sides).with_item_at(snap.gate, snap.to)
+  claim @settings == old @settings + [Setting { design, roster: @roster, hand }]
 
   @sides[snap.gate] = snap.to
   @snaps.push(snap)
+  @settings.push(Setting { design, roster: @roster, hand })
 }
 
 pub fn History.change_roster(edit self, take roster: Roster) {
   proved require roster.latest >= @roster.latest
-  claim @snaps == old @snaps and identical(@roster, roster)
+  claim identical(self, History { ..old self, roster, sides: @sides })
 
   for number in 1..=max_gates {
     serial = roster.serial_of(number)
@@ -64,6 +74,23 @@ pub fn History.change_roster(edit self, take roster: Roster) {
   }
 
   @roster = roster
+}
+
+// The first `count` snaps, and where they leave the gates of this roster.
+pub fn History.up_to(self, count: Size, take roster: Roster) -> History {
+  require count <= @snaps.size
+  proved require roster.latest >= @roster.latest
+  claim result.snaps == @snaps[..count] and result.settings == @settings[..count]
+  claim identical(result.roster, roster)
+
+  var sides: Sides = List.filled(max_gates + 1, Side.left)
+  for number in 1..=max_gates {
+    if roster.serial_of(number) is some(serial) {
+      sides[number] = last_side(@snaps[..count], number, serial)
+    }
+  }
+
+  History { roster, sides, snaps: @snaps[..count], settings: @settings[..count] }
 }
 
 fn last_side(snaps: [Snap], gate: GateNumber, serial: Serial?) -> Side {

@@ -75,6 +75,19 @@ pub fn Machine.is_resting(self) -> Bool {
   @design.gates.all((number, _) => @excess(number) <= 0)
 }
 
+// The machine as it stood just after this many snaps. Before the first, it has that snap's gates
+// and no hand.
+pub fn Machine.as_of(self, count: Size) -> Machine {
+  require max(count, 1) <= @history.snaps.size
+
+  setting = @history.settings[max(count, 1) - 1]
+  Machine {
+    design: setting.design,
+    history: @history.up_to(count, setting.roster.seen_from(@history.roster)),
+    hand: if count == 0 { :off } else { setting.hand },
+  }
+}
+
 pub fn Machine.put_hand(edit self, hand: Hand) {
   claim identical(self, Machine { ..old self, hand })
 
@@ -190,7 +203,11 @@ fn Machine.snap_if_overloaded(edit self, number: GateNumber) {
   serial = @serial_of(number) else panic("a gate isn't on the roster")
   is_poke = @hand.is_on(number)
   spec before = @history.sides
-  @history.record(Snap { gate: number, serial, to, springs, hand, threshold, is_poke })
+  @history.record(
+    Snap { gate: number, serial, to, springs, hand, threshold, is_poke },
+    @design,
+    @hand,
+  )
   proof snap_lowers_energy(number, @design, @hand, before, @history.sides)
 }
 

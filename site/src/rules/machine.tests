@@ -84,12 +84,49 @@ test "of two gates that share a crossed spring, the first to snap relieves the o
   expect order(machine) == "1→"
 }
 
+test "the past has the gate that had each number then, and splits a beat into its snaps" {
+  var machine = Machine(loose_gates(2))
+  push_and_let_go(edit machine, :on_frame(4))
+  machine.refit(loose_gates(1))
+  machine.refit(row(2))
+  expect photo_of(machine) == Photo { design: row(2), hand: :off, right: [1] }
+
+  design = loose_gates(2)
+  expect photo_of(machine.as_of(0)) == Photo { design, hand: :off, right: [] }
+  expect photo_of(machine.as_of(1)) == Photo { design, hand: :on_frame(4), right: [1] }
+  expect photo_of(machine.as_of(2)) == Photo { design, hand: :on_frame(4), right: [1, 2] }
+}
+
 // For each gate, where its own snaps are in the history.
 pub type OwnSnaps = Map<GateNumber, List<Int>>
 
+// What can be seen of a board. The gates on the right are in order.
+pub data Photo { design: Design, hand: Hand, right: List<GateNumber> }
+
+fn photo_of(machine: Machine) -> Photo {
+  right = machine.design.gates.keys().filter(number => machine.side(number) == :right)
+  Photo { design: machine.design, hand: machine.hand, right: right.sorted() }
+}
+
 // A slow model, written from README.md's rules. Each gate carries its own snaps, and takes them
-// with it when it leaves the board.
-pub data Model { design: Design, hand: Hand = :off, own: OwnSnaps = Map(), snaps: List<Snap> = [] }
+// with it when it leaves the board. A photo is taken just after each snap.
+pub data Model {
+  design: Design,
+  hand: Hand = :off,
+  own: OwnSnaps = Map(),
+  snaps: List<Snap> = [],
+  photos: List<Photo> = [],
+}
+
+pub fn Model.photo(self) -> Photo {
+  right = @design.gates.keys().filter(number => @is_right(number))
+  Photo { design: @design, hand: @hand, right: right.sorted() }
+}
+
+pub fn Model.photo_at(self, snap: Int) -> Photo {
+  if snap > 0 { return @photos[snap - 1] }
+  Photo { design: @photos[0].design, hand: :off, right: [] }
+}
 
 pub fn Model.is_right(self, number: GateNumber) -> Bool { (@own.get(number)?.size else 0) % 2 == 1 }
 
@@ -146,6 +183,7 @@ fn Model.try_snap(edit self, number: GateNumber) {
   if @excess(number) <= 0 { return }
   @own.get_or_insert(number, []).push(@snaps.size)
   @snaps.push(snap)
+  @photos.push(@photo())
 }
 
 pub fn Model.beat(edit self) {
@@ -223,6 +261,11 @@ test "a machine agrees with the model, even if it's poked or rebuilt in the midd
     expect model.design.gates.all(
       (number, _) => (machine.side(number) == :right) == model.is_right(number)
     )
+  }
+
+  if model.snaps.is_empty() { return }
+  for count in 0..=model.snaps.size {
+    expect photo_of(machine.as_of(count)) == model.photo_at(count)
   }
 }
 

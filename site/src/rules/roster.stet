@@ -17,6 +17,11 @@ pub fn Roster.new() -> Roster { Roster {} }
 // Returns none if no gate has that number.
 pub fn Roster.serial_of(self, number: GateNumber) -> Serial? { @serials.get(number) }
 
+// The same gates, in a roster that knows of the serials that `later` has given out since.
+pub fn Roster.seen_from(self, later: Roster) -> Roster {
+  Roster { serials: @serials, latest: max(@latest, later.latest) }
+}
+
 // The roster after a change to this design. A gate that stays keeps its serial, one that's
 // returning gets its own back, and any other is new.
 pub fn Roster.changed_to(self, design: Design, returning: Roster) -> Roster {
