@@ -11,13 +11,16 @@ pub type Machine {
   pub readonly design: Design,
   pub readonly history: History,
   pub readonly hand: Hand,
+  // Snap 0, and each snap after which the board came to rest with the hand off.
+  pub readonly stops: List<Size> = [0],
 }
+  claim @stops.has(0) and every stop in @stops { stop <= @history.snaps.size }
   // The roster has the gates that are on the board, and no others.
   claim every number: GateNumber {
     @history.roster.serials.has(number) == @design.gates.has(number)
   }
-  // Whatever is done to a machine, its history only grows at the end, and only by earned snaps.
-  claim every method {
+  // Unless a machine goes back, its history only grows at the end, and only by earned snaps.
+  claim every method except [go_back] {
     law.follows(old @history.snaps, @history.snaps, @design, @history.roster, @hand)
   }
   // So a snap can't be earned by softening its gate. A refit snaps nothing.
@@ -85,13 +88,35 @@ pub fn Machine.as_of(self, count: Size) -> Machine {
     design: setting.design,
     history: @history.up_to(count, setting.roster.seen_from(@history.roster)),
     hand: if count == 0 { :off } else { setting.hand },
+    stops: @stops.filter(stop => stop <= count),
   }
 }
 
+// Returns none at snap 0.
+pub fn Machine.stop_before(self, snap: Int) -> Size? { @stops.filter(stop => stop < snap).max() }
+
+pub fn Machine.stop_after(self, snap: Int) -> Size? { @stops.filter(stop => stop > snap).min() }
+
+// Drops the snaps after this stop, and takes the hand off. The gates stay the ones that they are.
+pub fn Machine.go_back(edit self, stop: Size) {
+  require @stops.has(stop)
+  claim @history.snaps == (old @history.snaps)[..stop] and @hand == :off
+
+  @stops.retain(other => other <= stop)
+  @history = @history.up_to(stop, copy @history.roster)
+  @hand = :off
+}
+
+fn Machine.note_stop(edit self) {
+  count = @history.snaps.size
+  if @hand == :off and not @stops.has(count) and @is_resting() { @stops.push(count) }
+}
+
 pub fn Machine.put_hand(edit self, hand: Hand) {
-  claim identical(self, Machine { ..old self, hand })
+  claim identical(self, Machine { ..old self, hand, stops: @stops })
 
   @hand = hand
+  @note_stop()
 }
 
 // A gate answers a finger at once, without waiting for a beat.
@@ -162,6 +187,7 @@ pub fn Machine.refit(edit self, take design: Design, returning: Roster = Roster(
 
   @history.change_roster(@history.roster.changed_to(design, returning))
   @design = design
+  @note_stop()
 }
 
 // Snaps the gates that are over their thresholds, starting with the one that's furthest over. A
@@ -185,6 +211,8 @@ pub fn Machine.beat(edit self) {
 
     @snap_if_overloaded(number)
   }
+
+  @note_stop()
 }
 
 fn Machine.snap_if_overloaded(edit self, number: GateNumber) {

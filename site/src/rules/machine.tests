@@ -97,6 +97,35 @@ test "the past has the gate that had each number then, and splits a beat into it
   expect photo_of(machine.as_of(2)) == Photo { design, hand: :on_frame(4), right: [1, 2] }
 }
 
+test "a stop needs both rest and a hand that's off, and an edit that ends a wave makes one" {
+  var machine = Machine(row(4))
+  machine.poke(1)
+  machine.put_hand(:off)
+  machine.beat()
+  expect order(machine) == "1→ 2→" and machine.stops == [0]
+  machine.refit(loose_gates(4))
+  machine.put_hand(:on_frame(4))
+  machine.settle()
+  expect machine.history.snaps.size == 4 and machine.stops == [0, 2]
+  machine.put_hand(:off)
+  expect machine.stops == [0, 2, 4]
+  expect [0, 2, 3, 5].map(snap => machine.stop_before(snap) else -1) == [-1, 0, 2, 4]
+  expect [0, 2, 3, 4].map(snap => machine.stop_after(snap) else -1) == [2, 4, 4, -1]
+}
+
+test "going back keeps today's design, whose springs may then snap a gate again" {
+  var machine = Machine(loose_gates(2))
+  tap(edit machine, 1)
+  machine.refit(row(2))
+  machine.settle()
+  machine.put_hand(:on_frame(-2))
+  machine.go_back(1)
+  expect order(machine) == "1→" and machine.stops == [0, 1]
+  expect photo_of(machine) == Photo { design: row(2), hand: :off, right: [1] }
+  machine.settle()
+  expect order(machine) == "1→ 2→" and machine.stops == [0, 1, 2]
+}
+
 // For each gate, where its own snaps are in the history.
 pub type OwnSnaps = Map<GateNumber, List<Int>>
 
@@ -116,6 +145,28 @@ pub data Model {
   own: OwnSnaps = Map(),
   snaps: List<Snap> = [],
   photos: List<Photo> = [],
+  stops: List<Int> = [0],
+}
+
+// Call this whenever the board may have come to rest.
+pub fn Model.watch_for_stop(edit self) {
+  is_still = @hand == :off and @design.gates.all((number, _) => @excess(number) <= 0)
+  if is_still and @stops.last() != @snaps.size { @stops.push(@snaps.size) }
+}
+
+pub fn forget_after(edit own: OwnSnaps, stop: Int) {
+  for number in own.keys() { own[number].retain(place => place < stop) }
+}
+
+pub fn Model.go_back(edit self, stop: Int) {
+  while @snaps.size > stop {
+    if @stops.last() == @snaps.size { _ = @stops.pop() }
+    _ = @snaps.pop()
+    _ = @photos.pop()
+  }
+
+  forget_after(edit @own, stop)
+  @hand = :off
 }
 
 pub fn Model.photo(self) -> Photo {
@@ -217,6 +268,7 @@ type Action =
   | poke(Few)
   | drag(Push)
   | let_go
+  | go_back(Few)
   | wait
 
 // Several actions may come between two beats.
@@ -248,14 +300,22 @@ test "a machine agrees with the model, even if it's poked or rebuilt in the midd
       }
       :drag(push) => put_both_hands(edit machine, edit model, :on_frame(push))
       :let_go => put_both_hands(edit machine, edit model, :off)
+      :go_back(steps_back) => {
+        stop = model.stops[max(model.stops.size - steps_back, 0)]
+        machine.go_back(stop)
+        model.go_back(stop)
+      }
       :wait => {}
     }
 
+    model.watch_for_stop()
     if not step.is_hurried {
       machine.beat()
       model.beat()
+      model.watch_for_stop()
     }
 
+    expect machine.stops.map(stop => Int(stop)) == model.stops
     expect machine.history.snaps.map(snap => Snap { ..snap, serial: 0 }) == model.snaps
     expect machine.hand == model.hand
     expect model.design.gates.all(
