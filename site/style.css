@@ -8,6 +8,8 @@
   --strain: #fff6d6;
   --placed: #7be3a0;
   --felt: #131c2b;
+  --past: #c9b6ff;
+  --past-felt: #211b36;
   --knob: linear-gradient(#d8ac74, #96653a);
   --font-heading: "Iowan Old Style", "Palatino Linotype", Palatino, Georgia, serif;
 }

@@ -8,6 +8,7 @@ import ./panels/inspector { Inspector }
 import ./panels/masthead { Masthead }
 import ./panels/puzzle_bar { PuzzleBar }
 import ./panels/shelf { Shelf }
+import ./panels/timeline_bar { TimelineBar }
 import ./panels/toolbar { Toolbar }
 import ./picture/board { Board }
 import ./rules/history { History }
@@ -61,6 +62,7 @@ view Page() {
       <Caption/>
       if challenge.puzzle is some(puzzle) { <PuzzleBar puzzle={puzzle}/> } else { <Toolbar/> }
       <Board/>
+      <TimelineBar/>
       <FrameControls/>
     </main>
     <aside class="sidebar"><Inspector/><HistoryPanel/></aside>

@@ -1,5 +1,5 @@
 // Steps and questions that the page tests share.
-import test_tabs { BrowserTab, css, open_tab }
+import test_tabs { BrowserTab, css, open_tab, wait }
 
 // A low frame rate keeps the tests quick, and has no bearing on what snaps.
 pub fn open_page(address: Str = "/") -> BrowserTab {
@@ -79,4 +79,28 @@ pub fn saved_board(name: Str, code: Str) -> Text {
 pub fn confirm_restore(tab: BrowserTab) {
   tab.click(css(".caption button"))
   tab.click(css("dialog button.danger"))
+}
+
+pub fn tap_each(tab: BrowserTab, numbers: [Int]) {
+  for number in numbers {
+    tab.click(gate(number))
+    wait(1s)
+  }
+}
+
+// One way only, after a wave that got through and one that stalled.
+pub fn open_two_waves() -> BrowserTab {
+  tab = open_board("One way only")
+  tap_each(tab, [1, 18])
+  tab
+}
+
+pub fn look_at_snap(tab: BrowserTab, snap: Int) { slide(tab, "Timeline", snap) }
+
+// "Now", or words such as "Snap 5 of 13".
+pub fn moment(tab: BrowserTab) -> Text { tab.texts(css(".where b")).join("") }
+
+// The snaps that the timeline marks.
+pub fn stops(tab: BrowserTab) -> Text {
+  (tab.attribute(css(".stops"), "d") else "").replace("M ", "").replace(" 0 v 1", "")
 }

@@ -2,10 +2,10 @@
 import icons { Icon }
 import ../rules/forces { max_push }
 import ../rules/parts { Side }
-import ../state/bench
 import ../state/challenge
 import ../state/hand
 import ../state/session
+import ../state/viewer
 
 pub view FrameControls() {
   live toward: Side = if hand.frame_push < 0 { :left } else { :right }
@@ -37,9 +37,9 @@ pub view FrameControls() {
         on.blur={hand.let_go()}
       />
       <div class="readings">
-        <span class="on-left">"{bench.machine.count_on(:left)} left"</span>
+        <span class="on-left">"{viewer.machine.count_on(:left)} left"</span>
         <span class="reading">{@reading}</span>
-        <span class="on-right">"{bench.machine.count_on(:right)} right"</span>
+        <span class="on-right">"{viewer.machine.count_on(:right)} right"</span>
       </div>
     </div>
     <button disabled={not challenge.is_frame_free} on.click={session.sweep(:right)}>

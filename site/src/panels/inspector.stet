@@ -3,9 +3,9 @@ import icons { Icon }
 import ../rules/design { least_stiffness, load }
 import ../rules/forces { Forces, is_strained }
 import ../rules/parts { Gate, GateNumber, Lean, Spring, max_lean, max_stiffness, max_strength }
-import ../state/bench
 import ../state/challenge
 import ../state/session
+import ../state/viewer
 import ../state/workshop
 import ./legend { Legend }
 
@@ -19,11 +19,11 @@ pub view Inspector() {
   >
     match workshop.selection {
       some(:gate(number)) => {
-        gate = bench.machine.design.gates.get(number) else return
+        gate = viewer.machine.design.gates.get(number) else return
         <GateDetails key={number} number={number} gate={gate}/>
       }
       some(:spring(ends)) => {
-        spring = bench.machine.design.spring(ends) else return
+        spring = viewer.machine.design.spring(ends) else return
         <SpringDetails key={ends} spring={spring}/>
       }
       none => <Legend/>
@@ -53,10 +53,10 @@ fn preference(lean: Lean) -> Text {
 }
 
 view GateDetails(number: GateNumber, gate: Gate) {
-  live least = least_stiffness(load(bench.machine.design.springs, number), gate.lean)
+  live least = least_stiffness(load(viewer.machine.design.springs, number), gate.lean)
 
   <Heading title="Gate {number}"/>
-  if bench.machine.forces(number) is some(forces) { <Balance forces={forces}/> }
+  if viewer.machine.forces(number) is some(forces) { <Balance forces={forces}/> }
   <div class="setting">
     <span>"Stiffness"</span>
     <input
@@ -108,7 +108,7 @@ view Balance(forces: Forces) {
 
 view SpringButtons(number: GateNumber) {
   <div class="joined">
-    for spring in bench.machine.design.springs key spring.ends {
+    for spring in viewer.machine.design.springs key spring.ends {
       if not spring.ends.has(number) { continue }
       <button class="small" on.click={workshop.select(:spring(spring.ends))}>
         "Spring to {spring.ends.low + spring.ends.high - number}"
@@ -122,7 +122,7 @@ view SpringDetails(spring: Spring) {
 
   <Heading title="Spring from {@low} to {@high}"/>
   <p class="state">
-    if is_strained(spring, bench.machine.history.sides) {
+    if is_strained(spring, viewer.machine.history.sides) {
       "It's strained, and pushes both gates by {spring.strength}."
     } else {
       "It's slack, and pushes neither gate."
@@ -157,6 +157,6 @@ view SpringDetails(spring: Spring) {
     } else {
       "It wants its gates on the same side."
     }
-    if bench.machine.design.spare_load(spring.ends) == 0 { " One of them can't carry any more." }
+    if viewer.machine.design.spare_load(spring.ends) == 0 { " One of them can't carry any more." }
   </p>
 }

@@ -5,17 +5,20 @@ import ../state/bench
 import ../state/challenge
 import ../state/library
 import ../state/session
+import ../state/viewer
 
 pub view PuzzleBar(puzzle: Puzzle) {
-  <div class="puzzle-bar" class.solved={challenge.is_solved}>
+  live shows_solved = challenge.is_solved and not viewer.is_past
+
+  <div class="puzzle-bar" class.solved={@shows_solved}>
     <p role="status">
-      if challenge.is_solved {
+      if @shows_solved {
         <b>"Solved in {bench.machine.history.snaps.size.with_noun("snap", "snaps")}!"</b>
       } else {
-        "Leave a bead in each green ring. {puzzle.count_placed(bench.machine)} of {puzzle.goal.size} in place."
+        "Leave a bead in each green ring. {puzzle.count_placed(viewer.machine)} of {puzzle.goal.size} in place."
       }
     </p>
-    if challenge.is_solved { <NextButton/> }
+    if @shows_solved { <NextButton/> }
   </div>
 }
 

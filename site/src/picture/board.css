@@ -1,6 +1,6 @@
 .board {
   display: block;
-  width: min(100%, max(100dvh - 17.5rem, 20rem) * 888 / 560);
+  width: min(100%, max(100dvh - 21.5rem, 20rem) * 888 / 560);
   margin-inline: auto;
   user-select: none;
   touch-action: none;
@@ -18,6 +18,7 @@
 .gate:hover .reach { fill: #ffffff08 }
 .gate.selected { --clamp: #e9eef6; --on-clamp: var(--felt) }
 .spring.selected :global(.coil) { stroke: #fff; filter: drop-shadow(0 0 4px #fff) }
+.gate.just-snapped .reach { fill: #c9b6ff30; stroke: var(--past); stroke-width: 3 }
 .gate.first-end .reach { stroke: var(--strain); stroke-width: 2; stroke-dasharray: 5 4 }
 .gate:focus-visible .reach { stroke: var(--strain); stroke-width: 2 }
 
@@ -28,6 +29,9 @@
 
 .tool-draw .felt, .tool-draw .gate, .tool-draw .spring { cursor: crosshair }
 .tool-move .gate { cursor: move }
+.past .wood { stroke: #6f6590 }
+.past .felt { fill: var(--past-felt) }
+.past .screw { fill: var(--past); stroke: var(--past-felt) }
 .invitation { fill: #66799a; font-size: 24px; text-anchor: middle; pointer-events: none }
 
 .beckon { fill: none; stroke: #fff; stroke-width: 2; animation: beckon 1.4s ease-out 6 }

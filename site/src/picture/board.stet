@@ -1,12 +1,12 @@
 // The board in its frame.
 import ../rules/forces
 import ../rules/parts { Gate, GateNumber, Spring, board_height, board_width }
-import ../state/bench
 import ../state/challenge
 import ../state/gesture
 import ../state/hand
 import ../state/motion
 import ../state/tools
+import ../state/viewer
 import ../state/workshop
 import ./keys
 import ./labels { Spot }
@@ -23,11 +23,11 @@ const picture_height = board_height + 2 * inset_y
 
 // Slack springs only need their numbers where they aren't all alike.
 live has_mixed_springs =
-  Set.of(bench.machine.design.springs.map(spring => spring.strength)).size > 1
+  Set.of(viewer.machine.design.springs.map(spring => spring.strength)).size > 1
 
-live spots = labels.place(bench.machine)
+live spots = labels.place(viewer.machine)
 
-live invites_first_poke = workshop.scene == :fifty and bench.machine.history.snaps.is_empty()
+live invites_first_poke = workshop.scene == :fifty and not viewer.is_past and viewer.machine.history.snaps.is_empty()
 
 // The event gives pixels on the screen, and the picture may be drawn at any size.
 fn point_of(event: PointerEvent) -> Point {
@@ -43,10 +43,11 @@ fn slop_of(event: PointerEvent) -> F64 {
 pub view Board() {
   <svg
     class="board tool-{tools.tool.name}"
+    class.past={viewer.is_past}
     class.bolted={not challenge.is_frame_free}
     viewBox="{-inset_x} {-inset_y} {picture_width} {picture_height}"
     role="group"
-    aria-label="The board"
+    aria-label={if viewer.is_past { "The board, in the past" } else { "The board" }}
     on.pointerdown={
       if event.button == 0 { gesture.begin(event.id, point_of(event), slop_of(event)) }
     }
@@ -57,13 +58,13 @@ pub view Board() {
   >
     <g class="sliding" style.translate="{hand.frame_push}px">
       <Frame/>
-      for i, spring in bench.machine.design.springs key spring.ends {
+      for i, spring in viewer.machine.design.springs key spring.ends {
         <BoardSpring spring={spring} spot={@spots[i]}/>
       }
-      for number, gate in bench.machine.design.gates { <BoardGate number={number} gate={gate}/> }
+      for number, gate in viewer.machine.design.gates { <BoardGate number={number} gate={gate}/> }
       <Finger/>
       <LooseSpring/>
-      if bench.machine.design.gates.is_empty() and tools.tool == :draw {
+      if viewer.machine.design.gates.is_empty() and tools.tool == :draw {
         <text class="invitation" x={board_width / 2} y={board_height / 2}>
           "Drag here to draw a row of gates"
         </text>
@@ -88,15 +89,18 @@ view Frame() {
 }
 
 view BoardGate(number: GateNumber, gate: Gate) {
-  live side = bench.machine.side(number)
+  live side = viewer.machine.side(number)
   live is_covered = not challenge.can_reach(number)
   live goal = challenge.puzzle?.goal.get(number)
-  live remarks = (if @is_covered { ", under glass" } else { "" })
+  live has_just_snapped = viewer.entry?.gate == number
+  live remarks = (if @has_just_snapped { ", just snapped" } else { "" })
+    + (if @is_covered { ", under glass" } else { "" })
     + (if @goal is some(wanted) { ", wanted on the {wanted.name}" } else { "" })
 
   <g
     id="gate-{number}"
     class="gate"
+    class.just-snapped={@has_just_snapped}
     class.covered={@is_covered}
     class.first-end={tools.first_end == number}
     class.selected={workshop.selection == :gate(number)}
@@ -142,7 +146,7 @@ view BoardGate(number: GateNumber, gate: Gate) {
 }
 
 view BoardSpring(spring: Spring, spot: Spot) {
-  (low, high) = bench.machine.design.places_of(spring.ends) else return
+  (low, high) = viewer.machine.design.places_of(spring.ends) else return
 
   <g
     id="spring-{spring.ends.low}-{spring.ends.high}"
@@ -154,7 +158,7 @@ view BoardSpring(spring: Spring, spot: Spot) {
       from={shapes.bead(low, motion.bend_of(spring.ends.low))}
       to={shapes.bead(high, motion.bend_of(spring.ends.high))}
       turns={shapes.turns_between(low, high)}
-      is_strained={forces.is_strained(spring, bench.machine.history.sides)}
+      is_strained={forces.is_strained(spring, viewer.machine.history.sides)}
       is_labeled={@has_mixed_springs}
       spot={spot}
     />

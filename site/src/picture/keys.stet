@@ -1,9 +1,9 @@
 // What the keys do while a gate has the focus.
 import ../rules/parts { GateNumber }
-import ../state/bench
 import ../state/gesture
 import ../state/hand
 import ../state/tools
+import ../state/viewer
 import ../state/workshop
 import ./shapes { Point }
 
@@ -13,7 +13,7 @@ const nudge_distance = 10.0
 pub live tab_stop: GateNumber? = match workshop.selection {
   some(:gate(number)) => number
   some(:spring(ends)) => ends.low
-  none => bench.machine.design.gates.keys().min()
+  none => viewer.machine.design.gates.keys().min()
 }
 
 // A click or a tap focuses whichever gate's box is on top, which needn't be the piece that it was
@@ -70,7 +70,7 @@ fn arrow(from: GateNumber, across: Int, down: Int, has_shift: Bool) {
     return hand.press_further(from, if across > 0 { :right } else { :left })
   }
 
-  numbers = bench.machine.design.gates.keys().sorted()
+  numbers = viewer.machine.design.gates.keys().sorted()
   at = numbers.find(from) else return
   Window.focus("gate-{numbers[(at + across + down).floor_mod(numbers.size)]}")
 }

@@ -1,13 +1,13 @@
 // What's drawn over the board while a gesture lasts.
-import ../state/bench
 import ../state/gesture
 import ../state/motion
+import ../state/viewer
 import ./shapes
 
 // An arrow behind the bead, which grows with the finger's push.
 pub view Finger() {
-  :on_gate(number, push) = bench.machine.hand else return
-  place = bench.machine.design.gates.get(number)?.place else return
+  :on_gate(number, push) = viewer.machine.hand else return
+  place = viewer.machine.design.gates.get(number)?.place else return
 
   if push == 0 { return }
 
@@ -27,7 +27,7 @@ pub view LooseSpring() {
 
   if not drag.has_moved { return }
 
-  place = bench.machine.design.gates.get(number)?.place else return
+  place = viewer.machine.design.gates.get(number)?.place else return
 
   <path
     class="loose-spring"

@@ -5,7 +5,9 @@ import ./bench
 import ./challenge
 import ./session
 import ./sound
+import ./timeline { Step }
 import ./tools { Tool }
+import ./viewer
 
 pub type Shortcut =
   | sweep(Side)
@@ -13,6 +15,8 @@ pub type Shortcut =
   | slow_motion
   | mute
   | cancel
+  | step(Step)
+  | back_to_now
   | pick(Tool)
   | remove
   | undo
@@ -24,7 +28,12 @@ const for_playing: List<Command<Shortcut>> = [
   Command { id: :start_over, label: "Start over", keys: "r" },
   Command { id: :slow_motion, label: "Slow motion", keys: "s" },
   Command { id: :mute, label: "Sound", keys: "m" },
-  Command { id: :cancel, label: "Let go, and select nothing", keys: "escape" },
+  Command { id: :cancel, label: "Leave the past, or let go and select nothing", keys: "escape" },
+  Command { id: :step(:back), label: Step.back.label, keys: "," },
+  Command { id: :step(:on), label: Step.on.label, keys: "." },
+  Command { id: :step(:stop_back), label: Step.stop_back.label, keys: "<" },
+  Command { id: :step(:stop_on), label: Step.stop_on.label, keys: ">" },
+  Command { id: :back_to_now, label: "Back to now", keys: "n" },
 ]
 
 const for_building: List<Command<Shortcut>> = [
@@ -56,7 +65,9 @@ fn run(shortcut: Shortcut) {
     :start_over => start_over()
     :slow_motion => bench.set_slow(not bench.is_slow)
     :mute => sound.toggle()
-    :cancel => session.drop_everything()
+    :cancel => if viewer.is_past { timeline.back_to_now() } else { session.drop_everything() }
+    :step(step) => timeline.move_by(step)
+    :back_to_now => timeline.back_to_now()
     :pick(tool) => session.pick_tool(tool)
     :remove => session.remove_selection()
     :undo => session.undo()

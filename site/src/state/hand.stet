@@ -4,10 +4,12 @@ import ../rules/machine { Machine }
 import ../rules/parts { GateNumber, Side }
 import ./bench
 import ./challenge
+import ./viewer
 
 type Move = poke(GateNumber) | sweep(Side) | ease_off
 
-pub live frame_push: Push = if bench.machine.hand is :on_frame(push) { push } else { 0 }
+// The pull that's drawn, which may be a past one.
+pub live frame_push: Push = if viewer.machine.hand is :on_frame(push) { push } else { 0 }
 
 pub fn poke(number: GateNumber) {
   if challenge.can_reach(number) { perform(:poke(number)) }

@@ -2,6 +2,7 @@
 import ../rules/parts { GateNumber, max_gates }
 import ../rules/roster { Serial }
 import ./bench
+import ./viewer
 
 // A bend runs from -1 on the left to 1 on the right. The glow is 1 as a strip goes through its
 // middle, and then fades.
@@ -26,14 +27,14 @@ live shown = List.filled_by(max_gates + 1, i => {
 
 // Once the strips have stopped moving, each is plainly on its gate's side.
 tested claim wobble.running or every number in 1..=max_gates {
-  bend_of(number) * F64(bench.machine.side(number).sign) >= 0.4
+  bend_of(number) * F64(viewer.machine.side(number).sign) >= 0.4
 }
 
 // Even while they move, a gate that has never snapped is drawn on the left, and doesn't glow.
-tested claim every number, _ in bench.machine.design.gates {
+tested claim every number, _ in viewer.machine.design.gates {
   (bend_of(number) < 0.0 and glow_of(number) == 0.0)
-    or bench.machine.history.snaps.any(
-      snap => snap.gate == number and snap.serial == bench.machine.serial_of(number)
+    or viewer.machine.history.snaps.any(
+      snap => snap.gate == number and snap.serial == viewer.machine.serial_of(number)
     )
 }
 
@@ -45,7 +46,7 @@ pub fn stop() { @wobbles = @targets }
 
 fn target_of(index: Int) -> Wobble {
   number = GateNumber.of(index) else return Wobble {}
-  Wobble { serial: bench.machine.serial_of(number), bend: bench.machine.resting_bend(number) }
+  Wobble { serial: viewer.machine.serial_of(number), bend: viewer.machine.resting_bend(number) }
 }
 
 fn Wobble.toward(self, target: F64, ms: F64) -> Wobble {

@@ -8,6 +8,7 @@ import ./hand
 import ./library
 import ./motion
 import ./tools { Tool }
+import ./viewer
 import ./workshop
 
 task greet {
@@ -42,7 +43,7 @@ task follow_other_tabs {
   workshop.load(workshop.scene)
 }
 
-fn interrupt() {
+pub fn interrupt() {
   gesture.cancel()
   tools.set_first_end(none)
 }
@@ -63,6 +64,7 @@ pub fn choose(scene: Scene) {
 pub fn start_over() {
   interrupt()
   hand.stop()
+  viewer.show(none)
   bench.start_over()
   motion.stop()
 }

@@ -8,6 +8,7 @@ import ../rules/roster { Roster }
 import ../scenes/scene { Scene }
 import ./bench
 import ./library
+import ./viewer
 
 pub type Piece = gate(GateNumber) | spring(Ends)
 
@@ -27,10 +28,10 @@ var previewed: Preview? = none
 pub live committed = @version.design
 pub live is_previewing = @previewed is not none
 
-// A piece that's no longer on the board doesn't count as selected.
+// A piece that's not on the board that shows doesn't count as selected.
 pub live selection: Piece? = match @chosen {
-  some(:gate(number)) if bench.machine.design.gates.has(number) => @chosen
-  some(:spring(ends)) if bench.machine.design.spring(ends) is not none => @chosen
+  some(:gate(number)) if viewer.machine.design.gates.has(number) => @chosen
+  some(:spring(ends)) if viewer.machine.design.spring(ends) is not none => @chosen
   else => none
 }
 

@@ -1,0 +1,84 @@
+/* It's the same height in the past as now, so that nothing moves from under the pointer. */
+.timeline {
+  display: grid;
+  grid-template:
+    "steps track track track" 2rem
+    "where where exits exits" 2.25rem
+    / auto minmax(0, 1fr) auto auto;
+  align-items: center;
+  gap: 0 0.5rem;
+  margin: -0.4rem 3% 0;
+  padding: 0.2rem 0.5rem;
+  border-radius: 0.5rem;
+  background: var(--card);
+  outline: none;
+  --mark: #8fa1bd;
+  --thumb: 0.9rem;
+}
+
+.past { background: var(--past-felt); --mark: var(--past) }
+
+.steps { grid-area: steps; display: flex }
+.exits { grid-area: exits; display: flex; justify-content: end; gap: 0.4rem }
+.track { grid-area: track; position: relative }
+
+.where { grid-area: where; display: flex; align-items: center; gap: 0.6rem; margin: 0 0 0 0.4rem }
+.where b { flex: none; font-size: 0.9rem; font-variant-numeric: tabular-nums }
+.past b { color: var(--past) }
+.where span { font-size: 0.8rem; line-height: 1.15; color: var(--muted-foreground) }
+
+/* The marks span the path of the thumb's middle. */
+.track svg {
+  position: absolute;
+  inset: 30% auto auto calc(var(--thumb) / 2);
+  width: calc(100% - var(--thumb));
+  height: 40%;
+  overflow: visible;
+}
+
+.stops { stroke: var(--mark); stroke-width: 2; vector-effect: non-scaling-stroke }
+
+input {
+  appearance: none;
+  position: relative;
+  display: block;
+  width: 100%;
+  height: 2rem;
+  margin: 0;
+  background: linear-gradient(#66799a 0 0) center / calc(100% - var(--thumb)) 2px no-repeat;
+  cursor: ew-resize;
+}
+
+input:disabled { opacity: 0.35; cursor: not-allowed }
+input::-webkit-slider-runnable-track { height: 1.3rem; background: none }
+input::-moz-range-track, input::-moz-range-progress { background: none }
+
+input::-webkit-slider-thumb {
+  appearance: none;
+  margin: 0;
+  border: 0;
+  box-shadow: none;
+  width: var(--thumb);
+  height: 1.3rem;
+  border-radius: 0.3rem;
+  background: var(--mark);
+}
+
+input::-moz-range-thumb {
+  width: var(--thumb);
+  height: 1.3rem;
+  border: 0;
+  border-radius: 0.3rem;
+  background: var(--mark);
+}
+
+@container (width < 39rem) {
+  .timeline {
+    grid-template:
+      "track track" 2rem
+      "steps steps" 2.25rem
+      "where where" 2rem
+      "exits exits" 2.25rem
+      / minmax(0, 1fr) auto;
+  }
+}

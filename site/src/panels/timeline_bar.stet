@@ -1,0 +1,75 @@
+// The timeline under the board, from snap 0 to now.
+import icons { Icon }
+import ../state/bench
+import ../state/timeline { Step }
+import ../state/viewer
+
+pub view TimelineBar() {
+  live reading = match viewer.snap {
+    some(snap) => "Snap {snap.with_commas()} of {timeline.newest.with_commas()}"
+    none => "Now"
+  }
+
+  // It takes the focus from a button that goes.
+  <section class="timeline" class.past={viewer.is_past} aria-label="Looking back" tabindex="-1">
+    <div class="track">
+      <Stops/>
+      <input
+        type="range"
+        aria-label="Timeline"
+        aria-valuetext={if timeline.is_at_stop { "{@reading}, a stop" } else { @reading }}
+        disabled={timeline.newest == 0}
+        min="0"
+        max={timeline.newest + 1}
+        value={timeline.position}
+        on.input={timeline.go_to(value)}
+      />
+    </div>
+    <div class="steps">
+      for step in Step.all { <StepButton step={step}/> }
+    </div>
+    <p class="where" role="status">
+      <b>{@reading}</b>
+      <span>
+        if viewer.is_past { "This is the past." } else { "Drag the timeline to look back." }
+      </span>
+    </p>
+    <div class="exits">
+      if viewer.is_past {
+        <button class="primary small" on.click={timeline.back_to_now()}>"Back to now"</button>
+      }
+    </div>
+  </section>
+}
+
+// There may be thousands, so they're all one path.
+view Stops() {
+  live marks = bench.machine.stops.map(stop => "M {stop} 0 v 1").join(" ")
+
+  <svg viewBox="0 0 {timeline.newest + 1} 1" preserveAspectRatio="none" aria-hidden="true">
+    <path class="stops" d={@marks}/>
+  </svg>
+}
+
+view StepButton(step: Step) {
+  live can_go = if step is :stop_back | :back {
+    timeline.newest > 0 and timeline.position > 0
+  } else {
+    viewer.is_past
+  }
+
+  <button
+    class="ghost small icon"
+    aria-label={step.label}
+    data-tip={step.label}
+    disabled={not @can_go}
+    on.click={timeline.move_by(step)}
+  >
+    match step {
+      :stop_back => <Icon name={icons.chevron_first}/>
+      :back => <Icon name={icons.chevron_left}/>
+      :on => <Icon name={icons.chevron_right}/>
+      :stop_on => <Icon name={icons.chevron_last}/>
+    }
+  </button>
+}

@@ -1,0 +1,104 @@
+import test_tabs { BrowserTab, css, wait }
+import ../helpers {
+  bead_offset, confirm_restore, gate, look_at_snap, moment, on_right, open_board, open_page,
+  open_two_waves, readings, slide, stops, tap_each,
+}
+
+with test_tabs
+
+test "with no snaps there's nothing to look back at" {
+  tab = open_page()
+  for label in ["Timeline"] + Step.all.map(step => step.label) { expect tab.is_disabled(label) }
+  for key in [",", "<", ".", ">", "n"] { tab.press(key) }
+  expect moment(tab) == "Now" and stops(tab) == "0"
+}
+
+test "the buttons and the keys step by a snap or a stop, and past the newest snap to now" {
+  by_keys = each(false, true)
+  tab = open_two_waves()
+  expect stops(tab) == "0 9 13" and tab.value("Timeline") == "14"
+  for (label, key, expected) in [
+    ("Back a snap", ",", "Snap 13 of 13"),
+    ("Back a snap", ",", "Snap 12 of 13"),
+    ("Back a stop", "<", "Snap 9 of 13"),
+    ("Back a stop", "<", "Snap 0 of 13"),
+    ("On a snap", ".", "Snap 1 of 13"),
+    ("On a stop", ">", "Snap 9 of 13"),
+    ("On a stop", ">", "Snap 13 of 13"),
+    ("On a snap", ".", "Now"),
+    ("Back a stop", "<", "Snap 13 of 13"),
+    ("On a stop", ">", "Now"),
+    ("Back a snap", ",", "Snap 13 of 13"),
+    ("Back to now", "n", "Now"),
+  ] {
+    if by_keys { tab.press(key) } else { tab.click(label) }
+    expect moment(tab) == expected
+  }
+
+  // The button that had the focus has gone, and the keys are still heard.
+  for key in ["<", "<", "<", "<", ","] { tab.press(key) }
+  expect moment(tab) == "Snap 0 of 13" and tab.is_disabled("Back a snap")
+}
+
+test "the past shows at once, marks its snap, and tells a screen reader" {
+  tab = open_two_waves()
+  look_at_snap(tab, 3)
+  expect on_right(tab) == "1 2 3" and readings(tab) == ["15 left", "Frame let go", "3 right"]
+  expect bead_offset(tab, 9) == -17.0 and tab.count(css(".glow")) == 0
+  expect tab.texts(css(".just-snapped .gate-number")) == ["3"]
+  expect tab.name_of(gate(3)) == "Gate 3, on the right, just snapped"
+  expect tab.name_of(css(".board.past")) == "The board, in the past"
+  expect tab.has_text(css("[role=status].where"), "Snap 3 of 13")
+  expect tab.attribute("Timeline", "aria-valuetext") == "Snap 3 of 13"
+  look_at_snap(tab, 0)
+  expect on_right(tab) == "" and tab.count(css(".finger, .just-snapped")) == 0
+  expect tab.attribute("Timeline", "aria-valuetext") == "Snap 0 of 13, a stop"
+  tab.press("escape")
+  expect moment(tab) == "Now" and tab.count(css(".past, .just-snapped")) == 0
+  expect bead_offset(tab, 9) == 17.0 and tab.texts(css(".inspector h2")) == ["Gate 18"]
+}
+
+test "the past has its own places, tuning and springs, and Share gives today's" {
+  tab = open_page("/?board=1.100.100.3.6_2.200.100.3.6~1.2.4.0")
+  tap_each(tab, [1])
+  slide(tab, "Prefers", 2)
+  tab.click("Move")
+  tab.press_in(gate(1), "shift+down")
+  tab.press_in(gate(2), "delete")
+  look_at_snap(tab, 1)
+  expect tab.attribute(gate(1), "transform") == "translate(100 100)"
+  expect tab.texts(css(".gate .bead")) == ["9", "3"] and tab.texts(css(".spring .pull")) == ["4"]
+  tab.focus(gate(1))
+  tab.click("Spring to 2")
+  expect tab.is_visible("It's strained, and pushes both gates by 4.")
+  tab.click("Share")
+  expect (tab.copied() else "").ends_with("?board=1.100.110.3.2~")
+}
+
+test "the past has the frame's pull, and each way of beginning afresh returns to now" {
+  way = each("Start over", "Forks", "Restore the original")
+  tab = open_board(if way == "Start over" { "Brackets" } else { "One way only" })
+  tab.press_in(gate(6), "delete")
+  tab.click("Sweep right")
+  wait(2s)
+  look_at_snap(tab, 3)
+  if way == "Start over" {
+    expect tab.is_visible("6 snaps") and stops(tab) == "0 6" and on_right(tab) == "1 3 4"
+    expect readings(tab)[1] == "Frame pulled right by 7"
+  }
+
+  if way == "Restore the original" { confirm_restore(tab) } else { tab.click(way) }
+  expect moment(tab) == "Now" and tab.is_visible("0 snaps") and readings(tab)[1] == "Frame let go"
+}
+
+test "a sweep runs on unseen, and the first Escape only leaves the past" {
+  tab = open_board("Brackets")
+  tab.click("Sweep right")
+  wait(250ms)
+  look_at_snap(tab, 1)
+  wait(400ms)
+  expect moment(tab) == "Snap 1 of 3" and on_right(tab) == "3"
+  tab.press("escape")
+  wait(1s)
+  expect on_right(tab) == "1 2 3 4 5 6"
+}

@@ -1,0 +1,17 @@
+// The moment that the page shows: now, or just after an earlier snap. Whatever is drawn reads this
+// machine, and whatever pushes or edits goes to the one on the bench.
+import ../rules/history { Snap }
+import ../rules/machine { Machine }
+import ./bench
+
+// The snap that's being looked at. It's none in the present.
+pub var snap: Size? = none
+
+pub live is_past = @snap is not none
+pub live machine: Machine =
+  if @snap is some(count) { bench.machine.as_of(count) } else { bench.machine }
+
+// The entry of the snap that's being looked at. Snap 0 has none.
+pub live entry: Snap? = if @is_past { @machine.history.snaps.last() } else { none }
+
+pub fn show(moment: Size?) { @snap = moment }
