@@ -8,6 +8,7 @@ import ../state/session
 import ../state/viewer
 
 pub view FrameControls() {
+  live is_locked = not challenge.is_frame_free or viewer.is_past
   live toward: Side = if hand.frame_push < 0 { :left } else { :right }
   live reading = if not challenge.is_frame_free {
     "Frame bolted down"
@@ -18,7 +19,7 @@ pub view FrameControls() {
   }
 
   <div class="frame-controls">
-    <button disabled={not challenge.is_frame_free} on.click={session.sweep(:left)}>
+    <button disabled={@is_locked} on.click={session.sweep(:left)}>
       <Icon name={icons.chevrons_left}/>"Sweep left"
     </button>
     <div class="handle">
@@ -26,7 +27,7 @@ pub view FrameControls() {
         type="range"
         aria-label="Pull the frame"
         aria-valuetext={@reading}
-        disabled={not challenge.is_frame_free}
+        disabled={@is_locked}
         min={-max_push}
         max={max_push}
         value={hand.frame_push}
@@ -42,7 +43,7 @@ pub view FrameControls() {
         <span class="on-right">"{viewer.machine.count_on(:right)} right"</span>
       </div>
     </div>
-    <button disabled={not challenge.is_frame_free} on.click={session.sweep(:right)}>
+    <button disabled={@is_locked} on.click={session.sweep(:right)}>
       "Sweep right"<Icon name={icons.chevrons_right}/>
     </button>
   </div>

@@ -9,6 +9,8 @@ import ../state/viewer
 import ../state/workshop
 import ./legend { Legend }
 
+live is_locked = challenge.is_fixed or viewer.is_past
+
 pub view Inspector() {
   <section
     class="panel inspector"
@@ -34,7 +36,7 @@ pub view Inspector() {
 view Heading(title: Str) {
   <header>
     <h2>{title}</h2>
-    <button class="ghost small" disabled={challenge.is_fixed} on.click={session.remove_selection()}>
+    <button class="ghost small" disabled={@is_locked} on.click={session.remove_selection()}>
       <Icon name={icons.trash_2}/>"Remove"
     </button>
     <button
@@ -61,7 +63,7 @@ view GateDetails(number: GateNumber, gate: Gate) {
     <span>"Stiffness"</span>
     <input
       type="range"
-      disabled={challenge.is_fixed}
+      disabled={@is_locked}
       aria-label="Stiffness"
       min="1"
       max={max_stiffness}
@@ -74,7 +76,7 @@ view GateDetails(number: GateNumber, gate: Gate) {
     <span>"Prefers"</span>
     <input
       type="range"
-      disabled={challenge.is_fixed}
+      disabled={@is_locked}
       aria-label="Prefers"
       aria-valuetext={preference(gate.lean)}
       min={-max_lean}
@@ -132,7 +134,7 @@ view SpringDetails(spring: Spring) {
     <span>"Strength"</span>
     <input
       type="range"
-      disabled={challenge.is_fixed}
+      disabled={@is_locked}
       aria-label="Strength"
       min="1"
       max={max_strength}
@@ -144,7 +146,7 @@ view SpringDetails(spring: Spring) {
   <label>
     <input
       type="checkbox"
-      disabled={challenge.is_fixed}
+      disabled={@is_locked}
       role="switch"
       checked={spring.is_crossed}
       on.change={workshop.preview_spring(Spring { ..spring, is_crossed: checked })}

@@ -31,7 +31,7 @@ pub view TimelineBar() {
     <p class="where" role="status">
       <b>{@reading}</b>
       <span>
-        if viewer.is_past { "This is the past." } else { "Drag the timeline to look back." }
+        if viewer.is_past { "This is the past, so it can't be pushed or edited." } else { "Drag the timeline to look back." }
       </span>
     </p>
     <div class="exits">

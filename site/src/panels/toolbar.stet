@@ -2,6 +2,7 @@
 import icons { Icon }
 import ../state/session
 import ../state/tools { Tool }
+import ../state/viewer
 import ../state/workshop
 
 pub view Toolbar() {
@@ -15,7 +16,9 @@ pub view Toolbar() {
       }
     </div>
     <p class="hint">
-      if tools.first_end is some(first) {
+      if viewer.is_past {
+        "Tap a gate or spring to read its numbers."
+      } else if tools.first_end is some(first) {
         "Now pick a gate to join to gate {first}."
       } else {
         {tools.tool.hint}
@@ -26,6 +29,7 @@ pub view Toolbar() {
         class="ghost icon"
         aria-label="Add a gate"
         data-tip="Add a gate"
+        disabled={viewer.is_past}
         on.click={tools.add_gate()}
       >
         <Icon name={icons.plus}/>
@@ -35,7 +39,7 @@ pub view Toolbar() {
       class="ghost icon"
       aria-label="Undo"
       data-tip="Undo"
-      disabled={not workshop.steps.can_undo()}
+      disabled={viewer.is_past or not workshop.steps.can_undo()}
       on.click={session.undo()}
     >
       <Icon name={icons.undo_2}/>
@@ -44,7 +48,7 @@ pub view Toolbar() {
       class="ghost icon"
       aria-label="Redo"
       data-tip="Redo"
-      disabled={not workshop.steps.can_redo()}
+      disabled={viewer.is_past or not workshop.steps.can_redo()}
       on.click={session.redo()}
     >
       <Icon name={icons.redo_2}/>

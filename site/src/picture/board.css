@@ -29,6 +29,8 @@
 
 .tool-draw .felt, .tool-draw .gate, .tool-draw .spring { cursor: crosshair }
 .tool-move .gate { cursor: move }
+.past, .past .felt, .past .spring { cursor: default }
+.past .gate { cursor: pointer }
 .past .wood { stroke: #6f6590 }
 .past .felt { fill: var(--past-felt) }
 .past .screw { fill: var(--past); stroke: var(--past-felt) }

@@ -55,7 +55,7 @@ pub fn press(number: GateNumber, event: KeyEvent) {
 pub fn activate(number: GateNumber) {
   if hand.hold_on(number) is not none { return hand.let_go() }
   tools.use_on(number)
-  if tools.tool != :draw { return }
+  if not viewer.allows_change() or tools.tool != :draw { return }
   tools.add_gate()
   if workshop.selection is some(:gate(added)) { Window.focus("gate-{added}") }
 }

@@ -7,6 +7,7 @@ import ../rules/parts { GateNumber }
 import ./bench
 import ./hand
 import ./tools
+import ./viewer
 import ./workshop
 
 // How far the pointer goes for each unit of push.
@@ -43,13 +44,13 @@ fn on_board(point: Point) -> Point { point - Point { x: F64(hand.frame_push), y:
 
 fn grab(point: Point) -> Grip {
   if not targets.is_on_board(point) { return :frame }
-  if tools.tool == :draw {
+  if tools.tool == :draw and viewer.is_now() {
     return :draw(workshop.change((edit draft) => Stroke.begin(edit draft, point)))
   }
 
-  if tools.tool == :move and targets.spring_at(bench.machine, point) is not none { return :frame }
+  if tools.tool == :move and targets.spring_at(viewer.machine, point) is not none { return :frame }
 
-  number = targets.gate_at(bench.machine.design, point) else return :frame
+  number = targets.gate_at(viewer.machine.design, point) else return :frame
   workshop.select(:gate(number))
   match tools.tool {
     :join => :join(number)
@@ -64,6 +65,8 @@ pub fn move(pointer: Int, point: Point) {
   if gesture.pointer != pointer or (not gesture.has_moved and offset.length() < gesture.slop) {
     return
   }
+
+  if not viewer.allows_change() { return cancel() }
 
   tip = on_board(point)
   match edit gesture.grip {
@@ -103,7 +106,7 @@ fn finish_stroke(stroke: Stroke) {
 
 fn select_spring_at(point: Point) {
   tools.set_first_end(none)
-  workshop.select(targets.spring_at(bench.machine, point).map(ends => :spring(ends)))
+  workshop.select(targets.spring_at(viewer.machine, point).map(ends => :spring(ends)))
 }
 
 pub fn interrupt(pointer: Int) {

@@ -12,15 +12,15 @@ type Move = poke(GateNumber) | sweep(Side) | ease_off
 pub live frame_push: Push = if viewer.machine.hand is :on_frame(push) { push } else { 0 }
 
 pub fn poke(number: GateNumber) {
-  if challenge.can_reach(number) { perform(:poke(number)) }
+  if viewer.allows_change() and challenge.can_reach(number) { perform(:poke(number)) }
 }
 
 pub fn sweep(side: Side) {
-  if challenge.can_pull() { perform(:sweep(side)) }
+  if viewer.allows_change() and challenge.can_pull() { perform(:sweep(side)) }
 }
 
 pub fn press_gate(number: GateNumber, push: Push) {
-  if not challenge.can_reach(number) { return }
+  if not viewer.allows_change() or not challenge.can_reach(number) { return }
   perform.stop()
   bench.press(number, push)
 }
@@ -36,7 +36,7 @@ pub fn press_further(number: GateNumber, toward: Side) {
 }
 
 pub fn pull_frame(push: Push) {
-  if not challenge.can_pull() { return }
+  if not viewer.allows_change() or not challenge.can_pull() { return }
   perform.stop()
   bench.put_hand(:on_frame(push))
 }

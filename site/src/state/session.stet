@@ -41,6 +41,7 @@ task follow_other_tabs {
   if @saved_design == workshop.committed { return }
   interrupt()
   workshop.load(workshop.scene)
+  if viewer.is_now() { workshop.select(none) }
 }
 
 pub fn interrupt() {
@@ -51,6 +52,7 @@ pub fn interrupt() {
 fn open(scene: Scene) {
   interrupt()
   workshop.load(scene)
+  workshop.select(none)
   tools.pick(if bench.machine.design.gates.is_empty() { :draw } else { :push })
   start_over()
 }

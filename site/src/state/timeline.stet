@@ -20,6 +20,9 @@ pub fn go_to(wanted: Int) {
 
 pub fn back_to_now() {
   if not viewer.is_past { return }
+
+  // A press that began in the past mustn't end as a tap in the present.
+  session.interrupt()
   viewer.show(none)
   motion.stop()
 }

@@ -6,6 +6,7 @@ import ../rules/design { Refusal }
 import ../rules/parts { Ends, Gate, GateNumber, Spring }
 import ./bench
 import ./hand
+import ./viewer
 import ./workshop
 
 pub table Tool | label: Str | hint: Str {
@@ -27,8 +28,10 @@ pub fn pick(picked: Tool) {
 
 pub fn set_first_end(number: GateNumber?) { @first_end = number }
 
+// In the past, every tool only selects.
 pub fn use_on(number: GateNumber) {
   workshop.select(:gate(number))
+  if not viewer.is_now() { return }
   match @tool {
     :push => hand.poke(number)
     :join => if @first_end is some(first) { join(first, number) } else { @first_end = number }
@@ -39,6 +42,7 @@ pub fn use_on(number: GateNumber) {
 // If the two are joined already, this just selects their spring.
 pub fn join(first: GateNumber, second: GateNumber) {
   @first_end = none
+  if not viewer.allows_change() { return }
   ends = Ends.between(first, second) else return
   if bench.machine.design.spring(ends) is none {
     workshop.change((edit draft) => draft.join(Spring { ends })) catch refusal {
@@ -53,6 +57,7 @@ pub fn join(first: GateNumber, second: GateNumber) {
 
 // Adds a gate beside the selected one, and joins the two. It's how a keyboard draws.
 pub fn add_gate() {
+  if not viewer.allows_change() { return }
   from = if workshop.selection is some(:gate(number)) { some(number) } else { none }
   {
     place = stroke.place_after(bench.machine.design, point_of(from)) else fail Refusal.crowded
@@ -71,6 +76,7 @@ pub fn add_gate() {
 
 // A gate stays where it is if there's no room at that point.
 pub fn move_gate(number: GateNumber, to: Point) {
+  if not viewer.allows_change() { return }
   workshop.change((edit draft) => draft.move_gate(number, targets.nearest_place(to))) catch _ {
     return
   }

@@ -42,7 +42,6 @@ pub fn load(opened: Scene) {
   @previewed = none
   bench.refit(library.design_of(opened))
   @version = shown_version()
-  @chosen = none
   @steps.clear()
 }
 
@@ -99,11 +98,13 @@ pub fn commit_bracing() {
 }
 
 pub fn undo_step() {
+  if not viewer.allows_change() { return }
   commit()
   if @steps.undo(edit @version) { show_and_keep() }
 }
 
 pub fn redo_step() {
+  if not viewer.allows_change() { return }
   commit()
   if @steps.redo(edit @version) { show_and_keep() }
 }
@@ -116,6 +117,7 @@ fn show_and_keep() {
 // Each preview starts from the committed design, so a slider that passes through a value which
 // stiffens a gate leaves no trace of that.
 fn preview(may_brace: Bool, change: fn(edit Design) fails Refusal) {
+  if not viewer.allows_change() { return }
   var draft = copy @committed
   change(edit draft)
   bench.refit(draft)
@@ -153,6 +155,7 @@ pub fn preview_spring(spring: Spring) {
 }
 
 pub fn remove_selection() {
+  if not viewer.allows_change() { return }
   piece = @selection else return
   change((edit draft) => match piece {
     :gate(number) => draft.remove_gate(number)
