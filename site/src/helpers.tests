@@ -104,3 +104,12 @@ pub fn moment(tab: BrowserTab) -> Text { tab.texts(css(".where b")).join("") }
 pub fn stops(tab: BrowserTab) -> Text {
   (tab.attribute(css(".stops"), "d") else "").replace("M ", "").replace(" 0 v 1", "")
 }
+
+// Whether this snap's row is picked and can be seen whole, and its dot is ringed in the chart.
+pub fn is_in_view(tab: BrowserTab, snap: Int) -> Bool {
+  if tab.texts(css(".snaps [aria-current=true]")) != [snap.with_commas()] { return false }
+  row = tab.bounding_box(css(".snaps tr:has([aria-current=true])"))
+  (box, head) = (tab.bounding_box(css(".snaps")), tab.bounding_box(css(".snaps th:first-child")))
+  head.y + head.height - 1.0 <= row.y <= box.y + box.height - row.height + 1.0
+    and tab.bounding_box(css(".viewed")).overlaps(tab.bounding_box(css(".plot")))
+}

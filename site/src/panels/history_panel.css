@@ -9,6 +9,8 @@
 .poke { stroke: #fff; stroke-width: 1.3 }
 .dot.removed { fill: none }
 .cross { stroke: currentColor; stroke-width: 1.2 }
+.cursor { stroke: var(--past); stroke-opacity: 0.6 }
+.viewed { fill: var(--felt); stroke: var(--past); stroke-width: 1.8 }
 text { fill: var(--muted-foreground); font-size: 10px }
 text.end { text-anchor: end }
 
@@ -34,6 +36,9 @@ b.removed::before { content: "×" / ""; margin-right: 0.15em; color: var(--foreg
   padding: 0.25rem 0.3rem;
   font-size: inherit;
 }
+
+.snaps button { display: inline; min-height: 0; padding: 0; font: inherit }
+.snaps :global(tr:has([aria-current=true])) { --row-background: #463a75 }
 
 @media (width < 62rem) {
   .snaps { flex-basis: 16rem }

@@ -1,10 +1,14 @@
-// Every snap so far, as a table, and the latest of them as a chart.
+// Every snap so far, as a table, and a stretch of them as a chart. Both keep the snap that's being
+// looked at in view.
 import fields
+import page
 import extra/data_table
 import ../rules/history { Snap }
 import ../rules/parts { GateNumber, Side }
 import ../rules/roster { Serial }
 import ../state/bench
+import ../state/timeline
+import ../state/viewer
 
 // The serial of each gate that's on the board.
 type Serials = Map<GateNumber, Serial>
@@ -65,12 +69,31 @@ pub view HistoryPanel() {
     is_paged: false,
   )
 
+  // New rows come in at the top, and push the one that's being looked at down.
+  task follow_viewer {
+    run while viewer.is_past
+    restart on viewer.snap, timeline.newest
+
+    await next_draw()
+    if is_picked_row_in_view() { return }
+
+    // Unlike `reveal_row`, this doesn't scroll the page, which would take a phone's board away.
+    middle = (page.rect("#snaps")?.height else 0.0) / 2.0
+    Window.scroll_to_row("snaps", "{max(viewer.snap else 1, 1)}", -middle)
+  }
+
+  task return_to_newest {
+    run while not viewer.is_past
+
+    Window.scroll("snaps", 0, 0)
+  }
+
   <section class="panel history" aria-label="History">
     <header>
       <h2>"History"</h2>
       <span class="snap-count muted">{@snaps.size.with_noun("snap", "snaps")}</span>
     </header>
-    <Chart snaps={@snaps} serials={@serials}/>
+    <Chart snaps={@snaps} serials={@serials} viewed={viewer.snap}/>
     if @snaps.any(snap => is_removed(snap, @serials)) {
       <p class="key muted">"× marks the snap of a removed gate."</p>
     }
@@ -79,10 +102,12 @@ pub view HistoryPanel() {
       label="Snaps, newest first"
       empty="Nothing has snapped yet."
       cards={false}
+      id="snaps"
       class="snaps"
     >
       view cell(entry, field) {
         match field {
+          "order" => <PickButton order={entry.order}/>
           "gate" => {
             <b class="to-{entry.to.name}" class.removed={entry.is_marked}>
               "{entry.gate} {entry.to.arrow}"
@@ -96,20 +121,48 @@ pub view HistoryPanel() {
   </section>
 }
 
+// It takes a click anywhere in its row.
+view PickButton(order: Int) {
+  <button
+    class="plain row-link"
+    aria-label="Look at snap {order}"
+    aria-current={if viewer.snap == order { "true" }}
+    on.click={timeline.go_to(order)}
+  >
+    {order.with_commas()}
+  </button>
+}
+
+fn is_picked_row_in_view() -> Bool {
+  row = page.rect("#snaps tr:has([aria-current])") else return false
+  (some(box), some(head)) = (page.rect("#snaps"), page.rect("#snaps th")) else return false
+  head.y + head.height <= row.y <= box.y + box.height - row.height
+}
+
 const most_charted = 150
 const plot_width = 264.0
 const plot_height = 90.0
 
+// The chart has the latest snaps, unless the one that's being looked at is older. That one is then
+// in the middle, or as near as it can be.
+fn first_charted(count: Size, viewed: Size?) -> Size {
+  latest = max(count - most_charted, 0)
+  snap = viewed else return latest
+  if snap > latest { latest } else { (snap - most_charted / 2).clamp(0, latest) }
+}
+
 // Time runs across and gates run down, so a wave makes a slope and a scattered reset makes a cloud.
-view Chart(snaps: [Snap], serials: Serials) {
+view Chart(snaps: [Snap], serials: Serials, viewed: Size?) {
   live highest_gate: Int = serials.keys().max() else 1
-  live first = max(snaps.size - most_charted, 0)
-  live columns = max(snaps.size - @first, 2 * @highest_gate)
+  live first = first_charted(snaps.size, viewed)
+  live end = min(@first + most_charted, snaps.size)
+  live columns = max(@end - @first, 2 * @highest_gate)
 
   // A snap of a gate that has since been removed still needs its row. There are at least two, since
   // a single row's number would be level with the word "gate".
-  live rows = max(max(@highest_gate, 2), snaps[@first..].map(snap => Int(snap.gate)).max() else 1)
-  live marked = snaps[@first..].count(snap => is_removed(snap, serials))
+  live rows =
+    max(max(@highest_gate, 2), snaps[@first..@end].map(snap => Int(snap.gate)).max() else 1)
+  live marked = snaps[@first..@end].count(snap => is_removed(snap, serials))
   live remark = if @marked == 0 {
     ""
   } else {
@@ -128,19 +181,27 @@ view Chart(snaps: [Snap], serials: Serials) {
     <text class="end" x="-9" y={plot_height - plot_height / F64(2 * @rows) + 3.0}>"{@rows}"</text>
     <text y="107">"from snap {@first + 1}"</text>
     <text class="end" x={plot_width} y="107">"a ring marks a poke"</text>
-    for i in @first..snaps.size {
+    if viewed is some(snap) {
+      <path
+        class="cursor"
+        d="M {(F64(snap - @first) - 0.5) * plot_width / F64(@columns)} -5 v 100"
+      />
+    }
+    for i in @first..@end {
       <Dot
         snap={snaps[i]}
         x={((F64(i - @first) + 0.5) * plot_width / F64(@columns)).round_to(1)}
         y={((F64(snaps[i].gate) - 0.5) * plot_height / F64(@rows)).round_to(1)}
         radius={if snaps[i].is_poke or @columns < 50 { 3.0 } else { 1.7 }}
         is_marked={is_removed(snaps[i], serials)}
+        is_viewed={viewed == i + 1}
       />
     }
   </svg>
 }
 
-view Dot(snap: Snap, x: F64, y: F64, radius: F64, is_marked: Bool) {
+view Dot(snap: Snap, x: F64, y: F64, radius: F64, is_marked: Bool, is_viewed: Bool) {
+  if is_viewed { <circle class="viewed" cx={x} cy={y} r="5.5"/> }
   <circle
     class="dot to-{snap.to.name}"
     class.poke={snap.is_poke}

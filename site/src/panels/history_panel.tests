@@ -1,5 +1,8 @@
 import test_tabs { css, wait }
-import ../helpers { gate, history, marked, open_board, open_page, order }
+import ../helpers {
+  gate, history, is_in_view, look_at_snap, marked, moment, on_right, open_board, open_page,
+  open_two_waves, order,
+}
 
 with test_tabs
 
@@ -120,4 +123,61 @@ test "the chart's labels are apart, however few or many gates there are" {
   tab = open_page("/?board={highest}.100.100.3.6~")
   labels = tab.bounding_boxes(css(".chart text"))
   for i, label in labels { expect not labels[..i].any(other => other.overlaps(label)) }
+}
+
+test "picking a row shows that snap, with the hand as it was" {
+  tab = open_two_waves()
+  tab.resize(1280, 1000)
+  tab.point_at(css(".snaps tr:has([aria-label='Look at snap 3'])"), 200.0, 10.0)
+  tab.pointer_down()
+  tab.pointer_up()
+  expect moment(tab) == "Snap 3 of 13" and on_right(tab) == "1 2 3" and is_in_view(tab, 3)
+  expect tab.texts(css(".finger")) == ["4"] and history(tab).size == 13
+  expect tab.attribute(css(".finger"), "transform") == "translate(99.55 170)"
+  expect tab.attribute(css(".viewed"), "cx") == "18.3"
+    and tab.attribute(css(".viewed"), "cy") == "12.5"
+  for _ in 0..2 { tab.click("On a snap") }
+  expect on_right(tab) == "1 2 3 4 5" and tab.count(css(".finger")) == 0
+  tab.press_in("Look at snap 10", "enter")
+  expect moment(tab) == "Snap 10 of 13" and is_in_view(tab, 10)
+  tab.press("escape")
+  expect tab.count(css(".viewed, .cursor, .snaps [aria-current=true]")) == 0
+}
+
+test "the snap that's looked at stays in view while a wave's rows arrive" {
+  set_time_limit(120s)
+  tab = open_page()
+  tab.click("Slow motion")
+  tab.click(gate(1))
+  wait(1s)
+  look_at_snap(tab, 1)
+  for _ in 0..6 {
+    wait(4s)
+    expect on_right(tab) == "1" and is_in_view(tab, 1)
+  }
+
+  expect moment(tab) == "Snap 1 of 50" and tab.is_visible("50 snaps")
+  tab.click("Back to now")
+  expect tab.count(css(".gate .side-right")) == 50
+    and history(tab).last() == "50 | 50 → | 4 | 0 | 3"
+}
+
+test "any snap is brought into view in the table and the chart, and the page doesn't scroll" {
+  set_time_limit(120s)
+  (width, height) = each((1280, 800), (390, 800))
+  tab = open_page()
+  tab.resize(width, height)
+  for key in ["d", "a", "d", "a"] {
+    tab.press(key)
+    wait(5s)
+  }
+
+  tab.focus("Timeline")
+  place = tab.bounding_box("Timeline")
+  for (snap, first) in [(1, 1), (200, 51), (51, 51), (50, 1), (49, 1), (120, 51), (121, 51)] {
+    look_at_snap(tab, snap)
+    wait(100ms)
+    expect (snap, is_in_view(tab, snap)) == (snap, true) and tab.is_visible("from snap {first}")
+    expect tab.count(css(".dot")) == 150 and tab.bounding_box("Timeline") == place
+  }
 }
