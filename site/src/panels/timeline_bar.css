@@ -2,7 +2,7 @@
 .timeline {
   display: grid;
   grid-template:
-    "steps track track track" 2rem
+    "steps track track actions" 2rem
     "where where exits exits" 2.25rem
     / auto minmax(0, 1fr) auto auto;
   align-items: center;
@@ -19,6 +19,8 @@
 .past { background: var(--past-felt); --mark: var(--past) }
 
 .steps { grid-area: steps; display: flex }
+.actions { grid-area: actions; display: flex; gap: 0.4rem }
+.replay { min-width: 5.5rem }
 .exits { grid-area: exits; display: flex; justify-content: end; gap: 0.4rem }
 .track { grid-area: track; position: relative }
 
@@ -76,7 +78,7 @@ input::-moz-range-thumb {
   .timeline {
     grid-template:
       "track track" 2rem
-      "steps steps" 2.25rem
+      "steps actions" 2.25rem
       "where where" 2rem
       "exits exits" 2.25rem
       / minmax(0, 1fr) auto;

@@ -28,6 +28,7 @@ pub view TimelineBar() {
     <div class="steps">
       for step in Step.all { <StepButton step={step}/> }
     </div>
+    <div class="actions"><ReplayButton/></div>
     <p class="where" role="status">
       <b>{@reading}</b>
       <span>
@@ -49,6 +50,16 @@ view Stops() {
   <svg viewBox="0 0 {timeline.newest + 1} 1" preserveAspectRatio="none" aria-hidden="true">
     <path class="stops" d={@marks}/>
   </svg>
+}
+
+view ReplayButton() {
+  <button class="small replay" disabled={timeline.newest == 0} on.click={timeline.replay_or_pause()}>
+    if viewer.is_replaying {
+      <Icon name={icons.pause}/>"Pause"
+    } else {
+      <Icon name={icons.play}/>"Replay"
+    }
+  </button>
 }
 
 view StepButton(step: Step) {

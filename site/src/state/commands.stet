@@ -17,6 +17,7 @@ pub type Shortcut =
   | cancel
   | step(Step)
   | back_to_now
+  | replay
   | pick(Tool)
   | remove
   | undo
@@ -34,6 +35,7 @@ const for_playing: List<Command<Shortcut>> = [
   Command { id: :step(:stop_back), label: Step.stop_back.label, keys: "<" },
   Command { id: :step(:stop_on), label: Step.stop_on.label, keys: ">" },
   Command { id: :back_to_now, label: "Back to now", keys: "n" },
+  Command { id: :replay, label: "Replay, or pause", keys: "p" },
 ]
 
 const for_building: List<Command<Shortcut>> = [
@@ -54,7 +56,8 @@ var listener = shortcuts.Listener()
 pub fn press(event: KeyEvent) {
   // An Escape that has closed a dialog may still be down.
   if event.repeat and event.key == "Escape" { return }
-  if shortcut_for(event) is some(shortcut) { run(shortcut) }
+  shortcut = shortcut_for(event) else return
+  if not (event.repeat and shortcut == :replay) { run(shortcut) }
 }
 
 fn shortcut_for(event: KeyEvent) -> Shortcut? { @listener.press(event, @available) }
@@ -68,6 +71,7 @@ fn run(shortcut: Shortcut) {
     :cancel => if viewer.is_past { timeline.back_to_now() } else { session.drop_everything() }
     :step(step) => timeline.move_by(step)
     :back_to_now => timeline.back_to_now()
+    :replay => timeline.replay_or_pause()
     :pick(tool) => session.pick_tool(tool)
     :remove => session.remove_selection()
     :undo => session.undo()

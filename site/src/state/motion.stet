@@ -1,4 +1,5 @@
 // The strips' springy motion. It only follows the machine, and has no say in what snaps.
+import ../rules/history { Snap }
 import ../rules/parts { GateNumber, max_gates }
 import ../rules/roster { Serial }
 import ./bench
@@ -43,6 +44,12 @@ pub fn glow_of(number: GateNumber) -> F64 { @shown[number].glow }
 
 // Puts each strip straight into its resting shape.
 pub fn stop() { @wobbles = @targets }
+
+// A replay may bring a gate onto the board with the very snap that it makes, which should be seen.
+pub fn swing(snap: Snap) {
+  if @wobbles[snap.gate].serial == snap.serial { return }
+  @wobbles[snap.gate] = Wobble { serial: snap.serial, bend: F64(-snap.to.sign) }
+}
 
 fn target_of(index: Int) -> Wobble {
   number = GateNumber.of(index) else return Wobble {}

@@ -4,6 +4,7 @@ import storage
 import ../rules/history { Snap }
 import ../rules/parts { board_width }
 import ./bench
+import ./viewer
 
 // Any of these notes sound well together. They're in semitones above the lowest.
 const scale = [0, 2, 4, 7, 9, 12, 14, 16, 19, 21]
@@ -35,22 +36,25 @@ action resume() {
 
 live snap_count = bench.machine.history.snaps.size
 
+// A wave that runs on unseen is unheard too.
 task play_new_snaps {
   restart on @snap_count
 
   first = max(min(@played, @snap_count), @snap_count - most_at_once)
   @played = @snap_count
+  if not viewer.is_past { play_all(bench.machine.history.snaps[first..]) }
+}
+
+pub fn play_all(snaps: [Snap]) {
   context = @audio else return
   if not @is_on or context.state != :running { return }
-  for i, snap in bench.machine.history.snaps[first..] {
-    play(context, snap, context.current_time + 0.011 * F64(i))
-  }
+  for i, snap in snaps { play(context, snap, context.current_time + 0.011 * F64(i)) }
 }
 
 // The notes climb along a row, an octave lower for a snap to the left, and come from the gate's
 // side of the board.
 fn play(context: AudioContext, snap: Snap, at: F64) {
-  x = bench.machine.design.gates.get(snap.gate)?.place.x else return
+  x = viewer.machine.design.gates.get(snap.gate)?.place.x else return
   speaker = StereoPannerNode(context, pan: 1.4 * F64(x) / board_width - 0.7)
   speaker.connect(context.destination)
 

@@ -2,12 +2,16 @@
 import ./bench
 import ./motion
 import ./session
+import ./sound
 import ./viewer
 import ./workshop
 
 pub live newest = bench.machine.history.snaps.size
 pub live position: Int = viewer.snap else (@newest + 1)
 pub live is_at_stop = viewer.snap is some(snap) and bench.machine.stops.has(snap)
+
+// Where Replay starts from the present. It's none if nothing has snapped.
+live last_start = bench.machine.stop_before(@newest)
 
 pub fn go_to(wanted: Int) {
   if wanted > @newest { return back_to_now() }
@@ -20,11 +24,14 @@ pub fn go_to(wanted: Int) {
 
 pub fn back_to_now() {
   if not viewer.is_past { return }
+  leave_past()
+  motion.stop()
+}
 
+fn leave_past() {
   // A press that began in the past mustn't end as a tap in the present.
   session.interrupt()
   viewer.show(none)
-  motion.stop()
 }
 
 pub table Step | label: Str {
@@ -41,4 +48,23 @@ pub fn move_by(step: Step) {
     :on => @position + 1
     :stop_on => bench.machine.stop_after(@position) else (@newest + 1)
   })
+}
+
+pub fn replay_or_pause() {
+  start = viewer.snap else @last_start else return
+  if not viewer.is_past { go_to(start) }
+  viewer.show(start, in_replay: not viewer.is_replaying)
+}
+
+task replay {
+  run while viewer.is_replaying
+
+  loop {
+    await sleep(bench.beat_time)
+    if @position >= @newest { return leave_past() }
+    viewer.show(@position + 1, in_replay: true)
+    snap = viewer.entry else panic("a replay has come to snap 0")
+    motion.swing(snap)
+    sound.play_all([snap])
+  }
 }

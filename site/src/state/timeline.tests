@@ -8,8 +8,11 @@ with test_tabs
 
 test "with no snaps there's nothing to look back at" {
   tab = open_page()
-  for label in ["Timeline"] + Step.all.map(step => step.label) { expect tab.is_disabled(label) }
-  for key in [",", "<", ".", ">", "n"] { tab.press(key) }
+  for label in ["Timeline", "Replay"] + Step.all.map(step => step.label) {
+    expect tab.is_disabled(label)
+  }
+
+  for key in [",", "<", ".", ">", "n", "p"] { tab.press(key) }
   expect moment(tab) == "Now" and stops(tab) == "0"
 }
 
@@ -101,4 +104,84 @@ test "a sweep runs on unseen, and the first Escape only leaves the past" {
   tab.press("escape")
   wait(1s)
   expect on_right(tab) == "1 2 3 4 5 6"
+}
+
+// What shows in the middle of each of the next beats.
+fn watch(tab: BrowserTab, beats: Int, beat: Duration) -> List<Text> {
+  var seen = List<Text>()
+  for _ in 0..beats {
+    wait(beat / 2)
+    seen.push("{moment(tab)}: {on_right(tab).replace("1 2 3 4 5 6 7 8 9", "top")}")
+    wait(beat / 2)
+  }
+
+  seen
+}
+
+test "from now, Replay shows the last wave a snap a beat, and ends at now" {
+  (is_slow, beat) = each((false, 70ms), (true, 450ms))
+  tab = open_two_waves()
+  if is_slow { tab.click("Slow motion") }
+  tab.click("Replay")
+  expect watch(tab, 6, beat) == [
+    "Snap 9 of 13: top",
+    "Snap 10 of 13: top 18",
+    "Snap 11 of 13: top 17 18",
+    "Snap 12 of 13: top 16 17 18",
+    "Snap 13 of 13: top 15 16 17 18",
+    "Now: top 15 16 17 18",
+  ]
+  expect tab.is_visible("13 snaps") and tab.is_visible("Replay")
+}
+
+test "a replay runs from the snap that's looked at, and Pause, its key or a step holds it" {
+  tab = open_two_waves()
+  look_at_snap(tab, 2)
+  for (way, expected) in [("Pause", 4), ("p", 6), (".", 9)] {
+    tab.key_down("p")
+    tab.key_repeat("p")
+    tab.key_up("p")
+    wait(150ms)
+    if way == "Pause" { tab.click(way) } else { tab.press(way) }
+    wait(1s)
+    expect moment(tab) == "Snap {expected} of 13"
+  }
+}
+
+test "Escape and Start over each end a replay" {
+  (key, count) = each(("escape", "13 snaps"), ("r", "0 snaps"))
+  tab = open_two_waves()
+  tab.click("Replay")
+  tab.press(key)
+  wait(100ms)
+  expect moment(tab) == "Now" and tab.is_visible(count) and tab.is_visible("Replay")
+}
+
+test "a replayed snap swings and glows, even if its gate had only just been added" {
+  tab = open_page("/?board=1.100.100.3.6~")
+  tap_each(tab, [1])
+  for label in ["Draw", "Add a gate", "Slow motion"] { tab.click(label) }
+  wait(1s)
+  look_at_snap(tab, 0)
+  tab.set_frame_rate(60)
+  tab.click("Replay")
+  wait(10ms)
+  for number in [1, 2] {
+    wait(if number == 1 { 450ms } else { 150ms })
+    expect tab.count(css("#gate-{number} .side-right")) == 1 and bead_offset(tab, number) < 0.0
+    wait(300ms)
+    expect bead_offset(tab, number) > 0.0 and tab.count(css("#gate-{number} .glow")) == 1
+  }
+}
+
+test "a replay follows a wave that's still running, and leaves it alone" {
+  set_time_limit(120s)
+  tab = open_board("One way only")
+  tab.click(gate(1))
+  wait(250ms)
+  tab.click("Replay")
+  wait(150ms)
+  expect moment(tab) == "Snap 2 of 6" and on_right(tab) == "1 2"
+  wait(1s)
+  expect moment(tab) == "Now" and on_right(tab) == "1 2 3 4 5 6 7 8 9" and stops(tab) == "0 9"
 }

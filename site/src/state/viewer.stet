@@ -7,6 +7,7 @@ import ./bench
 
 // The snap that's being looked at. It's none in the present.
 pub var snap: Size? = none
+pub var is_replaying = false
 
 pub live is_past = @snap is not none
 
@@ -19,7 +20,10 @@ pub live machine: Machine = if @snap is some(count) {
 // The entry of the snap that's being looked at. Snap 0 has none.
 pub live entry: Snap? = if @is_past { @machine.history.snaps.last() } else { none }
 
-pub fn show(moment: Size?) { @snap = moment }
+pub fn show(moment: Size?, in_replay: Bool = false) {
+  @snap = moment
+  @is_replaying = in_replay
+}
 
 pub fn is_now() -> Bool { @snap is none }
 
