@@ -2,9 +2,9 @@
 .timeline {
   display: grid;
   grid-template:
-    "steps track track actions" 2rem
-    "where where exits exits" 2.25rem
-    / auto minmax(0, 1fr) auto auto;
+    "steps track track actions actions" 2.25rem
+    "where note play play now" 2.5rem
+    / 8.75rem minmax(0, 1fr) 2.5rem 5.25rem 6.25rem;
   align-items: center;
   gap: 0 0.5rem;
   margin: -0.4rem 3% 0;
@@ -19,15 +19,18 @@
 .past { background: var(--past-felt); --mark: var(--past) }
 
 .steps { grid-area: steps; display: flex }
-.actions { grid-area: actions; display: flex; gap: 0.4rem }
+.actions { grid-area: actions; display: flex; justify-content: end; gap: 0.4rem }
 .replay { min-width: 5.5rem }
-.exits { grid-area: exits; display: flex; justify-content: end; gap: 0.4rem }
 .track { grid-area: track; position: relative }
+.now { grid-area: now; justify-self: end }
 
-.where { grid-area: where; display: flex; align-items: center; gap: 0.6rem; margin: 0 0 0 0.4rem }
-.where b { flex: none; font-size: 0.9rem; font-variant-numeric: tabular-nums }
-.past b { color: var(--past) }
-.where span { font-size: 0.8rem; line-height: 1.15; color: var(--muted-foreground) }
+.play-on { grid-area: play; justify-self: end; display: block; padding-block: 0.1rem; line-height: 1.1 }
+.play-on small { display: block; font-size: 0.7rem; font-weight: 400 }
+
+p { margin: 0; padding-left: 0.4rem }
+.where { grid-area: where; font-size: 0.85rem; font-variant-numeric: tabular-nums; line-height: 1.15 }
+.past .where { color: var(--past) }
+.note { grid-area: note; font-size: 0.8rem; line-height: 1.15; color: var(--muted-foreground) }
 
 /* The marks span the path of the thumb's middle. */
 .track svg {
@@ -77,10 +80,11 @@ input::-moz-range-thumb {
 @container (width < 39rem) {
   .timeline {
     grid-template:
-      "track track" 2rem
-      "steps actions" 2.25rem
-      "where where" 2rem
-      "exits exits" 2.25rem
-      / minmax(0, 1fr) auto;
+      "track track track" 2rem
+      "steps actions actions" 2.25rem
+      "where where now" 2.25rem
+      "note note play" 2.5rem
+      / auto minmax(0, 1fr) auto;
+    column-gap: 0.25rem;
   }
 }

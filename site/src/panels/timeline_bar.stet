@@ -28,18 +28,18 @@ pub view TimelineBar() {
     <div class="steps">
       for step in Step.all { <StepButton step={step}/> }
     </div>
-    <div class="actions"><ReplayButton/></div>
+    <div class="actions"><ReplayButton/><TakeBackButton/></div>
     <p class="where" role="status">
       <b>{@reading}</b>
-      <span>
-        if viewer.is_past { "This is the past, so it can't be pushed or edited." } else { "Drag the timeline to look back." }
-      </span>
+      if viewer.is_past { <span class="sr-only">", in the past"</span> }
     </p>
-    <div class="exits">
-      if viewer.is_past {
-        <button class="primary small" on.click={timeline.back_to_now()}>"Back to now"</button>
-      }
-    </div>
+    if viewer.is_past {
+      <p class="note">"The past can't be pushed or edited."</p>
+      if timeline.is_at_stop { <PlayOnButton/> }
+      <button class="primary small now" on.click={timeline.back_to_now()}>"Back to now"</button>
+    } else {
+      <p class="note">"Drag the timeline to look back."</p>
+    }
   </section>
 }
 
@@ -59,6 +59,18 @@ view ReplayButton() {
     } else {
       <Icon name={icons.play}/>"Replay"
     }
+  </button>
+}
+
+view TakeBackButton() {
+  <button class="small" disabled={timeline.newest == 0 or viewer.is_past} on.click={timeline.take_back()}>
+    "Take back"
+  </button>
+}
+
+view PlayOnButton() {
+  <button class="small play-on" on.click={timeline.play_on()}>
+    "Play on from here " <small>"drops {(timeline.newest - timeline.position).with_noun("snap")}"</small>
   </button>
 }
 

@@ -29,6 +29,8 @@ pub fn start_over() {
   @machine = Machine(@machine.design, roster: @machine.history.roster)
 }
 
+pub fn go_back(stop: Size) { @machine.go_back(stop) }
+
 pub fn refit(design: Design, returning: Roster = Roster()) {
   @machine.refit(design, returning: returning)
 }

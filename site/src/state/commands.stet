@@ -18,6 +18,8 @@ pub type Shortcut =
   | step(Step)
   | back_to_now
   | replay
+  | play_on
+  | take_back
   | pick(Tool)
   | remove
   | undo
@@ -36,6 +38,8 @@ const for_playing: List<Command<Shortcut>> = [
   Command { id: :step(:stop_on), label: Step.stop_on.label, keys: ">" },
   Command { id: :back_to_now, label: "Back to now", keys: "n" },
   Command { id: :replay, label: "Replay, or pause", keys: "p" },
+  Command { id: :play_on, label: "Play on from here, at a stop", keys: "h" },
+  Command { id: :take_back, label: "Take back", keys: "b" },
 ]
 
 const for_building: List<Command<Shortcut>> = [
@@ -57,7 +61,10 @@ pub fn press(event: KeyEvent) {
   // An Escape that has closed a dialog may still be down.
   if event.repeat and event.key == "Escape" { return }
   shortcut = shortcut_for(event) else return
-  if not (event.repeat and shortcut == :replay) { run(shortcut) }
+
+  // Held down, one of these would flicker or would eat the history.
+  if event.repeat and shortcut is :replay | :play_on | :take_back { return }
+  run(shortcut)
 }
 
 fn shortcut_for(event: KeyEvent) -> Shortcut? { @listener.press(event, @available) }
@@ -72,6 +79,8 @@ fn run(shortcut: Shortcut) {
     :step(step) => timeline.move_by(step)
     :back_to_now => timeline.back_to_now()
     :replay => timeline.replay_or_pause()
+    :play_on => timeline.play_on()
+    :take_back => timeline.take_back()
     :pick(tool) => session.pick_tool(tool)
     :remove => session.remove_selection()
     :undo => session.undo()

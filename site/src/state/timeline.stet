@@ -1,5 +1,6 @@
 // Moving through the history. Now is one step past the newest snap.
 import ./bench
+import ./hand
 import ./motion
 import ./session
 import ./sound
@@ -10,7 +11,7 @@ pub live newest = bench.machine.history.snaps.size
 pub live position: Int = viewer.snap else (@newest + 1)
 pub live is_at_stop = viewer.snap is some(snap) and bench.machine.stops.has(snap)
 
-// Where Replay starts from the present. It's none if nothing has snapped.
+// Where Take back goes, and Replay starts from the present. It's none if nothing has snapped.
 live last_start = bench.machine.stop_before(@newest)
 
 pub fn go_to(wanted: Int) {
@@ -67,4 +68,19 @@ task replay {
     motion.swing(snap)
     sound.play_all([snap])
   }
+}
+
+pub fn play_on() {
+  if @is_at_stop and viewer.snap is some(stop) { go_back(stop) }
+}
+
+pub fn take_back() {
+  if viewer.allows_change() and @last_start is some(stop) { go_back(stop) }
+}
+
+fn go_back(stop: Size) {
+  leave_past()
+  hand.stop()
+  bench.go_back(stop)
+  motion.stop()
 }

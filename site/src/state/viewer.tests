@@ -12,7 +12,7 @@ const why = "The past can't be changed. Go back to now first."
 test "a gate of the past can be read, but the keys neither push it nor remove it" {
   tab = open_two_waves()
   look_at_snap(tab, 5)
-  expect tab.is_visible("This is the past, so it can't be pushed or edited.")
+  expect tab.is_visible("The past can't be pushed or edited.")
   tab.click(gate(6))
   expect tab.texts(css(".selected .gate-number")) == ["6"] and not tab.is_visible(why)
   expect tab.is_visible("Springs 4 + hand 0 = 4. Snaps right above 3.")
@@ -65,7 +65,9 @@ test "with any tool, no tap, drag or key in the past changes the present or what
   }
 
   expect tab.is_visible(why)
-  for key in ["enter", "shift+right", "shift+down", "a", "d", "delete", "ctrl+z", "ctrl+shift+z"] {
+  for key in [
+    "enter", "shift+right", "shift+down", "a", "d", "delete", "ctrl+z", "ctrl+shift+z", "b", "h",
+  ] {
     tab.press_in(gate(3), key)
   }
 
@@ -78,7 +80,7 @@ test "with any tool, no tap, drag or key in the past changes the present or what
 test "the controls that push or edit are disabled in the past, and only there" {
   tab = open_edited()
   tab.click("Draw")
-  controls = "Undo,Redo,Add a gate,Remove,Sweep left,Sweep right,Pull the frame"
+  controls = "Undo,Redo,Add a gate,Remove,Sweep left,Sweep right,Pull the frame,Take back"
   for names in ["{controls},Stiffness,Prefers", "{controls},Strength,Crossed"] {
     labels = names.split(',').list()
     expect labels.all(label => tab.is_enabled(label))
