@@ -27,11 +27,10 @@
   display: grid;
   grid-template:
     "masthead masthead masthead" auto
-    "shelf stage sidebar" minmax(0, 1fr)
+    "shelf stage sidebar" 1fr
     / 11.25rem minmax(0, 1fr) 20rem;
   gap: 0.75rem;
-  height: 100dvh;
-  min-height: 40rem;
+  min-height: max(100dvh, 40rem);
   max-width: 110rem;
   margin-inline: auto;
   padding: 0.75rem 1rem;
@@ -67,10 +66,16 @@
 .panel > header { display: flex; align-items: center; justify-content: space-between }
 .panel h2 { margin: 0; font-size: 1.1rem }
 
+/* Only the stage can make the page outgrow the window, since a squeezed board would no longer be
+   where the pointer finds it. The shelf and the sidebar scroll. */
+@media (width >= 62rem) {
+  .shelf, .sidebar { contain: size }
+}
+
 @media (width < 62rem) {
   .page {
     grid-template: "masthead" "shelf" "stage" "sidebar" / minmax(0, 1fr);
-    height: auto;
+    min-height: 40rem;
     padding-inline: 0.5rem;
   }
 }

@@ -136,7 +136,7 @@ test "picking a row shows that snap, with the hand as it was" {
   expect tab.attribute(css(".finger"), "transform") == "translate(99.55 170)"
   expect tab.attribute(css(".viewed"), "cx") == "18.3"
     and tab.attribute(css(".viewed"), "cy") == "12.5"
-  for _ in 0..2 { tab.click("On a snap") }
+  for _ in 0..2 { tab.click("Forward a snap") }
   expect on_right(tab) == "1 2 3 4 5" and tab.count(css(".finger")) == 0
   tab.press_in("Look at snap 10", "enter")
   expect moment(tab) == "Snap 10 of 13" and is_in_view(tab, 10)

@@ -1,5 +1,6 @@
 .masthead { grid-area: masthead; display: flex; align-items: center; gap: 0.25rem }
 h1 { margin: 0 auto 0 0; font-size: 1.5rem }
+h2 { outline: none }
 
 /* On a narrow screen the buttons are icons, and keep their words for screen readers. */
 @media (width < 56rem) {

@@ -41,7 +41,8 @@ view StartOverButton() {
 
 view KeysDialog(on.close) {
   <dialog.Dialog aria-label="Keys" on.close={on.close()}>
-    <h2>"Keys"</h2>
+    // Otherwise Close would get the focus, and the list would open at its end.
+    <h2 tabindex="-1" autofocus>"Keys"</h2>
     <p>
       "Tab to the board, go from gate to gate with the arrows, and press Enter to use the tool on one. With the Move tool, Shift and an arrow move it. With Push, Shift and ← or → press it a notch at a time, and hold it until Enter. The arrows also pull the frame by its handle, and Enter lets it go. On the timeline, the arrows step by a snap, Home goes to snap 0, and End to now."
     </p>

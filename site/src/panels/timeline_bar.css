@@ -19,6 +19,7 @@
 .past { background: var(--past-felt); --mark: var(--past) }
 
 .steps { grid-area: steps; display: flex }
+.steps button { width: 2rem; min-width: 0 }
 .actions { grid-area: actions; display: flex; justify-content: end; gap: 0.4rem }
 .replay { min-width: 5.5rem }
 .track { grid-area: track; position: relative }
@@ -86,5 +87,6 @@ input::-moz-range-thumb {
       "note note play" 2.5rem
       / auto minmax(0, 1fr) auto;
     column-gap: 0.25rem;
+    padding-inline: 0.3rem;
   }
 }

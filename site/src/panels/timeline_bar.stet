@@ -53,7 +53,11 @@ view Stops() {
 }
 
 view ReplayButton() {
-  <button class="small replay" disabled={timeline.newest == 0} on.click={timeline.replay_or_pause()}>
+  <button
+    class="small replay"
+    disabled={timeline.newest == 0}
+    on.click={timeline.replay_or_pause()}
+  >
     if viewer.is_replaying {
       <Icon name={icons.pause}/>"Pause"
     } else {
@@ -63,14 +67,19 @@ view ReplayButton() {
 }
 
 view TakeBackButton() {
-  <button class="small" disabled={timeline.newest == 0 or viewer.is_past} on.click={timeline.take_back()}>
+  <button
+    class="small"
+    disabled={timeline.newest == 0 or viewer.is_past}
+    on.click={timeline.take_back()}
+  >
     "Take back"
   </button>
 }
 
 view PlayOnButton() {
   <button class="small play-on" on.click={timeline.play_on()}>
-    "Play on from here " <small>"drops {(timeline.newest - timeline.position).with_noun("snap")}"</small>
+    "Play on from here "
+    <small>"drops {(timeline.newest - timeline.position).with_noun("snap")}"</small>
   </button>
 }
 

@@ -18,7 +18,6 @@
 .gate:hover .reach { fill: #ffffff08 }
 .gate.selected { --clamp: #e9eef6; --on-clamp: var(--felt) }
 .spring.selected :global(.coil) { stroke: #fff; filter: drop-shadow(0 0 4px #fff) }
-.gate.just-snapped .reach { fill: #c9b6ff30; stroke: var(--past); stroke-width: 3 }
 .gate.first-end .reach { stroke: var(--strain); stroke-width: 2; stroke-dasharray: 5 4 }
 .gate:focus-visible .reach { stroke: var(--strain); stroke-width: 2 }
 
@@ -31,6 +30,7 @@
 .tool-move .gate { cursor: move }
 .past, .past .felt, .past .spring { cursor: default }
 .past .gate { cursor: pointer }
+.spotlight { fill: #c9b6ff40; stroke: var(--past); stroke-width: 3 }
 .past .wood { stroke: #6f6590 }
 .past .felt { fill: var(--past-felt) }
 .past .screw { fill: var(--past); stroke: var(--past-felt) }

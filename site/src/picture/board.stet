@@ -58,6 +58,7 @@ pub view Board() {
   >
     <g class="sliding" style.translate="{hand.frame_push}px">
       <Frame/>
+      <Spotlight/>
       for i, spring in viewer.machine.design.springs key spring.ends {
         <BoardSpring spring={spring} spot={@spots[i]}/>
       }
@@ -88,19 +89,33 @@ view Frame() {
   }
 }
 
+// It marks the snap that's being looked at, from behind the springs and their numbers.
+view Spotlight() {
+  snap = viewer.entry else return
+  place = viewer.machine.design.gates.get(snap.gate)?.place else return
+
+  <rect
+    class="spotlight"
+    transform="translate({place.x} {place.y})"
+    x="-32"
+    y="-48"
+    width="64"
+    height="93"
+    rx="12"
+  />
+}
+
 view BoardGate(number: GateNumber, gate: Gate) {
   live side = viewer.machine.side(number)
   live is_covered = not challenge.can_reach(number)
   live goal = challenge.puzzle?.goal.get(number)
-  live has_just_snapped = viewer.entry?.gate == number
-  live remarks = (if @has_just_snapped { ", just snapped" } else { "" })
+  live remarks = (if viewer.entry?.gate == number { ", just snapped" } else { "" })
     + (if @is_covered { ", under glass" } else { "" })
     + (if @goal is some(wanted) { ", wanted on the {wanted.name}" } else { "" })
 
   <g
     id="gate-{number}"
     class="gate"
-    class.just-snapped={@has_just_snapped}
     class.covered={@is_covered}
     class.first-end={tools.first_end == number}
     class.selected={workshop.selection == :gate(number)}

@@ -38,8 +38,8 @@ fn leave_past() {
 pub table Step | label: Str {
   stop_back    | "Back a stop"
   back         | "Back a snap"
-  on           | "On a snap"
-  stop_on      | "On a stop"
+  on           | "Forward a snap"
+  stop_on      | "Forward a stop"
 }
 
 pub fn move_by(step: Step) {

@@ -25,12 +25,12 @@ test "the buttons and the keys step by a snap or a stop, and past the newest sna
     ("Back a snap", ",", "Snap 12 of 13"),
     ("Back a stop", "<", "Snap 9 of 13"),
     ("Back a stop", "<", "Snap 0 of 13"),
-    ("On a snap", ".", "Snap 1 of 13"),
-    ("On a stop", ">", "Snap 9 of 13"),
-    ("On a stop", ">", "Snap 13 of 13"),
-    ("On a snap", ".", "Now"),
+    ("Forward a snap", ".", "Snap 1 of 13"),
+    ("Forward a stop", ">", "Snap 9 of 13"),
+    ("Forward a stop", ">", "Snap 13 of 13"),
+    ("Forward a snap", ".", "Now"),
     ("Back a stop", "<", "Snap 13 of 13"),
-    ("On a stop", ">", "Now"),
+    ("Forward a stop", ">", "Now"),
     ("Back a snap", ",", "Snap 13 of 13"),
     ("Back to now", "n", "Now"),
   ] {
@@ -48,16 +48,16 @@ test "the past shows at once, marks its snap, and tells a screen reader" {
   look_at_snap(tab, 3)
   expect on_right(tab) == "1 2 3" and readings(tab) == ["15 left", "Frame let go", "3 right"]
   expect bead_offset(tab, 9) == -17.0 and tab.count(css(".glow")) == 0
-  expect tab.texts(css(".just-snapped .gate-number")) == ["3"]
+  expect tab.attribute(css(".spotlight"), "transform") == tab.attribute(gate(3), "transform")
   expect tab.name_of(gate(3)) == "Gate 3, on the right, just snapped"
   expect tab.name_of(css(".board.past")) == "The board, in the past"
   expect tab.has_text(css("[role=status].where"), "Snap 3 of 13")
   expect tab.attribute("Timeline", "aria-valuetext") == "Snap 3 of 13"
   look_at_snap(tab, 0)
-  expect on_right(tab) == "" and tab.count(css(".finger, .just-snapped")) == 0
+  expect on_right(tab) == "" and tab.count(css(".finger, .spotlight")) == 0
   expect tab.attribute("Timeline", "aria-valuetext") == "Snap 0 of 13, a stop"
   tab.press("escape")
-  expect moment(tab) == "Now" and tab.count(css(".past, .just-snapped")) == 0
+  expect moment(tab) == "Now" and tab.count(css(".past, .spotlight")) == 0
   expect bead_offset(tab, 9) == 17.0 and tab.texts(css(".inspector h2")) == ["Gate 18"]
 }
 
