@@ -72,14 +72,19 @@ pub view HistoryPanel() {
   // New rows come in at the top, and push the one that's being looked at down.
   task follow_viewer {
     run while viewer.is_past
-    restart on viewer.snap, timeline.newest
 
-    await next_draw()
-    if is_picked_row_in_view() { return }
+    loop {
+      followed = (viewer.snap, timeline.newest)
+      await next_draw()
+      if not is_picked_row_in_view() {
+        scroll_to_snap(max(viewer.snap else 1, 1))
 
-    // Unlike `reveal_row`, this doesn't scroll the page, which would take a phone's board away.
-    middle = (page.rect("#snaps")?.height else 0.0) / 2.0
-    Window.scroll_to_row("snaps", "{max(viewer.snap else 1, 1)}", -middle)
+        // A jump draws every row afresh, which would slow a drag if it came with each move.
+        await sleep(100ms)
+      }
+
+      await until (viewer.snap, timeline.newest) != followed
+    }
   }
 
   task return_to_newest {
@@ -139,6 +144,11 @@ fn is_picked_row_in_view() -> Bool {
   head.y + head.height <= row.y <= box.y + box.height - row.height
 }
 
+// Unlike `reveal_row`, this doesn't scroll the page, which would take a phone's board away.
+fn scroll_to_snap(order: Int) {
+  Window.scroll_to_row("snaps", "{order}", -(page.rect("#snaps")?.height else 0.0) / 2.0)
+}
+
 const most_charted = 150
 const plot_width = 264.0
 const plot_height = 90.0
@@ -187,7 +197,9 @@ view Chart(snaps: [Snap], serials: Serials, viewed: Size?) {
         d="M {(F64(snap - @first) - 0.5) * plot_width / F64(@columns)} -5 v 100"
       />
     }
-    for i in @first..@end {
+
+    // A dot stays with its column, so a drag through a long history makes no new ones.
+    for i in @first..@end key i - @first {
       <Dot
         snap={snaps[i]}
         x={((F64(i - @first) + 0.5) * plot_width / F64(@columns)).round_to(1)}
