@@ -1,11 +1,14 @@
 // Random moves on the page, each left to play out, against the slow model. The model knows only
-// what README.md says of a tap, a drag, a sweep and Undo.
+// what README.md says of a tap, a drag, a sweep, Undo and the timeline.
 import random { Rng }
 import test_tabs { BrowserTab, css, wait }
-import ./helpers { drag_from, gate, history, on_right, open_page, saved_board, slide }
+import ./helpers {
+  drag_from, gate, history, look_at_snap, moment, on_right, open_page, readings, saved_board, slide,
+  stops, translation_of,
+}
 import ./rules/design { Design, Edit, Few, apply, ends_of, place_of, random_ring }
 import ./rules/forces { Push }
-import ./rules/machine { Model, OwnSnaps }
+import ./rules/machine { Model, OwnSnaps, forget_after }
 import ./rules/parts { Gate, Lean, Side, Spring, Stiffness, Strength }
 import ./scenes/code
 
@@ -28,6 +31,9 @@ type Move =
   | start_over
   | undo
   | redo
+  | look(Size)
+  | play_on(Size)
+  | take_back
 
 // A design to go back to, and the gates that would come back with it.
 data Step { design: Design, gone: OwnSnaps }
@@ -62,6 +68,21 @@ test "however gates come and go, each has its own side and snaps" {
   var rng = random.new(each(1..=4))
   var game = Game(random_ring(edit rng))
   for _ in 0..50 { game.play(random_coming_or_going(edit rng)) }
+}
+
+test "whatever has happened since, the past is as the model saw it, and going back agrees too" {
+  set_time_limit(180s)
+  var rng = random.new(each(1..=4))
+  var game = Game(random_ring(edit rng))
+  for _ in 0..50 {
+    game.play(match rng.below(12) {
+      0..=3 => random_move(edit rng)
+      4..=7 => random_coming_or_going(edit rng)
+      8 | 9 => :look(rng.below(1000))
+      10 => :play_on(rng.below(3))
+      else => :take_back
+    })
+  }
 }
 
 // These keep to three numbers, so that each has many gates in turn.
@@ -145,7 +166,27 @@ fn Game.make(edit self, move: Move) {
       @tab.click("Redo")
       @earlier.push(go_to(edit @model, step))
     }
+    :look(pick) => if not @model.snaps.is_empty() {
+      for offset in 0..3 { @compare_past((pick + offset) % (@model.snaps.size + 1)) }
+      @tab.click("Back to now")
+    }
+    :play_on(steps_back) => if not @model.snaps.is_empty() {
+      stop = @model.stops[max(@model.stops.size - 1 - steps_back, 0)]
+      @compare_past(stop)
+      @tab.click("Play on from here drops {(@model.snaps.size - stop).with_noun("snap")}")
+      @go_back(stop)
+    }
+    :take_back => if @model.stops.last_where(it => it < @model.snaps.size) is some(stop) {
+      @tab.click("Take back")
+      @go_back(stop)
+    }
   }
+}
+
+fn Game.go_back(edit self, stop: Int) {
+  @model.go_back(stop)
+  for edit step in @earlier { forget_after(edit step.gone, stop) }
+  for edit step in @later { forget_after(edit step.gone, stop) }
 }
 
 // Returns the step that would take this one back.
@@ -288,6 +329,7 @@ fn Game.play_out(edit self) -> Duration {
 fn Game.let_go(edit self) {
   @model.hand = :off
   wait(@play_out() + 70ms)
+  @model.watch_for_stop()
 }
 
 // The table only draws its newest rows.
@@ -307,4 +349,28 @@ fn Game.compare(self) {
   expect @tab.count(css(".dot.removed")) == charted.count(row => row.contains("removed"))
   right = @model.design.gates.keys().filter(number => @model.is_right(number))
   expect on_right(@tab) == right.map(number => "{number}").join(" ")
+  expect stops(@tab) == @model.stops.map(stop => "{stop}").join(" ")
+}
+
+fn Game.compare_past(self, snap: Int) {
+  look_at_snap(@tab, snap)
+  photo = @model.photo_at(snap)
+  expect moment(@tab) == "Snap {snap} of {@model.snaps.size}"
+  expect @tab.count(css(".gate")) == photo.design.gates.size
+  for number, it in photo.design.gates {
+    side = if photo.right.has(number) { Side.right } else { Side.left }
+    threshold = it.stiffness + max(it.lean * side.sign, 0)
+    expect @tab.texts(css("#gate-{number} .side-{side.name} .bead")) == ["{threshold}"]
+    expect translation_of(@tab, gate(number)) == (F64(it.place.x), F64(it.place.y))
+  }
+
+  expect @tab.count(css(".spring")) == photo.design.springs.size
+  expect @tab.count(css(".spring .crossed")) == photo.design.springs.count(it => it.is_crossed)
+  expect @tab.texts(css(".finger")).join("")
+    == (if photo.hand is :on_gate(_, push) and push != 0 { "{push.abs()}" } else { "" })
+  expect readings(@tab)[1] == match photo.hand {
+    :on_frame(push) if push > 0 => "Frame pulled right by {push}"
+    :on_frame(push) if push < 0 => "Frame pulled left by {-push}"
+    else => "Frame let go"
+  }
 }

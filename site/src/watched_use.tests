@@ -3,7 +3,8 @@
 import random { Rng }
 import test_tabs { BrowserTab, css, wait }
 import ./helpers {
-  bead_offset, board, gate, history, marked, open_board, open_page, readings, slide, translation_of,
+  bead_offset, board, gate, history, marked, moment, on_right, open_board, open_page, readings,
+  slide, stops, translation_of,
 }
 import ./rules/design { ends_of, place_of, random_ring }
 import ./rules/parts { Gate, Spring }
@@ -231,19 +232,28 @@ test "the screen keeps the brief's rules while pokes, drags and edits overlap" {
 
 // Whether the rows that are drawn are in order, were earned, and end on the sides that are drawn.
 // Only a marked row may be another gate's. This needs no earlier look, so it can follow steps that
-// reload the page or begin afresh.
+// reload the page or begin afresh. The marks are today's, so a board of the past only has to fit
+// its own row.
 fn table_fits_board(tab: BrowserTab) -> Bool {
   rows = rows_in(tab)
   left = numbers_at(tab, ".gate .side-left .gate-number")
   right = numbers_at(tab, ".gate .side-right .gate-number")
   removed = marked(tab).words().list().map(word => number_in(word))
+  viewed = moment(tab).words().list().get(1).map(word => number_in(word))
   var sides = Map<Int, Int>()
   for i, row in rows {
     if row.order != rows[0].order + i or row.springs + row.hand <= row.threshold { return false }
+    if row.order == viewed and not (if row.way == 1 { right } else { left }).has(row.gate) {
+      return false
+    }
+
     if removed.has(row.order) { continue }
-    if sides.get(row.gate) == row.way or not (left + right).has(row.gate) { return false }
+    is_missing = viewed is none and not (left + right).has(row.gate)
+    if sides.get(row.gate) == row.way or is_missing { return false }
     sides[row.gate] = row.way
   }
+
+  if viewed is not none { return true }
 
   has_every_row = (rows.first()?.order else 1) == 1
   left.all(number => sides.get(number) != 1 and not right.has(number))
@@ -255,4 +265,28 @@ test "the history fits the board at every moment of the browser's own random ste
   tab = open_board("Who came first?")
   tab.press_in(gate(1), "enter")
   always(() => table_fits_board(tab), () => tab.run_random_steps(40))
+}
+
+test "a tab that looks back and replays in mid-wave ends up just like one that doesn't" {
+  set_time_limit(120s)
+  var rng = random.new(each(1..=3))
+  address = "/?board={code.write(random_ring(edit rng))}"
+  (plain, curious) = (open_page(address), open_page(address))
+  for _ in 0..25 {
+    (number, key) = (1 + rng.below(6), ["enter", "enter", "enter", "a", "d", "b"][rng.below(6)])
+    for tab in [plain, curious] { tab.press_in(gate(number), key) }
+    for _ in 0..2 {
+      curious.press([",", "<", "p", "."][rng.below(4)])
+      wait(35ms * rng.below(8))
+    }
+
+    curious.press("n")
+    [seen, expected] = [curious, plain].map(
+      tab => readings(tab) + tab.texts(css(".finger, .snap-count")) + [on_right(tab), stops(tab)]
+    ) else panic("there are two tabs")
+    expect seen == expected
+  }
+
+  wait(1s)
+  expect history(curious) == history(plain) and history(plain).size >= 5
 }
