@@ -18,9 +18,10 @@ import ./state/challenge
 import ./state/commands
 import ./state/session
 import ./state/sound
+import ./state/viewer
 import ./state/workshop
 
-// A machine's history only grows, so losing it takes a new one. The page makes one as it loads, and
+// Short of going back, losing a history takes a new machine. The page makes one as it loads, and
 // after that only for the controls that are meant to begin afresh.
 claim never uses History.new except [
   bench.empty_machine,
@@ -33,6 +34,24 @@ claim never uses History.new except [
 ]
 
 claim before commands.start_over() { commands.shortcut_for returned some(:start_over) }
+
+// Only Play on from here and Take back drop snaps, by their buttons or their keys.
+claim never uses Machine.go_back except [
+  timeline_bar.PlayOnButton,
+  timeline_bar.TakeBackButton,
+  commands.play_on,
+  commands.take_back,
+]
+
+claim before commands.play_on() { commands.shortcut_for returned some(:play_on) }
+claim before commands.take_back() { commands.shortcut_for returned some(:take_back) }
+
+// Nothing is pushed or edited from the past.
+claim before Machine.poke(_, _) { viewer.is_now returned true }
+claim before Machine.press(_, _, _) { viewer.is_now returned true }
+claim before Machine.put_hand(_, hand) { hand == :off or viewer.is_now returned true }
+claim before workshop.change(_) { viewer.is_now returned true }
+claim before workshop.show_and_keep() { viewer.is_now returned true }
 
 // A board's edits are only thrown away after a yes.
 claim before workshop.restore_original() { dialog.confirm returned true }

@@ -27,7 +27,8 @@ live has_mixed_springs =
 
 live spots = labels.place(viewer.machine)
 
-live invites_first_poke = workshop.scene == :fifty and not viewer.is_past and viewer.machine.history.snaps.is_empty()
+live invites_first_poke =
+  workshop.scene == :fifty and not viewer.is_past and viewer.machine.history.snaps.is_empty()
 
 // The event gives pixels on the screen, and the picture may be drawn at any size.
 fn point_of(event: PointerEvent) -> Point {

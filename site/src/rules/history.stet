@@ -57,7 +57,7 @@ pub fn History.record(edit self, snap: Snap, design: Design, hand: Hand) {
   proved require snap.serial == @roster.serial_of(snap.gate) and snap.to != @sides[snap.gate]
   claim @snaps == old @snaps + [snap] and identical(@roster, old @roster)
   claim @sides == (old @sides).with_item_at(snap.gate, snap.to)
-  claim @settings == old @settings + [Setting { design, roster: @roster, hand }]
+  claim identical(@settings, old @settings + [Setting { design, roster: @roster, hand }])
 
   @sides[snap.gate] = snap.to
   @snaps.push(snap)
@@ -80,7 +80,7 @@ pub fn History.change_roster(edit self, take roster: Roster) {
 pub fn History.up_to(self, count: Size, take roster: Roster) -> History {
   require count <= @snaps.size
   proved require roster.latest >= @roster.latest
-  claim result.snaps == @snaps[..count] and result.settings == @settings[..count]
+  claim result.snaps == @snaps[..count] and identical(result.settings, @settings[..count])
   claim identical(result.roster, roster)
 
   var sides: Sides = List.filled(max_gates + 1, Side.left)

@@ -2,7 +2,7 @@
 // it's kept apart from forces.stet on purpose, so that a slip in one can't hide in the other.
 import ./design { Design }
 import ./forces { Hand }
-import ./history { Snap, side_after }
+import ./history { Setting, Snap, side_after }
 import ./parts { GateNumber, Side }
 import ./roster { Roster }
 
@@ -17,6 +17,21 @@ pub spec fn follows(
   before.size <= after.size
     and after[..before.size] == before
     and every i in before.size..after.size { is_earned(after[i], after[..i], design, roster, hand) }
+}
+
+// Each snap was earned on the board that's kept with it.
+pub spec fn all_earned(snaps: [Snap], settings: [Setting]) -> Bool {
+  snaps.size == settings.size and every i, it in settings {
+    is_earned(snaps[i], snaps[..i], it.design, it.roster, it.hand)
+  }
+}
+
+pub proof fn stays_earned(snaps: [Snap], settings: [Setting], snap: Snap, setting: Setting) {
+  require all_earned(snaps, settings)
+  require is_earned(snap, snaps, setting.design, setting.roster, setting.hand)
+  claim all_earned(snaps + [snap], settings + [setting])
+
+  prove every i in 0..=snaps.size { (snaps + [snap])[..i] == snaps[..i] }
 }
 
 // The springs and the hand together exceeded the gate's own threshold, and the snap lists the true

@@ -2,7 +2,7 @@
 import ./design { Design }
 import ./energy { energy, snap_lowers_energy }
 import ./forces { Forces, Hand, Push, max_push }
-import ./history { History, Snap, side_after }
+import ./history { History, Setting, Snap, side_after }
 import ./law
 import ./parts { GateNumber, Side }
 import ./roster { Roster, Serial }
@@ -19,9 +19,32 @@ pub type Machine {
   claim every number: GateNumber {
     @history.roster.serials.has(number) == @design.gates.has(number)
   }
+  // So did the roster at each snap, and the board that's kept with a snap is one that earned it.
+  claim every setting in @history.settings {
+    every number: GateNumber {
+      setting.roster.serials.has(number) == setting.design.gates.has(number)
+    }
+  }
+  claim law.all_earned(@history.snaps, @history.settings)
   // Unless a machine goes back, its history only grows at the end, and only by earned snaps.
   claim every method except [go_back] {
     law.follows(old @history.snaps, @history.snaps, @design, @history.roster, @hand)
+  }
+  // A snap keeps the board as it is at that moment, and nothing that's done later alters it.
+  claim every method except [go_back] {
+    every i, setting in @history.settings {
+      current = Setting { design: @design, roster: @history.roster, hand: @hand }
+      identical(setting, (old @history.settings).get(i) else current)
+    }
+  }
+  // The newest snap becomes a stop exactly when the board is left at rest with the hand off. A poke
+  // makes none, and settling is only beats.
+  claim every pub method except [go_back, poke, settle] {
+    every snap: Size {
+      @stops.has(snap)
+        == (old @stops.has(snap)
+          or (snap == @history.snaps.size and @hand == :off and @is_resting()))
+    }
   }
   // So a snap can't be earned by softening its gate. A refit snaps nothing.
   claim every method except [refit] {
@@ -82,6 +105,21 @@ pub fn Machine.is_resting(self) -> Bool {
 // and no hand.
 pub fn Machine.as_of(self, count: Size) -> Machine {
   require max(count, 1) <= @history.snaps.size
+  claim result.history.snaps == @history.snaps[..count]
+
+  spec then = @history.settings[max(count, 1) - 1]
+  claim result.design == then.design
+    and result.hand == (if count == 0 { Hand.off } else { then.hand })
+  claim every number: GateNumber {
+    result.side(number)
+      == side_after(@history.snaps[..count], number, then.roster.serial_of(number))
+  }
+
+  // So the gate that had just snapped is there, on the side that its row gives.
+  claim if count > 0 {
+    snap = @history.snaps[count - 1]
+    result.design.gates.has(snap.gate) and result.side(snap.gate) == snap.to
+  }
 
   setting = @history.settings[max(count, 1) - 1]
   Machine {
@@ -93,7 +131,14 @@ pub fn Machine.as_of(self, count: Size) -> Machine {
 }
 
 // Returns none at snap 0.
-pub fn Machine.stop_before(self, snap: Int) -> Size? { @stops.filter(stop => stop < snap).max() }
+pub fn Machine.stop_before(self, snap: Int) -> Size? {
+  claim (result is none) == (snap <= 0)
+  claim if result is some(found) {
+    @stops.has(found) and found < snap and every stop in @stops { stop <= found or stop >= snap }
+  }
+
+  @stops.filter(stop => stop < snap).max()
+}
 
 pub fn Machine.stop_after(self, snap: Int) -> Size? { @stops.filter(stop => stop > snap).min() }
 
@@ -101,6 +146,8 @@ pub fn Machine.stop_after(self, snap: Int) -> Size? { @stops.filter(stop => stop
 pub fn Machine.go_back(edit self, stop: Size) {
   require @stops.has(stop)
   claim @history.snaps == (old @history.snaps)[..stop] and @hand == :off
+  claim identical(@history.settings, (old @history.settings)[..stop])
+  claim every snap: Size { @stops.has(snap) == (old @stops.has(snap) and snap <= stop) }
 
   @stops.retain(other => other <= stop)
   @history = @history.up_to(stop, copy @history.roster)
@@ -141,6 +188,7 @@ pub fn Machine.press(edit self, number: GateNumber, push: Push) {
 pub fn Machine.poke(edit self, number: GateNumber) {
   claim never panics
   claim (@side(number) != old @side(number)) == @design.gates.has(number)
+  claim every snap: Size { @stops.has(snap) == old @stops.has(snap) }
   claim every other: GateNumber { other == number or @side(other) == old @side(other) }
   claim if @design.gates.has(number) {
     @hand.is_on(number)
@@ -231,11 +279,10 @@ fn Machine.snap_if_overloaded(edit self, number: GateNumber) {
   serial = @serial_of(number) else panic("a gate isn't on the roster")
   is_poke = @hand.is_on(number)
   spec before = @history.sides
-  @history.record(
-    Snap { gate: number, serial, to, springs, hand, threshold, is_poke },
-    @design,
-    @hand,
-  )
+  snap = Snap { gate: number, serial, to, springs, hand, threshold, is_poke }
+  spec setting = Setting { design: @design, roster: @history.roster, hand: @hand }
+  proof law.stays_earned(@history.snaps, @history.settings, snap, setting)
+  @history.record(snap, @design, @hand)
   proof snap_lowers_energy(number, @design, @hand, before, @history.sides)
 }
 

@@ -79,8 +79,8 @@ fn run(shortcut: Shortcut) {
     :step(step) => timeline.move_by(step)
     :back_to_now => timeline.back_to_now()
     :replay => timeline.replay_or_pause()
-    :play_on => timeline.play_on()
-    :take_back => timeline.take_back()
+    :play_on => play_on()
+    :take_back => take_back()
     :pick(tool) => session.pick_tool(tool)
     :remove => session.remove_selection()
     :undo => session.undo()
@@ -88,5 +88,7 @@ fn run(shortcut: Shortcut) {
   }
 }
 
-// This has its own name so that the claims in app.stet can allow this one key, and no other.
+// These have their own names so that the claims in app.stet can allow these keys, and no others.
 fn start_over() { session.start_over() }
+fn play_on() { timeline.play_on() }
+fn take_back() { timeline.take_back() }
