@@ -31,7 +31,7 @@ pub view TimelineBar() {
     <div class="actions"><ReplayButton/><TakeBackButton/></div>
     <p class="where" role="status">
       <b>{@reading}</b>
-      if viewer.is_past { <span class="sr-only">", in the past"</span> }
+      if viewer.is_past { <span class="sr-only">" (the past)"</span> }
     </p>
     if viewer.is_past {
       <p class="note">"The past can't be pushed or edited."</p>
@@ -93,7 +93,8 @@ view StepButton(step: Step) {
   <button
     class="ghost small icon"
     aria-label={step.label}
-    data-tip={step.label}
+    // One of the page's own tooltips would use up the Escape that's meant to return to now.
+    title={step.label}
     disabled={not @can_go}
     on.click={timeline.move_by(step)}
   >

@@ -71,3 +71,12 @@ test "the timeline's own keys work, and Keys lists the rest, in a puzzle too" {
     expect tab.has_text(css("dl.shortcuts"), words)
   }
 }
+
+test "one Escape returns to now, even while the pointer rests on a step's button" {
+  tab = open_two_waves()
+  tab.click("Back a snap")
+  tab.hover("Back a stop")
+  wait(1s)
+  tab.press("escape")
+  expect moment(tab) == "Now"
+}
