@@ -107,7 +107,7 @@ pub fn stops(tab: BrowserTab) -> Text {
 
 // Whether this snap's row is picked and can be seen whole, and its dot is ringed in the chart.
 pub fn is_in_view(tab: BrowserTab, snap: Int) -> Bool {
-  if tab.texts(css(".snaps [aria-current=true]")) != [snap.with_commas()] { return false }
+  if tab.texts(css(".snaps [aria-current=true]")) != ["{snap}"] { return false }
   row = tab.bounding_box(css(".snaps tr:has([aria-current=true])"))
   (box, head) = (tab.bounding_box(css(".snaps")), tab.bounding_box(css(".snaps th:first-child")))
   head.y + head.height - 1.0 <= row.y <= box.y + box.height - row.height + 1.0

@@ -134,7 +134,7 @@ view PickButton(order: Int) {
     aria-current={if viewer.snap == order { "true" }}
     on.click={timeline.go_to(order)}
   >
-    {order.with_commas()}
+    "{order}"
   </button>
 }
 
