@@ -87,7 +87,7 @@ test "the past has the frame's pull, and each way of beginning afresh returns to
   look_at_snap(tab, 3)
   if way == "Start over" {
     expect tab.is_visible("6 snaps") and stops(tab) == "0 6" and on_right(tab) == "1 3 4"
-    expect readings(tab)[1] == "Frame pulled right by 7"
+    expect readings(tab)[1] == "Frame pulled right by 7" and tab.count(css(".play-on")) == 0
   }
 
   if way == "Restore the original" { confirm_restore(tab) } else { tab.click(way) }

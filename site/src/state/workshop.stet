@@ -117,6 +117,8 @@ fn show_and_keep() {
 // Each preview starts from the committed design, so a slider that passes through a value which
 // stiffens a gate leaves no trace of that.
 fn preview(may_brace: Bool, change: fn(edit Design) fails Refusal) {
+  claim before bench.refit(_, _) { viewer.is_now returned true }
+
   if not viewer.allows_change() { return }
   var draft = copy @committed
   change(edit draft)
