@@ -36,7 +36,8 @@ aren't. A board begins afresh, with every gate on the left and an empty history,
 - you press **Start over** or its key;
 - you go ahead with **Restore the original** or **Clear the board**, which both ask first.
 
-Nothing else does that. An edit, Undo, Redo and another tab's edit keep the sides and the history.
+Nothing else does that, and only going back drops any other snap. An edit, Undo, Redo and another
+tab's edit keep the sides and the history.
 Undo's steps last until the page reloads, another board is chosen or another tab edits this one.
 
 A saved board that can't be read opens as its original, and says so each time. What was saved stays
@@ -110,18 +111,32 @@ about handlers and tasks also assume that a page runs as Stet's experimental mod
   in it is only tested, with and without reduced motion.
 - **The history lists every snap once, in order.** Each gate is on the side where its own snaps left
   it, and on the left if it has none. Each entry takes its gate off the side where the earlier ones
-  left it, and the history only grows at its end. The table is given each entry once, newest first,
-  and marked exactly when its own gate is off the board. That it draws them so is only tested.
+  left it, and unless you go back, the history only grows at its end. The table is given each entry
+  once, newest first, and marked exactly when its own gate is off the board. That it draws them so is
+  only tested.
+- **The past is as it was.** Each snap keeps the design and the hand of its moment, nothing later
+  alters those, and they give the numbers in its row. The board that's rebuilt for a snap has that
+  design and hand, with each gate where its own snaps had left it by then. That the page draws that
+  board, for the snap that was asked for, is only tested.
+- **Going back keeps every snap up to its stop, unchanged and in order,** along with the boards that
+  they happened on and the earlier stops. It keeps today's design and gates, and takes the hand off.
+  That it goes to a stop is checked on every call. Only Play on from here, Take back and their keys
+  can do it. That they pick the right stop, end a tap or sweep, and keep Undo's steps is only tested.
+- The newest snap becomes a stop exactly when a beat, an edit or a move of the hand leaves the board
+  at rest with the hand off.
+- No handler pushes a gate, pulls the frame, edits, undoes or redoes without first being told that
+  the page shows the present. A tap or a sweep that has begun runs on. That looking back and
+  replaying change nothing else, apart from letting go, is only tested.
 - **A new gate starts on the left, with no snaps of its own.** A change of design adds, drops and
   reorders no snap. A gate that stays is the same gate, on the same side, one that's brought back
   has its own side and snaps, and a finger never passes to another gate. That only Undo and Redo
   bring gates back, and that they ask for the right ones, is only tested.
 - **Restore the original and Clear the board only go ahead after a yes.** What the question says,
   that canceling changes nothing, and that no other button throws the edits away are only tested.
-- **Only loading the page, and the controls listed above, can begin an empty history.** That's
-  claimed in site/src/app.stet, of every handler and task. It stops at state/bench.stet, the one
-  file that can assign the machine: that it never swaps in an old copy or the empty one is only
-  tested.
+- **Only loading the page, and the controls listed above, can begin a board afresh.** Like the rule
+  for going back, that's claimed in site/src/app.stet, of every handler and task. Both stop at
+  state/bench.stet, the one file that can assign the machine: that it never swaps in an old copy, a
+  past one or the empty one is only tested.
 - **A gate snaps only when its springs and the hand together exceed its own threshold,** and its
   entry has the true value of all three. No poke, press or beat changes a gate or a spring.
 - A board is at rest exactly when no gate is pushed past its threshold.
@@ -166,8 +181,11 @@ about handlers and tasks also assume that a page runs as Stet's experimental mod
   gates and another tab's edits, are compared with the slow model, each left to play out. Most of
   them are also made on top of each other and of waves, with the brief's rules checked against the
   screen after every step and beat. Both use a few fixed seeds, on small boards.
+- That the page shows the past, marks the stops and goes back as the slow model does, and that a tab
+  which looks back and replays in mid-wave ends up just like one that doesn't. These use a few fixed
+  seeds too. One test looks and drags through 6,400 snaps, but doesn't time the drag.
 - Everything else on the screen: the gestures, the timing, the drawings, the history's table and
-  chart, Undo, saving, and that a puzzle can't be rebuilt.
+  chart, the timeline and Replay, Undo, saving, links, and that a puzzle can't be rebuilt.
 
 In every page test, state/motion.stet also checks that the strips are on their gates' sides whenever
 they've stopped, and that a gate which has never snapped is always drawn on the left.
@@ -180,9 +198,12 @@ The sound has no tests, apart from its Mute button.
 
 In site/src, rules/ has the physics and its proofs, scenes/ the boards and their text form, state/
 the page's vars and what changes them, picture/ the board's drawing and geometry, and panels/ the
-rest of the page.
+rest of the page. Pushes and edits go to the machine in state/bench.stet. What's drawn comes from the
+one in state/viewer.stet, which is either that machine or one of its past moments.
 
 It uses Stet's look, icons, data table, undo, dialog, toasts, tooltips and shortcuts. It leaves out
 extra/zoomable and extra/gestures, since a drag here is a push and not a pan, and extra/panes, since
 the board has a fixed shape. The shelf isn't widgets/tabs, whose arrow keys would open each board on
-the way and clear the history.
+the way and clear the history. The timeline is the browser's own slider, since it has one thumb, and
+its step buttons have the browser's tooltips, since Stet's would use up the Escape that returns to
+now.
