@@ -69,6 +69,11 @@ test "no one click on a named button changes what's saved of a board" {
   saved = tab.stored(:local, "saved")
   expect saved is not none
   for label in tab.texts(css("button")).filter(text => not text.is_empty()) {
+    // These two are disabled until something has snapped.
+    if label is "Replay" | "Take back" {
+      for key in ["1", "enter"] { tab.press_in(gate(1), key) }
+    }
+
     tab.click(label)
     tab.press("escape")
     tab.click(css(".shelf button", text: title))
