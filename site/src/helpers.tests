@@ -105,7 +105,7 @@ pub fn stops(tab: BrowserTab) -> Text {
   (tab.attribute(css(".stops"), "d") else "").replace("M ", "").replace(" 0 v 1", "")
 }
 
-// Whether this snap's row is picked and can be seen whole, and its dot is ringed in the chart.
+// Whether this snap's row is picked and can be seen whole, and its dot stands out in the chart.
 pub fn is_in_view(tab: BrowserTab, snap: Int) -> Bool {
   if tab.texts(css(".snaps [aria-current=true]")) != ["{snap}"] { return false }
   row = tab.bounding_box(css(".snaps tr:has([aria-current=true])"))

@@ -10,7 +10,7 @@
 .dot.removed { fill: none }
 .cross { stroke: currentColor; stroke-width: 1.2 }
 .cursor { stroke: var(--past); stroke-opacity: 0.6 }
-.viewed { fill: var(--felt); stroke: var(--past); stroke-width: 1.8 }
+.viewed { fill: var(--past); fill-opacity: 0.55 }
 text { fill: var(--muted-foreground); font-size: 10px }
 text.end { text-anchor: end }
 

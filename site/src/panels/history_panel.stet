@@ -213,7 +213,7 @@ view Chart(snaps: [Snap], serials: Serials, viewed: Size?) {
 }
 
 view Dot(snap: Snap, x: F64, y: F64, radius: F64, is_marked: Bool, is_viewed: Bool) {
-  if is_viewed { <circle class="viewed" cx={x} cy={y} r="5.5"/> }
+  if is_viewed { <circle class="viewed" cx={x} cy={y} r="6.5"/> }
   <circle
     class="dot to-{snap.to.name}"
     class.poke={snap.is_poke}

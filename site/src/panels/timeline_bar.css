@@ -67,7 +67,7 @@ input::-webkit-slider-thumb {
   width: var(--thumb);
   height: 1.3rem;
   border-radius: 0.3rem;
-  background: var(--mark);
+  background: var(--foreground);
 }
 
 input::-moz-range-thumb {
@@ -75,7 +75,7 @@ input::-moz-range-thumb {
   height: 1.3rem;
   border: 0;
   border-radius: 0.3rem;
-  background: var(--mark);
+  background: var(--foreground);
 }
 
 @container (width < 39rem) {
