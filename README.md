@@ -19,6 +19,7 @@ It's a web page written in Stet, whose pages are experimental. It has only been 
   one spring, and **Move** moves a gate.
 - Select a gate to set its stiffness and the side that it prefers, or a spring to set its strength
   and cross it. A slider that's asked for too much stops at the nearest value that's allowed.
+- **Number from here**, in a gate's panel, makes that gate 1 and numbers the rest outward from it.
 - **Look back** with the timeline under the board: drag it, step by a snap or a stop, or pick a row
   of the table. **Replay** plays the snaps from there, and **Back to now** or Escape returns.
 - **Play on from here** drops the snaps after the stop that you're looking at. **Take back** does
@@ -70,12 +71,30 @@ The brief leaves the physics open, so these are the page's own choices.
 - Every snap stays in the history, with its gate's number, until you go back past it or begin
   afresh. While that gate is off the board, the snap is marked × in the table and the chart, and a
   screen reader is told that it's a removed gate's.
-- A number that's on the board before and after an edit, Undo, Redo or another tab's edit is the
-  same gate. One that another tab's edit brings is a new gate. A stroke that's still being drawn is
-  taken back first, so its gates are never mistaken for those.
+- Unless the gates are renumbered, a number that's on the board before and after an edit, Undo, Redo
+  or another tab's edit is the same gate. One that another tab's edit brings is a new gate. A stroke
+  that's still being drawn is taken back first, so its gates are never mistaken for those.
 - A spring's number sits beside it, as near to its middle as is clear of the gates, the other
   numbers and the other springs. If a board is too crowded for that, the number stays above the
   middle.
+
+### Number from here
+
+- The selected gate becomes gate 1, and stays selected. The others follow by how few springs lead to
+  them from it, crossed or not and however strong, and the lower old number wins a tie. Gates that no
+  springs lead to come last, in their old order.
+- It doesn't ask, and says how many gates changed number. It's one step for Undo, or none if no
+  number changed. It's disabled in a puzzle and in the past, as Remove is.
+- A toy's caption stays as it's written, and Restore the original brings its numbers back.
+- A renumbered gate is the same gate, with its own side and snaps. A wave runs on, by the new
+  numbers, and a tap's finger stays on its gate. The selection and the focus stay with their gate
+  through Undo and Redo.
+- The table and the chart give every snap, however old, its gate's number of today. A removed gate's
+  snaps have the last number that it had. The past shows the numbers of then, and the history says
+  when the gate that had just snapped has another today.
+- A saved board and an original don't say which gate was which. So after another tab's edit or
+  Restore the original, a gate in exactly the same place is the same gate, whatever its number. The
+  rest go by number.
 
 ### Looking back and going back
 
@@ -98,6 +117,8 @@ None of this is saved or shared.
 - Going back is only to a stop. It ends any tap or sweep, and keeps today's design and Undo's steps.
   Each gate is where its own remaining snaps left it, from where its springs may snap it again.
   Holding down a key goes back only once.
+- Take back can't get past a stop when today's springs snap a gate straight after it, since that snap
+  comes back each time. Play on from an earlier stop does get past.
 - Only the present can solve a puzzle, and a tick once earned stays. In the past, a puzzle counts the
   beads that were in place then.
 
