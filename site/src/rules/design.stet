@@ -68,6 +68,17 @@ pub fn Design.places_of(self, ends: Ends) -> (Place, Place)? {
   (try @gates.get(ends.low)?.place, try @gates.get(ends.high)?.place)
 }
 
+// Returns none unless a gate has exactly that place.
+pub fn Design.number_at(self, place: Place) -> GateNumber? {
+  claim every number: GateNumber { (result == number) == (@gates.get(number)?.place == place) }
+
+  for number, gate in @gates {
+    if gate.place == place { return number }
+  }
+
+  none
+}
+
 pub fn Design.has_room(self, place: Place, ignoring: GateNumber? = none) -> Bool {
   @gates.all((number, gate) => number == ignoring or not gate.place.crowds(place))
 }

@@ -5,8 +5,8 @@ import ./forces { Hand }
 import ./parts { GateNumber, Side, max_gates }
 import ./roster { Roster, Serial }
 
-// `springs` and `hand` are the pushes toward `to` at the moment of the snap. A poke is a snap of
-// the gate that was under the finger.
+// `gate` is the gate's number at the moment of the snap, and `springs` and `hand` are the pushes
+// toward `to`. A poke is a snap of the gate that was under the finger.
 pub data Snap {
   gate: GateNumber,
   serial: Serial,
@@ -32,21 +32,18 @@ pub type History {
   // Each snap has its setting, at the same place.
   claim @settings.size == @snaps.size
   // No snap is missing: replaying a gate's own snaps gives the side that it's on.
-  claim every gate: GateNumber {
-    @sides[gate] == side_after(@snaps, gate, @roster.serial_of(gate))
-  }
+  claim every gate: GateNumber { @sides[gate] == side_after(@snaps, @roster.serial_of(gate)) }
   // None is listed twice: each took its gate off the side that the earlier ones had left it on.
-  claim every i, snap in @snaps { snap.to != side_after(@snaps[..i], snap.gate, snap.serial) }
+  claim every i, snap in @snaps { snap.to != side_after(@snaps[..i], snap.serial) }
   // So a gate with a higher serial has no snaps.
   claim every snap in @snaps { snap.serial <= @roster.latest }
 
 // Where its own snaps leave a gate. Every gate starts on the left.
-pub spec fn side_after(snaps: [Snap], gate: GateNumber, serial: Serial?) -> Side {
-  claim result == :left or any snap in snaps { snap.gate == gate and snap.serial == serial }
+pub spec fn side_after(snaps: [Snap], serial: Serial?) -> Side {
+  claim result == :left or any snap in snaps { snap.serial == serial }
 
   last = snaps.last() else return :left
-  is_own = last.gate == gate and last.serial == serial
-  if is_own { last.to } else { side_after(snaps[..snaps.size - 1], gate, serial) }
+  if last.serial == serial { last.to } else { side_after(snaps[..snaps.size - 1], serial) }
 }
 
 pub fn History.new(take roster: Roster) -> History {
@@ -70,7 +67,7 @@ pub fn History.change_roster(edit self, take roster: Roster) {
 
   for number in 1..=max_gates {
     serial = roster.serial_of(number)
-    if serial != @roster.serial_of(number) { @sides[number] = last_side(@snaps, number, serial) }
+    if serial != @roster.serial_of(number) { @sides[number] = last_side(@snaps, serial) }
   }
 
   @roster = roster
@@ -86,18 +83,18 @@ pub fn History.up_to(self, count: Size, take roster: Roster) -> History {
   var sides: Sides = List.filled(max_gates + 1, Side.left)
   for number in 1..=max_gates {
     if roster.serial_of(number) is some(serial) {
-      sides[number] = last_side(@snaps[..count], number, serial)
+      sides[number] = last_side(@snaps[..count], serial)
     }
   }
 
   History { roster, sides, snaps: @snaps[..count], settings: @settings[..count] }
 }
 
-fn last_side(snaps: [Snap], gate: GateNumber, serial: Serial?) -> Side {
-  claim result == side_after(snaps, gate, serial)
+fn last_side(snaps: [Snap], serial: Serial?) -> Side {
+  claim result == side_after(snaps, serial)
 
   for snap in reverse snaps {
-    if snap.gate == gate and snap.serial == serial { return snap.to }
+    if snap.serial == serial { return snap.to }
   }
 
   :left

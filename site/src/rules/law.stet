@@ -59,15 +59,15 @@ pub spec fn gives_way(
   hand: Hand,
 ) -> Bool {
   gate = design.gates.get(number) else return false
-  to = side_after(snaps, number, roster.serial_of(number)).other()
+  to = side_after(snaps, roster.serial_of(number)).other()
   from_springs(number, snaps, design, roster) + from_hand(number, to, hand) > gate.threshold_to(to)
 }
 
 spec fn from_springs(gate: GateNumber, earlier: [Snap], design: Design, roster: Roster) -> Int {
   design.springs.sum(spring => {
     (low, high) = (spring.ends.low, spring.ends.high)
-    are_apart = side_after(earlier, low, roster.serial_of(low))
-      != side_after(earlier, high, roster.serial_of(high))
+    are_apart = side_after(earlier, roster.serial_of(low))
+      != side_after(earlier, roster.serial_of(high))
     is_attached = low == gate or high == gate
     if is_attached and are_apart != spring.is_crossed { spring.strength } else { 0 }
   })

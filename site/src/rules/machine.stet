@@ -47,7 +47,7 @@ pub type Machine {
     }
   }
   // So a snap can't be earned by softening its gate. A refit snaps nothing.
-  claim every method except [refit] {
+  claim every method except [refit, refit_by_place] {
     @design == old @design and identical(@history.roster, old @history.roster)
   }
 
@@ -59,14 +59,14 @@ pub fn Machine.new(take design: Design, roster: Roster = Roster()) -> Machine {
     not design.gates.has(number) or result.serial_of(number) == serial
   }
 
-  history = History(roster.changed_to(design, returning: Roster()))
+  history = History(roster.changed_to(design, known: Roster()))
   Machine { design, history, hand: :off }
 }
 
 pub fn Machine.serial_of(self, number: GateNumber) -> Serial? { @history.roster.serial_of(number) }
 
 pub fn Machine.side(self, number: GateNumber) -> Side {
-  claim result == side_after(@history.snaps, number, @serial_of(number))
+  claim result == side_after(@history.snaps, @serial_of(number))
 
   @history.sides[number]
 }
@@ -111,8 +111,7 @@ pub fn Machine.as_of(self, count: Size) -> Machine {
   claim result.design == then.design
     and result.hand == (if count == 0 { Hand.off } else { then.hand })
   claim every number: GateNumber {
-    result.side(number)
-      == side_after(@history.snaps[..count], number, then.roster.serial_of(number))
+    result.side(number) == side_after(@history.snaps[..count], then.roster.serial_of(number))
   }
 
   // So the gate that had just snapped is there, on the side that its row gives.
@@ -202,40 +201,70 @@ pub fn Machine.poke(edit self, number: GateNumber) {
   @press(number, max(forces.threshold - forces.springs + 1, 1) * forces.to.sign)
 }
 
-// A number that the design brings is a new gate's, unless that gate is in `returning`.
-pub fn Machine.refit(edit self, take design: Design, returning: Roster = Roster()) {
+// The gates in `known` get the numbers that it gives them, whether they're returning or are being
+// renumbered. Any other number stays with its gate, or else is a new gate's.
+pub fn Machine.refit(edit self, take design: Design, known: Roster = Roster()) {
+  spec before = old @history.roster
   claim @design == design and @history.snaps == old @history.snaps
 
-  // A finger stays only with the gate that it was put on.
-  claim @hand == match old @hand {
-    :on_gate(held, _) if not (old @design.gates.has(held) and design.gates.has(held)) => Hand.off
-    else => old @hand
+  // A finger stays only with the gate that it was put on, whatever its number is now.
+  claim match old @hand {
+    :on_gate(held, push) => match before.number_in(@history.roster, held) {
+      some(number) => @hand == :on_gate(number, push)
+      none => @hand == :off
+    }
+    else => @hand == old @hand
   }
 
-  claim @history.roster.latest >= old @history.roster.latest
+  claim @history.roster.latest >= before.latest
   claim every number, _ in design.gates {
-    if old @design.gates.has(number) {
-      // A gate that stays is the same gate, on the same side.
-      @serial_of(number) == old @serial_of(number) and @side(number) == old @side(number)
-    } else if returning.serials.has(number) {
+    if known.serials.has(number) {
       // One that returns is the gate that went.
-      @serial_of(number) == returning.serial_of(number)
+      @serial_of(number) == known.serial_of(number)
+    } else if old @design.gates.has(number) and before.number_in(known, number) is none {
+      // A gate that stays is the same gate.
+      @serial_of(number) == old @serial_of(number)
     } else {
       // A new one is on the left, has no snaps, and isn't any gate that was here before.
       @side(number) == :left
         and @serial_of(number) is some(serial)
-        and serial > old @history.roster.latest
+        and serial > before.latest
         and every snap in @history.snaps { snap.serial != serial }
     }
   }
 
-  if @hand is :on_gate(held, _) and not (@design.gates.has(held) and design.gates.has(held)) {
-    @hand = :off
+  // No gate that stays on the board changes sides.
+  claim every was: GateNumber {
+    if before.number_in(@history.roster, was) is some(number) { @side(number) == old @side(was) }
   }
 
-  @history.change_roster(@history.roster.changed_to(design, returning))
+  roster = @history.roster.changed_to(design, known)
+  if @hand is :on_gate(held, push) {
+    @hand = match @history.roster.number_in(roster, held) {
+      some(number) => :on_gate(number, push)
+      none => :off
+    }
+  }
+
+  @history.change_roster(roster)
   @design = design
   @note_stop()
+}
+
+// For a design that may number the gates in another way.
+pub fn Machine.refit_by_place(edit self, take design: Design) {
+  claim @design == design and @history.snaps == old @history.snaps
+
+  // A gate in the very same place is the same gate, on the same side.
+  claim every was, before in old @design.gates {
+    every number, after in design.gates {
+      after.place != before.place
+        or (@serial_of(number) == old @serial_of(was) and @side(number) == old @side(was))
+    }
+  }
+
+  known = @history.roster.matched_by_place(@design, design)
+  @refit(design, known: known)
 }
 
 // Snaps the gates that are over their thresholds, starting with the one that's furthest over. A

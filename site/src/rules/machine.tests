@@ -1,6 +1,6 @@
-import ./design { Edit, Few, apply, ends_of, loose_gates }
+import ./design { Edit, Few, apply, ends_of, loose_gates, place_of }
 import ./forces { Push }
-import ./parts { Spring }
+import ./parts { Gate, Spring }
 
 fn row(count: GateNumber) -> Design {
   var design = loose_gates(count)
@@ -64,7 +64,7 @@ test "a gate that's pushed against its neighbors springs back" {
   push_and_let_go(edit machine, :on_gate(2, -10))
   expect order(machine) == "1→ 2→ 3→ 2← 2→"
   expect machine.history.snaps.last()
-    == Snap { gate: 2, serial: 1, to: :right, springs: 8, hand: 0, threshold: 3, is_poke: false }
+    == Snap { gate: 2, serial: 2, to: :right, springs: 8, hand: 0, threshold: 3, is_poke: false }
 }
 
 test "the frame snaps the gate that's furthest over its threshold first" {
@@ -124,6 +124,39 @@ test "going back keeps today's design, whose springs may then snap a gate again"
   expect photo_of(machine) == Photo { design: row(2), hand: :off, right: [1] }
   machine.settle()
   expect order(machine) == "1→ 2→" and machine.stops == [0, 1, 2]
+}
+
+// Loose gates with these numbers, from left to right.
+fn numbered(numbers: [GateNumber]) -> Design {
+  var design = Design()
+  for i, number in numbers { design.add_gate_as(number, Gate { place: place_of(i + 1) }) }
+  design
+}
+
+test "a gate keeps its side and the finger under a new number, and the past keeps the old one" {
+  var machine = Machine(numbered([1, 2, 3]))
+  roster = copy machine.history.roster
+  machine.poke(1)
+  machine.refit_by_place(numbered([3, 1, 2]))
+  expect photo_of(machine)
+    == Photo { design: numbered([3, 1, 2]), hand: :on_gate(3, 4), right: [3] }
+  machine.poke(1)
+  expect photo_of(machine.as_of(1))
+    == Photo { design: numbered([1, 2, 3]), hand: :on_gate(1, 4), right: [1] }
+  expect photo_of(machine.as_of(2)).right == [1, 3]
+
+  machine.refit(numbered([1, 2, 3]), known: roster)
+  expect machine.hand == :on_gate(2, 4) and photo_of(machine).right == [1, 2]
+  machine.refit_by_place(numbered([3, 1, 2]))
+  machine.go_back(0)
+  expect photo_of(machine) == Photo { design: numbered([3, 1, 2]), hand: :off, right: [] }
+}
+
+test "a number that a renumbered gate has left is a new gate's" {
+  var machine = Machine(numbered([1]))
+  tap(edit machine, 1)
+  machine.refit_by_place(numbered([2, 1]))
+  expect photo_of(machine).right == [2]
 }
 
 // For each gate, where its own snaps are in the history.

@@ -1,7 +1,7 @@
-// Which gate has each number. Numbers are used again, so a gate is known by its number and its
-// serial together. Serials aren't part of a design, and are never shown, saved or shared.
+// Which gate has each number. Numbers are used again, and gates can be renumbered, so a gate is
+// known by its serial. Serials aren't part of a design, and are never shown, saved or shared.
 import ./design { Design }
-import ./parts { GateNumber }
+import ./parts { GateNumber, max_gates }
 
 pub type Serial = Int
 
@@ -11,35 +11,74 @@ pub type Roster {
   pub readonly latest: Serial = 0,
 }
   claim every _, serial in @serials { serial <= @latest }
+  // No gate has two numbers.
+  claim every number, serial in @serials {
+    every other, it in @serials { other == number or it != serial }
+  }
 
 pub fn Roster.new() -> Roster { Roster {} }
 
 // Returns none if no gate has that number.
 pub fn Roster.serial_of(self, number: GateNumber) -> Serial? { @serials.get(number) }
 
+// Returns none if that gate isn't here.
+pub fn Roster.number_of(self, serial: Serial) -> GateNumber? {
+  claim every number: GateNumber { (result == number) == (@serial_of(number) == serial) }
+
+  for number, it in @serials {
+    if it == serial { return number }
+  }
+
+  none
+}
+
+// What `later` calls the gate that has this number here. Returns none if either lacks it.
+pub fn Roster.number_in(self, later: Roster, number: GateNumber) -> GateNumber? {
+  later.number_of(try @serial_of(number))
+}
+
 // The same gates, in a roster that knows of the serials that `later` has given out since.
 pub fn Roster.seen_from(self, later: Roster) -> Roster {
   Roster { serials: @serials, latest: max(@latest, later.latest) }
 }
 
-// The roster after a change to this design. A gate that stays keeps its serial, one that's
-// returning gets its own back, and any other is new.
-pub fn Roster.changed_to(self, design: Design, returning: Roster) -> Roster {
+// The roster after a change to this design. The gates in `known` have the numbers that it gives
+// them. Any other number stays with its gate if it can, and is otherwise a new gate's.
+pub fn Roster.changed_to(self, design: Design, known: Roster) -> Roster {
+  spec highest = max(@latest, known.latest)
   claim result.latest > @latest
   claim every number: GateNumber {
     result.serial_of(number)
       == (if design.gates.has(number) {
-        some(@serial_of(number) else returning.serial_of(number) else result.latest)
+        some(@kept_serial(number, known) else (highest + number))
       } else {
         none
       })
   }
 
-  latest = max(@latest, returning.latest) + 1
+  latest = max(@latest, known.latest)
   var serials = Map<GateNumber, Serial>()
   for number, _ in design.gates {
-    serials[number] = @serial_of(number) else returning.serial_of(number) else latest
+    serials[number] = @kept_serial(number, known) else (latest + number)
   }
 
-  Roster { serials, latest }
+  Roster { serials, latest: latest + max_gates }
+}
+
+fn Roster.kept_serial(self, number: GateNumber, known: Roster) -> Serial? {
+  if known.serial_of(number) is some(serial) { return serial }
+  if @number_in(known, number) is none { @serial_of(number) } else { none }
+}
+
+// The gates of `before` that `after` has in the very same places, under the numbers that it gives
+// them.
+pub fn Roster.matched_by_place(self, before: Design, after: Design) -> Roster {
+  var serials = Map<GateNumber, Serial>()
+  for number, gate in after.gates {
+    if before.number_at(gate.place) is some(was) and @serial_of(was) is some(serial) {
+      serials[number] = serial
+    }
+  }
+
+  Roster { serials, latest: @latest }
 }

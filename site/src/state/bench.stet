@@ -31,8 +31,8 @@ pub fn start_over() {
 
 pub fn go_back(stop: Size) { @machine.go_back(stop) }
 
-pub fn refit(design: Design, returning: Roster = Roster()) {
-  @machine.refit(design, returning: returning)
+pub fn refit(design: Design, known: Roster = Roster()) {
+  @machine.refit(design, known: known)
 }
 
 pub fn set_slow(is_on: Bool) { @is_slow = is_on }

@@ -35,7 +35,7 @@ tested claim wobble.running or every number in 1..=max_gates {
 tested claim every number, _ in viewer.machine.design.gates {
   (bend_of(number) < 0.0 and glow_of(number) == 0.0)
     or viewer.machine.history.snaps.any(
-      snap => snap.gate == number and snap.serial == viewer.machine.serial_of(number)
+      snap => snap.serial == viewer.machine.serial_of(number)
     )
 }
 

@@ -59,7 +59,7 @@ pub fn change<R: Owned, E>(make_change: fn(edit Design) -> R fails E) -> R fails
 
 pub fn revert() {
   @previewed = none
-  bench.refit(@version.design, returning: @version.roster)
+  bench.refit(@version.design, known: @version.roster)
 }
 
 pub fn explain(refusal: Refusal) { toasts.show(refusal.reason, kind: :warning) }
