@@ -191,3 +191,20 @@ pub fn Design.cut(edit self, ends: Ends) {
 
   @springs.retain(spring => spring.ends != ends)
 }
+
+// `order` has each gate's old number, from the one that's to be gate 1.
+pub fn Design.renumber(edit self, order: [GateNumber]) {
+  var gates = Map<GateNumber, Gate>()
+  for i, was in order { gates[i + 1] = @gates[was] }
+  @springs = @springs.map(spring => renumbered(spring, order)).sorted_by(spring => spring.ends)
+  @gates = gates
+}
+
+fn renumbered(spring: Spring, order: [GateNumber]) -> Spring {
+  (a, b) = (new_number(spring.ends.low, order), new_number(spring.ends.high, order))
+  Spring { ..spring, ends: Ends { low: min(a, b), high: max(a, b) } }
+}
+
+fn new_number(was: GateNumber, order: [GateNumber]) -> GateNumber {
+  (order.find(was) else panic("a gate isn't in the order")) + 1
+}
