@@ -3,17 +3,11 @@
 import fields
 import page
 import extra/data_table
-import ../rules/history { Snap }
-import ../rules/parts { GateNumber, Side }
-import ../rules/roster { Serial }
+import ../rules/history { Labels, Snap }
+import ../rules/parts { Side }
 import ../state/bench
 import ../state/timeline
 import ../state/viewer
-
-// The serial of each gate that's on the board.
-type Serials = Map<GateNumber, Serial>
-
-fn is_removed(snap: Snap, serials: Serials) -> Bool { serials.get(snap.gate) != snap.serial }
 
 data Entry {
   order: Int,
@@ -27,25 +21,26 @@ data Entry {
 
 Entry is fields.Fields
 
-fn newest_first(snaps: [Snap], serials: Serials) -> List<Entry> {
+fn newest_first(snaps: [Snap], labels: Labels) -> List<Entry> {
   // The table is given every snap once, with its place in the history and its own pushes.
   claim result.size == snaps.size
   claim every i, snap in snaps {
     entry = result[snaps.size - 1 - i]
-    (entry.order, entry.gate, entry.to) == (i + 1, Int(snap.gate), snap.to)
+    (entry.order, entry.to) == (i + 1, snap.to)
       and (entry.springs, entry.hand, entry.threshold) == (snap.springs, snap.hand, snap.threshold)
   }
 
-  // A snap is marked exactly when its own gate isn't on the board.
+  // Its number and its mark are its own gate's, which History claims are true of today's board.
   claim every i, snap in snaps {
-    result[snaps.size - 1 - i].is_marked
-      == not any number, serial in serials { number == snap.gate and serial == snap.serial }
+    entry = result[snaps.size - 1 - i]
+    labels.get(snap.serial) is some(label)
+      and (entry.gate, entry.is_marked) == (Int(label.number), label.is_removed)
   }
 
   var entries = List<Entry>()
   for i, snap in reverse snaps {
-    Snap { gate, to, springs, hand, threshold, .. } = snap
-    is_marked = is_removed(snap, serials)
+    Snap { serial, to, springs, hand, threshold, .. } = snap
+    (gate, is_marked) = (labels[serial].number, labels[serial].is_removed)
     entries.push(Entry { order: i + 1, gate, to, springs, hand, threshold, is_marked })
   }
 
@@ -54,7 +49,7 @@ fn newest_first(snaps: [Snap], serials: Serials) -> List<Entry> {
 
 pub view HistoryPanel() {
   live snaps = bench.machine.history.snaps
-  live serials = bench.machine.history.roster.serials
+  live labels = bench.machine.history.labels
   live columns = [
     data_table.column("order", "#", sortable: false, width: 48),
     data_table.column("gate", "Gate", sortable: false, width: 54),
@@ -63,7 +58,7 @@ pub view HistoryPanel() {
     data_table.column("threshold", "Threshold", sortable: false, width: 74),
   ]
   live table = data_table.table(
-    newest_first(@snaps, @serials),
+    newest_first(@snaps, @labels),
     entry => "{entry.order}",
     @columns,
     is_paged: false,
@@ -98,8 +93,8 @@ pub view HistoryPanel() {
       <h2>"History"</h2>
       <span class="snap-count muted">{@snaps.size.with_noun("snap", "snaps")}</span>
     </header>
-    <Chart snaps={@snaps} serials={@serials} viewed={viewer.snap}/>
-    if @snaps.any(snap => is_removed(snap, @serials)) {
+    <Chart snaps={@snaps} labels={@labels} viewed={viewer.snap}/>
+    if @snaps.any(snap => @labels[snap.serial].is_removed) {
       <p class="key muted">"× marks the snap of a removed gate."</p>
     }
     <data_table.Table
@@ -162,17 +157,17 @@ fn first_charted(count: Size, viewed: Size?) -> Size {
 }
 
 // Time runs across and gates run down, so a wave makes a slope and a scattered reset makes a cloud.
-view Chart(snaps: [Snap], serials: Serials, viewed: Size?) {
-  live highest_gate: Int = serials.keys().max() else 1
+view Chart(snaps: [Snap], labels: Labels, viewed: Size?) {
+  live highest_gate: Int = bench.machine.design.gates.keys().max() else 1
   live first = first_charted(snaps.size, viewed)
   live end = min(@first + most_charted, snaps.size)
+  live charted = snaps[@first..@end].map(snap => labels[snap.serial])
   live columns = max(@end - @first, 2 * @highest_gate)
 
   // A snap of a gate that has since been removed still needs its row. There are at least two, since
   // a single row's number would be level with the word "gate".
-  live rows =
-    max(max(@highest_gate, 2), snaps[@first..@end].map(snap => Int(snap.gate)).max() else 1)
-  live marked = snaps[@first..@end].count(snap => is_removed(snap, serials))
+  live rows = max(max(@highest_gate, 2), @charted.map(label => Int(label.number)).max() else 1)
+  live marked = @charted.count(label => label.is_removed)
   live remark = if @marked == 0 {
     ""
   } else {
@@ -200,12 +195,13 @@ view Chart(snaps: [Snap], serials: Serials, viewed: Size?) {
 
     // A dot stays with its column, so a drag through a long history makes no new ones.
     for i in @first..@end key i - @first {
+      label = labels[snaps[i].serial]
       <Dot
         snap={snaps[i]}
         x={((F64(i - @first) + 0.5) * plot_width / F64(@columns)).round_to(1)}
-        y={((F64(snaps[i].gate) - 0.5) * plot_height / F64(@rows)).round_to(1)}
+        y={((F64(label.number) - 0.5) * plot_height / F64(@rows)).round_to(1)}
         radius={if snaps[i].is_poke or @columns < 50 { 3.0 } else { 1.7 }}
-        is_marked={is_removed(snaps[i], serials)}
+        is_marked={label.is_removed}
         is_viewed={viewed == i + 1}
       />
     }

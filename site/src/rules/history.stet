@@ -23,11 +23,16 @@ pub data Setting { design: Design, roster: Roster, hand: Hand }
 // The side of the gate that has each number. The first is unused.
 pub type Sides = List<Side> where it.size == max_gates + 1
 
+// What a gate's snaps are listed under: its number, or the last that it had if it's been removed.
+pub data Label { number: GateNumber, is_removed: Bool }
+pub type Labels = Map<Serial, Label>
+
 pub type History {
   pub readonly roster: Roster,
   pub readonly sides: Sides,
   pub readonly snaps: List<Snap>,
   pub readonly settings: List<Setting>,
+  pub readonly labels: Labels,
 }
   // Each snap has its setting, at the same place.
   claim @settings.size == @snaps.size
@@ -37,6 +42,23 @@ pub type History {
   claim every i, snap in @snaps { snap.to != side_after(@snaps[..i], snap.serial) }
   // So a gate with a higher serial has no snaps.
   claim every snap in @snaps { snap.serial <= @roster.latest }
+  // Every snap has a label, which tells the truth about the snap's own gate.
+  claim every snap in @snaps { @labels.has(snap.serial) }
+  claim are_true(@labels, @roster)
+
+// Each gate on the board is labeled with its number, and every other is labeled as removed.
+spec fn are_true(labels: Labels, roster: Roster) -> Bool {
+  (every number, serial in roster.serials {
+    labels.get(serial) == Label { number, is_removed: false }
+  })
+    and every serial, label in labels { label.is_removed or roster.serial_of(label.number) == serial }
+}
+
+fn relabeled(take labels: Labels, before: Roster, after: Roster) -> Labels {
+  for number, serial in before.serials { labels[serial] = Label { number, is_removed: true } }
+  for number, serial in after.serials { labels[serial] = Label { number, is_removed: false } }
+  labels
+}
 
 // Where its own snaps leave a gate. Every gate starts on the left.
 pub spec fn side_after(snaps: [Snap], serial: Serial?) -> Side {
@@ -47,7 +69,8 @@ pub spec fn side_after(snaps: [Snap], serial: Serial?) -> Side {
 }
 
 pub fn History.new(take roster: Roster) -> History {
-  History { roster, sides: List.filled(max_gates + 1, Side.left), snaps: [], settings: [] }
+  labels = relabeled(Map(), Roster(), roster)
+  History { roster, sides: List.filled(max_gates + 1, Side.left), snaps: [], settings: [], labels }
 }
 
 pub fn History.record(edit self, snap: Snap, design: Design, hand: Hand) {
@@ -63,13 +86,14 @@ pub fn History.record(edit self, snap: Snap, design: Design, hand: Hand) {
 
 pub fn History.change_roster(edit self, take roster: Roster) {
   proved require roster.latest >= @roster.latest
-  claim identical(self, History { ..old self, roster, sides: @sides })
+  claim identical(self, History { ..old self, roster, sides: @sides, labels: @labels })
 
   for number in 1..=max_gates {
     serial = roster.serial_of(number)
     if serial != @roster.serial_of(number) { @sides[number] = last_side(@snaps, serial) }
   }
 
+  @labels = relabeled(@labels, @roster, roster)
   @roster = roster
 }
 
@@ -87,7 +111,8 @@ pub fn History.up_to(self, count: Size, take roster: Roster) -> History {
     }
   }
 
-  History { roster, sides, snaps: @snaps[..count], settings: @settings[..count] }
+  labels = relabeled(@labels, @roster, roster)
+  History { roster, sides, snaps: @snaps[..count], settings: @settings[..count], labels }
 }
 
 fn last_side(snaps: [Snap], serial: Serial?) -> Side {

@@ -159,6 +159,24 @@ test "a number that a renumbered gate has left is a new gate's" {
   expect photo_of(machine).right == [2]
 }
 
+fn labels_of(machine: Machine) -> Text {
+  labels = machine.history.snaps.map(snap => machine.history.labels[snap.serial])
+  labels.map(label => "{label.number}{if label.is_removed { "×" } else { "" }}").join(" ")
+}
+
+test "a snap is listed under its gate's number of today, or the last one that it had" {
+  var machine = Machine(numbered([7, 2, 9]))
+  for number in [7, 9] { tap(edit machine, number) }
+  machine.refit_by_place(numbered([1, 7, 3]))
+  expect labels_of(machine) == "1 3" and order(machine) == "7→ 9→"
+  roster = copy machine.history.roster
+  machine.refit(numbered([1, 7]))
+  machine.refit_by_place(numbered([3, 1]))
+  expect labels_of(machine) == "3 3×"
+  machine.refit(numbered([1, 7, 3]), known: roster)
+  expect labels_of(machine) == "1 3"
+}
+
 // For each gate, where its own snaps are in the history.
 pub type OwnSnaps = Map<GateNumber, List<Int>>
 
