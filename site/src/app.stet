@@ -11,6 +11,7 @@ import ./panels/shelf { Shelf }
 import ./panels/timeline_bar { TimelineBar }
 import ./panels/toolbar { Toolbar }
 import ./picture/board { Board }
+import ./rules/design { Design }
 import ./rules/history { History }
 import ./rules/machine { Machine }
 import ./state/bench
@@ -51,6 +52,7 @@ claim before Machine.poke(_, _) { viewer.is_now returned true }
 claim before Machine.press(_, _, _) { viewer.is_now returned true }
 claim before Machine.put_hand(_, hand) { hand == :off or viewer.is_now returned true }
 claim before workshop.change(_) { viewer.is_now returned true }
+claim before Design.renumber(_, _) { viewer.is_now returned true }
 claim before workshop.show_and_keep() { viewer.is_now returned true }
 
 // A board's edits are only thrown away after a yes.

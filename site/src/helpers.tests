@@ -113,3 +113,17 @@ pub fn is_in_view(tab: BrowserTab, snap: Int) -> Bool {
   head.y + head.height - 1.0 <= row.y <= box.y + box.height - row.height + 1.0
     and tab.bounding_box(css(".viewed")).overlaps(tab.bounding_box(css(".plot")))
 }
+
+// The numbers of the gates at this height, from left to right.
+pub fn row_at(tab: BrowserTab, y: F64) -> Text {
+  numbers = tab.texts(css(".gate .gate-number"))
+  placed = numbers.map(number => (translation_of(tab, css("#gate-{number}")), copy number))
+  placed.filter(it => it.0.1 == y).sorted_by(it => it.0.0).map(it => copy it.1).join(" ")
+}
+
+// Selects the gate with Move, presses Number from here, and goes back to the Push tool.
+pub fn number_from(tab: BrowserTab, number: Int) {
+  for target in ["Move", gate(number), "Number from here", "Push"] { tab.click(target) }
+}
+
+pub fn panel_title(tab: BrowserTab) -> Text { tab.texts(css(".inspector h2")).join("") }

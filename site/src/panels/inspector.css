@@ -20,4 +20,4 @@ output { text-align: end; white-space: nowrap; font-variant-numeric: tabular-num
 .bar::after { content: ""; position: absolute; inset: -3px auto -3px 75%; border-left: 2px solid #fff }
 .filled { height: 100%; border-radius: inherit; background: var(--side); transition: width 80ms }
 
-.joined { display: flex; flex-wrap: wrap; gap: 0.3rem }
+.buttons, .joined { display: flex; flex-wrap: wrap; gap: 0.3rem }

@@ -22,7 +22,9 @@ pub view Inspector() {
     match workshop.selection {
       some(:gate(number)) => {
         gate = viewer.machine.design.gates.get(number) else return
-        <GateDetails key={number} number={number} gate={gate}/>
+
+        // The panel outlasts a change of number, so its button keeps the focus.
+        <GateDetails key={viewer.machine.serial_of(number)} number={number} gate={gate}/>
       }
       some(:spring(ends)) => {
         spring = viewer.machine.design.spring(ends) else return
@@ -92,7 +94,12 @@ view GateDetails(number: GateNumber, gate: Gate) {
       " It can't be softer and still carry its springs."
     }
   </p>
-  <SpringButtons number={number}/>
+  <div class="buttons">
+    <button class="small" disabled={@is_locked} on.click={session.number_from_selection()}>
+      <Icon name={icons.list_ordered}/>"Number from here"
+    </button>
+    <SpringButtons number={number}/>
+  </div>
 }
 
 // The bar's mark stands at the threshold, three quarters of the way along.

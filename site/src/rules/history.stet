@@ -51,7 +51,9 @@ spec fn are_true(labels: Labels, roster: Roster) -> Bool {
   (every number, serial in roster.serials {
     labels.get(serial) == Label { number, is_removed: false }
   })
-    and every serial, label in labels { label.is_removed or roster.serial_of(label.number) == serial }
+    and every serial, label in labels {
+      label.is_removed or roster.serial_of(label.number) == serial
+    }
 }
 
 fn relabeled(take labels: Labels, before: Roster, after: Roster) -> Labels {
@@ -111,7 +113,7 @@ pub fn History.up_to(self, count: Size, take roster: Roster) -> History {
     }
   }
 
-  labels = relabeled(@labels, @roster, roster)
+  labels = relabeled(copy @labels, @roster, roster)
   History { roster, sides, snaps: @snaps[..count], settings: @settings[..count], labels }
 }
 

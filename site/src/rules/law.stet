@@ -66,8 +66,8 @@ pub spec fn gives_way(
 spec fn from_springs(gate: GateNumber, earlier: [Snap], design: Design, roster: Roster) -> Int {
   design.springs.sum(spring => {
     (low, high) = (spring.ends.low, spring.ends.high)
-    are_apart = side_after(earlier, roster.serial_of(low))
-      != side_after(earlier, roster.serial_of(high))
+    are_apart =
+      side_after(earlier, roster.serial_of(low)) != side_after(earlier, roster.serial_of(high))
     is_attached = low == gate or high == gate
     if is_attached and are_apart != spring.is_crossed { spring.strength } else { 0 }
   })

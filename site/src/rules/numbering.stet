@@ -10,6 +10,16 @@ pub fn order_from(design: Design, first: GateNumber) -> List<GateNumber> {
   design.gates.keys().sorted_by(number => (distances.get(number) else max_gates, number))
 }
 
+// How many gates this order would give another number.
+pub fn count_changes(order: [GateNumber]) -> Int {
+  var count = 0
+  for i, was in order {
+    if was != i + 1 { count += 1 }
+  }
+
+  count
+}
+
 // The fewest springs that lead from `first` to each gate that any lead to.
 fn distances_from(design: Design, first: GateNumber) -> Map<GateNumber, Int> {
   var distances = Map<GateNumber, Int>()

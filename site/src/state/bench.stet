@@ -31,9 +31,9 @@ pub fn start_over() {
 
 pub fn go_back(stop: Size) { @machine.go_back(stop) }
 
-pub fn refit(design: Design, known: Roster = Roster()) {
-  @machine.refit(design, known: known)
-}
+pub fn refit(design: Design, known: Roster = Roster()) { @machine.refit(design, known: known) }
+
+pub fn refit_by_place(design: Design) { @machine.refit_by_place(design) }
 
 pub fn set_slow(is_on: Bool) { @is_slow = is_on }
 pub fn put_hand(hand: Hand) { @machine.put_hand(hand) }

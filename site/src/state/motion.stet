@@ -34,9 +34,7 @@ tested claim wobble.running or every number in 1..=max_gates {
 // Even while they move, a gate that has never snapped is drawn on the left, and doesn't glow.
 tested claim every number, _ in viewer.machine.design.gates {
   (bend_of(number) < 0.0 and glow_of(number) == 0.0)
-    or viewer.machine.history.snaps.any(
-      snap => snap.serial == viewer.machine.serial_of(number)
-    )
+    or viewer.machine.history.snaps.any(snap => snap.serial == viewer.machine.serial_of(number))
 }
 
 pub fn bend_of(number: GateNumber) -> F64 { @shown[number].bend }

@@ -87,6 +87,11 @@ pub fn remove_selection() {
   workshop.remove_selection()
 }
 
+pub fn number_from_selection() {
+  interrupt()
+  workshop.number_from_selection()
+}
+
 pub fn pick_tool(tool: Tool) {
   interrupt()
   tools.pick(tool)

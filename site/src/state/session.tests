@@ -60,8 +60,8 @@ test "the other buttons and keys keep the sides and the history" {
   set_time_limit(120s)
   tab = open_used_board()
   for label in [
-    "Undo", "Redo", "Draw", "Add a gate", "Remove", "Push", "Slow motion", "Mute", "Share", "Keys",
-    "Close",
+    "Undo", "Redo", "Number from here", "Draw", "Add a gate", "Remove", "Push", "Slow motion",
+    "Mute", "Share", "Keys", "Close",
   ] {
     tab.click(label)
     expect has_kept_wave(tab)

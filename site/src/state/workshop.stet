@@ -3,6 +3,7 @@
 import extra/undo
 import widgets/toasts
 import ../rules/design { Design, Refusal }
+import ../rules/numbering
 import ../rules/parts { Ends, GateNumber, Lean, Spring, Stiffness }
 import ../rules/roster { Roster }
 import ../scenes/scene { Scene }
@@ -166,4 +167,20 @@ pub fn remove_selection() {
 
   @chosen = none
   commit()
+}
+
+pub fn number_from_selection() {
+  if not viewer.allows_change() { return }
+  some(:gate(first)) = @selection else return
+  commit_preview()
+  var draft = copy bench.machine.design
+  order = numbering.order_from(draft, first)
+  changed = numbering.count_changes(order)
+  if changed == 0 { return toasts.show("No number changed.") }
+
+  draft.renumber(order)
+  bench.refit_by_place(draft)
+  @chosen = :gate(1)
+  commit()
+  toasts.show("{changed.with_noun("gate was", "gates were")} renumbered.")
 }
