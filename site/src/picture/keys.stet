@@ -1,4 +1,5 @@
 // What the keys do while a gate has the focus.
+import page
 import ../rules/parts { GateNumber }
 import ../state/gesture
 import ../state/hand
@@ -36,6 +37,16 @@ pub fn lose_focus(number: GateNumber) {
 
   // The keys hold a gate only while it has the focus.
   if gesture.current is none and hand.hold_on(number) is not none { hand.let_go() }
+}
+
+// Makes a change that may renumber the gate that has the focus, and leaves the focus on that gate.
+pub fn keep_focus(change: fn()) {
+  before = copy viewer.machine.history.roster
+  focused = before.serials.keys().first_where(number => page.exists("#gate-{number}:focus"))
+  change()
+  was = focused else return
+  number = before.number_in(viewer.machine.history.roster, was) else return
+  if number != was { Window.focus("gate-{number}") }
 }
 
 pub fn press(number: GateNumber, event: KeyEvent) {

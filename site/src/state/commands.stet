@@ -1,5 +1,6 @@
 // The keyboard's shortcuts.
 import widgets/shortcuts { Command }
+import ../picture/keys
 import ../rules/parts { Side }
 import ./bench
 import ./challenge
@@ -83,8 +84,8 @@ fn run(shortcut: Shortcut) {
     :take_back => take_back()
     :pick(tool) => session.pick_tool(tool)
     :remove => session.remove_selection()
-    :undo => session.undo()
-    :redo => session.redo()
+    :undo => keys.keep_focus(() => session.undo())
+    :redo => keys.keep_focus(() => session.redo())
   }
 }
 

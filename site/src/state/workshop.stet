@@ -38,10 +38,24 @@ pub live selection: Piece? = match @chosen {
 
 pub fn select(piece: Piece?) { @chosen = piece }
 
+// Keeps the selection on its gate or spring, if that has been renumbered since `before`.
+fn follow_numbers(before: Roster) {
+  after = bench.machine.history.roster
+  piece = @chosen else return
+  @chosen = match piece {
+    :gate(was) => :gate(before.number_in(after, was) else return)
+    :spring(ends) => {
+      low = before.number_in(after, ends.low) else return
+      high = before.number_in(after, ends.high) else return
+      :spring(Ends.between(low, high) else panic("two gates have one number"))
+    }
+  }
+}
+
 pub fn load(opened: Scene) {
   @scene = opened
   @previewed = none
-  bench.refit(library.design_of(opened))
+  bench.refit_by_place(library.design_of(opened))
   @version = shown_version()
   @steps.clear()
 }
@@ -74,7 +88,9 @@ pub fn commit() {
 }
 
 pub fn restore_original() {
-  bench.refit(library.original(@scene))
+  before = copy bench.machine.history.roster
+  bench.refit_by_place(library.original(@scene))
+  follow_numbers(before)
   commit()
 }
 
@@ -111,7 +127,9 @@ pub fn redo_step() {
 }
 
 fn show_and_keep() {
+  before = copy bench.machine.history.roster
   revert()
+  follow_numbers(before)
   library.keep(@scene, @committed)
 }
 

@@ -1,0 +1,137 @@
+// A renumbered gate is the same gate, whatever it has done before and whatever comes next.
+import test_tabs { BrowserTab, css, wait }
+import ./helpers {
+  bead_offset, confirm_restore, drag_from, gate, history, marked, number_from, on_right, open_board,
+  open_page, order, panel_title, row_at, slide, stops, tap_each,
+}
+
+with test_tabs
+
+// From left to right, a wave from gate 3 gets to gate 1 and stalls at gate 4. Gate 2 is loose.
+// Numbered from gate 4, they read 3, 2, 1 and 4.
+const stalling = "/?board=3.100.100.3.6_1.200.100.3.6_4.300.100.5.6_2.400.100.3.6~1.3.4.0_1.4.4.0"
+
+fn open_stalled() -> BrowserTab {
+  tab = open_page(stalling)
+  tap_each(tab, [3])
+  expect has_first_numbers(tab)
+  tab
+}
+
+fn has_first_numbers(tab: BrowserTab) -> Bool {
+  (row_at(tab, 100.0), on_right(tab), order(tab), marked(tab)) == ("3 1 4 2", "3 1", "3→ 1→", "")
+}
+
+fn has_new_numbers(tab: BrowserTab) -> Bool {
+  (row_at(tab, 100.0), on_right(tab), order(tab), marked(tab)) == ("3 2 1 4", "2 3", "3→ 2→", "")
+}
+
+test "each gate keeps its side and its snaps, through Undo and Redo too" {
+  tab = open_stalled()
+  number_from(tab, 4)
+  expect bead_offset(tab, 1) < 0.0 and bead_offset(tab, 2) > 0.0 and tab.count(css(".glow")) == 0
+  wait(1s)
+  expect has_new_numbers(tab) and stops(tab) == "0 2"
+  expect history(tab) == ["1 | 3 → | 0 | 4 | 3", "2 | 2 → | 4 | 0 | 3"]
+  expect tab.attribute(css(".dot:not(.poke)"), "cy") == "33.8"
+  tab.click("Undo")
+  wait(1s)
+  expect has_first_numbers(tab) and tab.attribute(css(".dot:not(.poke)"), "cy") == "11.3"
+  tab.click("Redo")
+  wait(1s)
+  expect has_new_numbers(tab)
+}
+
+test "a removed gate's snaps keep its last number, and stay marked when another gate takes that" {
+  tab = open_stalled()
+  number_from(tab, 4)
+  tab.press_in(gate(2), "delete")
+  number_from(tab, 1)
+  wait(1s)
+  expect row_at(tab, 100.0) == "2 1 3" and on_right(tab) == "2"
+  expect order(tab) == "2→ 2→" and marked(tab) == "2"
+  for _ in 0..3 { tab.click("Undo") }
+  wait(1s)
+  expect has_first_numbers(tab)
+}
+
+test "in mid-wave, the finger stays on its gate, and the lower new number wins the next tie" {
+  tab = open_page("/?board=5.100.100.3.6_9.200.100.3.6_7.300.100.3.6~5.9.4.0_7.9.4.0")
+  tab.click("Slow motion")
+  tab.click(gate(9))
+  number_from(tab, 7)
+  expect row_at(tab, 100.0) == "3 2 1" and on_right(tab) == "2" and tab.count(css(".finger")) == 1
+  tab.focus(gate(2))
+  expect tab.is_visible("Springs 8 + hand -4 = 4. Snaps left above 9.")
+  wait(2s)
+  expect order(tab) == "2→ 1→ 3→" and tab.count(css(".finger")) == 0
+}
+
+test "the selection and the focus stay with their gate or spring through Undo and Redo" {
+  tab = open_page(stalling)
+  number_from(tab, 4)
+  tab.click("Undo")
+  expect panel_title(tab) == "Gate 4"
+  tab.click("Spring to 1")
+  tab.click("Redo")
+  expect panel_title(tab) == "Spring from 1 to 2"
+  for (number, was) in [(2, 1), (3, 3)] {
+    tab.focus(gate(number))
+    tab.press("ctrl+z")
+    expect panel_title(tab) == "Gate {was}" and tab.is_focused(gate(was))
+    tab.press("ctrl+shift+z")
+    expect panel_title(tab) == "Gate {number}" and tab.is_focused(gate(number))
+  }
+}
+
+test "another tab's renumbering keeps each gate's side and snaps, and so do its Undo and Restore" {
+  set_time_limit(120s)
+  tab = open_stalled()
+  other = open_page(stalling)
+  number_from(other, 4)
+  wait(1s)
+  expect has_new_numbers(tab)
+  other.click("Undo")
+  wait(1s)
+  expect has_first_numbers(tab)
+  other.click("Redo")
+  other.press_in(gate(4), "delete")
+  other.focus(gate(2))
+  slide(other, "Prefers", 7)
+  wait(1s)
+  confirm_restore(other)
+  wait(1s)
+  expect has_first_numbers(tab)
+}
+
+test "Undo after Restore the original renumbers the gates again, and moves none of them" {
+  tab = open_page(stalling)
+  number_from(tab, 4)
+  confirm_restore(tab)
+  expect panel_title(tab) == "Gate 4"
+  tap_each(tab, [3])
+  expect has_first_numbers(tab)
+  tab.click("Undo")
+  wait(1s)
+  expect has_new_numbers(tab)
+}
+
+test "a stroke that's being drawn is taken back first, and a held slider is a step of its own" {
+  tab = open_page(stalling)
+  tab.click("Draw")
+  tab.focus(gate(4))
+  drag_from(tab, 100.0, 300.0, 150.0)
+  expect tab.count(css(".gate")) == 7
+  tab.press_in("Number from here", "enter")
+  tab.pointer_up()
+  expect row_at(tab, 100.0) == "3 2 1 4" and tab.count(css(".gate")) == 4
+
+  tab.click("Undo")
+  tab.finger_down("Stiffness", 0.5 * tab.bounding_box("Stiffness").width, 10.0)
+  tab.finger_move("Stiffness", tab.bounding_box("Stiffness").width - 2.0, 10.0)
+  tab.press_in("Number from here", "enter")
+  tab.finger_up()
+  expect row_at(tab, 100.0) == "3 2 1 4" and tab.texts(css("#gate-1 .bead")) == ["12"]
+  tab.click("Undo")
+  expect row_at(tab, 100.0) == "3 1 4 2" and tab.texts(css("#gate-4 .bead")) == ["12"]
+}
