@@ -120,3 +120,18 @@ test "a key that's held down, or a double click on a button that goes, drops no 
   wait(1s)
   expect stops(tab) == "0 9" and tab.is_visible("9 snaps")
 }
+
+test "Take back can't get past a stop that today's springs snap a gate after, but Play on can" {
+  tab = open_page("/?board=1.100.100.3.6~")
+  tap_each(tab, [1])
+  for label in ["Draw", "Add a gate", "Take back", "Take back"] {
+    tab.click(label)
+    wait(1s)
+  }
+
+  expect order(tab) == "1→ 2→" and stops(tab) == "0 1 2"
+  look_at_snap(tab, 0)
+  tab.click("Play on from here drops 2 snaps")
+  wait(1s)
+  expect on_right(tab) == "" and tab.is_visible("0 snaps")
+}

@@ -127,3 +127,6 @@ pub fn number_from(tab: BrowserTab, number: Int) {
 }
 
 pub fn panel_title(tab: BrowserTab) -> Text { tab.texts(css(".inspector h2")).join("") }
+
+// What the history says when the board that shows isn't numbered as today's is.
+pub fn numbering_key(tab: BrowserTab) -> Text { tab.texts(css(".numbering")).join("") }

@@ -1,8 +1,9 @@
 // A renumbered gate is the same gate, whatever it has done before and whatever comes next.
 import test_tabs { BrowserTab, css, wait }
 import ./helpers {
-  bead_offset, confirm_restore, drag_from, gate, history, marked, number_from, on_right, open_board,
-  open_page, order, panel_title, row_at, slide, stops, tap_each,
+  bead_offset, confirm_restore, drag_from, gate, history, look_at_snap, marked, moment, number_from,
+  numbering_key, on_right, open_board, open_page, order, panel_title, row_at, slide, stops,
+  tap_each,
 }
 
 with test_tabs
@@ -134,4 +135,37 @@ test "a stroke that's being drawn is taken back first, and a held slider is a st
   expect row_at(tab, 100.0) == "3 2 1 4" and tab.texts(css("#gate-1 .bead")) == ["12"]
   tab.click("Undo")
   expect row_at(tab, 100.0) == "3 1 4 2" and tab.texts(css("#gate-4 .bead")) == ["12"]
+}
+
+test "the past has the numbers of then, and the history says how they differ from its own" {
+  tab = open_stalled()
+  number_from(tab, 4)
+  tap_each(tab, [1])
+  expect numbering_key(tab) == ""
+  for (snap, numbers, right, key) in [
+    (0, "3 1 4 2", "", "These are today's numbers."),
+    (1, "3 1 4 2", "3", "These are today's numbers."),
+    (2, "3 1 4 2", "3 1", "These are today's numbers. Gate 1 became 2."),
+    (3, "3 2 1 4", "1 2 3", ""),
+  ] {
+    look_at_snap(tab, snap)
+    expect (row_at(tab, 100.0), on_right(tab), numbering_key(tab)) == (numbers, right, key)
+    expect order(tab) == "3→ 2→ 1→"
+  }
+
+  look_at_snap(tab, 0)
+  tab.click("Replay")
+  wait(1s)
+  expect moment(tab) == "Now" and on_right(tab) == "1 2 3" and numbering_key(tab) == ""
+}
+
+test "going back to before a renumbering keeps today's numbers, and each gate's own side" {
+  tab = open_stalled()
+  tap_each(tab, [2])
+  number_from(tab, 4)
+  tab.click("Take back")
+  wait(1s)
+  expect has_new_numbers(tab)
+  tab.click("Undo")
+  expect has_first_numbers(tab)
 }

@@ -3,8 +3,8 @@
 import random { Rng }
 import test_tabs { BrowserTab, css, wait }
 import ./helpers {
-  bead_offset, board, gate, history, marked, moment, on_right, open_board, open_page, readings,
-  slide, stops, translation_of,
+  bead_offset, board, gate, history, marked, moment, numbering_key, on_right, open_board, open_page,
+  readings, slide, stops, translation_of,
 }
 import ./rules/design { ends_of, place_of, random_ring }
 import ./rules/parts { Gate, Spring }
@@ -230,6 +230,12 @@ test "the screen keeps the brief's rules while pokes, drags and edits overlap" {
   expect watcher.rows.size >= 10
 }
 
+// What the board of the past calls the gate of the row that's being looked at.
+fn number_then(tab: BrowserTab, row: Row) -> Int {
+  (before, after) = numbering_key(tab).cut_text(" became ")
+  if after == "{row.gate}." { number_in(last_word(before)) } else { row.gate }
+}
+
 // Whether the rows that are drawn are in order, were earned, and end on the sides that are drawn.
 // Only a marked row may be another gate's. This needs no earlier look, so it can follow steps that
 // reload the page or begin afresh. The marks are today's, so a board of the past only has to fit
@@ -243,8 +249,8 @@ fn table_fits_board(tab: BrowserTab) -> Bool {
   var sides = Map<Int, Int>()
   for i, row in rows {
     if row.order != rows[0].order + i or row.springs + row.hand <= row.threshold { return false }
-    if row.order == viewed and not (if row.way == 1 { right } else { left }).has(row.gate) {
-      return false
+    if row.order == viewed {
+      if not (if row.way == 1 { right } else { left }).has(number_then(tab, row)) { return false }
     }
 
     if removed.has(row.order) { continue }

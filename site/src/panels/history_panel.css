@@ -16,6 +16,7 @@ text.end { text-anchor: end }
 
 .key { margin: 0; font-size: 0.75rem }
 .history:has(.key) { min-height: 20.75rem }
+.history:has(.key + .key) { min-height: 22.5rem }
 b.removed { color: var(--muted-foreground); font-weight: 400 }
 b.removed::before { content: "×" / ""; margin-right: 0.15em; color: var(--foreground) }
 

@@ -97,6 +97,7 @@ pub view HistoryPanel() {
     if @snaps.any(snap => @labels[snap.serial].is_removed) {
       <p class="key muted">"× marks the snap of a removed gate."</p>
     }
+    <NumberingKey labels={@labels}/>
     <data_table.Table
       table={@table}
       label="Snaps, newest first"
@@ -119,6 +120,18 @@ pub view HistoryPanel() {
       }
     </data_table.Table>
   </section>
+}
+
+// The board of the past has the numbers of then, which may not be the rows'.
+view NumberingKey(labels: Labels) {
+  if viewer.machine.history.roster.serials.any((number, serial) => labels[serial].number != number) {
+    <p class="key numbering muted">
+      "These are today's numbers."
+      if viewer.entry is some(snap) and labels[snap.serial].number != snap.gate {
+        " Gate {snap.gate} became {labels[snap.serial].number}."
+      }
+    </p>
+  }
 }
 
 // It takes a click anywhere in its row.
