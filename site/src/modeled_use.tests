@@ -3,12 +3,12 @@
 import random { Rng }
 import test_tabs { BrowserTab, css, wait }
 import ./helpers {
-  drag_from, gate, history, look_at_snap, moment, on_right, open_page, readings, saved_board, slide,
-  stops, translation_of,
+  drag_from, gate, history, look_at_snap, moment, number_from, on_right, open_page, readings,
+  saved_board, slide, stops, translation_of,
 }
 import ./rules/design { Design, Edit, Few, apply, ends_of, place_of, random_ring }
 import ./rules/forces { Push }
-import ./rules/machine { Model, OwnSnaps, forget_after }
+import ./rules/machine { Model, NewNumbers, OwnSnaps, forget_after }
 import ./rules/parts { Gate, Lean, Side, Spring, Stiffness, Strength }
 import ./scenes/code
 
@@ -28,6 +28,8 @@ type Move =
   | draw
   | abandon_drawing
   | toggle_in_other_tab(Few)
+  | number_from(Few)
+  | number_in_other_tab(Few)
   | start_over
   | undo
   | redo
@@ -35,8 +37,8 @@ type Move =
   | play_on(Size)
   | take_back
 
-// A design to go back to, and the gates that would come back with it.
-data Step { design: Design, gone: OwnSnaps }
+// A design to go back to, and the gates that would come back with it or the numbers that would.
+data Step { design: Design, gone: OwnSnaps, numbers: NewNumbers? = none }
 
 type Game {
   tab: BrowserTab,
@@ -80,6 +82,23 @@ test "whatever has happened since, the past is as the model saw it, and going ba
       4..=7 => random_coming_or_going(edit rng)
       8 | 9 => :look(rng.below(1000))
       10 => :play_on(rng.below(3))
+      else => :take_back
+    })
+  }
+}
+
+test "however gates are renumbered, each keeps its own side, snaps and past" {
+  set_time_limit(180s)
+  var rng = random.new(each(1..=3))
+  var game = Game(random_ring(edit rng))
+  for _ in 0..45 {
+    game.play(match rng.below(20) {
+      0..=3 => :number_from(1 + rng.below(6))
+      4 => :number_in_other_tab(1 + rng.below(6))
+      5..=8 => random_move(edit rng)
+      9..=15 => random_coming_or_going(edit rng)
+      16 | 17 => :undo
+      18 => :look(rng.below(1000))
       else => :take_back
     })
   }
@@ -152,6 +171,20 @@ fn Game.make(edit self, move: Move) {
     :draw => @draw(is_kept: true)
     :abandon_drawing => @draw(is_kept: false)
     :toggle_in_other_tab(number) => @toggle_in_other_tab(number)
+    :number_from(first) => if @model.design.gates.has(first) {
+      number_from(@tab, first)
+      numbers = @model.numbers_from(first)
+      if numbers.all((was, number) => was == number) { return }
+      design = copy @model.design
+      @earlier.push(Step { design, gone: Map(), numbers: @model.renumber(numbers) })
+      @later.clear()
+    }
+    :number_in_other_tab(first) => if @model.design.gates.has(first) {
+      numbers = @model.numbers_from(first)
+      if numbers.all((was, number) => was == number) { return }
+      @model.renumber(numbers)
+      @save_in_other_tab(copy @model.design)
+    }
     :start_over => {
       @tab.click("Start over")
       @model = Model { design: @model.design }
@@ -192,21 +225,26 @@ fn Game.go_back(edit self, stop: Int) {
 // Returns the step that would take this one back.
 fn go_to(edit model: Model, step: Step) -> Step {
   design = copy model.design
-  Step { design, gone: model.rebuild(step.design, returning: step.gone) }
+  numbers = step.numbers.map(it => model.renumber(it))
+  Step { design, gone: model.rebuild(step.design, returning: step.gone), numbers }
+}
+
+// Which of the ring's six places is the first without a gate.
+fn Game.first_gap(self) -> Few? {
+  List<Few>.filled_by(6, i => i + 1).first_where(it => @model.design.has_room(place_of(it)))
 }
 
 // Draws a gate in the first gap. The frame snaps it while the pointer is still down, if it's to be
 // taken back.
 fn Game.draw(edit self, is_kept: Bool) {
-  number = List<Few>.filled_by(6, i => i + 1).first_where(it => not @model.design.gates.has(it))
-    else return
+  gap = @first_gap() else return
   @tab.click("Draw")
-  drag_from(@tab, F64(place_of(number).x), F64(place_of(number).y), 0.0)
+  drag_from(@tab, F64(place_of(gap).x), F64(place_of(gap).y), 0.0)
   if is_kept {
-    @edit_design(:add(number))
+    @edit_design(:add(gap))
   } else {
     before = copy @model.design
-    apply(edit @model.design, :add(number))
+    apply(edit @model.design, :add(gap))
     slide(@tab, "Pull the frame", 4)
     @model.hand = :on_frame(4)
     wait(@play_out())
@@ -224,9 +262,14 @@ fn Game.toggle_in_other_tab(edit self, number: Few) {
   if design.gates.has(number) {
     design.remove_gate(number)
   } else {
-    design.add_gate_as(number, Gate { place: place_of(number) })
+    gap = @first_gap() else panic("a number is free, but no place is")
+    design.add_gate_as(number, Gate { place: place_of(gap) })
   }
 
+  @save_in_other_tab(design)
+}
+
+fn Game.save_in_other_tab(edit self, design: Design) {
   @tab.store(:local, "saved", saved_board(@link, code.write(design)))
   @model.rebuild(design)
   @earlier.clear()
@@ -243,8 +286,7 @@ fn Game.tap(edit self, number: Few) {
 
 // The pointer goes down as well as across, so that even a push of nothing isn't a tap.
 fn Game.drag_gate(edit self, number: Few, push: Push) {
-  if not @model.design.gates.has(number) { return }
-  place = place_of(number)
+  place = @model.design.gates.get(number)?.place else return
   drag_from(@tab, F64(place.x), F64(place.y), distance_for(push, 5.0), dy: 20.0)
   @model.press(number, push)
   wait(@play_out())
@@ -338,7 +380,7 @@ fn Game.compare(self) {
   for i, snap in @model.snaps {
     mark = if @model.is_removed(i) { " (removed gate)" } else { "" }
     rows.push(
-      "{i + 1} | {snap.gate} {snap.to.arrow}{mark} | {snap.springs} | {snap.hand} | {snap.threshold}"
+      "{i + 1} | {@model.listed[i]} {snap.to.arrow}{mark} | {snap.springs} | {snap.hand} | {snap.threshold}"
     )
   }
 

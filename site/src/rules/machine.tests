@@ -1,5 +1,6 @@
 import ./design { Edit, Few, apply, ends_of, loose_gates, place_of }
 import ./forces { Push }
+import ./numbering { modeled_order, order_from }
 import ./parts { Gate, Spring }
 
 fn row(count: GateNumber) -> Design {
@@ -189,12 +190,14 @@ fn photo_of(machine: Machine) -> Photo {
 }
 
 // A slow model, written from README.md's rules. Each gate carries its own snaps, and takes them
-// with it when it leaves the board. A photo is taken just after each snap.
+// with it when it leaves the board. A photo is taken just after each snap. `listed` has the number
+// that each snap's row shows.
 pub data Model {
   design: Design,
   hand: Hand = :off,
   own: OwnSnaps = Map(),
   snaps: List<Snap> = [],
+  listed: List<GateNumber> = [],
   photos: List<Photo> = [],
   stops: List<Int> = [0],
 }
@@ -213,6 +216,7 @@ pub fn Model.go_back(edit self, stop: Int) {
   while @snaps.size > stop {
     if @stops.last() == @snaps.size { _ = @stops.pop() }
     _ = @snaps.pop()
+    _ = @listed.pop()
     _ = @photos.pop()
   }
 
@@ -245,6 +249,41 @@ pub fn Model.rebuild(edit self, design: Design, returning: OwnSnaps = Map()) -> 
   if @hand is :on_gate(held, _) and not staying.has(held) { @hand = :off }
   @design = design
   gone
+}
+
+// For each gate's number, the one that it's to have.
+pub type NewNumbers = Map<GateNumber, GateNumber>
+
+pub fn Model.numbers_from(self, first: GateNumber) -> NewNumbers {
+  var numbers = NewNumbers()
+  for i, was in modeled_order(@design, first) { numbers[was] = i + 1 }
+  numbers
+}
+
+// Draws the board again. Returns the numbers that would take this back.
+pub fn Model.renumber(edit self, numbers: NewNumbers) -> ignorable NewNumbers {
+  var design = Design(), own = OwnSnaps(), back = NewNumbers()
+  for was, number in numbers {
+    design.add_gate_as(number, @design.gates[was])
+    own[number] = @own.get(was) else []
+    for place in own[number] { @listed[place] = number }
+    back[number] = was
+  }
+
+  for spring in @design.springs {
+    design.join(Spring {
+      ..spring,
+      ends: ends_of(numbers[spring.ends.low], numbers[spring.ends.high]),
+    })
+  }
+
+  if @hand is :on_gate(held, push) {
+    @hand = if numbers.has(held) { :on_gate(numbers[held], push) } else { :off }
+  }
+
+  @design = design
+  @own = own
+  back
 }
 
 // The snap that this gate would make next. The model has no use for serials.
@@ -285,6 +324,7 @@ fn Model.try_snap(edit self, number: GateNumber) {
   if @excess(number) <= 0 { return }
   @own.get_or_insert(number, []).push(@snaps.size)
   @snaps.push(snap)
+  @listed.push(number)
   @photos.push(@photo())
 }
 
@@ -314,6 +354,7 @@ pub fn Model.poke(edit self, number: GateNumber) {
 
 type Action =
   | rebuild(Edit)
+  | number_from(Few)
   | hold(Few, Push)
   | press(Few, Push)
   | poke(Few)
@@ -339,6 +380,12 @@ test "a machine agrees with the model, even if it's poked or rebuilt in the midd
         apply(edit design, change)
         model.rebuild(design)
         machine.refit(design)
+      }
+      :number_from(first) => if model.design.gates.has(first) {
+        var design = copy machine.design
+        design.renumber(order_from(design, first))
+        machine.refit_by_place(design)
+        model.renumber(model.numbers_from(first))
       }
       :hold(number, push) => put_both_hands(edit machine, edit model, :on_gate(number, push))
       :press(number, push) => {
@@ -368,7 +415,12 @@ test "a machine agrees with the model, even if it's poked or rebuilt in the midd
 
     expect machine.stops.map(stop => Int(stop)) == model.stops
     expect machine.history.snaps.map(snap => Snap { ..snap, serial: 0 }) == model.snaps
-    expect machine.hand == model.hand
+    expect machine.hand == model.hand and machine.design == model.design
+    for i, snap in machine.history.snaps {
+      label = machine.history.labels[snap.serial]
+      expect (label.number, label.is_removed) == (model.listed[i], model.is_removed(i))
+    }
+
     expect model.design.gates.all(
       (number, _) => (machine.side(number) == :right) == model.is_right(number)
     )
