@@ -124,7 +124,9 @@ pub view HistoryPanel() {
 
 // The board of the past has the numbers of then, which may not be the rows'.
 view NumberingKey(labels: Labels) {
-  if viewer.machine.history.roster.serials.any((number, serial) => labels[serial].number != number) {
+  if viewer.machine.history.roster.serials.any(
+    (number, serial) => labels[serial].number != number
+  ) {
     <p class="key numbering muted">
       "These are today's numbers."
       if viewer.entry is some(snap) and labels[snap.serial].number != snap.gate {

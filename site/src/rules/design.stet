@@ -194,10 +194,50 @@ pub fn Design.cut(edit self, ends: Ends) {
 
 // `order` has each gate's old number, from the one that's to be gate 1.
 pub fn Design.renumber(edit self, order: [GateNumber]) {
+  proved require is_permutation(order, @gates.keys())
+
+  // The numbers run from 1 to the count of gates, and each gate keeps its place and its tuning.
+  claim every number: GateNumber { @gates.has(number) == (number <= old @gates.size) }
+  claim every i, was in order { @gates.get(i + 1) == old @gates.get(was) }
+
+  // Every spring is still there, and there are no others.
+  claim @springs.size == old @springs.size
+  claim every before in old @springs {
+    any after in @springs { is_same(before, after, order) }
+  }
+
   var gates = Map<GateNumber, Gate>()
-  for i, was in order { gates[i + 1] = @gates[was] }
-  @springs = @springs.map(spring => renumbered(spring, order)).sorted_by(spring => spring.ends)
+  for i, was in order {
+    invariant every number: GateNumber {
+      gates.get(number) == (if number <= i { @gates.get(order[number - 1]) } else { none })
+    }
+
+    gates[i + 1] = @gates[was]
+  }
+
+  springs = @springs.map(spring => renumbered(spring, order))
+  prove every number, _ in gates { load(springs, number) == load(@springs, order[number - 1]) } by {
+    keeps_load(@springs, springs, order[number - 1], number)
+  }
+
+  @springs = springs.sorted_by(spring => spring.ends)
   @gates = gates
+}
+
+// It joins the same two gates, with the same strength and crossing.
+spec fn is_same(before: Spring, after: Spring, order: [GateNumber]) -> Bool {
+  (some(a), some(b)) =
+    (order.get(after.ends.low - 1), order.get(after.ends.high - 1)) else return false
+  (min(a, b), max(a, b)) == (before.ends.low, before.ends.high)
+    and (after.strength, after.is_crossed) == (before.strength, before.is_crossed)
+}
+
+proof fn keeps_load(before: [Spring], after: [Spring], was: GateNumber, number: GateNumber) {
+  require before.size == after.size
+  require every i, spring in before { after[i].load_on(number) == spring.load_on(was) }
+  claim load(after, number) == load(before, was)
+
+  if before.size > 0 { keeps_load(before[1..], after[1..], was, number) }
 }
 
 fn renumbered(spring: Spring, order: [GateNumber]) -> Spring {

@@ -57,9 +57,24 @@ spec fn are_true(labels: Labels, roster: Roster) -> Bool {
 }
 
 fn relabeled(take labels: Labels, before: Roster, after: Roster) -> Labels {
-  for number, serial in before.serials { labels[serial] = Label { number, is_removed: true } }
-  for number, serial in after.serials { labels[serial] = Label { number, is_removed: false } }
+  proved require are_true(labels, before)
+  claim are_true(result, after) and every serial, _ in old labels { result.has(serial) }
+
+  label_all(edit labels, before, is_removed: true)
+  label_all(edit labels, after, is_removed: false)
   labels
+}
+
+fn label_all(edit labels: Labels, roster: Roster, is_removed: Bool) {
+  claim every number, serial in roster.serials {
+    labels.get(serial) == Label { number, is_removed }
+  }
+
+  claim every serial: Serial {
+    labels.get(serial) == old labels.get(serial) or any _, it in roster.serials { it == serial }
+  }
+
+  for number, serial in roster.serials { labels[serial] = Label { number, is_removed } }
 }
 
 // Where its own snaps leave a gate. Every gate starts on the left.

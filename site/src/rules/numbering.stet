@@ -1,17 +1,39 @@
 // The order that Number from here puts the gates in.
 import ./design { Design }
-import ./parts { GateNumber, max_gates }
+import ./parts { GateNumber, Spring }
 
-// Nearest to `first` first, and the lower number in a tie. Gates that no springs lead to come last.
+// For each gate that springs lead to, the fewest that do.
+type Distances = Map<GateNumber, Int>
+
 pub fn order_from(design: Design, first: GateNumber) -> List<GateNumber> {
   require design.gates.has(first)
+  claim is_permutation(result, design.gates.keys()) and result[0] == first
+  claim every later in 0..result.size {
+    every earlier in 0..later {
+      goes_before(result[earlier], result[later], distances_from(design.springs, first))
+    }
+  }
 
-  distances = distances_from(design, first)
-  design.gates.keys().sorted_by(number => (distances.get(number) else max_gates, number))
+  distances = distances_from(design.springs, first)
+  design.gates.keys().sorted_by(number => {
+    (not distances.has(number), distances.get(number) else 0, number)
+  })
+}
+
+// The nearer gate goes first, and the lower number in a tie. Gates that no springs lead to go last.
+spec fn goes_before(a: GateNumber, b: GateNumber, distances: Distances) -> Bool {
+  match (distances.get(a), distances.get(b)) {
+    (some(to_a), some(to_b)) => to_a < to_b or (to_a == to_b and a < b)
+    (some(_), none) => true
+    (none, some(_)) => false
+    (none, none) => a < b
+  }
 }
 
 // How many gates this order would give another number.
 pub fn count_changes(order: [GateNumber]) -> Int {
+  claim (result == 0) == every i, was in order { was == i + 1 }
+
   var count = 0
   for i, was in order {
     if was != i + 1 { count += 1 }
@@ -20,22 +42,67 @@ pub fn count_changes(order: [GateNumber]) -> Int {
   count
 }
 
-// The fewest springs that lead from `first` to each gate that any lead to.
-fn distances_from(design: Design, first: GateNumber) -> Map<GateNumber, Int> {
-  var distances = Map<GateNumber, Int>()
-  distances[first] = 0
-  for distance in 1..max_gates {
-    for spring in design.springs {
-      (low, high) = (spring.ends.low, spring.ends.high)
-      if distances.get(low) == distance - 1 and not distances.has(high) {
-        distances[high] = distance
-      }
+fn distances_from(springs: [Spring], first: GateNumber) -> Distances {
+  // There's a way that's so short, since each gate but the first is next to one that's a step
+  // nearer.
+  claim result.get(first) == 0 and are_reached(result, springs, first)
 
-      if distances.get(high) == distance - 1 and not distances.has(low) {
-        distances[low] = distance
-      }
-    }
+  // There's none shorter, and no gate is left out, since no spring spans more than a step.
+  claim every spring in springs {
+    leads_on(spring.ends.low, spring.ends.high, result)
+      and leads_on(spring.ends.high, spring.ends.low, result)
   }
 
-  distances
+  var distances = Distances(), farthest = 0
+  distances[first] = 0
+  loop {
+    invariant distances.get(first) == 0 and are_reached(distances, springs, first)
+    invariant every _, distance in distances { 0 <= distance <= farthest }
+    invariant every spring in springs { is_followed(spring, distances, farthest - 1) }
+
+    var has_grown = false
+    for i, spring in springs {
+      invariant distances.get(first) == 0 and are_reached(distances, springs, first)
+      invariant every _, distance in distances {
+        0 <= distance <= farthest or (has_grown and distance == farthest + 1)
+      }
+
+      invariant every j, it in springs {
+        is_followed(it, distances, if j < i { farthest } else { farthest - 1 })
+      }
+
+      (low, high) = (spring.ends.low, spring.ends.high)
+      if distances.has(low) == distances.has(high) { continue }
+      (from, to) = if distances.has(low) { (low, high) } else { (high, low) }
+      if distances[from] == farthest {
+        distances[to] = farthest + 1
+        has_grown = true
+      }
+    }
+
+    if not has_grown { return distances }
+    farthest += 1
+  }
+}
+
+spec fn are_reached(distances: Distances, springs: [Spring], first: GateNumber) -> Bool {
+  every number, distance in distances {
+    number == first
+      or (distance > 0 and any spring in springs {
+        (spring.ends.low == number and distances.get(spring.ends.high) == distance - 1)
+          or (spring.ends.high == number and distances.get(spring.ends.low) == distance - 1)
+      })
+  }
+}
+
+// The spring has been followed from each of its ends that's this near.
+spec fn is_followed(spring: Spring, distances: Distances, limit: Int) -> Bool {
+  (low, high) = (spring.ends.low, spring.ends.high)
+  ((distances.get(low) else limit) > limit or leads_on(low, high, distances))
+    and ((distances.get(high) else limit) > limit or leads_on(high, low, distances))
+}
+
+spec fn leads_on(from: GateNumber, to: GateNumber, distances: Distances) -> Bool {
+  near = distances.get(from) else return true
+  distances.get(to) is some(far) and far <= near + 1
 }

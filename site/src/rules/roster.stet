@@ -59,6 +59,12 @@ pub fn Roster.changed_to(self, design: Design, known: Roster) -> Roster {
   latest = max(@latest, known.latest)
   var serials = Map<GateNumber, Serial>()
   for number, _ in design.gates {
+    invariant every it: GateNumber {
+      is_done = design.gates.has(it) and not _rest.has(it)
+      serials.get(it)
+        == (if is_done { some(@kept_serial(it, known) else (latest + it)) } else { none })
+    }
+
     serials[number] = @kept_serial(number, known) else (latest + number)
   }
 
@@ -66,6 +72,14 @@ pub fn Roster.changed_to(self, design: Design, known: Roster) -> Roster {
 }
 
 fn Roster.kept_serial(self, number: GateNumber, known: Roster) -> Serial? {
+  claim if known.serials.has(number) {
+    result == known.serial_of(number)
+  } else if any _, serial in known.serials { serial == @serial_of(number) } {
+    result is none
+  } else {
+    result == @serial_of(number)
+  }
+
   if known.serial_of(number) is some(serial) { return serial }
   if @number_in(known, number) is none { @serial_of(number) } else { none }
 }
@@ -73,12 +87,25 @@ fn Roster.kept_serial(self, number: GateNumber, known: Roster) -> Serial? {
 // The gates of `before` that `after` has in the very same places, under the numbers that it gives
 // them.
 pub fn Roster.matched_by_place(self, before: Design, after: Design) -> Roster {
-  var serials = Map<GateNumber, Serial>()
-  for number, gate in after.gates {
-    if before.number_at(gate.place) is some(was) and @serial_of(was) is some(serial) {
-      serials[number] = serial
+  claim every was, gate in before.gates {
+    every number, it in after.gates {
+      it.place != gate.place or result.serial_of(number) == @serial_of(was)
     }
   }
 
+  var serials = Map<GateNumber, Serial>()
+  for number, _ in after.gates {
+    invariant every it: GateNumber {
+      serials.get(it) == (if _rest.has(it) { none } else { @serial_in_place(it, before, after) })
+    }
+
+    if @serial_in_place(number, before, after) is some(serial) { serials[number] = serial }
+  }
+
   Roster { serials, latest: @latest }
+}
+
+fn Roster.serial_in_place(self, number: GateNumber, before: Design, after: Design) -> Serial? {
+  place = try after.gates.get(number)?.place
+  @serial_of(try before.number_at(place))
 }
