@@ -195,6 +195,7 @@ pub fn Design.cut(edit self, ends: Ends) {
 // `order` has each gate's old number, from the one that's to be gate 1.
 pub fn Design.renumber(edit self, order: [GateNumber]) {
   proved require is_permutation(order, @gates.keys())
+  claim never panics
 
   // The numbers run from 1 to the count of gates, and each gate keeps its place and its tuning.
   claim every number: GateNumber { @gates.has(number) == (number <= old @gates.size) }
@@ -206,6 +207,7 @@ pub fn Design.renumber(edit self, order: [GateNumber]) {
     any after in @springs { is_same(before, after, order) }
   }
 
+  proof pigeonhole_in_range(order, number => number, 1, max_gates + 1)
   var gates = Map<GateNumber, Gate>()
   for i, was in order {
     invariant every number: GateNumber {

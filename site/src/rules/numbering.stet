@@ -1,12 +1,13 @@
 // The order that Number from here puts the gates in.
 import ./design { Design }
-import ./parts { GateNumber, Spring }
+import ./parts { GateNumber, Spring, max_gates }
 
 // For each gate that springs lead to, the fewest that do.
 type Distances = Map<GateNumber, Int>
 
 pub fn order_from(design: Design, first: GateNumber) -> List<GateNumber> {
   require design.gates.has(first)
+  claim never panics
   claim is_permutation(result, design.gates.keys()) and result[0] == first
   claim every later in 0..result.size {
     every earlier in 0..later {
@@ -43,6 +44,9 @@ pub fn count_changes(order: [GateNumber]) -> Int {
 }
 
 fn distances_from(springs: [Spring], first: GateNumber) -> Distances {
+  claim terminates
+  claim never panics
+
   // There's a way that's so short, since each gate but the first is next to one that's a step
   // nearer.
   claim result.get(first) == 0 and are_reached(result, springs, first)
@@ -56,12 +60,16 @@ fn distances_from(springs: [Spring], first: GateNumber) -> Distances {
   var distances = Distances(), farthest = 0
   distances[first] = 0
   loop {
+    decreases max_gates - distances.size
+    invariant farthest < distances.size <= max_gates
     invariant distances.get(first) == 0 and are_reached(distances, springs, first)
     invariant every _, distance in distances { 0 <= distance <= farthest }
     invariant every spring in springs { is_followed(spring, distances, farthest - 1) }
 
+    spec known = distances.size
     var has_grown = false
     for i, spring in springs {
+      invariant distances.size >= known + (if has_grown { 1 } else { 0 })
       invariant distances.get(first) == 0 and are_reached(distances, springs, first)
       invariant every _, distance in distances {
         0 <= distance <= farthest or (has_grown and distance == farthest + 1)
@@ -81,6 +89,7 @@ fn distances_from(springs: [Spring], first: GateNumber) -> Distances {
     }
 
     if not has_grown { return distances }
+    proof pigeonhole_in_range(distances.keys(), number => number, 1, max_gates + 1)
     farthest += 1
   }
 }
