@@ -47,6 +47,8 @@ pub proof fn snap_lowers_energy(
   claim energy(design, hand, after) < energy(design, hand, before)
 
   flip_swaps_strained_springs(number, design.springs, before, after)
+
+  // No other gate's own energy changes.
   flip_changes_one_gate(number, max_gates, design, hand, before, after)
 }
 
