@@ -94,7 +94,7 @@ The brief leaves the physics open, so these are the page's own choices.
   when the gate that had just snapped has another today.
 - A saved board and an original don't say which gate was which. So after another tab's edit or
   Restore the original, a gate in exactly the same place is the same gate, whatever its number. The
-  rest go by number.
+  rest go by number, so one that has been both moved and renumbered isn't known again.
 
 ### Looking back and going back
 
@@ -133,25 +133,32 @@ about handlers and tasks also assume that a page runs as Stet's experimental mod
 - **The history lists every snap once, in order.** Each gate is on the side where its own snaps left
   it, and on the left if it has none. Each entry takes its gate off the side where the earlier ones
   left it, and unless you go back, the history only grows at its end. The table is given each entry
-  once, newest first, and marked exactly when its own gate is off the board. That it draws them so is
-  only tested.
+  once, newest first. It has its own gate's number of today, or is marked exactly when that gate is
+  off the board. That it draws them so, and a removed gate's last number, are only tested.
 - **The past is as it was.** Each snap keeps the design and the hand of its moment, nothing later
-  alters those, and they give the numbers in its row. The board that's rebuilt for a snap has that
-  design and hand, with each gate where its own snaps had left it by then. That the page draws that
-  board, for the snap that was asked for, is only tested.
+  alters those, and they give the pushes and the threshold in its row. The board that's rebuilt for a
+  snap has that design and hand, with each gate where its own snaps had left it by then. That the page
+  draws that board, for the snap that was asked for, is only tested.
 - **Going back keeps every snap up to its stop, unchanged and in order,** along with the boards that
   they happened on and the earlier stops. It keeps today's design and gates, and takes the hand off.
   That it goes to a stop is checked on every call. Only Play on from here, Take back and their keys
   can do it. That they pick the right stop, end a tap or sweep, and keep Undo's steps is only tested.
 - The newest snap becomes a stop exactly when a beat, an edit or a move of the hand leaves the board
   at rest with the hand off.
-- No handler pushes a gate, pulls the frame, edits, undoes or redoes without first being told that
-  the page shows the present. A tap or a sweep that has begun runs on. That looking back and
+- No handler pushes a gate, pulls the frame, edits, renumbers, undoes or redoes without first being
+  told that the page shows the present. A tap or a sweep that has begun runs on. That looking back and
   replaying change nothing else, apart from letting go, is only tested.
 - **A new gate starts on the left, with no snaps of its own.** A change of design adds, drops and
   reorders no snap. A gate that stays is the same gate, on the same side, one that's brought back
   has its own side and snaps, and a finger never passes to another gate. That only Undo and Redo
   bring gates back, and that they ask for the right ones, is only tested.
+- **After Number from here, the numbers run from 1 to the count of gates,** with no gap and no repeat.
+  The chosen gate is first, and the others are in the order given above. Working that out always
+  ends, and never panics.
+- **Every renumbered gate keeps its place and its tuning, and every spring joins the same two gates,**
+  with the same strength and crossing. Each gate keeps its side and its snaps. That the button does
+  this from the selected gate, what it says, and that Undo, Redo, Restore and another tab follow the
+  gates to their numbers are only tested.
 - **Restore the original and Clear the board only go ahead after a yes.** What the question says,
   that canceling changes nothing, and that no other button throws the edits away are only tested.
 - **Only loading the page, and the controls listed above, can begin a board afresh.** Like the rule
@@ -199,9 +206,9 @@ about handlers and tasks also assume that a page runs as Stet's experimental mod
 - That a press lands on the piece that's drawn under it, and that the keys push a gate as a drag
   does.
 - That the page shows what the machine does. Random taps, drags, sweeps and edits, including new
-  gates and another tab's edits, are compared with the slow model, each left to play out. Most of
-  them are also made on top of each other and of waves, with the brief's rules checked against the
-  screen after every step and beat. Both use a few fixed seeds, on small boards.
+  gates, renumbering and another tab's edits, are compared with the slow model, each left to play out.
+  Most of them are also made on top of each other and of waves, with the brief's rules checked against
+  the screen after every step and beat. Both use a few fixed seeds, on small boards.
 - That the page shows the past, marks the stops and goes back as the slow model does, and that a tab
   which looks back and replays in mid-wave ends up just like one that doesn't. These use a few fixed
   seeds too. One test looks and drags through 6,400 snaps, but doesn't time the drag.
