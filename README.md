@@ -124,73 +124,84 @@ None of this is saved or shared.
 
 ## What's proved
 
-These hold for every board and every sequence of pushes and edits. Most are in site/src/rules. Those
-about handlers and tasks also assume that a page runs as Stet's experimental model says.
+These hold for every board and every sequence of pushes and edits. Most of the claims are in
+site/src/rules. Those about the controls are in site/src/app.stet, and assume that a page runs as
+Stet's experimental model says. Below, a gate's tuning is its stiffness and the side that it prefers,
+and a board's design is its gates, their places and tuning, and its springs.
 
-- **A gate is on exactly one of its two sides.** The shape that it settles into bulges at least 40%
-  of the way to that side, however hard it's pushed. That the strip gets to that shape and is drawn
-  in it is only tested, with and without reduced motion.
-- **The history lists every snap once, in order.** Each gate is on the side where its own snaps left
-  it, and on the left if it has none. Each entry takes its gate off the side where the earlier ones
-  left it, and unless you go back, the history only grows at its end. The table is given each entry
-  once, newest first. It has its own gate's number of today, or is marked exactly when that gate is
-  off the board. That it draws them so, and a removed gate's last number, are only tested.
-- **The past is as it was.** Each snap keeps the design and the hand of its moment, nothing later
-  alters those, and they give the pushes and the threshold in its row. The board that's rebuilt for a
-  snap has that design and hand, with each gate where its own snaps had left it by then. That the page
-  draws that board, for the snap that was asked for, is only tested.
-- **Going back keeps every snap up to its stop, unchanged and in order,** along with the boards that
-  they happened on and the earlier stops. It keeps today's design and gates, and takes the hand off.
-  That it goes to a stop is checked on every call. Only Play on from here, Take back and their keys
-  can do it. That they pick the right stop, end a tap or sweep, and keep Undo's steps is only tested.
+Four gaps apply throughout:
+
+- **The screen.** That the page draws what the rules work out, and that each button, key and gesture
+  asks for the right thing, is only tested.
+- **Time.** The proofs count beats. That the clock keeps them coming, and how many a tap lasts, is
+  only tested, on a simulated clock.
+- **Which gate is which.** A gate's own side and snaps are proved to follow it, once the page has
+  said which gate it is. That Undo and Redo say so rightly is only tested. Restore the original and
+  another tab's edit have to guess, by place and then by number, and can mistake one gate for another.
+- **Panics.** A tap, a press, a beat and working out new numbers are proved never to panic. The other
+  claims say nothing about a call that does.
+
+### Snapping
+
+- **A gate is on exactly one of its two sides.** Its resting shape bulges at least 40% of the way to
+  that side, however hard it's pushed.
+- **A gate snaps only when its springs and the hand together exceed its own threshold.** Its entry in
+  the history has the true value of all three. A board is at rest exactly when no gate is pushed past
+  its threshold.
+- A tap always snaps its gate, with the least push that will, and at least 1. A press snaps its gate
+  at once exactly when it's hard enough. No other gate moves until the next beat, and moving the hand
+  moves none. No tap, press or beat changes the design.
+- **Every wave comes to rest,** as long as the hand and the design stay as they are.
+- **While the frame is pulled all the way, to 25, every gate of a board at rest is on that side.** A
+  long enough drag gives that pull. A sweep that isn't cut short goes on to it, unless every gate
+  gets there sooner.
+- No control pushes a gate or pulls the frame without checking that the open puzzle allows it. What
+  each puzzle allows, and that opening one stops a sweep, is only tested.
+
+### The history
+
+- **The history lists every snap once, in order.** Each gate is where its own snaps left it, or on
+  the left if it has none. Each snap takes its gate to the other side. Until you go back or begin
+  afresh, the history only grows at its end.
+- The table is given every snap once, newest first, with its gate's number of today. A snap is marked
+  exactly when its gate is off the board. The number shown for a removed gate is only tested.
+- **The past is as it was.** The board for a snap has the design and the hand of that moment, with
+  each gate where its own snaps had left it. Those give the pushes and the threshold in the snap's
+  row, and nothing done later alters them.
 - The newest snap becomes a stop exactly when a beat, an edit or a move of the hand leaves the board
   at rest with the hand off.
-- No handler pushes a gate, pulls the frame, edits, renumbers, undoes or redoes without first being
-  told that the page shows the present. A tap or a sweep that has begun runs on. That looking back and
-  replaying change nothing else, apart from letting go, is only tested.
-- **A new gate starts on the left, with no snaps of its own.** A change of design adds, drops and
-  reorders no snap. A gate that stays is the same gate, on the same side, one that's brought back
-  has its own side and snaps, and a finger never passes to another gate. That only Undo and Redo
-  bring gates back, and that they ask for the right ones, is only tested.
+- **Going back keeps every snap up to its stop, unchanged and in order,** with their boards and the
+  earlier stops. It keeps today's design, and takes the hand off. That it goes to a stop is checked on
+  every call. That it's the right stop, ends a tap or sweep, and keeps Undo's steps is only tested.
+- **Only Play on from here, Take back and their keys can go back. Only loading the page, and the
+  controls listed under "How to use it", can begin afresh.** One file, state/bench.stet, could still
+  lose snaps by swapping in an old or empty board. That it doesn't is only tested.
+- No control pushes, pulls, edits, renumbers, undoes or redoes without checking that the page shows
+  the present. The exceptions are Restore the original and Clear the board, which also work from the
+  past. A tap or sweep that has begun runs on, and another tab's edit still arrives. That looking back
+  and replaying change nothing, apart from letting go, is only tested.
+
+### Building
+
+- **A new gate takes the lowest free number, and starts on the left with no snaps of its own.**
+- **An edit adds, drops and reorders no snap.** A gate that stays keeps its side, and one that's
+  brought back has its own side and snaps. A finger never passes to another gate.
 - **After Number from here, the numbers run from 1 to the count of gates,** with no gap and no repeat.
-  The chosen gate is first, and the others are in the order given above. Working that out always
-  ends, and never panics.
+  The chosen gate is first, and the others are in the order given above. Working that out always ends.
 - **Every renumbered gate keeps its place and its tuning, and every spring joins the same two gates,**
-  with the same strength and crossing. Each gate keeps its side and its snaps. That the button does
-  this from the selected gate, what it says, and that Undo, Redo, Restore and another tab follow the
-  gates to their numbers are only tested.
-- **Restore the original and Clear the board only go ahead after a yes.** What the question says,
-  that canceling changes nothing, and that no other button throws the edits away are only tested.
-- **Only loading the page, and the controls listed above, can begin a board afresh.** Like the rule
-  for going back, that's claimed in site/src/app.stet, of every handler and task. Both stop at
-  state/bench.stet, the one file that can assign the machine: that it never swaps in an old copy, a
-  past one or the empty one is only tested.
-- **A gate snaps only when its springs and the hand together exceed its own threshold,** and its
-  entry has the true value of all three. No poke, press or beat changes a gate or a spring.
-- A board is at rest exactly when no gate is pushed past its threshold.
-- A poke always snaps the gate that's poked, with the least push that will, and at least 1. A press
-  snaps its gate at once exactly when it's enough. Neither moves another gate until the next beat,
-  and moving the hand moves none.
-- A poke, a press and a beat never panic, so none of this holds just because the machine gave up.
-  The claims about edits, gestures and the table cover only the calls that don't panic.
-- **Every wave comes to rest,** as long as the hand and the design stay as they are. That the page's
-  clock keeps the beats coming is only tested.
-- **With the frame pulled all the way, to 25, every gate of a board at rest is on that side.** A
-  sweep that isn't cut short goes on to that pull, unless no gate is left on the other side,
-  and a long enough drag is turned into it. That the buttons, the drags and the handle then bring it
-  to the board is only tested, on the hardest gates that can be built.
-- No handler pushes a gate, or pulls the frame, without first being told that the open puzzle allows
-  it. Which gates are under glass and which frames are bolted is only tested, and so is that
-  opening a puzzle stops a sweep.
-- No spring dangles, two gates share one spring at most, and every gate can carry its springs. The
-  springs are kept in one order, so boards that look alike are equal, however they were built.
-- No two gates touch. How close counts as touching is only tested.
-- A new gate takes the lowest free number. Tuning, moving, joining, cutting and removing leave the
-  other gates and springs alone. A tuned gate gets the preference that was asked for, and is no
+  with the same strength and crossing. Each gate keeps its side and its snaps. The count in the
+  message is only tested.
+- **Restore the original and Clear the board only go ahead after a yes.** That canceling changes
+  nothing, and that no other button throws the edits away, is only tested.
+- Every spring has a gate at each end, two gates share one spring at most, and every gate can carry
+  its springs. Boards that look alike are equal, however they were built.
+- No two gates touch. How close counts as touching, and that a new or moved gate is accepted wherever
+  there's room, is only tested.
+- Tuning, moving, joining, cutting and removing leave the other gates and springs alone, except that
+  a removed gate's springs go with it. A tuned gate gets the preference that was asked for, and is no
   stiffer than was asked unless its springs need that.
 - A join is accepted exactly when both gates are on the board and neither's springs would add up to
-  more than 24. That a new or moved gate is accepted where there's room is only tested, and so is
-  that each control makes the right edit.
+  more than 24. That it stiffens them no more than it has to is only tested.
 
 ## What's only tested
 
