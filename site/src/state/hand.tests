@@ -118,6 +118,18 @@ test "a tap outlasts a wave of two beats but not one of three, which takes a lon
   expect order(tab) == expected
 }
 
+test "switching Slow motion during a tap doesn't change what the tap does" {
+  (ring, starts_slow, delay, expected) =
+    each((ring_of_three, false, 30ms, "1→ 2→ 3→"), (ring_of_four, true, 500ms, "1→ 2→ 3→ 1←"))
+  tab = open_page("/?board={ring}")
+  if starts_slow { tab.press("s") }
+  tab.click(gate(1))
+  wait(delay)
+  tab.press("s")
+  wait(2s)
+  expect order(tab) == expected
+}
+
 test "a second tap takes the finger off the first gate, and gets its own full time" {
   tab = open_page("/?board={ring_of_three}")
   tab.click(gate(1))
