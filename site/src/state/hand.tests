@@ -4,6 +4,7 @@ import ../helpers {
   board, drag_from, gate, history, on_right, open_board, open_page, order, readings, slide,
 }
 import ../rules/design { place_of, random_ring }
+import ../rules/machine { Model }
 import ../scenes/code
 
 with test_tabs
@@ -128,6 +129,46 @@ test "switching Slow motion during a tap doesn't change what the tap does" {
   tab.press("s")
   wait(2s)
   expect order(tab) == expected
+}
+
+// Lets the page and the model both play out, with the hand off.
+fn play_out(edit model: Model) {
+  model.hand = :off
+  loop {
+    count = model.snaps.size
+    model.beat()
+    wait(450ms)
+    if model.snaps.size == count { return }
+  }
+}
+
+// The two fixed rings give other snaps if gate 1 is held for a beat too few, or a beat too many.
+test "from rest, a tap gives the model's snaps, however quickly or slowly each beat comes" {
+  set_time_limit(120s)
+  (seed, ring) = each((1, ring_of_three), (2, ring_of_four), (3, ""))
+  var rng = random.new(seed)
+  design = code.read(ring) else random_ring(edit rng)
+  tab = open_page("/?board={code.write(design)}")
+  tab.set_frame_rate(2)
+  for _ in 0..8 {
+    tab.click("Start over")
+    var model = Model { design }
+    play_out(edit model)
+    for number in [1, 1 + rng.below(design.gates.size)] {
+      tab.click(gate(number))
+      for _ in 0..1 + rng.below(3) {
+        wait([10ms, 100ms][rng.below(2)] * rng.below(10))
+        tab.press("s")
+      }
+
+      wait(1200ms)
+      model.poke(number)
+      for _ in 0..2 { model.beat() }
+      play_out(edit model)
+    }
+
+    expect order(tab) == model.snaps.map(snap => "{snap.gate}{snap.to.arrow}").join(" ")
+  }
 }
 
 test "a second tap takes the finger off the first gate, and gets its own full time" {
