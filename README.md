@@ -10,6 +10,7 @@ It's a web page written in Stet, whose pages are experimental. It has only been 
     stet test           # checks the code and runs its tests, some of them in Chromium
     stet prove          # proves the claims
     stet release        # writes the site to site/dist
+    stet build && slow/slow_processor.py    # taps a gate in Chromium, with its processor slowed
 
 ## How to use it
 
@@ -59,9 +60,10 @@ The brief leaves the physics open, so these are the page's own choices.
 - Time passes in beats of 70 ms, or 450 ms in slow motion. In each, the gate that's furthest over
   its threshold snaps first, and the lower number wins a tie.
 - A tap, or Enter, presses a gate just hard enough to snap it at once, and holds it for two and a
-  half beats, unless the hand is needed elsewhere. From rest, that gives its wave two beats before
-  the gate is free to spring back. To hold it longer, drag it, or press it with Shift and ← or →.
-  The finger lifts if its gate leaves the board.
+  half beats, unless the hand is needed elsewhere. From rest, its wave gets exactly two beats before
+  the gate is free to spring back, however slow the device is, and even if Slow motion is switched.
+  So the same tap on the same board gives the same snaps. To hold a gate longer, drag it, or press it
+  with Shift and ← or →. The finger lifts if its gate leaves the board.
 - A gate's two thresholds have to add up to at least the strength of its springs, or it could
   chatter forever. An edit stiffens a gate if it has to, and says so.
 - A board has up to 64 gates, however many have come and gone. A gate's springs add up to 24 at
@@ -134,7 +136,7 @@ Four gaps apply throughout:
 - **The screen.** That the page draws what the rules work out, and that each button, key and gesture
   asks for the right thing, is only tested.
 - **Time.** The proofs count beats. That the clock keeps them coming, and how many a tap lasts, is
-  only tested, on a simulated clock.
+  only tested: on a simulated clock, and by slow/slow_processor.py on a real one.
 - **Which gate is which.** A gate's own side and snaps are proved to follow it, once the page has
   said which gate it is. That Undo and Redo say so rightly is only tested. Restore the original and
   another tab's edit have to guess, by place and then by number, and can mistake one gate for another.
@@ -209,7 +211,8 @@ Four gaps apply throughout:
   model.
 - That the toys do what their captions say, and the fewest moves for each puzzle. A move there is a
   tap, a press that outlasts its wave or a pull, made on a board at rest.
-- How long a tap holds its gate, and how long a frame stays once it's let go.
+- How long a tap holds its gate, and how long a frame stays once it's let go. Taps from rest are
+  compared with the slow model while the speed is switched at random.
 - That an edit says which gates it stiffened, that it's saved however its drag ends, and that a
   saved or shared board reads back the same.
 - That a saved board which can't be read says so, and is left alone until it's edited.

@@ -9,15 +9,22 @@ import ../rules/roster { Roster }
 pub var machine = empty_machine()
 pub var is_slow = false
 
+// After a tap from rest, how many more beats the finger stays for. They're counted and not timed,
+// since a slow device or a change of speed makes them late or early.
+var tap_beats: Size? = none
+
 pub live is_resting = @machine.is_resting()
 pub live beat_time = if @is_slow { 450ms } else { 70ms }
+pub live owes_tap_a_beat = (@tap_beats else 0) > 0 and not @is_resting
 
 task run_waves {
   run while not @is_resting
 
   loop {
     await sleep(@beat_time)
+    if @tap_beats == 0 { put_hand(:off) }
     @machine.beat()
+    @tap_beats = @tap_beats.map(beats => beats - 1)
   }
 }
 
@@ -36,6 +43,18 @@ pub fn refit(design: Design, known: Roster = Roster()) { @machine.refit(design, 
 pub fn refit_by_place(design: Design) { @machine.refit_by_place(design) }
 
 pub fn set_slow(is_on: Bool) { @is_slow = is_on }
-pub fn put_hand(hand: Hand) { @machine.put_hand(hand) }
-pub fn press(number: GateNumber, push: Push) { @machine.press(number, push) }
-pub fn poke(number: GateNumber) { @machine.poke(number) }
+
+pub fn put_hand(hand: Hand) {
+  @tap_beats = none
+  @machine.put_hand(hand)
+}
+
+pub fn press(number: GateNumber, push: Push) {
+  @tap_beats = none
+  @machine.press(number, push)
+}
+
+pub fn poke(number: GateNumber) {
+  @tap_beats = if @is_resting { 2 } else { none }
+  @machine.poke(number)
+}

@@ -61,6 +61,7 @@ action perform(move: Move) {
 
       // The finger stays long enough for the gate's neighbors to answer.
       await sleep(bench.beat_time * 5 / 2)
+      while bench.owes_tap_a_beat { await sleep(bench.beat_time / 2) }
     }
     :sweep(side) => await pull_by_notches(side)
 
