@@ -20,6 +20,8 @@ It's a web page written in Stet, whose pages are experimental. It has only been 
   one spring, and **Move** moves a gate.
 - Select a gate to set its stiffness and the side that it prefers, or a spring to set its strength
   and cross it. A slider that's asked for too much stops at the nearest value that's allowed.
+- A finger sets any slider by dragging it sideways, or by a tap, which counts as the finger lifts. A
+  swipe that scrolls the page changes nothing else, even if it starts on a slider.
 - **Number from here**, in a gate's panel, makes that gate 1 and numbers the rest outward from it.
 - **Look back** with the timeline under the board: drag it, step by a snap or a stop, or pick a row
   of the table. **Replay** plays the snaps from there, and **Back to now** or Escape returns.
@@ -217,6 +219,7 @@ Four gaps apply throughout:
   saved or shared board reads back the same.
 - That a saved board which can't be read says so, and is left alone until it's edited.
 - That the springs' numbers are clear on every toy and puzzle as it opens, on a phone too.
+- That a scroll changes nothing, from any slider. Touch is Chromium's emulation, not a real phone.
 - That a press lands on the piece that's drawn under it, and that the keys push a gate as a drag
   does.
 - That the page shows what the machine does. Random taps, drags, sweeps and edits, including new

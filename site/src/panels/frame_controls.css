@@ -6,7 +6,7 @@
   padding-inline: 3%;
 }
 
-input {
+.slider {
   appearance: none;
   display: block;
   width: 100%;
@@ -15,11 +15,11 @@ input {
   cursor: ew-resize;
 }
 
-input:disabled { opacity: 0.35; cursor: not-allowed }
-input::-webkit-slider-runnable-track { height: 1.2rem; background: none }
-input::-moz-range-track, input::-moz-range-progress { background: none }
+.slider:disabled { opacity: 0.35; cursor: not-allowed }
+.slider::-webkit-slider-runnable-track { height: 1.2rem; background: none }
+.slider::-moz-range-track, .slider::-moz-range-progress { background: none }
 
-input::-webkit-slider-thumb {
+.slider::-webkit-slider-thumb {
   appearance: none;
   margin: 0;
   border: 0;
@@ -30,7 +30,7 @@ input::-webkit-slider-thumb {
   background: var(--knob);
 }
 
-input::-moz-range-thumb {
+.slider::-moz-range-thumb {
   width: 2rem;
   height: 1.2rem;
   border: 0;

@@ -6,6 +6,7 @@ import ../state/challenge
 import ../state/hand
 import ../state/session
 import ../state/viewer
+import ./slider { Slider }
 
 pub view FrameControls() {
   live is_locked = not challenge.is_frame_free or viewer.is_past
@@ -23,17 +24,16 @@ pub view FrameControls() {
       <Icon name={icons.chevrons_left}/>"Sweep left"
     </button>
     <div class="handle">
-      <input
-        type="range"
+      <Slider
+        class="slider"
         aria-label="Pull the frame"
         aria-valuetext={@reading}
         disabled={@is_locked}
         min={-max_push}
         max={max_push}
-        value={hand.frame_push}
-        on.input={hand.pull_frame(value)}
-        on.pointerup={hand.let_go()}
-        on.pointercancel={hand.let_go()}
+        setting={hand.frame_push}
+        on.slide={hand.pull_frame(value)}
+        on.release={hand.let_go()}
         on.keydown.enter={hand.let_go()}
         on.blur={hand.let_go()}
       />

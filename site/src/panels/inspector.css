@@ -10,7 +10,7 @@ p { margin: 0 }
   gap: 0.5rem;
 }
 
-.setting input { width: 100%; height: 1.4rem; min-height: 0 }
+.slider { width: 100%; height: 1.4rem; min-height: 0 }
 output { text-align: end; white-space: nowrap; font-variant-numeric: tabular-nums }
 
 .to-left { --side: var(--left) }

@@ -8,6 +8,7 @@ import ../state/session
 import ../state/viewer
 import ../state/workshop
 import ./legend { Legend }
+import ./slider { Slider }
 
 live is_locked = challenge.is_fixed or viewer.is_past
 
@@ -15,9 +16,8 @@ pub view Inspector() {
   <section
     class="panel inspector"
     aria-label="The selected piece"
-    // These come from any of its controls. A touch that's interrupted sends no change.
+    // This comes from any of its controls. A touch may end with none, so the sliders commit too.
     on.change={workshop.commit_preview()}
-    on.pointercancel={workshop.commit_preview()}
   >
     match workshop.selection {
       some(:gate(number)) => {
@@ -63,28 +63,30 @@ view GateDetails(number: GateNumber, gate: Gate) {
   if viewer.machine.forces(number) is some(forces) { <Balance forces={forces}/> }
   <div class="setting">
     <span>"Stiffness"</span>
-    <input
-      type="range"
+    <Slider
+      class="slider"
       disabled={@is_locked}
       aria-label="Stiffness"
       min="1"
       max={max_stiffness}
-      value={gate.stiffness}
-      on.input={workshop.preview_tuning(number, stiffness: value)}
+      setting={gate.stiffness}
+      on.slide={workshop.preview_tuning(number, stiffness: value)}
+      on.release={workshop.commit_preview()}
     />
     <output>"{gate.stiffness}"</output>
   </div>
   <div class="setting">
     <span>"Prefers"</span>
-    <input
-      type="range"
+    <Slider
+      class="slider"
       disabled={@is_locked}
       aria-label="Prefers"
       aria-valuetext={preference(gate.lean)}
       min={-max_lean}
       max={max_lean}
-      value={gate.lean}
-      on.input={workshop.preview_tuning(number, lean: value)}
+      setting={gate.lean}
+      on.slide={workshop.preview_tuning(number, lean: value)}
+      on.release={workshop.commit_preview()}
     />
     <output>{preference(gate.lean)}</output>
   </div>
@@ -139,14 +141,15 @@ view SpringDetails(spring: Spring) {
   </p>
   <div class="setting">
     <span>"Strength"</span>
-    <input
-      type="range"
+    <Slider
+      class="slider"
       disabled={@is_locked}
       aria-label="Strength"
       min="1"
       max={max_strength}
-      value={spring.strength}
-      on.input={workshop.preview_spring(Spring { ..spring, strength: value })}
+      setting={spring.strength}
+      on.slide={workshop.preview_spring(Spring { ..spring, strength: value })}
+      on.release={workshop.commit_preview()}
     />
     <output>"{spring.strength}"</output>
   </div>

@@ -1,7 +1,7 @@
 // A finger on the page's sliders, on a phone.
 import random { Rng }
 import test_tabs { BrowserTab, css, open_blank_tab, wait }
-import ../helpers { gate, readings, slide, tap_each }
+import ../helpers { gate, moment, readings, slide, tap_each }
 
 with test_tabs
 
@@ -15,15 +15,20 @@ fn open_phone(title: Str) -> BrowserTab {
   tab
 }
 
-// Puts a finger this far along a slider, and moves it by each of these offsets from there. Returns
-// whether the page scrolled.
-fn swipe(tab: BrowserTab, slider: Str, along: F64, path: [(F64, F64)]) -> Bool {
+// Puts a finger this far along a slider, and moves it by each of these offsets from there, as far
+// as the screen goes. Returns whether the page scrolled.
+fn swipe(tab: BrowserTab, slider: Str, along: F64, path: [(F64, F64)]) -> ignorable Bool {
   size = tab.bounding_box(slider)
   (x, y) = (along * size.width, size.height / 2.0)
   tab.finger_down(slider, x, y)
-  top = tab.bounding_box(slider).y
-  for (dx, dy) in path { tab.finger_move(slider, x + dx, y + dy) }
-  has_scrolled = tab.bounding_box(slider).y != top
+  start = tab.bounding_box(slider)
+  for (dx, dy) in path {
+    to_x = (start.x + x + dx).clamp(1.0, 389.0)
+    to_y = (start.y + y + dy).clamp(1.0, 799.0)
+    tab.finger_move(slider, to_x - start.x, to_y - tab.bounding_box(slider).y)
+  }
+
+  has_scrolled = tab.bounding_box(slider).y != start.y
   tab.finger_up()
   wait(500ms)
   has_scrolled
@@ -73,7 +78,8 @@ test "no scroll changes anything, whichever slider it starts on, and wherever it
   expect tab.count(css("input[type=range]")) == labels.size
   before = (tab.screen(), labels.map(label => tab.value(label)), tab.stored(:local, "saved"))
   for label in labels {
-    for down in [-60.0, 60.0, -60.0, 60.0] {
+    // The first makes room below, since a slant that's cut short there would be a sideways drag.
+    for down in [-120.0, 60.0, -60.0, 60.0] {
       if swipe(tab, label, 0.05 + 0.9 * rng.float(), random_scroll(edit rng, down)) {
         scrolled += 1
       }
@@ -84,4 +90,28 @@ test "no scroll changes anything, whichever slider it starts on, and wherever it
   }
 
   expect scrolled >= 2 * labels.size
+}
+
+test "a finger still sets each slider, by dragging its knob sideways or by a tap" {
+  set_time_limit(120s)
+  is_tap = each(false, true)
+  tab = open_phone("One way only")
+  tap_each(tab, [18])
+  for (label, knob, expected) in [
+    ("Stiffness", 0.2, "12"), ("Prefers", 0.72, "12"), ("Strength", 0.44, "8"),
+  ] {
+    if label == "Strength" { tab.click("Spring to 17") }
+    before = tab.value(label)
+    if is_tap { swipe(tab, label, 0.99, []) } else { swipe(tab, label, knob, [(180.0, 9.0)]) }
+    expect tab.value(label) == expected and tab.is_visible("Restore the original")
+    tab.click("Undo")
+    expect tab.value(label) == before and tab.is_disabled("Undo")
+  }
+
+  for (label, knob) in [("Pull the frame", 0.5), ("Timeline", 0.98)] {
+    if is_tap { swipe(tab, label, 0.01, []) } else { swipe(tab, label, knob, [(-350.0, 9.0)]) }
+    expect readings(tab) == ["18 left", "Frame let go", "0 right"]
+  }
+
+  expect moment(tab) == "Snap 0 of 8"
 }

@@ -44,7 +44,7 @@ p { margin: 0; padding-left: 0.4rem }
 
 .stops { stroke: var(--mark); stroke-width: 2; vector-effect: non-scaling-stroke }
 
-input {
+.slider {
   appearance: none;
   position: relative;
   display: block;
@@ -55,11 +55,11 @@ input {
   cursor: ew-resize;
 }
 
-input:disabled { opacity: 0.35; cursor: not-allowed }
-input::-webkit-slider-runnable-track { height: 1.3rem; background: none }
-input::-moz-range-track, input::-moz-range-progress { background: none }
+.slider:disabled { opacity: 0.35; cursor: not-allowed }
+.slider::-webkit-slider-runnable-track { height: 1.3rem; background: none }
+.slider::-moz-range-track, .slider::-moz-range-progress { background: none }
 
-input::-webkit-slider-thumb {
+.slider::-webkit-slider-thumb {
   appearance: none;
   margin: 0;
   border: 0;
@@ -70,7 +70,7 @@ input::-webkit-slider-thumb {
   background: var(--foreground);
 }
 
-input::-moz-range-thumb {
+.slider::-moz-range-thumb {
   width: var(--thumb);
   height: 1.3rem;
   border: 0;

@@ -3,6 +3,7 @@ import icons { Icon }
 import ../state/bench
 import ../state/timeline { Step }
 import ../state/viewer
+import ./slider { Slider }
 
 pub view TimelineBar() {
   live reading = match viewer.snap {
@@ -14,15 +15,15 @@ pub view TimelineBar() {
   <section class="timeline" class.past={viewer.is_past} aria-label="Looking back" tabindex="-1">
     <div class="track">
       <Stops/>
-      <input
-        type="range"
+      <Slider
+        class="slider"
         aria-label="Timeline"
         aria-valuetext={if timeline.is_at_stop { "{@reading}, a stop" } else { @reading }}
         disabled={timeline.newest == 0}
         min="0"
         max={timeline.newest + 1}
-        value={timeline.position}
-        on.input={timeline.go_to(value)}
+        setting={timeline.position}
+        on.slide={timeline.go_to(value)}
       />
     </div>
     <div class="steps">
