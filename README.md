@@ -10,7 +10,7 @@ It's a web page written in Stet, whose pages are experimental. It has only been 
     stet test           # checks the code and runs its tests, some of them in Chromium
     stet prove          # proves the claims
     stet release        # writes the site to site/dist
-    stet build && slow/slow_processor.py    # taps a gate in Chromium, with its processor slowed
+    slow/real_time.py   # after `stet build`, taps the site on a slowed processor and in mid-scroll
 
 ## How to use it
 
@@ -138,7 +138,7 @@ Four gaps apply throughout:
 - **The screen.** That the page draws what the rules work out, and that each button, key and gesture
   asks for the right thing, is only tested.
 - **Time.** The proofs count beats. That the clock keeps them coming, and how many a tap lasts, is
-  only tested: on a simulated clock, and by slow/slow_processor.py on a real one.
+  only tested: on a simulated clock, and by slow/real_time.py on a real one.
 - **Which gate is which.** A gate's own side and snaps are proved to follow it, once the page has
   said which gate it is. That Undo and Redo say so rightly is only tested. Restore the original and
   another tab's edit have to guess, by place and then by number, and can mistake one gate for another.

@@ -1,8 +1,8 @@
 #!/usr/bin/env python3
-"""Taps a gate of the built site in real time, with Chromium's processor slowed.
+"""Taps the built site in Chromium: with the processor slowed, and while the page is gliding.
 
-A page test can't do this, since its clock stands still while the page works. It takes about a
-minute, so the gate leaves it out. Run `stet build`, and then this, from the project's top.
+A page test can't do these, since its clock stands still while the page works. They take over a
+minute, so the gate leaves them out. Run `stet build`, and then this, from the project's top.
 """
 import functools
 import http.server
@@ -56,8 +56,20 @@ class Tab:
     def texts(self, selector):
         return self.ask(f"[...document.querySelectorAll('{selector}')].map(it => it.textContent)")
 
+    def box(self, selector):
+        return self.ask(f"document.querySelector('{selector}').getBoundingClientRect().toJSON()")
+
+    def resize(self, width, height, is_phone=False):
+        size = {"width": width, "height": height, "deviceScaleFactor": 1}
+        self.call("Emulation.setDeviceMetricsOverride", mobile=is_phone, **size)
+        self.call("Emulation.setTouchEmulationEnabled", enabled=is_phone)
+
+    def touch(self, kind, *points, **when):
+        fingers = [{"x": x, "y": y} for x, y in points]
+        self.call("Input.dispatchTouchEvent", type=kind, touchPoints=fingers, **when)
+
     def click(self, selector):
-        box = self.ask(f"document.querySelector('{selector}').getBoundingClientRect().toJSON()")
+        box = self.box(selector)
         x, y = box["x"] + box["width"] / 2, box["y"] + box["height"] / 2
         for kind in ["mousePressed", "mouseReleased"]:
             self.call("Input.dispatchMouseEvent", type=kind, x=x, y=y, button="left", clickCount=1)
@@ -81,7 +93,7 @@ def tap_gate_1(tab):
 
 def count_wrong_taps(tab, address):
     wrong = 0
-    tab.call("Emulation.setDeviceMetricsOverride", width=1280, height=800, deviceScaleFactor=1, mobile=False)
+    tab.resize(1280, 800)
     for board, tries, expected in [
         (RING_OF_THREE, 10, ("1→ 2→ 3→", "1 2 3")),
         (RING_OF_FOUR, 2, ("1→ 2→ 3→ 1←", "2 3")),
@@ -95,6 +107,41 @@ def count_wrong_taps(tab, address):
             print(f"Slowed {rate} times, {len(misses)} of {tries} taps missed {expected}.", *set(misses))
             wrong += len(misses)
     return wrong
+
+
+def flick_and_catch(tab, address):
+    """Flicks the page, and stops it with a finger on the frame's handle.
+
+    Returns the count of snaps, or None if the finger missed the handle or the page had stopped.
+    """
+    tab.call("Page.navigate", url=f"{address}/?board={RING_OF_THREE}")
+    time.sleep(0.5)
+    tab.wait_for_stops(1)
+    tab.ask("document.querySelector('.handle').scrollIntoView({ block: 'center' }), true")
+    time.sleep(0.5)
+    tab.ask("""
+        addEventListener('scroll', () => window.isGliding = true),
+        addEventListener('scrollend', () => window.isGliding = false),
+        addEventListener('pointerdown', it => window.isCaught = window.isGliding && !!it.target.max),
+        true
+    """)
+    y, start = tab.box(".readings")["bottom"] + 20, time.time()
+    tab.touch("touchStart", (195, y), timestamp=start)
+    for step in range(1, 6):
+        tab.touch("touchMove", (195, y - 12 * step), timestamp=start + 0.016 * step)
+    tab.touch("touchEnd", timestamp=start + 0.085)
+    time.sleep(0.1)
+    tab.touch("touchStart", (340, tab.box(".handle input")["top"] + 2))
+    tab.touch("touchEnd")
+    time.sleep(1)
+    return tab.texts(".snap-count")[0] if tab.ask("!!window.isCaught") else None
+
+
+def count_wrong_catches(tab, address):
+    tab.resize(390, 500, is_phone=True)
+    counts = [count for _ in range(6) if (count := flick_and_catch(tab, address))]
+    print("Stopping the page with a finger on the handle gave", counts)
+    return sum(count != "0 snaps" for count in counts) if counts else sys.exit("Every finger missed.")
 
 
 def main():
@@ -116,7 +163,8 @@ def main():
         command = ["sh", "-c", 'exec "$@" 3<&0 4>&1 </dev/null >/dev/null 2>&1', "sh", program, *flags]
         with subprocess.Popen(command, stdin=subprocess.PIPE, stdout=subprocess.PIPE) as chromium:
             try:
-                return count_wrong_taps(Tab(chromium), f"http://127.0.0.1:{server.server_port}")
+                tab, address = Tab(chromium), f"http://127.0.0.1:{server.server_port}"
+                return count_wrong_taps(tab, address) + count_wrong_catches(tab, address)
             finally:
                 chromium.terminate()
 
