@@ -21,7 +21,8 @@ It's a web page written in Stet, whose pages are experimental. It has only been 
 - Select a gate to set its stiffness and the side that it prefers, or a spring to set its strength
   and cross it. A slider that's asked for too much stops at the nearest value that's allowed.
 - A finger sets any slider by dragging it sideways, or by a tap, which counts as the finger lifts. A
-  swipe that scrolls the page changes nothing else, even if it starts on a slider.
+  swipe that scrolls the page changes nothing else, even if it starts on a slider, and nor does a
+  touch that stops the page as it glides on.
 - **Number from here**, in a gate's panel, makes that gate 1 and numbers the rest outward from it.
 - **Look back** with the timeline under the board: drag it, step by a snap or a stop, or pick a row
   of the table. **Replay** plays the snaps from there, and **Back to now** or Escape returns.

@@ -1,12 +1,29 @@
 // The browser's slider, made to wait for what a finger means. By itself it jumps to a finger as
 // that lands, and may go on following it while the page scrolls.
 
-// A finger is undecided until it has gone sideways, or has lifted, or the browser has taken it for
-// a scroll. `asked` is the value that's been held back meanwhile.
-type Press = undecided(x: F64, y: F64, asked: Int?) | sliding | scrolling
+// Where a finger landed, and the value that's been held back since.
+data Touch { x: F64, y: F64, stops_glide: Bool, asked: Int? = none }
+
+// A finger is undecided until it goes sideways or lifts, or the browser takes it for a scroll.
+type Press = undecided(Touch) | sliding | scrolling
 
 // A browser has made up its mind whether to scroll by the time a finger has gone this many pixels.
 const slop = 16.0
+
+// After a swipe the page may glide on, and a finger that lands to stop it isn't a tap.
+var is_gliding = false
+
+task watch_for_glides {
+  loop {
+    await Window.wait_for(["pointercancel"])
+    await Window.wait_for(["scroll"])
+    @is_gliding = true
+
+    // Not every browser says when a scroll has ended.
+    await Window.wait_for(["scrollend", "pointerup"])
+    @is_gliding = false
+  }
+}
 
 // `on.release` hears that a pointer has let go, unless it was only scrolling.
 pub view Slider(setting: Int, on.slide: Int, on.release, ...input) {
@@ -16,33 +33,38 @@ pub view Slider(setting: Int, on.slide: Int, on.release, ...input) {
     if event.button != 0 { return }
     if @press == :sliding { on.release() }
     @press = if event.touch or event.pen {
-      :undecided(event.client_x, event.client_y, none)
+      :undecided(Touch { x: event.client_x, y: event.client_y, stops_glide: @is_gliding })
     } else {
       :sliding
     }
   }
 
   fn follow(event: PointerEvent) {
-    some(:undecided(x, y, _)) = @press else return
-    (across, down) = ((event.client_x - x).abs(), (event.client_y - y).abs())
+    some(:undecided(touch)) = @press else return
+    (across, down) = ((event.client_x - touch.x).abs(), (event.client_y - touch.y).abs())
     if across >= slop and across > down { @press = :sliding }
   }
 
   fn ask(wanted: Int) {
     match @press {
-      some(:undecided(x, y, _)) => @press = :undecided(x, y, wanted)
+      some(:undecided(touch)) => @press = :undecided(Touch { ..touch, asked: wanted })
       some(:scrolling) => return
       some(:sliding) | none => on.slide(wanted)
     }
   }
 
   fn lift() {
-    if @press.take() is some(:undecided(_, _, some(tapped))) { on.slide(tapped) }
+    if @press.take() is some(:undecided(touch)) {
+      if touch.stops_glide { return }
+      if touch.asked is some(tapped) { on.slide(tapped) }
+    }
+
     on.release()
   }
 
   fn interrupt() {
-    if @press == :sliding { lift() } else { @press = :scrolling }
+    if @press is some(:undecided(_)) { @press = :scrolling }
+    if @press == :sliding { lift() }
   }
 
   <input
