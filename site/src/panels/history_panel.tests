@@ -1,7 +1,7 @@
 import test_tabs { css, wait }
 import ../helpers {
   gate, history, is_in_view, look_at_snap, marked, moment, on_right, open_board, open_page,
-  open_two_waves, order,
+  open_two_waves, order, slide,
 }
 
 with test_tabs
@@ -179,5 +179,26 @@ test "any snap is brought into view in the table and the chart, and the page doe
     wait(100ms)
     expect (snap, is_in_view(tab, snap)) == (snap, true) and tab.is_visible("from snap {first}")
     expect tab.count(css(".dot")) == 150 and tab.bounding_box("Timeline") == place
+  }
+}
+
+test "on a phone, looking at any snap of a history of any length leaves the page where it is" {
+  set_time_limit(120s)
+  tab = open_board("Frame memory")
+  tab.resize(390, 800)
+
+  // The table has room for all the rows of the first history, and not of the others.
+  for (pull, count) in [(3, 5), (4, 10), (6, 20)] {
+    slide(tab, "Pull the frame", pull)
+    wait(500ms)
+    tab.focus("Timeline")
+    place = tab.bounding_box("Timeline")
+    for snap in [count, 0, 1, count / 2, 0, count + 1] {
+      look_at_snap(tab, snap)
+      wait(200ms)
+      expect (count, snap, tab.bounding_box("Timeline").y) == (count, snap, place.y)
+    }
+
+    expect tab.is_visible("{count} snaps")
   }
 }
