@@ -71,8 +71,9 @@ pub view HistoryPanel() {
     loop {
       followed = (viewer.snap, timeline.newest)
       await next_draw()
-      if not is_picked_row_in_view() {
-        scroll_to_snap(max(viewer.snap else 1, 1))
+      order = max(viewer.snap else 1, 1)
+      if not is_row_in_view(order) {
+        scroll_to_snap(order)
 
         // A jump draws every row afresh, which would slow a drag if it came with each move.
         await sleep(100ms)
@@ -148,13 +149,14 @@ view PickButton(order: Int) {
   </button>
 }
 
-fn is_picked_row_in_view() -> Bool {
-  row = page.rect("#snaps tr:has([aria-current])") else return false
+fn is_row_in_view(order: Int) -> Bool {
+  row = page.rect("#snaps tr:has([aria-label='Look at snap {order}'])") else return false
   (some(box), some(head)) = (page.rect("#snaps"), page.rect("#snaps th")) else return false
   head.y + head.height <= row.y <= box.y + box.height - row.height
 }
 
-// Unlike `reveal_row`, this doesn't scroll the page, which would take a phone's board away.
+// Unlike `reveal_row`, this doesn't scroll the page, which would take a phone's board away. But it
+// does if the table has room for all its rows, so it's only for a row that's out of view.
 fn scroll_to_snap(order: Int) {
   Window.scroll_to_row("snaps", "{order}", -(page.rect("#snaps")?.height else 0.0) / 2.0)
 }
