@@ -1,5 +1,5 @@
 import test_tabs { BrowserTab, css, wait }
-import ../helpers { drag_from, gate, on_right, open_board, slide }
+import ../helpers { arrow_frame_to, drag_from, gate, on_right, open_board, slide }
 
 with test_tabs
 
@@ -68,4 +68,26 @@ test "ten taps solve the tangle" {
   tab = open_board("The tangle")
   poke(tab, [1, 3, 2, 1, 1, 2, 3, 2, 3, 3])
   expect progress(tab).starts_with("Solved")
+}
+
+test "the arrows solve Brackets without Enter" {
+  set_time_limit(120s)
+  tab = open_board("Brackets")
+  arrow_frame_to(tab, [13, -11, 9, -7, 5, -3, 0])
+  expect progress(tab) == "Solved in 21 snaps!"
+}
+
+test "the lock is solved once the arrows bring its last key back to 0" {
+  set_time_limit(120s)
+  tab = open_board("Combination lock")
+  poke(tab, [3, 1, 2])
+  for key in ["shift+right", "shift+left"] {
+    for _ in 0..9 {
+      expect not progress(tab).starts_with("Solved")
+      tab.press_in(gate(4), key)
+      wait(300ms)
+    }
+  }
+
+  expect progress(tab) == "Solved in 8 snaps!"
 }
