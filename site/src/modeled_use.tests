@@ -18,6 +18,8 @@ type Move =
   | tap(Few)
   | drag_gate(Few, Push)
   | drag_frame(Push)
+  | arrow_gate(Few, Push)
+  | arrow_frame(Push)
   | sweep(Side)
   | stiffen(Few, Stiffness)
   | lean(Few, Lean)
@@ -104,6 +106,23 @@ test "however gates are renumbered, each keeps its own side, snaps and past" {
   }
 }
 
+test "whatever the arrows push, they let go at 0, and the stops are the model's" {
+  set_time_limit(180s)
+  var rng = random.new(each(1..=2))
+  var game = Game(random_ring(edit rng))
+  for _ in 0..16 {
+    push = (1 + rng.below(9)) * Side.all[rng.below(2)].sign
+    game.play(match rng.below(8) {
+      0..=2 => :arrow_gate(1 + rng.below(6), push)
+      3..=5 => :arrow_frame(push)
+      6 => :look(rng.below(1000))
+      else => :take_back
+    })
+  }
+
+  expect game.model.stops.size >= 3
+}
+
 // These keep to three numbers, so that each has many gates in turn.
 fn random_coming_or_going(edit rng: Rng) -> Move {
   number = 1 + rng.below(3)
@@ -148,6 +167,16 @@ fn Game.make(edit self, move: Move) {
     :tap(number) => @tap(number)
     :drag_gate(number, push) => @drag_gate(number, push)
     :drag_frame(push) => @drag_frame(push)
+    :arrow_gate(number, push) => for (key, reached) in there_and_back(push) {
+      @tab.press_in(gate(number), "shift+{key.name}")
+      @model.press(number, reached)
+      if reached != 0 { wait(@play_out()) }
+    }
+    :arrow_frame(push) => for (key, reached) in there_and_back(push) {
+      @tab.press_in("Pull the frame", key.name)
+      @model.hand = :on_frame(reached)
+      if reached != 0 { wait(@play_out()) }
+    }
     :sweep(side) => @sweep(side)
     :stiffen(number, stiffness) => @tune(number, stiffness: stiffness)
     :lean(number, lean) => @tune(number, lean: lean)
@@ -214,6 +243,13 @@ fn Game.make(edit self, move: Move) {
       @go_back(stop)
     }
   }
+}
+
+// The arrows that go to this push and back to 0, each with the push that it reaches.
+fn there_and_back(push: Push) -> List<(Side, Push)> {
+  (way, size) = (if push > 0 { Side.right } else { Side.left }, push.abs())
+  List<(Side, Push)>.filled_by(size, i => (way, (i + 1) * way.sign))
+    + List<(Side, Push)>.filled_by(size, i => (way.other(), (size - i - 1) * way.sign))
 }
 
 fn Game.go_back(edit self, stop: Int) {
@@ -413,6 +449,7 @@ fn Game.compare_past(self, snap: Int) {
   expect readings(@tab)[1] == match photo.hand {
     :on_frame(push) if push > 0 => "Frame pulled right by {push}"
     :on_frame(push) if push < 0 => "Frame pulled left by {-push}"
+    :on_frame(_) => "Frame held at 0"
     else => "Frame let go"
   }
 }
