@@ -60,6 +60,8 @@ The brief leaves the physics open, so these are the page's own choices.
   crossed spring pushes while they're on the same side.
 - There's one hand, on one gate or on the frame. On the frame, it pushes every gate alike. A frame
   that's let go stays until the wave that it began is over, unless the hand is needed elsewhere.
+- When the keys bring the frame or a pressed gate back to 0, they let go, as Enter does. A pointer
+  that's still down keeps holding, and at 0 the frame then reads "Frame held at 0".
 - Time passes in beats of 70 ms, or 450 ms in slow motion. In each, the gate that's furthest over
   its threshold snaps first, and the lower number wins a tie.
 - A tap, or Enter, presses a gate just hard enough to snap it at once, and holds it for two and a
@@ -222,7 +224,7 @@ Four gaps apply throughout:
 - That the springs' numbers are clear on every toy and puzzle as it opens, on a phone too.
 - That a scroll changes nothing, from any slider. Touch is Chromium's emulation, not a real phone.
 - That a press lands on the piece that's drawn under it, and that the keys push a gate as a drag
-  does.
+  does, but let go at 0.
 - That the page shows what the machine does. Random taps, drags, sweeps and edits, including new
   gates, renumbering and another tab's edits, are compared with the slow model, each left to play out.
   Most of them are also made on top of each other and of waves, with the brief's rules checked against

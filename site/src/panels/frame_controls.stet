@@ -3,6 +3,7 @@ import icons { Icon }
 import ../rules/forces { max_push }
 import ../rules/parts { Side }
 import ../state/challenge
+import ../state/gesture
 import ../state/hand
 import ../state/session
 import ../state/viewer
@@ -13,8 +14,10 @@ pub view FrameControls() {
   live toward: Side = if hand.frame_push < 0 { :left } else { :right }
   live reading = if not challenge.is_frame_free {
     "Frame bolted down"
-  } else if hand.frame_push == 0 {
+  } else if viewer.machine.hand is not :on_frame(_) {
     "Frame let go"
+  } else if hand.frame_push == 0 {
+    "Frame held at 0"
   } else {
     "Frame pulled {@toward.name} by {hand.frame_push.abs()}"
   }
@@ -33,6 +36,7 @@ pub view FrameControls() {
         max={max_push}
         setting={hand.frame_push}
         on.slide={hand.pull_frame(value)}
+        on.step={if value == 0 and gesture.current is none { hand.let_go() }}
         on.release={hand.let_go()}
         on.keydown.enter={hand.let_go()}
         on.blur={hand.let_go()}

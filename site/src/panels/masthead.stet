@@ -44,7 +44,7 @@ view KeysDialog(on.close) {
     // Otherwise Close would get the focus, and the list would open at its end.
     <h2 tabindex="-1" autofocus>"Keys"</h2>
     <p>
-      "Tab to the board, go from gate to gate with the arrows, and press Enter to use the tool on one. With the Move tool, Shift and an arrow move it. With Push, Shift and ← or → press it a notch at a time, and hold it until Enter. The arrows also pull the frame by its handle, and Enter lets it go. On the timeline, the arrows step by a snap, Home goes to snap 0, and End to now."
+      "Tab to the board, go from gate to gate with the arrows, and press Enter to use the tool on one. With the Move tool, Shift and an arrow move it. With Push, Shift and ← or → press it a notch at a time, and hold it until Enter. The arrows also pull the frame by its handle, and Enter lets it go. Coming back to 0 lets go too, of a gate or the frame. On the timeline, the arrows step by a snap, Home goes to snap 0, and End to now."
     </p>
     <shortcuts.Sheet commands={commands.available}/>
     <footer><button on.click={on.close()}>"Close"</button></footer>

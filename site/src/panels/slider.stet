@@ -25,8 +25,9 @@ task watch_for_glides {
   }
 }
 
-// `on.release` hears that a pointer has let go, unless it was only scrolling.
-pub view Slider(setting: Int, on.slide: Int, on.release, ...input) {
+// `on.slide` hears each new value, and then `on.step` does too if no pointer is down. `on.release`
+// hears that a pointer has let go, unless it was only scrolling.
+pub view Slider(setting: Int, on.slide: Int, on.step: Int, on.release, ...input) {
   var press: Press? = none
 
   fn begin(event: PointerEvent) {
@@ -49,7 +50,11 @@ pub view Slider(setting: Int, on.slide: Int, on.release, ...input) {
     match @press {
       some(:undecided(touch)) => @press = :undecided(Touch { ..touch, asked: wanted })
       some(:scrolling) => return
-      some(:sliding) | none => on.slide(wanted)
+      some(:sliding) => on.slide(wanted)
+      none => {
+        on.slide(wanted)
+        on.step(wanted)
+      }
     }
   }
 

@@ -66,6 +66,7 @@ test "the timeline's own keys work, and Keys lists the rest, in a puzzle too" {
 
   for label in ["Brackets", "Keys"] { tab.click(label) }
   expect tab.bounding_box(css("dialog h2")).y > tab.bounding_box(css("dialog")).y
+  expect tab.has_text(css("dialog p"), "Coming back to 0 lets go")
   for words in Step.all.map(step => step.label)
       + ["Back to now", "Replay", "Play on", "Take back"] {
     expect tab.has_text(css("dl.shortcuts"), words)

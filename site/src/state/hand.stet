@@ -31,8 +31,10 @@ pub fn hold_on(number: GateNumber) -> Push? {
   if held == number and not perform.running { push } else { none }
 }
 
+// Coming back to 0 lets go.
 pub fn press_further(number: GateNumber, toward: Side) {
   press_gate(number, ((hold_on(number) else 0) + toward.sign).clamp(-max_push, max_push))
+  if hold_on(number) == 0 { let_go() }
 }
 
 pub fn pull_frame(push: Push) {
@@ -41,10 +43,14 @@ pub fn pull_frame(push: Push) {
   bench.put_hand(:on_frame(push))
 }
 
-// This leaves a poke or a sweep to finish by itself.
+// This leaves a poke or a sweep to finish by itself. A frame at 0 has no pull to finish.
 pub fn let_go() {
   if perform.running { return }
-  if bench.machine.hand is :on_frame(_) { perform(:ease_off) } else { bench.put_hand(:off) }
+  if bench.machine.hand is :on_frame(push) and push != 0 {
+    perform(:ease_off)
+  } else {
+    bench.put_hand(:off)
+  }
 }
 
 pub fn stop() {
