@@ -1,5 +1,9 @@
 import test_tabs { BrowserTab, css, wait }
-import ../helpers { bead_offset, board, drag_from, gate, on_right, open_page, readings, slide }
+import ../helpers {
+  bead_offset, board, drag_from, gate, on_right, open_board, open_page, readings, slide,
+  translation_of,
+}
+import ../scenes/scene { Scene }
 
 with test_tabs
 
@@ -190,5 +194,31 @@ test "the focus still selects a gate while the mouse is down on one" {
   for number in [2, 1] {
     tab.focus(gate(number))
     expect selected(tab) == "Gate {number}"
+  }
+}
+
+test "with Move, a gate that's dragged by its number goes as far as by its middle" {
+  above = each(0.0, 34.5)
+  tab = open_board("Two rings")
+  tab.click("Move")
+  (x, y) = translation_of(tab, gate(1))
+  drag_from(tab, x, y - above, 60.0)
+  tab.pointer_up()
+  wait(500ms)
+  expect translation_of(tab, gate(1)) == (x + 60.0, y) and tab.is_visible("0 snaps")
+}
+
+test "with Move, on every toy, a tap on any gate's number or foot selects that gate" {
+  set_time_limit(120s)
+  toys = Scene.all.filter(it => it.group() == :toys)
+  expect toys.size == 9
+  scene = toys[each(0..9)]
+  tab = open_board(scene.title)
+  tab.click("Move")
+  for down in [-34.5, 33.0] {
+    for number, it in scene.original().gates {
+      tap_at(tab, F64(it.place.x), F64(it.place.y) + down)
+      expect selected(tab) == "Gate {number}"
+    }
   }
 }
