@@ -2,7 +2,7 @@
 import ../rules/design { Design }
 import ../rules/machine { Machine }
 import ../rules/parts { Ends, GateNumber, Place, board_height, board_width, margin }
-import ./shapes { Point }
+import ./shapes { Point, half_height }
 
 // A gate can be grabbed this far from its place.
 pub const reach_x = 30.0
@@ -19,23 +19,28 @@ pub fn nearest_place(point: Point) -> Place {
   }
 }
 
+// Whether a point that's this far from a gate's place is on its number or its foot.
+fn is_on_clamp(offset: Point) -> Bool {
+  offset.x.abs() <= 11.0 and (-42.0 <= offset.y <= -28.0 or 28.0 <= offset.y <= 38.0)
+}
+
+// The nearest gate that's within reach, unless the point is on another's number or foot.
 pub fn gate_at(design: Design, point: Point) -> GateNumber? {
-  var near = List<(F64, GateNumber)>()
+  var near = List<((Bool, F64), GateNumber)>()
   for number, gate in design.gates {
     offset = point - Point.at(gate.place)
     if offset.x.abs() <= reach_x and offset.y.abs() <= reach_y {
-      near.push((offset.length(), number))
+      near.push(((not is_on_clamp(offset), offset.length()), number))
     }
   }
 
   near.min_by(found => found.0)?.1
 }
 
-// The ends of a spring don't count, since they're hidden behind its gates.
+// A spring doesn't count where it's behind a gate.
 pub fn spring_at(machine: Machine, point: Point) -> Ends? {
   for number, gate in machine.design.gates {
-    is_on_bead = (point - resting_bead(machine, number, gate.place)).length() < 14.0
-    if is_on_bead or (point - Point.at(gate.place)).length() < 12.0 { return none }
+    if is_on_gate(point, gate.place, resting_bead(machine, number, gate.place)) { return none }
   }
 
   var near = List<(F64, Ends)>()
@@ -48,6 +53,16 @@ pub fn spring_at(machine: Machine, point: Point) -> Ends? {
   }
 
   near.min_by(found => found.0)?.1
+}
+
+fn is_on_gate(point: Point, place: Place, bead: Point) -> Bool {
+  offset = point - Point.at(place)
+  strip_end = Point.at(place)
+    + Point { x: 0.0, y: if offset.y < 0.0 { -half_height } else { half_height } }
+  is_on_clamp(offset)
+    or distance_to_line(point, bead, strip_end) < 8.0
+    or (point - bead).length() < 14.0
+    or offset.length() < 12.0
 }
 
 fn resting_bead(machine: Machine, number: GateNumber, place: Place) -> Point {

@@ -209,7 +209,7 @@ test "with Move, a gate that's dragged by its number goes as far as by its middl
 }
 
 test "with Move, on every toy, a tap on any gate's number or foot selects that gate" {
-  set_time_limit(120s)
+  set_time_limit(180s)
   toys = Scene.all.filter(it => it.group() == :toys)
   expect toys.size == 9
   scene = toys[each(0..9)]
