@@ -104,3 +104,18 @@ test "the numbers are still clear once a wave has moved the springs" {
   expect_clear_numbers(tab)
   expect_numbers_by_their_springs(tab, scene.original())
 }
+
+test "on a phone, each gate's number is wholly on its clamp, so it can be read when that's white" {
+  set_time_limit(120s)
+  tab = open_page()
+  tab.resize(each(360, 390), 800)
+  for target in ["Move", gate(25)] { tab.click(target) }
+  expect tab.texts(css(".selected .gate-number")) == ["25"]
+  clamps = tab.bounding_boxes(css(".gate .strip + .clamp"))
+  for i, number in tab.bounding_boxes(css(".gate .gate-number")) {
+    // The text's box has room above and below the digits, and is rounded to whole pixels.
+    clamp = clamps[i]
+    expect clamp.y - 1.0 <= number.y and number.y + number.height <= clamp.y + clamp.height + 1.0
+    expect clamp.x <= number.x and number.x + number.width <= clamp.x + clamp.width
+  }
+}
