@@ -20,7 +20,7 @@ const choices = [50, 55, 45, 60, 40, 65, 35, 70, 30, 75, 25, 80, 20].flat_map(pe
 
 // Half the size of each thing on a phone, where it's largest.
 const digit = Point { x: 7.0, y: 12.0 }
-const clamps = Point { x: 11.0, y: 46.0 }
+const clamps = Point { x: 12.0, y: 46.0 }
 const strip = Point { x: 18.0, y: 29.0 }
 const bead = Point { x: 12.0, y: 12.0 }
 

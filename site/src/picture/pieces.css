@@ -47,6 +47,7 @@ text {
 @media (width < 36rem) {
   .bead circle { r: 12px }
   .bead text { font-size: 17px }
-  .gate-number { font-size: 17px; translate: 0 -2px }
+  .gate-number { font-size: 17px; translate: 0 0.5px }
+  .clamp.top { x: -12px; y: -44px; width: 24px; height: 19px }
   .pull { font-size: 20px }
 }

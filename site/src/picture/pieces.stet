@@ -20,7 +20,7 @@ pub view GatePicture(number: GateNumber, gate: Gate, side: Side, bend: F64, glow
     }
     <path class="ghost" d={shapes.strip(F64(-side.sign))}/>
     <path class="strip" d={shapes.strip(bend)} stroke-width={2.4 + F64(gate.stiffness) * 0.55}/>
-    <rect class="clamp" x="-11" y={-half_height - 13.0} width="22" height="14" rx="3"/>
+    <rect class="clamp top" x="-11" y={-half_height - 13.0} width="22" height="14" rx="3"/>
     <rect class="clamp" x="-11" y={half_height - 1.0} width="22" height="10" rx="3"/>
     <text class="gate-number" y={-half_height - 5.5}>"{number}"</text>
     <text class="lean" y={half_height + 3.0}>{@chevron.repeat((gate.lean.abs() + 3) / 4)}</text>

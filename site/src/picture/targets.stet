@@ -19,9 +19,11 @@ pub fn nearest_place(point: Point) -> Place {
   }
 }
 
-// Whether a point that's this far from a gate's place is on its number or its foot.
+// Whether a point that's this far from a gate's place is on its number or its foot. The number's
+// clamp counts at the size that it has on a phone, where it's largest.
 fn is_on_clamp(offset: Point) -> Bool {
-  offset.x.abs() <= 11.0 and (-42.0 <= offset.y <= -28.0 or 28.0 <= offset.y <= 38.0)
+  (offset.x.abs() <= 12.0 and -44.0 <= offset.y <= -25.0)
+    or (offset.x.abs() <= 11.0 and 28.0 <= offset.y <= 38.0)
 }
 
 // The nearest gate that's within reach, unless the point is on another's number or foot.
@@ -29,7 +31,7 @@ pub fn gate_at(design: Design, point: Point) -> GateNumber? {
   var near = List<((Bool, F64), GateNumber)>()
   for number, gate in design.gates {
     offset = point - Point.at(gate.place)
-    if offset.x.abs() <= reach_x and offset.y.abs() <= reach_y {
+    if is_on_clamp(offset) or (offset.x.abs() <= reach_x and offset.y.abs() <= reach_y) {
       near.push(((not is_on_clamp(offset), offset.length()), number))
     }
   }

@@ -45,9 +45,9 @@ pub fn crowded_board(edit rng: Rng) -> Design {
   design
 }
 
-// The clamps that pieces.stet draws for the number and the foot: their top left corners and sizes.
+// The clamps that a phone draws for the number and the foot: their top left corners and sizes.
 const drawn_clamps = [
-  (Point { x: -11.0, y: -42.0 }, Point { x: 22.0, y: 14.0 }),
+  (Point { x: -12.0, y: -44.0 }, Point { x: 24.0, y: 19.0 }),
   (Point { x: -11.0, y: 28.0 }, Point { x: 22.0, y: 10.0 }),
 ]
 
