@@ -150,3 +150,33 @@ test "a tap on one of several springs that run close together selects that one" 
   tab.pointer_up()
   expect tab.texts(css(".inspector h2")) == ["Spring from 1 to 6"]
 }
+
+// Draws from gate 3, which is at this height, until level with gate 1, and then on to `end`.
+fn draw_to_gate_1(tab: BrowserTab, y: F64, end: F64) {
+  tab.click("Draw")
+  drag_from(tab, 400.0, y, -100.0)
+  tab.point_at(board(), 300.0, end)
+  tab.pointer_up()
+}
+
+test "a stroke that ends on a gate's number or foot closes the ring, in one step" {
+  (y, end) = each((200, 265.5), (400, 333.0))
+  tab = open_page("/?board=1.300.300.3.6_2.400.300.3.6_3.400.{y}.3.6~1.2.4.0_2.3.4.0")
+  draw_to_gate_1(tab, F64(y), end)
+  expect counts(tab) == (4, 4) and tab.count(css("#spring-3-4, #spring-1-4")) == 2
+  tab.click("Undo")
+  expect counts(tab) == (3, 2) and tab.is_disabled("Undo")
+}
+
+test "it has the same limits and messages as one that ends on the gate's middle" {
+  end = each(265.5, 300.0)
+  (stiffness, strength, springs, message) = each(
+    (5, 2, 5, "Gate 1 was stiffened to carry its springs."),
+    (9, 8, 4, "A gate's springs can't add up to more than 24."),
+  )
+  gates = "1.300.300.{stiffness}.6_2.400.300.3.6_3.400.200.3.6_4.200.300.3.6_5.300.400.3.6"
+  tab = open_page("/?board={gates}~1.2.{strength}.0_1.4.6.0_1.5.8.0")
+  draw_to_gate_1(tab, 200.0, end)
+  expect counts(tab) == (6, springs) and tab.is_visible(message)
+  expect tab.texts(css(".inspector h2")) == ["Gate 1"]
+}
