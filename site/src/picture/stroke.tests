@@ -1,3 +1,6 @@
+import random
+import ./targets { clamps_under, crowded_board, point_on_clamp }
+
 fn drawn(edit design: Design, points: [(F64, F64)]) -> Stroke {
   var stroke = Stroke.begin(edit design, Point { x: points[0].0, y: points[0].1 })
   for (x, y) in points[1..] { stroke.extend(edit design, Point { x, y }) }
@@ -42,4 +45,30 @@ test "a stroke stays on the board, and says when the board is full" {
   }
 
   expect drawn(edit design, [(700.0, 470.0)]).problem == Refusal.full
+}
+
+test "a stroke that ends on any gate's number or foot is the same as one that goes on to its middle" (
+  seed: Int,
+) {
+  var rng = random.new(seed)
+  board = crowded_board(edit rng)
+  for number, gate in board.gates {
+    start = (F64(rng.below(800)), F64(rng.below(520)))
+    end = point_on_clamp(edit rng, gate.place)
+    var short = copy board, full = copy board
+    stopped = drawn(edit short, [start, (end.x, end.y)])
+
+    // That point may be on another gate's too.
+    if clamps_under(short, end) != [number] { continue }
+    finished = drawn(edit full, [start, (end.x, end.y), (F64(gate.place.x), F64(gate.place.y))])
+    expect stopped.last == number
+    expect short == full and stopped.problem == finished.problem
+  }
+}
+
+test "a stroke that only passes over a gate's number, or ends clear of it, doesn't join it" {
+  var design = Design()
+  design.add_gate(Gate { place: Place { x: 300, y: 300 } })
+  _ = drawn(edit design, [(228.0, 262.0), (each(265.0, 340.0), 262.0)])
+  expect not design.springs.any(spring => spring.ends.has(1))
 }
