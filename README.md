@@ -16,8 +16,8 @@ It's a web page written in Stet, whose pages are experimental. It has only been 
 
 - **Push:** tap a gate, or drag it sideways until it gives. Drag the frame, or the handle under it,
   to push every gate at once. **Sweep** pulls the frame a notch at a time.
-- **Draw:** drag out a row. Start on a gate to fork, and end on one to close a ring. **Join** adds
-  one spring, and **Move** moves a gate.
+- **Draw:** drag out a row. Start on a gate to fork, and end on any part of one to close a ring.
+  **Join** adds one spring, and **Move** moves a gate.
 - A gate's number and foot are part of it, with every tool. Where one gate's foot overlaps another's
   number, the nearer gate gets the press. With Move, a spring is tapped where it's clear of the gates.
 - Select a gate to set its stiffness and the side that it prefers, or a spring to set its strength

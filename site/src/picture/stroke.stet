@@ -10,7 +10,7 @@ import ./targets { nearest_place }
 const gap_x = 72.0
 const gap_y = 92.0
 
-// A stroke has to pass this close to a gate to join it.
+// A stroke has to pass this close to a gate to join it on its way.
 const catch_radius = 26.0
 
 // A quick stroke is followed in steps this long, so that it skips nothing.
@@ -36,6 +36,11 @@ pub fn Stroke.extend(edit self, edit design: Design, to: Point) {
   }
 
   @tip = to
+}
+
+// Like its start, a stroke's end can be on any part of a gate.
+pub fn Stroke.finish(edit self, edit design: Design) {
+  if targets.gate_at(design, @tip) is some(number) { @reach(edit design, number) }
 }
 
 fn Stroke.visit(edit self, edit design: Design, place: Place) {

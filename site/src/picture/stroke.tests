@@ -4,6 +4,7 @@ import ./targets { clamps_under, crowded_board, point_on_clamp }
 fn drawn(edit design: Design, points: [(F64, F64)]) -> Stroke {
   var stroke = Stroke.begin(edit design, Point { x: points[0].0, y: points[0].1 })
   for (x, y) in points[1..] { stroke.extend(edit design, Point { x, y }) }
+  stroke.finish(edit design)
   stroke
 }
 

@@ -98,7 +98,8 @@ pub fn finish(pointer: Int) {
   }
 }
 
-fn finish_stroke(stroke: Stroke) {
+fn finish_stroke(take stroke: Stroke) {
+  if viewer.is_now() { workshop.change((edit draft) => stroke.finish(edit draft)) }
   workshop.commit_bracing()
   if stroke.problem is some(refusal) { workshop.explain(refusal) }
   if stroke.last is some(number) { workshop.select(:gate(number)) }
