@@ -1,7 +1,9 @@
 // Which gate is which after Restore the original, as Undo then shows.
-import test_tabs { BrowserTab, wait }
+import random
+import test_tabs { BrowserTab, css, wait }
 import ./helpers {
-  confirm_restore, gate, marked, number_from, on_right, open_page, order, row_at, tap_each,
+  confirm_restore, drag_from, gate, marked, number_from, on_right, open_page, order, row_at,
+  tap_each, translation_of,
 }
 
 with test_tabs
@@ -33,4 +35,49 @@ test "a gate that was moved and renumbered keeps its side and its row through Un
   tab.click("Redo")
   wait(1s)
   expect (on_right(tab), order(tab), marked(tab)) == ("1 2", "1→ 2→", "")
+}
+
+// These are loose, and each is known by its stiffness, which is its first number and is never
+// edited.
+const telltales = "/?board=1.100.100.1.0_2.200.100.2.0_3.300.100.3.0_4.400.100.4.0~"
+
+fn stiffnesses(tab: BrowserTab, within: Str = "") -> List<Text> {
+  tab.texts(css(".gate {within} .bead")).sorted()
+}
+
+// Drags a gate to a place that's free, which may be where another gate began.
+fn move_to(tab: BrowserTab, number: Int, x: F64, y: F64) {
+  from = translation_of(tab, gate(number))
+  tab.press("4")
+  drag_from(tab, from.0, from.1, x - from.0, y - from.1)
+  tab.pointer_up()
+  tab.press("1")
+}
+
+test "however this tab has moved and renumbered them, the gates are the same ones after Restore" {
+  set_time_limit(180s)
+  var rng = random.new(each(1..=3))
+  tab = open_page(telltales)
+  for _ in 0..4 {
+    for _ in 0..8 {
+      number = 1 + rng.below(4)
+      match rng.below(8) {
+        0..=2 => number_from(tab, number)
+        3..=6 => move_to(tab, number, F64(100 + 100 * rng.below(4)), F64(100 + 100 * rng.below(2)))
+        else => tab.press("ctrl+z")
+      }
+    }
+
+    nudge(tab, [1])
+    confirm_restore(tab)
+
+    // No two gates are tapped equally often, so the history tells them all apart.
+    for number in [2, 3, 3, 4, 4, 4] { tab.click(gate(number)) }
+    wait(300ms)
+    tab.click("Undo")
+    listed = order(tab).words().list().map(word => word.replace("→", "").replace("←", ""))
+    expect listed.map(number => tab.texts(css("#gate-{number} .bead"))[0]).join("") == "233444"
+    expect stiffnesses(tab, within: ".side-right") == ["2", "4"] and marked(tab) == ""
+    if rng.below(2) == 0 { tab.click("Redo") }
+  }
 }
