@@ -101,9 +101,13 @@ The brief leaves the physics open, so these are the page's own choices.
 - The table and the chart give every snap, however old, its gate's number of today. A removed gate's
   snaps have the last number that it had. The past shows the numbers of then, and the history says
   when the gate that had just snapped has another today.
-- A saved board and an original don't say which gate was which. So after another tab's edit or
-  Restore the original, a gate in exactly the same place is the same gate, whatever its number. The
-  rest go by number, so one that has been both moved and renumbered isn't known again.
+- A gate that this tab has moved or renumbered since it opened the board is still the same gate after
+  Restore the original, so Undo finds it with its side and its snaps. Another tab's edit in between
+  doesn't make the page forget that.
+- For edits from before the board was opened, and for another tab's, the page can't know, since a
+  saved board and an original don't say which gate was which. There, a gate in exactly the same place
+  is the same gate, whatever its number, and the rest go by number. So one that was both moved and
+  renumbered in those edits can be taken for another gate, or for a new one.
 
 ### Looking back and going back
 
@@ -145,8 +149,9 @@ Four gaps apply throughout:
 - **Time.** The proofs count beats. That the clock keeps them coming, and how many a tap lasts, is
   only tested: on a simulated clock, and by slow/real_time.py on a real one.
 - **Which gate is which.** A gate's own side and snaps are proved to follow it, once the page has
-  said which gate it is. That Undo and Redo say so rightly is only tested. Restore the original and
-  another tab's edit have to guess, by place and then by number, and can mistake one gate for another.
+  said which gate it is. That Undo, Redo and Restore the original say so rightly is only tested. For
+  another tab's edits, and those from before the board was opened, the page has to guess, by place and
+  then by number, and can mistake one gate for another.
 - **Panics.** A tap, a press, a beat and working out new numbers are proved never to panic. The other
   claims say nothing about a call that does.
 

@@ -2,8 +2,8 @@
 import random
 import test_tabs { BrowserTab, css, wait }
 import ./helpers {
-  confirm_restore, drag_from, gate, marked, number_from, on_right, open_page, order, row_at,
-  tap_each, translation_of,
+  confirm_restore, drag_from, draw_row, gate, marked, number_from, on_right, open_page, order,
+  row_at, slide, tap_each, translation_of,
 }
 
 with test_tabs
@@ -80,4 +80,79 @@ test "however this tab has moved and renumbered them, the gates are the same one
     expect stiffnesses(tab, within: ".side-right") == ["2", "4"] and marked(tab) == ""
     if rng.below(2) == 0 { tab.click("Redo") }
   }
+}
+
+// Restores, taps the leftmost gate and undoes the Restore. Returns the rows, and those that are
+// marked.
+fn undo_a_restore(tab: BrowserTab) -> (Text, Text) {
+  confirm_restore(tab)
+  tap_each(tab, [1])
+  tab.click("Undo")
+  wait(1s)
+  (order(tab), marked(tab))
+}
+
+test "another tab's edit doesn't make this one forget the gates that it has moved and renumbered" {
+  set_time_limit(120s)
+  (their_edit, rows) = each(("tune", "4→ 3→"), ("move", "4→ 3→"), ("renumber", "3→ 1→"))
+  (tab, other) = (open_page(row), open_page(row))
+  number_from(tab, 4)
+  nudge(tab, [1, 2, 3, 4])
+  match their_edit {
+    "tune" => {
+      other.focus(gate(1))
+      slide(other, "Stiffness", 9)
+      other.focus(gate(2))
+    }
+    "move" => nudge(other, [4, 3])
+    else => number_from(other, 3)
+  }
+
+  wait(100ms)
+  expect tab.is_disabled("Undo") and undo_a_restore(tab) == (rows, "")
+}
+
+test "gates that were moved and renumbered earlier, or in another tab, go by place and then number" {
+  set_time_limit(120s)
+  is_reloaded = each(true, false)
+  (tab, other) = (open_page(row), open_page(row))
+  number_from(other, 4)
+  nudge(other, [1, 4])
+  if is_reloaded { tab.reload() }
+
+  // The two in the middle are known by their places. The two at the ends are taken for each other.
+  confirm_restore(tab)
+  tab.click("Slow motion")
+  for number in [1, 3] { tab.click(gate(number)) }
+  tab.click("Undo")
+  expect (order(tab), marked(tab)) == ("1→ 2→", "")
+}
+
+test "after another tab's Restore, the gates are the original's by their places again" {
+  set_time_limit(120s)
+  (tab, other) = (open_page(row), open_page(row))
+  number_from(tab, 4)
+  nudge(tab, [1, 2, 3, 4])
+  confirm_restore(other)
+  nudge(tab, [3])
+  expect undo_a_restore(tab) == ("1→ 2→", "")
+}
+
+test "a gate that was drawn since doesn't take a moved gate's part by standing in its place" {
+  tab = open_page("/?board=1.100.100.3.6_2.300.100.3.6~")
+  move_to(tab, 1, 100.0, 300.0)
+  tab.click("Draw")
+  drag_from(tab, 100.0, 100.0, 0.0)
+  tab.pointer_up()
+  number_from(tab, 3)
+  expect row_at(tab, 300.0) == "2" and undo_a_restore(tab) == ("2→", "")
+}
+
+test "a gate that was drawn in place of a removed one stands for it, even if moved and renumbered" {
+  tab = open_page("/?board=1.100.100.3.6_2.300.100.3.6~")
+  tab.press_in(gate(1), "delete")
+  draw_row(tab, 1)
+  number_from(tab, 2)
+  nudge(tab, [2])
+  expect undo_a_restore(tab) == ("2→", "")
 }

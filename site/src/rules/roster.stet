@@ -37,6 +37,13 @@ pub fn Roster.number_in(self, later: Roster, number: GateNumber) -> GateNumber? 
   later.number_of(try @serial_of(number))
 }
 
+// Gives this gate that number, unless it has one already or the number is taken.
+pub fn Roster.offer(edit self, number: GateNumber, serial: Serial) {
+  if @serials.has(number) or @number_of(serial) is not none { return }
+  @latest = max(@latest, serial)
+  @serials[number] = serial
+}
+
 // The same gates, in a roster that knows of the serials that `later` has given out since.
 pub fn Roster.seen_from(self, later: Roster) -> Roster {
   Roster { serials: @serials, latest: max(@latest, later.latest) }

@@ -40,7 +40,7 @@ task follow_other_tabs {
 
   if @saved_design == workshop.committed { return }
   interrupt()
-  workshop.load(workshop.scene)
+  workshop.load_again()
   if viewer.is_now() { workshop.select(none) }
 }
 

@@ -4,6 +4,7 @@ import extra/undo
 import widgets/toasts
 import ../rules/design { Design, Refusal }
 import ../rules/numbering
+import ../rules/origins { Origins }
 import ../rules/parts { Ends, GateNumber, Lean, Spring, Stiffness }
 import ../rules/roster { Roster }
 import ../scenes/scene { Scene }
@@ -18,7 +19,8 @@ pub type Piece = gate(GateNumber) | spring(Ends)
 data Preview { may_brace: Bool }
 
 // A design and the gates that it had, so that Undo and Redo bring back the very gates that went.
-pub data Version { design: Design, roster: Roster }
+// Its origins let Restore find those gates in the original.
+pub data Version { design: Design, roster: Roster, origins: Origins = Origins() }
 
 pub var scene = library.first_scene()
 var version = Version { design: library.design_of(@scene), roster: Roster() }
@@ -60,8 +62,20 @@ pub fn load(opened: Scene) {
   @steps.clear()
 }
 
-fn shown_version() -> Version {
-  Version { design: bench.machine.design, roster: bench.machine.history.roster }
+// Loads what another tab has saved, without forgetting which gates this one has moved or renumbered.
+pub fn load_again() {
+  (known, before) = (copy @version.origins, origins.of(bench.machine))
+  load(@scene)
+  @version.origins = origins.after_other_tab(known, before, origins.of(bench.machine))
+}
+
+// A gate that isn't `known` comes from where it stands.
+fn shown_version(known: Origins = Origins()) -> Version {
+  Version {
+    design: bench.machine.design,
+    roster: bench.machine.history.roster,
+    origins: origins.kept_for(known, origins.of(bench.machine)),
+  }
 }
 
 // Shows a change on top of any that haven't been committed. If it fails, none of it is kept.
@@ -83,15 +97,18 @@ pub fn commit() {
   @previewed = none
   if bench.machine.design == @committed { return }
   @steps.record(@version)
-  @version = shown_version()
+  @version = shown_version(known: @version.origins)
   library.keep(@scene, @committed)
 }
 
 pub fn restore_original() {
   before = copy bench.machine.history.roster
-  bench.refit_by_place(library.original(@scene))
+  original = library.original(@scene)
+  known = origins.recognize(original, @version.origins, origins.of(bench.machine))
+  bench.refit(original, known: known)
   follow_numbers(before)
   commit()
+  @version = shown_version()
 }
 
 // Commits a change that may have stiffened gates as a side effect, and says so if it did.
