@@ -131,7 +131,8 @@ pub fn panel_title(tab: BrowserTab) -> Text { tab.texts(css(".inspector h2")).jo
 // What the history says when the board that shows isn't numbered as today's is.
 pub fn numbering_key(tab: BrowserTab) -> Text { tab.texts(css(".numbering")).join("") }
 
-// Takes the frame's handle to each of these pulls by the arrows, and waits for rest after each press.
+// Takes the frame's handle to each of these pulls by the arrows, and waits for rest after each
+// press.
 pub fn arrow_frame_to(tab: BrowserTab, pulls: [Int]) {
   var at = 0
   for pull in pulls {

@@ -22,6 +22,9 @@ pub fn of(machine: Machine) -> Origins {
 
 // Forgets the gates that have gone. A new one comes from where it stands at `present`.
 pub fn kept_for(take origins: Origins, present: Origins) -> Origins {
+  // So no move or renumbering changes where a gate came from.
+  claim every serial, now in present { result.get(serial) == (old origins.get(serial) else now) }
+
   origins.retain((serial, _) => present.has(serial))
   for serial, origin in present {
     if not origins.has(serial) { origins[serial] = origin }
@@ -51,18 +54,58 @@ pub fn after_other_tab(origins: Origins, before: Origins, after: Origins) -> Ori
 // The original's numbers for the gates: by the places that they came from, then by the places that
 // they're in at `present`, and then by the numbers that they came with.
 pub fn recognize(original: Design, origins: Origins, present: Origins) -> Roster {
+  claim fills_places(result, original, origins)
+
   var known = Roster()
   match_places(edit known, original, origins)
+  spec placed = known
   match_places(edit known, original, present)
   for serial, origin in origins {
+    invariant keeps(placed, known)
+
     if original.gates.has(origin.number) { known.offer(origin.number, serial) }
   }
 
   known
 }
 
+// Each of the original's places that a gate came from goes to a gate that came from there, wherever
+// that is now.
+spec fn fills_places(known: Roster, original: Design, origins: Origins) -> Bool {
+  every _, origin in origins {
+    every number, gate in original.gates {
+      gate.place != origin.place
+        or (known.serial_of(number) is some(found) and origins.get(found)?.place == origin.place)
+    }
+  }
+}
+
 fn match_places(edit known: Roster, original: Design, origins: Origins) {
+  claim keeps(old known, known)
+  claim if (old known).serials.is_empty() { fills_places(known, original, origins) }
+
   for serial, origin in origins {
+    invariant keeps(old known, known)
+    invariant if (old known).serials.is_empty() {
+      every number, found in known.serials {
+        original.gates.has(number)
+          and origins.get(found)?.place == original.gates.get(number)?.place
+          and not _rest.has(found)
+      }
+    }
+
+    invariant if (old known).serials.is_empty() {
+      every done, it in origins {
+        every number, gate in original.gates {
+          _rest.has(done) or gate.place != it.place or known.serials.has(number)
+        }
+      }
+    }
+
     if original.number_at(origin.place) is some(number) { known.offer(number, serial) }
   }
+}
+
+spec fn keeps(before: Roster, after: Roster) -> Bool {
+  every number, serial in before.serials { after.serial_of(number) == serial }
 }

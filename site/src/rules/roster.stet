@@ -39,6 +39,12 @@ pub fn Roster.number_in(self, later: Roster, number: GateNumber) -> GateNumber? 
 
 // Gives this gate that number, unless it has one already or the number is taken.
 pub fn Roster.offer(edit self, number: GateNumber, serial: Serial) {
+  spec is_free = not old @serials.has(number) and every _, it in old @serials { it != serial }
+  claim every other: GateNumber {
+    @serial_of(other)
+      == (if other == number and is_free { some(serial) } else { old @serial_of(other) })
+  }
+
   if @serials.has(number) or @number_of(serial) is not none { return }
   @latest = max(@latest, serial)
   @serials[number] = serial

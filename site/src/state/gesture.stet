@@ -98,7 +98,8 @@ pub fn finish(pointer: Int) {
   }
 }
 
-fn finish_stroke(take stroke: Stroke) {
+fn finish_stroke(drawn: Stroke) {
+  var stroke = drawn
   if viewer.is_now() { workshop.change((edit draft) => stroke.finish(edit draft)) }
   workshop.commit_bracing()
   if stroke.problem is some(refusal) { workshop.explain(refusal) }

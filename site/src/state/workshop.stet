@@ -62,7 +62,8 @@ pub fn load(opened: Scene) {
   @steps.clear()
 }
 
-// Loads what another tab has saved, without forgetting which gates this one has moved or renumbered.
+// Loads what another tab has saved, without forgetting which gates this one has moved or
+// renumbered.
 pub fn load_again() {
   (known, before) = (copy @version.origins, origins.of(bench.machine))
   load(@scene)
