@@ -236,10 +236,12 @@ Four gaps apply throughout:
 - That a scroll changes nothing, from any slider. Touch is Chromium's emulation, not a real phone.
 - That a press lands on the piece that's drawn under it, and that the keys push a gate as a drag
   does, but let go at 0.
-- That the page shows what the machine does. Random taps, drags, sweeps and edits, including new
-  gates, renumbering and another tab's edits, are compared with the slow model, each left to play out.
-  Most of them are also made on top of each other and of waves, with the brief's rules checked against
-  the screen after every step and beat. Both use a few fixed seeds, on small boards.
+- That a stroke can end anywhere on a gate's number or foot. This and presses on them are tried on
+  random crowded boards.
+- That the page shows what the machine does. Random taps, drags, arrows, sweeps and edits, including
+  new gates, renumbering and another tab's edits, are compared with the slow model, each left to play
+  out. Most of them are also made on top of each other and of waves, with the brief's rules checked
+  against the screen after every step and beat. Both use a few fixed seeds, on small boards.
 - That the page shows the past, marks the stops and goes back as the slow model does, and that a tab
   which looks back and replays in mid-wave ends up just like one that doesn't. These use a few fixed
   seeds too. One test looks and drags through 6,400 snaps, but doesn't time the drag.

@@ -1,5 +1,8 @@
 # Reviews
 
+Bugs 1, 2, 5, 6 and 8 below have since been fixed, and so has the swipe that set a slider. The first
+gap is closed for this tab's own edits. The rest is still open.
+
 ## 2027-01-09, of 197b308
 
 I read the code and the claims, and drove the built page in Chromium in real time, by mouse, keys

@@ -1,7 +1,7 @@
 #!/usr/bin/env python3
 """Taps the built site in Chromium: with the processor slowed, and while the page is gliding.
 
-A page test can't do these, since its clock stands still while the page works. They take over a
+A page test can't do these, since its clock stands still while the page works. They take about a
 minute, so the gate leaves them out. Run `stet build`, and then this, from the project's top.
 """
 import functools
