@@ -207,10 +207,9 @@ Four gaps apply throughout:
   message is only tested.
 - **Restore the original and Clear the board only go ahead after a yes.** That canceling changes
   nothing, and that no other button throws the edits away, is only tested.
-- **Restore knows a gate by the place that it came from.** Each of the original's places that a gate
-  came from goes to a gate that came from there, wherever it is now and whatever its number. An edit in
-  this tab changes no gate's record of that. That the page keeps this record through Undo and another
-  tab's edits, and how the other gates are matched, is only tested.
+- Given a record of where the gates came from, Restore gives each of the original's places that's in
+  it to a gate that came from there, wherever that is now and whatever its number. That the page keeps
+  this record true and uses it, and how the other gates are matched, is only tested.
 - Every spring has a gate at each end, two gates share one spring at most, and every gate can carry
   its springs. Boards that look alike are equal, however they were built.
 - No two gates touch. How close counts as touching, and that a new or moved gate is accepted wherever
