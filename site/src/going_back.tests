@@ -2,7 +2,7 @@
 import test_tabs { BrowserTab, becomes_true, css, wait }
 import ./helpers {
   bead_offset, drag_from, gate, history, look_at_snap, marked, moment, on_right, open_board,
-  open_page, open_two_waves, order, readings, slide, stops, tap_each,
+  open_page, open_two_waves, order, pair, readings, slide, stops, tap_each,
 }
 
 with test_tabs
@@ -39,7 +39,7 @@ test "Play on from here is offered only at a stop, and says how many snaps it dr
 }
 
 test "playing on keeps today's design and Undo's steps" {
-  tab = open_page("/?board=1.100.100.3.6_2.200.100.3.6~1.2.4.0")
+  tab = open_page(pair)
   tap_each(tab, [1])
   tab.press_in(gate(2), "delete")
   tab.focus(gate(1))

@@ -1,6 +1,9 @@
 // Steps and questions that the page tests share.
 import test_tabs { BrowserTab, css, open_tab, wait }
 
+// Two gates and a spring, which carries a wave to the right.
+pub const pair = "/?board=1.100.100.3.6_2.200.100.3.6~1.2.4.0"
+
 // A low frame rate keeps the tests quick, and has no bearing on what snaps.
 pub fn open_page(address: Str = "/") -> BrowserTab {
   tab = open_tab(address)

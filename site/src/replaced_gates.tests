@@ -2,14 +2,12 @@
 import test_tabs { BrowserTab, css, wait }
 import ./helpers {
   bead_offset, confirm_restore, drag_from, draw_row, gate, history, marked, on_right, open_board,
-  open_page, order,
+  open_page, order, pair,
 }
 import ./rules/design { loose_gates, place_of }
 import ./scenes/code
 
 with test_tabs
-
-const joined_pair = "/?board=1.100.100.3.6_2.200.100.3.6~1.2.4.0"
 
 fn tap(tab: BrowserTab, number: Int) {
   tab.click("Push")
@@ -45,7 +43,7 @@ test "a row that's drawn in place of another is a fresh row" {
 }
 
 test "a removed gate that Undo brings back is on its own side" {
-  tab = open_page(joined_pair)
+  tab = open_page(pair)
   tap(tab, 1)
   rows: List<Text> = ["1 | 1 → | 0 | 4 | 3", "2 | 2 → | 4 | 0 | 3"]
   expect history(tab) == rows
@@ -56,7 +54,7 @@ test "a removed gate that Undo brings back is on its own side" {
 }
 
 test "a new gate starts on the left, from where its spring may snap it" {
-  tab = open_page(joined_pair)
+  tab = open_page(pair)
   tap(tab, 1)
   remove(tab, 2)
   tab.click("Draw")

@@ -1,7 +1,7 @@
 import test_tabs { css, wait }
 import ../helpers {
   gate, history, is_in_view, look_at_snap, marked, moment, on_right, open_board, open_page,
-  open_two_waves, order, slide,
+  open_two_waves, order, pair, slide,
 }
 
 with test_tabs
@@ -84,7 +84,7 @@ test "the thresholds aren't cut off at the table's edge" {
 }
 
 test "a removed gate's snaps are marked in the chart too, and a screen reader is told" {
-  tab = open_page("/?board=1.100.100.3.6_2.200.100.3.6~1.2.4.0")
+  tab = open_page(pair)
   tab.press_in(gate(1), "enter")
   wait(500ms)
   key = "× marks the snap of a removed gate."

@@ -1,5 +1,5 @@
 import test_tabs { BoundingBox, BrowserTab, css, wait }
-import ../helpers { gate, open_board, open_page, slide }
+import ../helpers { bead_offset, gate, open_board, open_page, slide }
 import ../rules/design { Design }
 import ../scenes/scene { Scene }
 
@@ -31,6 +31,18 @@ test "a board's thumbnail shows the gates and springs that it has now" {
   for _ in 0..2 { tab.click("Add a gate") }
   expect path_of(tab, "[aria-current=true] .dots") == "M 76 76 h 0 M 148 76 h 0"
   expect path_of(tab, "[aria-current=true] .lines") == "M 76 76 L 148 76"
+}
+
+test "on Fifty in a row alone, a ring invites a poke at gate 1 until anything has snapped" {
+  tab = open_board("Fifty in a row")
+  expect tab.count(css(".beckon")) == 1
+  expect tab.attribute(css("#gate-1 .beckon"), "cx") == "{bead_offset(tab, 1)}"
+  tab.click(gate(50))
+  expect tab.count(css(".beckon")) == 0
+  tab.click("Start over")
+  expect tab.count(css("#gate-1 .beckon")) == 1
+  tab.click("Forks")
+  expect tab.count(css(".beckon")) == 0
 }
 
 // Each spring's number is on the felt and touches no gate, and two can't be read as one.

@@ -1,5 +1,7 @@
 import test_tabs { BrowserTab, css, wait }
-import ../helpers { arrow_frame_to, drag_from, gate, on_right, open_board, slide }
+import ../helpers {
+  arrow_frame_to, drag_from, gate, on_right, open_board, open_page, slide, tap_each,
+}
 
 with test_tabs
 
@@ -90,4 +92,17 @@ test "the lock is solved once the arrows bring its last key back to 0" {
   }
 
   expect progress(tab) == "Solved in 8 snaps!"
+}
+
+test "the last puzzle to be solved leads on to a board of one's own" {
+  set_time_limit(120s)
+  tab = open_page()
+  tab.store(:local, "saved", `{"boards":{},"solved":["light_touch","brackets","tangle"]}`)
+  tab.click("Combination lock")
+  tap_each(tab, [3, 1, 2, 4])
+  expect progress(tab) == "Solved in 8 snaps!" and not tab.is_visible("Next puzzle")
+  tab.click("Build your own")
+  expect tab.texts(css(".caption h2")) == ["Your own"] and tab.count(css(".gate")) == 0
+  expect tab.texts(css(".toolbar [aria-pressed=true]")) == ["Draw"] and tab.is_visible("0 snaps")
+  expect tab.count(css(".shelf .tick")) == 4
 }

@@ -1,6 +1,6 @@
 import test_tabs { BrowserTab, css, wait }
 import ../helpers {
-  bead_offset, board, drag_from, gate, on_right, open_board, open_page, readings, slide,
+  bead_offset, board, drag_from, gate, on_right, open_board, open_page, pair, readings, slide,
   translation_of,
 }
 import ../scenes/scene { Scene }
@@ -221,4 +221,26 @@ test "with Move, on every toy, a tap on any gate's number or foot selects that g
       expect selected(tab) == "Gate {number}"
     }
   }
+}
+
+test "leaving for another tab takes back a stroke, and lifting the pointer afterward adds nothing" {
+  tab = open_page(pair)
+  tab.click("Draw")
+  drag_from(tab, 100.0, 300.0, 150.0)
+  expect tab.count(css(".gate")) == 5
+  tab.hide()
+  tab.show()
+  expect tab.count(css(".gate")) == 2
+  tab.pointer_up()
+  expect tab.count(css(".gate")) == 2 and tab.is_disabled("Undo")
+}
+
+test "a right click neither taps nor draws" {
+  tab = open_page(pair)
+  tab.right_click(gate(1))
+  wait(1s)
+  expect tab.is_visible("0 snaps")
+  tab.click("Draw")
+  tab.right_click(board())
+  expect tab.count(css(".gate")) == 2
 }

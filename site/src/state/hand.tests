@@ -1,7 +1,7 @@
 import random
 import test_tabs { BrowserTab, css, wait }
 import ../helpers {
-  board, drag_from, gate, history, on_right, open_board, open_page, order, readings, slide,
+  board, drag_from, gate, history, on_right, open_board, open_page, order, pair, readings, slide,
 }
 import ../rules/design { place_of, random_ring }
 import ../rules/machine { Model }
@@ -192,6 +192,16 @@ test "Shift and the arrows push a gate a notch at a time, and hold it until Ente
   tab.press("enter")
   wait(500ms)
   expect tab.count(css(".finger")) == 0 and order(tab) == "1→ 2→ 3→ 4→"
+}
+
+test "Enter taps a gate that the arrows have brought back to 0" {
+  tab = open_page(pair)
+  for key in ["right", "right", "left", "left"] { tab.press_in(gate(1), "shift+{key}") }
+  wait(1s)
+  expect tab.is_visible("0 snaps")
+  tab.press("enter")
+  wait(1s)
+  expect order(tab) == "1→ 2→"
 }
 
 // Pushes a few gates of a random ring some way to the right, and then back to the left. Returns

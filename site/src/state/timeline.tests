@@ -1,7 +1,7 @@
 import test_tabs { BrowserTab, css, wait }
 import ../helpers {
-  bead_offset, confirm_restore, gate, look_at_snap, moment, on_right, open_board, open_page,
-  open_two_waves, readings, slide, stops, tap_each,
+  bead_offset, confirm_restore, drag_from, gate, look_at_snap, moment, on_right, open_board,
+  open_page, open_two_waves, order, pair, readings, slide, stops, tap_each,
 }
 
 with test_tabs
@@ -62,7 +62,7 @@ test "the past shows at once, marks its snap, and tells a screen reader" {
 }
 
 test "the past has its own places, tuning and springs, and Share gives today's" {
-  tab = open_page("/?board=1.100.100.3.6_2.200.100.3.6~1.2.4.0")
+  tab = open_page(pair)
   tap_each(tab, [1])
   slide(tab, "Prefers", 2)
   tab.click("Move")
@@ -184,4 +184,27 @@ test "a replay follows a wave that's still running, and leaves it alone" {
   expect moment(tab) == "Snap 2 of 6" and on_right(tab) == "1 2"
   wait(1s)
   expect moment(tab) == "Now" and on_right(tab) == "1 2 3 4 5 6 7 8 9" and stops(tab) == "0 9"
+}
+
+test "looking back lets go of a dragged gate at once, which makes a stop" {
+  tab = open_page(pair)
+  drag_from(tab, 100.0, 100.0, 40.0)
+  wait(1s)
+  expect order(tab) == "1→ 2→" and stops(tab) == "0"
+  tab.press(",")
+  expect moment(tab) == "Snap 2 of 2" and stops(tab) == "0 2"
+  expect tab.is_visible("Play on from here drops 0 snaps")
+}
+
+test "looking back takes back a stroke, even if its pointer then lifts in the past" {
+  tab = open_page(pair)
+  tap_each(tab, [1])
+  tab.click("Draw")
+  drag_from(tab, 100.0, 300.0, 150.0)
+  expect tab.count(css(".gate")) == 5
+  tab.press(",")
+  tab.pointer_up()
+  tab.click("Back to now")
+  expect tab.count(css(".gate")) == 2 and tab.is_disabled("Undo")
+  expect tab.stored(:local, "saved") is none
 }
