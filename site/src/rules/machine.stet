@@ -47,7 +47,7 @@ pub type Machine {
     }
   }
   // So a snap can't be earned by softening its gate. A refit snaps nothing.
-  claim every method except [refit, refit_by_place] {
+  claim every method except [refit] {
     @design == old @design and identical(@history.roster, old @history.roster)
   }
 
@@ -249,22 +249,6 @@ pub fn Machine.refit(edit self, take design: Design, known: Roster = Roster()) {
   @history.change_roster(roster)
   @design = design
   @note_stop()
-}
-
-// For a design that may number the gates in another way.
-pub fn Machine.refit_by_place(edit self, take design: Design) {
-  claim @design == design and @history.snaps == old @history.snaps
-
-  // A gate in the very same place is the same gate, on the same side.
-  claim every was, before in old @design.gates {
-    every number, after in design.gates {
-      after.place != before.place
-        or (@serial_of(number) == old @serial_of(was) and @side(number) == old @side(was))
-    }
-  }
-
-  known = @history.roster.matched_by_place(@design, design)
-  @refit(design, known: known)
 }
 
 // Snaps the gates that are over their thresholds, starting with the one that's furthest over. A

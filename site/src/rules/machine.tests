@@ -1,6 +1,7 @@
 import ./design { Edit, Few, apply, ends_of, loose_gates, place_of }
 import ./forces { Push }
-import ./numbering { modeled_order, order_from }
+import ./numbering { modeled_order, number_from }
+import ./origins { refit_by_place }
 import ./parts { Gate, Spring }
 
 fn row(count: GateNumber) -> Design {
@@ -138,7 +139,7 @@ test "a gate keeps its side and the finger under a new number, and the past keep
   var machine = Machine(numbered([1, 2, 3]))
   roster = copy machine.history.roster
   machine.poke(1)
-  machine.refit_by_place(numbered([3, 1, 2]))
+  refit_by_place(edit machine, numbered([3, 1, 2]))
   expect photo_of(machine)
     == Photo { design: numbered([3, 1, 2]), hand: :on_gate(3, 4), right: [3] }
   machine.poke(1)
@@ -148,7 +149,7 @@ test "a gate keeps its side and the finger under a new number, and the past keep
 
   machine.refit(numbered([1, 2, 3]), known: roster)
   expect machine.hand == :on_gate(2, 4) and photo_of(machine).right == [1, 2]
-  machine.refit_by_place(numbered([3, 1, 2]))
+  refit_by_place(edit machine, numbered([3, 1, 2]))
   machine.go_back(0)
   expect photo_of(machine) == Photo { design: numbered([3, 1, 2]), hand: :off, right: [] }
 }
@@ -156,7 +157,7 @@ test "a gate keeps its side and the finger under a new number, and the past keep
 test "a number that a renumbered gate has left is a new gate's" {
   var machine = Machine(numbered([1]))
   tap(edit machine, 1)
-  machine.refit_by_place(numbered([2, 1]))
+  refit_by_place(edit machine, numbered([2, 1]))
   expect photo_of(machine).right == [2]
 }
 
@@ -168,11 +169,11 @@ fn labels_of(machine: Machine) -> Text {
 test "a snap is listed under its gate's number of today, or the last one that it had" {
   var machine = Machine(numbered([7, 2, 9]))
   for number in [7, 9] { tap(edit machine, number) }
-  machine.refit_by_place(numbered([1, 7, 3]))
+  refit_by_place(edit machine, numbered([1, 7, 3]))
   expect labels_of(machine) == "1 3" and order(machine) == "7→ 9→"
   roster = copy machine.history.roster
   machine.refit(numbered([1, 7]))
-  machine.refit_by_place(numbered([3, 1]))
+  refit_by_place(edit machine, numbered([3, 1]))
   expect labels_of(machine) == "3 3×"
   machine.refit(numbered([1, 7, 3]), known: roster)
   expect labels_of(machine) == "1 3"
@@ -382,9 +383,12 @@ test "a machine agrees with the model, even if it's poked or rebuilt in the midd
         machine.refit(design)
       }
       :number_from(first) => if model.design.gates.has(first) {
-        var design = copy machine.design
-        design.renumber(order_from(design, first))
-        machine.refit_by_place(design)
+        // Another tab is only given the new design, and has to come to the same by place.
+        var asked = copy machine
+        changed = number_from(edit asked, first)
+        refit_by_place(edit machine, copy asked.design)
+        expect changed == 0 or photo_of(asked) == photo_of(machine)
+        expect asked.history.labels == machine.history.labels
         model.renumber(model.numbers_from(first))
       }
       :hold(number, push) => put_both_hands(edit machine, edit model, :on_gate(number, push))

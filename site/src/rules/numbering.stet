@@ -1,11 +1,35 @@
-// The order that Number from here puts the gates in.
+// Number from here, and the order that it puts the gates in.
 import ./design { Design }
+import ./machine { Machine }
 import ./parts { GateNumber, Spring, max_gates }
 
 // For each gate that springs lead to, the fewest that do.
 type Distances = Map<GateNumber, Int>
 
-pub fn order_from(design: Design, first: GateNumber) -> List<GateNumber> {
+// Returns how many gates changed number.
+pub fn number_from(edit machine: Machine, first: GateNumber) -> Int {
+  require machine.design.gates.has(first)
+  claim machine.history.snaps == old machine.history.snaps
+
+  // Each is the same gate under its new number, on the same side, with its place and its tuning.
+  claim every i, was in order_from(old machine.design, first) {
+    machine.serial_of(i + 1) == old machine.serial_of(was)
+      and machine.side(i + 1) == old machine.side(was)
+      and machine.design.gates.get(i + 1) == old machine.design.gates.get(was)
+  }
+
+  order = order_from(machine.design, first)
+  changed = count_changes(order)
+  if changed == 0 { return 0 }
+
+  var design = copy machine.design
+  design.renumber(order)
+  known = machine.history.roster.renumbered(order)
+  machine.refit(design, known: known)
+  changed
+}
+
+fn order_from(design: Design, first: GateNumber) -> List<GateNumber> {
   require design.gates.has(first)
   claim never panics
   claim is_permutation(result, design.gates.keys()) and result[0] == first
@@ -32,7 +56,7 @@ spec fn goes_before(a: GateNumber, b: GateNumber, distances: Distances) -> Bool 
 }
 
 // How many gates this order would give another number.
-pub fn count_changes(order: [GateNumber]) -> Int {
+fn count_changes(order: [GateNumber]) -> Int {
   claim (result == 0) == every i, was in order { was == i + 1 }
 
   var count = 0

@@ -1,5 +1,6 @@
-// Which of the original's gates is which of the board's. An original doesn't say, so they're
-// matched by where each gate was, and its number, before this tab moved or renumbered it.
+// Which gate is which, in a design that doesn't say: a board's original, or what another tab has
+// saved. The gates are matched by place, and then by number. For the original, those are the ones
+// that each gate had before this tab moved or renumbered it.
 import ./design { Design }
 import ./machine { Machine }
 import ./parts { GateNumber, Place }
@@ -12,6 +13,16 @@ pub type Origins = Map<Serial, Origin>
 
 // The gates as they stand.
 pub fn of(machine: Machine) -> Origins {
+  spec serials = machine.history.roster.serials
+  claim every number, serial in serials {
+    result.get(serial)?.place == machine.design.gates.get(number)?.place
+  }
+
+  claim every serial, origin in result {
+    serials.get(origin.number) == serial
+      and machine.design.gates.get(origin.number)?.place == origin.place
+  }
+
   var origins = Origins()
   for number, serial in machine.history.roster.serials {
     origins[serial] = Origin { number, place: machine.design.gates[number].place }
@@ -51,6 +62,31 @@ pub fn after_other_tab(origins: Origins, before: Origins, after: Origins) -> Ori
   kept_for(stayed, after)
 }
 
+// Gives the machine a design that may number the gates in another way. It has no record of where
+// they came from, so it goes by where they stand.
+pub fn refit_by_place(edit machine: Machine, take design: Design) {
+  claim machine.design == design and machine.history.snaps == old machine.history.snaps
+
+  // A gate in the very same place is the same gate, on the same side.
+  claim every was, before in old machine.design.gates {
+    every number, after in design.gates {
+      after.place != before.place
+        or (machine.serial_of(number) == old machine.serial_of(was)
+          and machine.side(number) == old machine.side(was))
+    }
+  }
+
+  var known = Roster()
+  match_places(edit known, design, of(machine))
+  prove every was, before in machine.design.gates {
+    every number, after in design.gates {
+      after.place != before.place or known.serial_of(number) == machine.serial_of(was)
+    }
+  }
+
+  machine.refit(design, known: known)
+}
+
 // The original's numbers for the gates: by the places that they came from, then by the places that
 // they're in at `present`, and then by the numbers that they came with.
 pub fn recognize(original: Design, origins: Origins, present: Origins) -> Roster {
@@ -69,40 +105,41 @@ pub fn recognize(original: Design, origins: Origins, present: Origins) -> Roster
   known
 }
 
-// Each of the original's places that a gate came from goes to a gate that came from there, wherever
+// Each of the design's places that a gate came from goes to a gate that came from there, wherever
 // that is now.
-spec fn fills_places(known: Roster, original: Design, origins: Origins) -> Bool {
+spec fn fills_places(known: Roster, design: Design, origins: Origins) -> Bool {
   every _, origin in origins {
-    every number, gate in original.gates {
+    every number, gate in design.gates {
       gate.place != origin.place
         or (known.serial_of(number) is some(found) and origins.get(found)?.place == origin.place)
     }
   }
 }
 
-fn match_places(edit known: Roster, original: Design, origins: Origins) {
+// Offers each gate the number that the design has at its origin's place.
+fn match_places(edit known: Roster, design: Design, origins: Origins) {
   claim keeps(old known, known)
-  claim if (old known).serials.is_empty() { fills_places(known, original, origins) }
+  claim if (old known).serials.is_empty() { fills_places(known, design, origins) }
 
   for serial, origin in origins {
     invariant keeps(old known, known)
     invariant if (old known).serials.is_empty() {
       every number, found in known.serials {
-        original.gates.has(number)
-          and origins.get(found)?.place == original.gates.get(number)?.place
+        design.gates.has(number)
+          and origins.get(found)?.place == design.gates.get(number)?.place
           and not _rest.has(found)
       }
     }
 
     invariant if (old known).serials.is_empty() {
       every done, it in origins {
-        every number, gate in original.gates {
+        every number, gate in design.gates {
           _rest.has(done) or gate.place != it.place or known.serials.has(number)
         }
       }
     }
 
-    if original.number_at(origin.place) is some(number) { known.offer(number, serial) }
+    if design.number_at(origin.place) is some(number) { known.offer(number, serial) }
   }
 }
 

@@ -81,6 +81,7 @@ pub fn Roster.changed_to(self, design: Design, known: Roster) -> Roster {
     serials[number] = @kept_serial(number, known) else (latest + number)
   }
 
+  // A new gate's serial is `latest` plus its number, so any of this many may have been given out.
   Roster { serials, latest: latest + max_gates }
 }
 
@@ -97,28 +98,22 @@ fn Roster.kept_serial(self, number: GateNumber, known: Roster) -> Serial? {
   if @number_in(known, number) is none { @serial_of(number) } else { none }
 }
 
-// The gates of `before` that `after` has in the very same places, under the numbers that it gives
-// them.
-pub fn Roster.matched_by_place(self, before: Design, after: Design) -> Roster {
-  claim every was, gate in before.gates {
-    every number, it in after.gates {
-      it.place != gate.place or result.serial_of(number) == @serial_of(was)
-    }
-  }
+// The same gates after a renumbering. `order` has each one's old number, from the one that's to be
+// gate 1.
+pub fn Roster.renumbered(self, order: [GateNumber]) -> Roster {
+  proved require every i, was in order { @serials.has(was) and not order[..i].has(was) }
+  claim never panics
+  claim every i, was in order { result.serial_of(i + 1) == @serial_of(was) }
 
+  proof pigeonhole_in_range(order, number => number, 1, max_gates + 1)
   var serials = Map<GateNumber, Serial>()
-  for number, _ in after.gates {
-    invariant every it: GateNumber {
-      serials.get(it) == (if _rest.has(it) { none } else { @serial_in_place(it, before, after) })
+  for i, was in order {
+    invariant every number: GateNumber {
+      serials.get(number) == (if number <= i { @serial_of(order[number - 1]) } else { none })
     }
 
-    if @serial_in_place(number, before, after) is some(serial) { serials[number] = serial }
+    serials[i + 1] = @serials[was]
   }
 
   Roster { serials, latest: @latest }
-}
-
-fn Roster.serial_in_place(self, number: GateNumber, before: Design, after: Design) -> Serial? {
-  place = try after.gates.get(number)?.place
-  @serial_of(try before.number_at(place))
 }

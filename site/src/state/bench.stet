@@ -2,6 +2,8 @@
 import ../rules/design { Design }
 import ../rules/forces { Hand, Push }
 import ../rules/machine { Machine }
+import ../rules/numbering
+import ../rules/origins
 import ../rules/parts { GateNumber }
 import ../rules/roster { Roster }
 
@@ -40,7 +42,10 @@ pub fn go_back(stop: Size) { @machine.go_back(stop) }
 
 pub fn refit(design: Design, known: Roster = Roster()) { @machine.refit(design, known: known) }
 
-pub fn refit_by_place(design: Design) { @machine.refit_by_place(design) }
+pub fn refit_by_place(design: Design) { origins.refit_by_place(edit @machine, design) }
+
+// Returns how many gates changed number.
+pub fn number_from(first: GateNumber) -> Int { numbering.number_from(edit @machine, first) }
 
 pub fn set_slow(is_on: Bool) { @is_slow = is_on }
 

@@ -3,7 +3,6 @@
 import extra/undo
 import widgets/toasts
 import ../rules/design { Design, Refusal }
-import ../rules/numbering
 import ../rules/origins { Origins }
 import ../rules/parts { Ends, GateNumber, Lean, Spring, Stiffness }
 import ../rules/roster { Roster }
@@ -209,13 +208,9 @@ pub fn number_from_selection() {
   if not viewer.allows_change() { return }
   some(:gate(first)) = @selection else return
   commit_preview()
-  var draft = copy bench.machine.design
-  order = numbering.order_from(draft, first)
-  changed = numbering.count_changes(order)
+  changed = bench.number_from(first)
   if changed == 0 { return toasts.show("No number changed.") }
 
-  draft.renumber(order)
-  bench.refit_by_place(draft)
   @chosen = :gate(1)
   commit()
   toasts.show("{changed.with_noun("gate was", "gates were")} renumbered.")
