@@ -4,6 +4,7 @@ import ../rules/design { least_stiffness, load }
 import ../rules/forces { Forces, is_strained }
 import ../rules/parts { Gate, GateNumber, Lean, Spring, max_lean, max_stiffness, max_strength }
 import ../state/challenge
+import ../state/selection
 import ../state/session
 import ../state/viewer
 import ../state/workshop
@@ -19,7 +20,7 @@ pub view Inspector() {
     // This comes from any of its controls. A touch may end with none, so the sliders commit too.
     on.change={workshop.commit_preview()}
   >
-    match workshop.selection {
+    match selection.piece {
       some(:gate(number)) => {
         gate = viewer.machine.design.gates.get(number) else return
 
@@ -45,7 +46,7 @@ view Heading(title: Str) {
       class="ghost small icon"
       aria-label="How it works"
       data-tip="How it works"
-      on.click={workshop.select(none)}
+      on.click={selection.set(none)}
     >
       <Icon name={icons.info}/>
     </button>
@@ -121,7 +122,7 @@ view SpringButtons(number: GateNumber) {
   <div class="joined">
     for spring in viewer.machine.design.springs key spring.ends {
       if not spring.ends.has(number) { continue }
-      <button class="small" on.click={workshop.select(:spring(spring.ends))}>
+      <button class="small" on.click={selection.set(:spring(spring.ends))}>
         "Spring to {spring.ends.low + spring.ends.high - number}"
       </button>
     }

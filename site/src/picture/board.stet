@@ -5,6 +5,7 @@ import ../state/challenge
 import ../state/gesture
 import ../state/hand
 import ../state/motion
+import ../state/selection
 import ../state/tools
 import ../state/viewer
 import ../state/workshop
@@ -119,7 +120,7 @@ view BoardGate(number: GateNumber, gate: Gate) {
     class="gate"
     class.covered={@is_covered}
     class.first-end={tools.first_end == number}
-    class.selected={workshop.selection == :gate(number)}
+    class.selected={selection.piece == :gate(number)}
     transform="translate({gate.place.x} {gate.place.y})"
     role="button"
     aria-label="Gate {number}, on the {@side.name}{@remarks}"
@@ -167,7 +168,7 @@ view BoardSpring(spring: Spring, spot: Spot) {
   <g
     id="spring-{spring.ends.low}-{spring.ends.high}"
     class="spring"
-    class.selected={workshop.selection == :spring(spring.ends)}
+    class.selected={selection.piece == :spring(spring.ends)}
   >
     <SpringPicture
       spring={spring}

@@ -3,15 +3,15 @@ import page
 import ../rules/parts { GateNumber }
 import ../state/gesture
 import ../state/hand
+import ../state/selection
 import ../state/tools
 import ../state/viewer
-import ../state/workshop
 import ./shapes { Point }
 
 const nudge_distance = 10.0
 
 // The board has one stop for the Tab key, and the arrow keys go on from there.
-pub live tab_stop: GateNumber? = match workshop.selection {
+pub live tab_stop: GateNumber? = match selection.piece {
   some(:gate(number)) => number
   some(:spring(ends)) => ends.low
   none => viewer.machine.design.gates.keys().min()
@@ -25,11 +25,11 @@ pub fn begin_click(number: GateNumber) { @clicked = number }
 
 pub fn end_click() {
   if @clicked.take() is none { return }
-  if workshop.selection is some(:gate(number)) { Window.focus("gate-{number}") }
+  if selection.piece is some(:gate(number)) { Window.focus("gate-{number}") }
 }
 
 pub fn take_focus(number: GateNumber) {
-  if @clicked != number { workshop.select(:gate(number)) }
+  if @clicked != number { selection.set(:gate(number)) }
 }
 
 pub fn lose_focus(number: GateNumber) {
@@ -41,12 +41,10 @@ pub fn lose_focus(number: GateNumber) {
 
 // Makes a change that may renumber the gate that has the focus, and leaves the focus on that gate.
 pub fn keep_focus(change: fn()) {
-  before = copy viewer.machine.history.roster
-  focused = before.serials.keys().first_where(number => page.exists("#gate-{number}:focus"))
-  change()
-  was = focused else return
-  number = before.number_in(viewer.machine.history.roster, was) else return
-  if number != was { Window.focus("gate-{number}") }
+  numbers = viewer.machine.design.gates.keys()
+  focused = numbers.first_where(number => page.exists("#gate-{number}:focus"))
+  followed = selection.follow(focused.map(number => :gate(number)), change)
+  if followed is some(:gate(number)) and number != focused { Window.focus("gate-{number}") }
 }
 
 pub fn press(number: GateNumber, event: KeyEvent) {
@@ -68,7 +66,7 @@ pub fn activate(number: GateNumber) {
   tools.use_on(number)
   if not viewer.allows_change() or tools.tool != :draw { return }
   tools.add_gate()
-  if workshop.selection is some(:gate(added)) { Window.focus("gate-{added}") }
+  if selection.piece is some(:gate(added)) { Window.focus("gate-{added}") }
 }
 
 fn arrow(from: GateNumber, across: Int, down: Int, has_shift: Bool) {
@@ -77,7 +75,7 @@ fn arrow(from: GateNumber, across: Int, down: Int, has_shift: Bool) {
   }
 
   if has_shift and tools.tool == :push and across != 0 {
-    workshop.select(:gate(from))
+    selection.set(:gate(from))
     return hand.press_further(from, if across > 0 { :right } else { :left })
   }
 

@@ -6,6 +6,7 @@ import ../rules/forces { Push, max_push }
 import ../rules/parts { GateNumber }
 import ./bench
 import ./hand
+import ./selection
 import ./tools
 import ./viewer
 import ./workshop
@@ -51,7 +52,7 @@ fn grab(point: Point) -> Grip {
   if tools.tool == :move and targets.spring_at(viewer.machine, point) is not none { return :frame }
 
   number = targets.gate_at(viewer.machine.design, point) else return :frame
-  workshop.select(:gate(number))
+  selection.set(:gate(number))
   match tools.tool {
     :join => :join(number)
     :move => :move(number, tools.point_of(number))
@@ -103,12 +104,12 @@ fn finish_stroke(drawn: Stroke) {
   if viewer.is_now() { workshop.change((edit draft) => stroke.finish(edit draft)) }
   workshop.commit_bracing()
   if stroke.problem is some(refusal) { workshop.explain(refusal) }
-  if stroke.last is some(number) { workshop.select(:gate(number)) }
+  if stroke.last is some(number) { selection.set(:gate(number)) }
 }
 
 fn select_spring_at(point: Point) {
   tools.set_first_end(none)
-  workshop.select(targets.spring_at(viewer.machine, point).map(ends => :spring(ends)))
+  selection.set(targets.spring_at(viewer.machine, point).map(ends => :spring(ends)))
 }
 
 pub fn interrupt(pointer: Int) {

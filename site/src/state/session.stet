@@ -7,6 +7,7 @@ import ./gesture
 import ./hand
 import ./library
 import ./motion
+import ./selection
 import ./tools { Tool }
 import ./viewer
 import ./workshop
@@ -41,7 +42,7 @@ task follow_other_tabs {
   if @saved_design == workshop.committed { return }
   interrupt()
   workshop.load_again()
-  if viewer.is_now() { workshop.select(none) }
+  if viewer.is_now() { selection.set(none) }
 }
 
 pub fn interrupt() {
@@ -52,7 +53,7 @@ pub fn interrupt() {
 fn open(scene: Scene) {
   interrupt()
   workshop.load(scene)
-  workshop.select(none)
+  selection.set(none)
   tools.pick(if bench.machine.design.gates.is_empty() { :draw } else { :push })
   start_over()
 }
@@ -74,7 +75,7 @@ pub fn start_over() {
 pub fn drop_everything() {
   interrupt()
   hand.stop()
-  workshop.select(none)
+  selection.set(none)
 }
 
 pub fn sweep(side: Side) {

@@ -6,6 +6,7 @@ import ../rules/design { Refusal }
 import ../rules/parts { Ends, Gate, GateNumber, Spring }
 import ./bench
 import ./hand
+import ./selection
 import ./viewer
 import ./workshop
 
@@ -30,7 +31,7 @@ pub fn set_first_end(number: GateNumber?) { @first_end = number }
 
 // In the past, every tool only selects.
 pub fn use_on(number: GateNumber) {
-  workshop.select(:gate(number))
+  selection.set(:gate(number))
   if not viewer.is_now() { return }
   match @tool {
     :push => hand.poke(number)
@@ -52,13 +53,13 @@ pub fn join(first: GateNumber, second: GateNumber) {
     workshop.commit_bracing()
   }
 
-  workshop.select(:spring(ends))
+  selection.set(:spring(ends))
 }
 
 // Adds a gate beside the selected one, and joins the two. It's how a keyboard draws.
 pub fn add_gate() {
   if not viewer.allows_change() { return }
-  from = if workshop.selection is some(:gate(number)) { some(number) } else { none }
+  from = if selection.piece is some(:gate(number)) { some(number) } else { none }
   {
     place = stroke.place_after(bench.machine.design, point_of(from)) else fail Refusal.crowded
     added = workshop.change((edit draft) => {
@@ -68,7 +69,7 @@ pub fn add_gate() {
     })
 
     workshop.commit_bracing()
-    workshop.select(:gate(added))
+    selection.set(:gate(added))
   } catch refusal {
     workshop.explain(refusal)
   }

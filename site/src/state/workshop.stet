@@ -4,14 +4,13 @@ import extra/undo
 import widgets/toasts
 import ../rules/design { Design, Refusal }
 import ../rules/origins { Origins }
-import ../rules/parts { Ends, GateNumber, Lean, Spring, Stiffness }
+import ../rules/parts { GateNumber, Lean, Spring, Stiffness }
 import ../rules/roster { Roster }
 import ../scenes/scene { Scene }
 import ./bench
 import ./library
+import ./selection
 import ./viewer
-
-pub type Piece = gate(GateNumber) | spring(Ends)
 
 // A slider's value shows at once, and is committed when the slider is let go. Every slider but the
 // one for stiffness may stiffen a gate as a side effect.
@@ -23,35 +22,11 @@ pub data Version { design: Design, roster: Roster, origins: Origins = Origins() 
 
 pub var scene = library.first_scene()
 var version = Version { design: library.design_of(@scene), roster: Roster() }
-var chosen: Piece? = none
 pub var steps = undo.History<Version>.new(max_steps: 200)
 var previewed: Preview? = none
 
 pub live committed = @version.design
 pub live is_previewing = @previewed is not none
-
-// A piece that's not on the board that shows doesn't count as selected.
-pub live selection: Piece? = match @chosen {
-  some(:gate(number)) if viewer.machine.design.gates.has(number) => @chosen
-  some(:spring(ends)) if viewer.machine.design.spring(ends) is not none => @chosen
-  else => none
-}
-
-pub fn select(piece: Piece?) { @chosen = piece }
-
-// Keeps the selection on its gate or spring, if that has been renumbered since `before`.
-fn follow_numbers(before: Roster) {
-  after = bench.machine.history.roster
-  piece = @chosen else return
-  @chosen = match piece {
-    :gate(was) => :gate(before.number_in(after, was) else return)
-    :spring(ends) => {
-      low = before.number_in(after, ends.low) else return
-      high = before.number_in(after, ends.high) else return
-      :spring(Ends.between(low, high) else panic("two gates have one number"))
-    }
-  }
-}
 
 pub fn load(opened: Scene) {
   @scene = opened
@@ -102,11 +77,9 @@ pub fn commit() {
 }
 
 pub fn restore_original() {
-  before = copy bench.machine.history.roster
   original = library.original(@scene)
   known = origins.recognize(original, @version.origins, origins.of(bench.machine))
-  bench.refit(original, known: known)
-  follow_numbers(before)
+  selection.keep_through(() => bench.refit(original, known: known))
   commit()
   @version = shown_version()
 }
@@ -144,9 +117,7 @@ pub fn redo_step() {
 }
 
 fn show_and_keep() {
-  before = copy bench.machine.history.roster
-  revert()
-  follow_numbers(before)
+  selection.keep_through(() => revert())
   library.keep(@scene, @committed)
 }
 
@@ -169,7 +140,7 @@ pub fn commit_preview() {
 
 // A slider goes when its piece is no longer selected, and then never says that it was let go.
 task commit_abandoned_preview {
-  restart on @selection
+  restart on selection.piece
 
   commit_preview()
 }
@@ -194,24 +165,24 @@ pub fn preview_spring(spring: Spring) {
 
 pub fn remove_selection() {
   if not viewer.allows_change() { return }
-  piece = @selection else return
+  piece = selection.piece else return
   change((edit draft) => match piece {
     :gate(number) => draft.remove_gate(number)
     :spring(ends) => draft.cut(ends)
   })
 
-  @chosen = none
+  selection.set(none)
   commit()
 }
 
 pub fn number_from_selection() {
   if not viewer.allows_change() { return }
-  some(:gate(first)) = @selection else return
+  some(:gate(first)) = selection.piece else return
   commit_preview()
   changed = bench.number_from(first)
   if changed == 0 { return toasts.show("No number changed.") }
 
-  @chosen = :gate(1)
+  selection.set(:gate(1))
   commit()
   toasts.show("{changed.with_noun("gate was", "gates were")} renumbered.")
 }
