@@ -4,10 +4,10 @@ import ../rules/design { least_stiffness, load }
 import ../rules/forces { Forces, is_strained }
 import ../rules/parts { Gate, GateNumber, Lean, Spring, max_lean, max_stiffness, max_strength }
 import ../state/challenge
+import ../state/previews
 import ../state/selection
 import ../state/session
 import ../state/viewer
-import ../state/workshop
 import ./legend { Legend }
 import ./slider { Slider }
 
@@ -18,7 +18,7 @@ pub view Inspector() {
     class="panel inspector"
     aria-label="The selected piece"
     // This comes from any of its controls. A touch may end with none, so the sliders commit too.
-    on.change={workshop.commit_preview()}
+    on.change={previews.commit()}
   >
     match selection.piece {
       some(:gate(number)) => {
@@ -71,8 +71,8 @@ view GateDetails(number: GateNumber, gate: Gate) {
       min="1"
       max={max_stiffness}
       setting={gate.stiffness}
-      on.slide={workshop.preview_tuning(number, stiffness: value)}
-      on.release={workshop.commit_preview()}
+      on.slide={previews.tune_gate(number, stiffness: value)}
+      on.release={previews.commit()}
     />
     <output>"{gate.stiffness}"</output>
   </div>
@@ -86,8 +86,8 @@ view GateDetails(number: GateNumber, gate: Gate) {
       min={-max_lean}
       max={max_lean}
       setting={gate.lean}
-      on.slide={workshop.preview_tuning(number, lean: value)}
-      on.release={workshop.commit_preview()}
+      on.slide={previews.tune_gate(number, lean: value)}
+      on.release={previews.commit()}
     />
     <output>{preference(gate.lean)}</output>
   </div>
@@ -149,8 +149,8 @@ view SpringDetails(spring: Spring) {
       min="1"
       max={max_strength}
       setting={spring.strength}
-      on.slide={workshop.preview_spring(Spring { ..spring, strength: value })}
-      on.release={workshop.commit_preview()}
+      on.slide={previews.tune_spring(Spring { ..spring, strength: value })}
+      on.release={previews.commit()}
     />
     <output>"{spring.strength}"</output>
   </div>
@@ -160,7 +160,7 @@ view SpringDetails(spring: Spring) {
       disabled={@is_locked}
       role="switch"
       checked={spring.is_crossed}
-      on.change={workshop.preview_spring(Spring { ..spring, is_crossed: checked })}
+      on.change={previews.tune_spring(Spring { ..spring, is_crossed: checked })}
     />
     "Crossed"
   </label>

@@ -43,7 +43,7 @@ pub fn least_stiffness(carried: Int, lean: Lean) -> Stiffness {
   max((carried - lean.abs() + 1) / 2, 1)
 }
 
-fn braced(gate: Gate, carried: Int) -> Gate {
+fn stiffened(gate: Gate, carried: Int) -> Gate {
   require carried <= max_load
   claim carried <= result.capacity()
   claim if carried <= gate.capacity() { result == gate }
@@ -146,7 +146,7 @@ pub fn Design.tune_gate(edit self, number: GateNumber, stiffness: Stiffness, lea
   }
 
   gate = @gates.get(number) else fail Refusal.missing
-  @gates[number] = braced(Gate { ..gate, stiffness, lean }, load(@springs, number))
+  @gates[number] = stiffened(Gate { ..gate, stiffness, lean }, load(@springs, number))
 }
 
 // Adds a spring, in place of any between the same two gates, and stiffens them if it has to.
@@ -181,8 +181,8 @@ pub fn Design.join(edit self, spring: Spring) {
 
   if load(springs, low) > max_load or load(springs, high) > max_load { fail Refusal.overloaded }
 
-  @gates[low] = braced(low_gate, load(springs, low))
-  @gates[high] = braced(high_gate, load(springs, high))
+  @gates[low] = stiffened(low_gate, load(springs, low))
+  @gates[high] = stiffened(high_gate, load(springs, high))
   @springs = springs
 }
 

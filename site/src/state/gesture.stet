@@ -7,6 +7,7 @@ import ../rules/parts { GateNumber }
 import ./bench
 import ./hand
 import ./selection
+import ./stiffening
 import ./tools
 import ./viewer
 import ./workshop
@@ -102,7 +103,7 @@ pub fn finish(pointer: Int) {
 fn finish_stroke(drawn: Stroke) {
   var stroke = drawn
   if viewer.is_now() { workshop.change((edit draft) => stroke.finish(edit draft)) }
-  workshop.commit_bracing()
+  stiffening.report_and_commit()
   if stroke.problem is some(refusal) { workshop.explain(refusal) }
   if stroke.last is some(number) { selection.set(:gate(number)) }
 }

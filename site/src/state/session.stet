@@ -7,6 +7,7 @@ import ./gesture
 import ./hand
 import ./library
 import ./motion
+import ./renumbering
 import ./selection
 import ./tools { Tool }
 import ./viewer
@@ -31,7 +32,7 @@ task report_damage {
 // What shows is what's saved, unless a gesture or a slider is in the middle of changing it.
 tested claim bench.machine.design == workshop.committed
   or gesture.current is not none
-  or workshop.is_previewing
+  or workshop.preview is not none
 
 live saved_design = library.design_of(workshop.scene)
 
@@ -85,12 +86,12 @@ pub fn sweep(side: Side) {
 
 pub fn remove_selection() {
   interrupt()
-  workshop.remove_selection()
+  tools.remove_selection()
 }
 
 pub fn number_from_selection() {
   interrupt()
-  workshop.number_from_selection()
+  renumbering.number_from_selection()
 }
 
 pub fn pick_tool(tool: Tool) {

@@ -2,10 +2,10 @@
 import ./bench
 import ./hand
 import ./motion
+import ./previews
 import ./session
 import ./sound
 import ./viewer
-import ./workshop
 
 pub live newest = bench.machine.history.snaps.size
 pub live position: Int = viewer.snap else (@newest + 1)
@@ -18,7 +18,7 @@ pub fn go_to(wanted: Int) {
   if wanted > @newest { return back_to_now() }
   if wanted < 0 or @newest == 0 { return }
   session.interrupt()
-  workshop.commit_preview()
+  previews.commit()
   viewer.show(wanted)
   motion.stop()
 }

@@ -7,6 +7,7 @@ import ../rules/parts { Ends, Gate, GateNumber, Spring }
 import ./bench
 import ./hand
 import ./selection
+import ./stiffening
 import ./viewer
 import ./workshop
 
@@ -50,7 +51,7 @@ pub fn join(first: GateNumber, second: GateNumber) {
       return workshop.explain(refusal)
     }
 
-    workshop.commit_bracing()
+    stiffening.report_and_commit()
   }
 
   selection.set(:spring(ends))
@@ -68,11 +69,23 @@ pub fn add_gate() {
       number
     })
 
-    workshop.commit_bracing()
+    stiffening.report_and_commit()
     selection.set(:gate(added))
   } catch refusal {
     workshop.explain(refusal)
   }
+}
+
+pub fn remove_selection() {
+  if not viewer.allows_change() { return }
+  piece = selection.piece else return
+  workshop.change((edit draft) => match piece {
+    :gate(number) => draft.remove_gate(number)
+    :spring(ends) => draft.cut(ends)
+  })
+
+  selection.set(none)
+  workshop.commit()
 }
 
 // A gate stays where it is if there's no room at that point.
