@@ -17,8 +17,10 @@ import ./rules/machine { Machine }
 import ./state/bench
 import ./state/challenge
 import ./state/commands
+import ./state/restoring
 import ./state/session
 import ./state/sound
+import ./state/undoing
 import ./state/viewer
 import ./state/workshop
 
@@ -53,10 +55,10 @@ claim before Machine.press(_, _, _) { viewer.is_now returned true }
 claim before Machine.put_hand(_, hand) { hand == :off or viewer.is_now returned true }
 claim before workshop.change(_) { viewer.is_now returned true }
 claim before Design.renumber(_, _) { viewer.is_now returned true }
-claim before workshop.show_and_keep() { viewer.is_now returned true }
+claim before undoing.show_and_save() { viewer.is_now returned true }
 
 // A board's edits are only thrown away after a yes.
-claim before workshop.restore_original() { dialog.confirm returned true }
+claim before restoring.restore_original() { dialog.confirm returned true }
 
 // The hand never touches a gate that's under glass.
 claim before Machine.poke(_, number) { challenge.can_reach(number) returned true }

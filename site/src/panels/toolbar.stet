@@ -2,8 +2,8 @@
 import icons { Icon }
 import ../state/session
 import ../state/tools { Tool }
+import ../state/versions
 import ../state/viewer
-import ../state/workshop
 
 pub view Toolbar() {
   <div class="toolbar">
@@ -39,7 +39,7 @@ pub view Toolbar() {
       class="ghost icon"
       aria-label="Undo"
       data-tip="Undo"
-      disabled={viewer.is_past or not workshop.steps.can_undo()}
+      disabled={viewer.is_past or not versions.steps.can_undo()}
       on.click={session.undo()}
     >
       <Icon name={icons.undo_2}/>
@@ -48,7 +48,7 @@ pub view Toolbar() {
       class="ghost icon"
       aria-label="Redo"
       data-tip="Redo"
-      disabled={viewer.is_past or not workshop.steps.can_redo()}
+      disabled={viewer.is_past or not versions.steps.can_redo()}
       on.click={session.redo()}
     >
       <Icon name={icons.redo_2}/>

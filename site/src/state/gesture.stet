@@ -122,7 +122,7 @@ pub fn cancel() {
   hand.let_go()
   gesture = @current.take() else return
   if gesture.has_moved { tools.set_first_end(none) }
-  workshop.revert()
+  workshop.discard_changes()
 }
 
 // A button that's let go in another window is never reported.

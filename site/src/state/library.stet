@@ -52,7 +52,7 @@ pub fn damage_to(scene: Scene) -> Text? {
   if code.read(text) is none { "The saved board “{scene.title}” couldn't be read." } else { none }
 }
 
-pub fn keep(scene: Scene, design: Design) {
+pub fn save(scene: Scene, design: Design) {
   (name, text, is_original) = (key_of(scene), code.write(design), design == original(scene))
   @saved.change(it => if is_original {
     _ = it.boards.swap_remove(name)

@@ -8,8 +8,10 @@ import ./hand
 import ./library
 import ./motion
 import ./renumbering
+import ./restoring
 import ./selection
 import ./tools { Tool }
+import ./undoing
 import ./viewer
 import ./workshop
 
@@ -101,17 +103,17 @@ pub fn pick_tool(tool: Tool) {
 
 pub fn undo() {
   interrupt()
-  workshop.undo_step()
+  undoing.undo()
 }
 
 pub fn redo() {
   interrupt()
-  workshop.redo_step()
+  undoing.redo()
 }
 
 pub fn restore() {
   interrupt()
-  workshop.restore_original()
+  restoring.restore_original()
   start_over()
 }
 
