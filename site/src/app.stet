@@ -16,6 +16,7 @@ import ./rules/history { History }
 import ./rules/machine { Machine }
 import ./state/bench
 import ./state/challenge
+import ./state/clock  // Only for its task.
 import ./state/commands
 import ./state/restoring
 import ./state/session

@@ -36,7 +36,7 @@ pub view FrameControls() {
         max={max_push}
         setting={hand.frame_push}
         on.slide={hand.pull_frame(value)}
-        on.step={if value == 0 and gesture.current is none { hand.let_go() }}
+        on.step={hand.after_key(value, is_pointer_down: gesture.current is not none)}
         on.release={hand.let_go()}
         on.keydown.enter={hand.let_go()}
         on.blur={hand.let_go()}

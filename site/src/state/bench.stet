@@ -1,4 +1,4 @@
-// The machine that's on the bench, and the clock that runs its waves.
+// The machine that's on the bench, and the length of its beats.
 import ../rules/design { Design }
 import ../rules/forces { Hand, Push }
 import ../rules/machine { Machine }
@@ -11,24 +11,8 @@ import ../rules/roster { Roster }
 pub var machine = empty_machine()
 pub var is_slow = false
 
-// After a tap from rest, how many more beats the finger stays for. They're counted and not timed,
-// since a slow device or a change of speed makes them late or early.
-var tap_beats: Size? = none
-
 pub live is_resting = @machine.is_resting()
 pub live beat_time = if @is_slow { 450ms } else { 70ms }
-pub live owes_tap_a_beat = (@tap_beats else 0) > 0 and not @is_resting
-
-task run_waves {
-  run while not @is_resting
-
-  loop {
-    await sleep(@beat_time)
-    if @tap_beats == 0 { put_hand(:off) }
-    @machine.beat()
-    @tap_beats = @tap_beats.map(beats => beats - 1)
-  }
-}
 
 // What's on the bench until the first board is opened.
 fn empty_machine() -> Machine { Machine(Design()) }
@@ -49,17 +33,10 @@ pub fn number_from(first: GateNumber) -> Int { numbering.number_from(edit @machi
 
 pub fn set_slow(is_on: Bool) { @is_slow = is_on }
 
-pub fn put_hand(hand: Hand) {
-  @tap_beats = none
-  @machine.put_hand(hand)
-}
+pub fn beat() { @machine.beat() }
 
-pub fn press(number: GateNumber, push: Push) {
-  @tap_beats = none
-  @machine.press(number, push)
-}
+pub fn put_hand(hand: Hand) { @machine.put_hand(hand) }
 
-pub fn poke(number: GateNumber) {
-  @tap_beats = if @is_resting { 2 } else { none }
-  @machine.poke(number)
-}
+pub fn press(number: GateNumber, push: Push) { @machine.press(number, push) }
+
+pub fn poke(number: GateNumber) { @machine.poke(number) }

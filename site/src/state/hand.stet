@@ -31,10 +31,10 @@ pub fn hold_on(number: GateNumber) -> Push? {
   if held == number and not perform.running { push } else { none }
 }
 
-// Coming back to 0 lets go.
 pub fn press_further(number: GateNumber, toward: Side) {
-  press_gate(number, ((hold_on(number) else 0) + toward.sign).clamp(-max_push, max_push))
-  if hold_on(number) == 0 { let_go() }
+  push = ((hold_on(number) else 0) + toward.sign).clamp(-max_push, max_push)
+  press_gate(number, push)
+  after_key(push)
 }
 
 pub fn pull_frame(push: Push) {
@@ -43,7 +43,13 @@ pub fn pull_frame(push: Push) {
   bench.put_hand(:on_frame(push))
 }
 
-// This leaves a poke or a sweep to finish by itself. A frame at 0 has no pull to finish.
+// Call this once a key has brought a gate or the frame to this push. Coming back to 0 lets go,
+// unless a pointer is down on the board, which keeps holding until it lifts.
+pub fn after_key(push: Push, is_pointer_down: Bool = false) {
+  if push == 0 and not is_pointer_down { let_go() }
+}
+
+// This leaves a poke or a sweep to finish by itself, and a frame that's pulled to finish its wave.
 pub fn let_go() {
   if perform.running { return }
   if bench.machine.hand is :on_frame(push) and push != 0 {
@@ -61,14 +67,9 @@ pub fn stop() {
 action perform(move: Move) {
   restart if running
 
+  @beats_left = none
   match move {
-    :poke(number) => {
-      bench.poke(number)
-
-      // The finger stays long enough for the gate's neighbors to answer.
-      await sleep(bench.beat_time * 5 / 2)
-      while bench.owes_tap_a_beat { await sleep(bench.beat_time / 2) }
-    }
+    :poke(number) => await tap(number)
     :sweep(side) => await pull_by_notches(side)
 
     // The frame finishes what it began, so a quick yank does as much as a long one.
@@ -76,6 +77,29 @@ action perform(move: Move) {
   }
 
   bench.put_hand(:off)
+}
+
+// A tap holds its gate for this many beats and a half, so that its neighbors can answer. That's
+// timed by the clock, but a slow device or a change of speed makes beats late or early. So a tap
+// from rest counts them too: `tap` waits for a beat that's late, and `before_beat` lifts the finger
+// ahead of one too many. Its wave then gets exactly this many.
+const tap_beats = 2
+
+// While a tap from rest lasts, how many more beats its wave gets.
+var beats_left: Size? = none
+
+fn tap(number: GateNumber) {
+  if bench.is_resting { @beats_left = tap_beats }
+  bench.poke(number)
+  await sleep(bench.beat_time * tap_beats + bench.beat_time / 2)
+  while (@beats_left else 0) > 0 and not bench.is_resting { await sleep(bench.beat_time / 2) }
+}
+
+// The clock calls this just before each beat.
+pub fn before_beat() {
+  if not perform.running { return }
+  left = @beats_left else return
+  if left == 0 { stop() } else { @beats_left = left - 1 }
 }
 
 // Pulls the frame a notch at a time, until every gate is on that side.
