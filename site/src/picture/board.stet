@@ -32,7 +32,7 @@ live invites_first_poke =
   workshop.scene == :fifty and not viewer.is_past and viewer.machine.history.snaps.is_empty()
 
 // The event gives pixels on the screen, and the picture may be drawn at any size.
-fn point_of(event: PointerEvent) -> Point {
+fn position_of(event: PointerEvent) -> Point {
   scale = picture_width / event.width
   Point { x: event.x * scale - inset_x, y: event.y * scale - inset_y }
 }
@@ -51,9 +51,9 @@ pub view Board() {
     role="group"
     aria-label={if viewer.is_past { "The board, in the past" } else { "The board" }}
     on.pointerdown={
-      if event.button == 0 { gesture.begin(event.id, point_of(event), slop_of(event)) }
+      if event.button == 0 { gesture.begin(event.id, position_of(event), slop_of(event)) }
     }
-    on.pointermove={gesture.move(event.id, point_of(event))}
+    on.pointermove={gesture.move(event.id, position_of(event))}
     on.pointerup={gesture.finish(event.id)}
     on.pointercancel={gesture.interrupt(event.id)}
     on.mouseup={keys.end_click()}

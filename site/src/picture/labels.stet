@@ -1,6 +1,7 @@
 // Where each spring's number goes, so that it can be read.
 import ../rules/machine { Machine }
 import ../rules/parts { GateNumber }
+import ./outline
 import ./shapes { Point }
 import ./targets { distance_to_line }
 
@@ -20,9 +21,11 @@ const choices = [50, 55, 45, 60, 40, 65, 35, 70, 30, 75, 25, 80, 20].flat_map(pe
 
 // Half the size of each thing on a phone, where it's largest.
 const digit = Point { x: 7.0, y: 12.0 }
-const clamps = Point { x: 12.0, y: 46.0 }
-const strip = Point { x: 18.0, y: 29.0 }
-const bead = Point { x: 12.0, y: 12.0 }
+const bead = Point { x: outline.phone_bead_radius, y: outline.phone_bead_radius }
+
+// These have a little room to spare.
+const clamps = outline.clamps_extent + Point { x: 0.0, y: 2.0 }
+const strip = Point { x: shapes.bulge + 1.0, y: shapes.half_height }
 
 // Two numbers that are any closer than this might be read as one.
 const around_number = Point { x: 22.0, y: 14.0 }

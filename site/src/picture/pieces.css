@@ -43,11 +43,12 @@ text {
 .glass { fill: #bfe6ff12; stroke: #bfe6ff55 }
 .glint { stroke: #ffffff66; stroke-width: 1.5; stroke-linecap: round }
 
-/* A phone draws the board at under half its size, so the numbers on it are enlarged. */
+/* A phone draws the board at under half its size, so the numbers on it are enlarged. The
+   sizes of the parts that hold them come from outline.stet. */
 @media (width < 36rem) {
-  .bead circle { r: 12px }
+  .bead circle { r: var(--phone-r) }
   .bead text { font-size: 17px }
   .gate-number { font-size: 17px; translate: 0 0.5px }
-  .clamp.top { x: -12px; y: -44px; width: 24px; height: 19px }
+  .head { x: var(--phone-x); y: var(--phone-y); width: var(--phone-width); height: var(--phone-height) }
   .pull { font-size: 20px }
 }

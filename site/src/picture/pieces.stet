@@ -1,10 +1,11 @@
 // The drawings of one gate and one spring.
 import ../rules/parts { Gate, GateNumber, Side, Spring }
 import ./labels { Spot }
-import ./shapes { Point, bulge, half_height }
+import ./outline { foot, head, phone_head }
+import ./shapes { Point, bulge }
 
-// The top clamp has the gate's number, the bottom one points to the side that it prefers, and the
-// bead has the threshold that stands between it and its other side.
+// The bead has the threshold that stands between the gate and its other side. On a phone,
+// pieces.css gives the head and the bead their larger sizes.
 pub view GatePicture(number: GateNumber, gate: Gate, side: Side, bend: F64, glow: F64) {
   live chevron = if gate.lean > 0 { "›" } else { "‹" }
 
@@ -20,12 +21,30 @@ pub view GatePicture(number: GateNumber, gate: Gate, side: Side, bend: F64, glow
     }
     <path class="ghost" d={shapes.strip(F64(-side.sign))}/>
     <path class="strip" d={shapes.strip(bend)} stroke-width={2.4 + F64(gate.stiffness) * 0.55}/>
-    <rect class="clamp top" x="-11" y={-half_height - 13.0} width="22" height="14" rx="3"/>
-    <rect class="clamp" x="-11" y={half_height - 1.0} width="22" height="10" rx="3"/>
-    <text class="gate-number" y={-half_height - 5.5}>"{number}"</text>
-    <text class="lean" y={half_height + 3.0}>{@chevron.repeat((gate.lean.abs() + 3) / 4)}</text>
+    <rect
+      class="clamp head"
+      x={head.left()}
+      y={head.top}
+      width={head.width}
+      height={head.height}
+      rx="3"
+      style.--phone-x="{phone_head.left()}px"
+      style.--phone-y="{phone_head.top}px"
+      style.--phone-width="{phone_head.width}px"
+      style.--phone-height="{phone_head.height}px"
+    />
+    <rect
+      class="clamp"
+      x={foot.left()}
+      y={foot.top}
+      width={foot.width}
+      height={foot.height}
+      rx="3"
+    />
+    <text class="gate-number" y={head.middle() + 0.5}>"{number}"</text>
+    <text class="lean" y={foot.middle() - 1.0}>{@chevron.repeat((gate.lean.abs() + 3) / 4)}</text>
     <g class="bead" transform="translate({(bend * bulge).round_to(1)} 0)">
-      <circle r="8.5"/>
+      <circle r={outline.bead_radius} style.--phone-r="{outline.phone_bead_radius}px"/>
       <text>"{gate.threshold_to(side.other())}"</text>
     </g>
   </g>

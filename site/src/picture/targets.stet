@@ -2,11 +2,20 @@
 import ../rules/design { Design }
 import ../rules/machine { Machine }
 import ../rules/parts { Ends, GateNumber, Place, board_height, board_width, margin }
+import ./outline { is_on_clamp }
 import ./shapes { Point, half_height }
 
 // A gate can be grabbed this far from its place.
 pub const reach_x = 30.0
 pub const reach_y = 43.0
+
+// A spring can be picked from this far away.
+const spring_reach = 11.0
+
+// But not from this near to a gate's strip, to the middle of its bead or to its place.
+const strip_reach = 8.0
+const bead_reach = 14.0
+const place_reach = 12.0
 
 pub fn is_on_board(point: Point) -> Bool {
   0.0 <= point.x <= board_width and 0.0 <= point.y <= board_height
@@ -17,13 +26,6 @@ pub fn nearest_place(point: Point) -> Place {
     x: point.x.round().to_int_clamped(margin, board_width - margin),
     y: point.y.round().to_int_clamped(margin, board_height - margin),
   }
-}
-
-// Whether a point that's this far from a gate's place is on its number or its foot. The number's
-// clamp counts at the size that it has on a phone, where it's largest.
-fn is_on_clamp(offset: Point) -> Bool {
-  (offset.x.abs() <= 12.0 and -44.0 <= offset.y <= -25.0)
-    or (offset.x.abs() <= 11.0 and 28.0 <= offset.y <= 38.0)
 }
 
 // The nearest gate that's within reach, unless the point is on another's number or foot.
@@ -51,7 +53,7 @@ pub fn spring_at(machine: Machine, point: Point) -> Ends? {
     from = resting_bead(machine, spring.ends.low, low)
     to = resting_bead(machine, spring.ends.high, high)
     distance = distance_to_line(point, from, to)
-    if distance < 11.0 { near.push((distance, spring.ends)) }
+    if distance < spring_reach { near.push((distance, spring.ends)) }
   }
 
   near.min_by(found => found.0)?.1
@@ -62,9 +64,9 @@ fn is_on_gate(point: Point, place: Place, bead: Point) -> Bool {
   strip_end = Point.at(place)
     + Point { x: 0.0, y: if offset.y < 0.0 { -half_height } else { half_height } }
   is_on_clamp(offset)
-    or distance_to_line(point, bead, strip_end) < 8.0
-    or (point - bead).length() < 14.0
-    or offset.length() < 12.0
+    or distance_to_line(point, bead, strip_end) < strip_reach
+    or (point - bead).length() < bead_reach
+    or offset.length() < place_reach
 }
 
 fn resting_bead(machine: Machine, number: GateNumber, place: Place) -> Point {

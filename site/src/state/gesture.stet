@@ -56,7 +56,7 @@ fn grab(point: Point) -> Grip {
   selection.set(:gate(number))
   match tools.tool {
     :join => :join(number)
-    :move => :move(number, tools.point_of(number))
+    :move => :move(number, tools.middle_of(number))
     else => :push(number)
   }
 }

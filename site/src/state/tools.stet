@@ -57,12 +57,16 @@ pub fn join(first: GateNumber, second: GateNumber) {
   selection.set(:spring(ends))
 }
 
+// Where a gate is added if none is selected.
+const row_start = Point { x: 76.0, y: 76.0 }
+
 // Adds a gate beside the selected one, and joins the two. It's how a keyboard draws.
 pub fn add_gate() {
   if not viewer.allows_change() { return }
   from = if selection.piece is some(:gate(number)) { some(number) } else { none }
+  beside = if from is some(number) { middle_of(number) } else { row_start }
   {
-    place = stroke.place_after(bench.machine.design, point_of(from)) else fail Refusal.crowded
+    place = stroke.place_after(bench.machine.design, beside) else fail Refusal.crowded
     added = workshop.change((edit draft) => {
       number = draft.add_gate(Gate { place })
       if Ends.between(from else number, number) is some(ends) { draft.join(Spring { ends }) }
@@ -97,15 +101,11 @@ pub fn move_gate(number: GateNumber, to: Point) {
 }
 
 pub fn nudge(number: GateNumber, offset: Point) {
-  move_gate(number, point_of(number) + offset)
+  if viewer.machine.design.gates.has(number) { move_gate(number, middle_of(number) + offset) }
   workshop.commit()
 }
 
-// Without a gate, this is where a new row starts.
-pub fn point_of(gate: GateNumber?) -> Point {
-  if gate is some(number) and bench.machine.design.gates.get(number) is some(found) {
-    return Point.at(found.place)
-  }
-
-  Point { x: 76.0, y: 76.0 }
+// The gate has to be on the board that shows.
+pub fn middle_of(number: GateNumber) -> Point {
+  Point.at(viewer.machine.design.gates[number].place)
 }
