@@ -1,5 +1,5 @@
 // The button, and the numbers that it gives.
-import test_tabs { BrowserTab, css, wait }
+import test_tabs { BrowserTab, css }
 import ./helpers {
   confirm_restore, gate, history, look_at_snap, number_from, on_right, open_board, open_page, order,
   panel_title, row_at, tap_each, translation_of,

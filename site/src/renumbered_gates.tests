@@ -2,8 +2,7 @@
 import test_tabs { BrowserTab, css, wait }
 import ./helpers {
   bead_offset, confirm_restore, drag_from, gate, history, look_at_snap, marked, moment, number_from,
-  numbering_key, on_right, open_board, open_page, order, panel_title, row_at, slide, stops,
-  tap_each,
+  numbering_key, on_right, open_page, order, panel_title, row_at, slide, stops, tap_each,
 }
 
 with test_tabs

@@ -53,6 +53,25 @@ view Heading(title: Str) {
   </header>
 }
 
+// A slider between its label and its value, which is a number unless it has a `wording`.
+view Setting(label: Str, min: Int, max: Int, setting: Int, wording: Text? = none, on.slide: Int) {
+  <div class="setting">
+    <span>{label}</span>
+    <Slider
+      class="slider"
+      disabled={@is_locked}
+      aria-label={label}
+      aria-valuetext={wording}
+      min={min}
+      max={max}
+      setting={setting}
+      on.slide={on.slide(value)}
+      on.release={previews.commit()}
+    />
+    <output>{wording else "{setting}"}</output>
+  </div>
+}
+
 fn preference(lean: Lean) -> Text {
   if lean == 0 { "neither" } else if lean > 0 { "right by {lean}" } else { "left by {-lean}" }
 }
@@ -62,35 +81,21 @@ view GateDetails(number: GateNumber, gate: Gate) {
 
   <Heading title="Gate {number}"/>
   if viewer.machine.forces(number) is some(forces) { <Balance forces={forces}/> }
-  <div class="setting">
-    <span>"Stiffness"</span>
-    <Slider
-      class="slider"
-      disabled={@is_locked}
-      aria-label="Stiffness"
-      min="1"
-      max={max_stiffness}
-      setting={gate.stiffness}
-      on.slide={previews.tune_gate(number, stiffness: value)}
-      on.release={previews.commit()}
-    />
-    <output>"{gate.stiffness}"</output>
-  </div>
-  <div class="setting">
-    <span>"Prefers"</span>
-    <Slider
-      class="slider"
-      disabled={@is_locked}
-      aria-label="Prefers"
-      aria-valuetext={preference(gate.lean)}
-      min={-max_lean}
-      max={max_lean}
-      setting={gate.lean}
-      on.slide={previews.tune_gate(number, lean: value)}
-      on.release={previews.commit()}
-    />
-    <output>{preference(gate.lean)}</output>
-  </div>
+  <Setting
+    label="Stiffness"
+    min={1}
+    max={max_stiffness}
+    setting={gate.stiffness}
+    on.slide={previews.tune_gate(number, stiffness: value)}
+  />
+  <Setting
+    label="Prefers"
+    min={-max_lean}
+    max={max_lean}
+    setting={gate.lean}
+    wording={preference(gate.lean)}
+    on.slide={previews.tune_gate(number, lean: value)}
+  />
   <p class="note">
     "Its thresholds are {gate.threshold_to(:left)} to the left and {gate.threshold_to(:right)} to the right."
     if @least > 1 and gate.stiffness == @least {
@@ -140,20 +145,13 @@ view SpringDetails(spring: Spring) {
       "It's slack, and pushes neither gate."
     }
   </p>
-  <div class="setting">
-    <span>"Strength"</span>
-    <Slider
-      class="slider"
-      disabled={@is_locked}
-      aria-label="Strength"
-      min="1"
-      max={max_strength}
-      setting={spring.strength}
-      on.slide={previews.tune_spring(Spring { ..spring, strength: value })}
-      on.release={previews.commit()}
-    />
-    <output>"{spring.strength}"</output>
-  </div>
+  <Setting
+    label="Strength"
+    min={1}
+    max={max_strength}
+    setting={spring.strength}
+    on.slide={previews.tune_spring(Spring { ..spring, strength: value })}
+  />
   <label>
     <input
       type="checkbox"

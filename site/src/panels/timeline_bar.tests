@@ -1,5 +1,5 @@
 import test_tabs { BrowserTab, css, open_blank_tab, wait }
-import ../helpers { board, gate, look_at_snap, moment, open_two_waves, tap_each }
+import ../helpers { board, look_at_snap, moment, open_two_waves, tap_each }
 
 with test_tabs
 
