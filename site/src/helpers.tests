@@ -1,13 +1,19 @@
 // Steps and questions that the page tests share.
-import test_tabs { BrowserTab, css, open_tab, wait }
+import test_tabs { BrowserTab, css, open_blank_tab, wait }
 
 // Two gates and a spring, which carries a wave to the right.
 pub const pair = "/?board=1.100.100.3.6_2.200.100.3.6~1.2.4.0"
 
+// The first two have a window of the usual size.
+pub type Device = desktop | touch_screen | phone
+
 // A low frame rate keeps the tests quick, and has no bearing on what snaps.
-pub fn open_page(address: Str = "/") -> BrowserTab {
-  tab = open_tab(address)
+pub fn open_page(address: Str = "/", device: Device = :desktop) -> BrowserTab {
+  tab = open_blank_tab()
+  if device != :desktop { tab.add_touch_screen() }
+  tab.visit(address)
   tab.set_frame_rate(10)
+  if device == :phone { tab.resize(390, 800) }
   tab
 }
 
@@ -39,6 +45,11 @@ pub fn drag_from(tab: BrowserTab, x: F64, y: F64, dx: F64, dy: F64 = 0.0) {
   tab.point_at(board(), x + dx, y + dy)
 }
 
+pub fn tap_at(tab: BrowserTab, x: F64, y: F64) {
+  drag_from(tab, x, y, 0.0)
+  tab.pointer_up()
+}
+
 pub fn readings(tab: BrowserTab) -> List<Text> { tab.texts(css(".readings span")) }
 
 // The rows that the history's table has drawn, oldest first.
@@ -57,8 +68,8 @@ pub fn order(tab: BrowserTab) -> Text {
   tab.texts(css(".snaps b")).reversed().map(cell => cell.replace(" ", "")).join(" ")
 }
 
-pub fn open_board(title: Str) -> BrowserTab {
-  tab = open_page()
+pub fn open_board(title: Str, device: Device = :desktop) -> BrowserTab {
+  tab = open_page(device: device)
   tab.click(title)
   tab
 }
@@ -84,16 +95,17 @@ pub fn confirm_restore(tab: BrowserTab) {
   tab.click(css("dialog button.danger"))
 }
 
-pub fn tap_each(tab: BrowserTab, numbers: [Int]) {
+// Clicks each gate or presses Enter on it, and gives its wave a second to play out.
+pub fn tap_each(tab: BrowserTab, numbers: [Int], by_keys: Bool = false) {
   for number in numbers {
-    tab.click(gate(number))
+    if by_keys { tab.press_in(gate(number), "enter") } else { tab.click(gate(number)) }
     wait(1s)
   }
 }
 
 // One way only, after a wave that got through and one that stalled.
-pub fn open_two_waves() -> BrowserTab {
-  tab = open_board("One way only")
+pub fn open_two_waves(device: Device = :desktop) -> BrowserTab {
+  tab = open_board("One way only", device: device)
   tap_each(tab, [1, 18])
   tab
 }
@@ -129,7 +141,10 @@ pub fn number_from(tab: BrowserTab, number: Int) {
   for target in ["Move", gate(number), "Number from here", "Push"] { tab.click(target) }
 }
 
-pub fn panel_title(tab: BrowserTab) -> Text { tab.texts(css(".inspector h2")).join("") }
+pub fn panel_title(tab: BrowserTab) -> Text {
+  [title] = tab.texts(css(".inspector h2")) else panic("the panel hasn't exactly one title")
+  title
+}
 
 // What the history says when the board that shows isn't numbered as today's is.
 pub fn numbering_key(tab: BrowserTab) -> Text { tab.texts(css(".numbering")).join("") }

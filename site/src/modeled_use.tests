@@ -8,11 +8,13 @@ import ./helpers {
 }
 import ./rules/design { Design, Edit, Few, apply, ends_of, place_of, random_ring }
 import ./rules/forces { Push }
-import ./rules/machine { Model, NewNumbers, OwnSnaps, forget_after }
+import ./rules/model { Model, NewNumbers, OwnSnaps, forget_after }
 import ./rules/parts { Gate, Lean, Side, Spring, Stiffness, Strength }
 import ./scenes/code
 
 with test_tabs
+
+const beat = 70ms
 
 type Move =
   | tap(Few)
@@ -170,12 +172,12 @@ fn Game.make(edit self, move: Move) {
     :arrow_gate(number, push) => for (key, reached) in there_and_back(push) {
       @tab.press_in(gate(number), "shift+{key.name}")
       @model.press(number, reached)
-      if reached != 0 { wait(@play_out()) }
+      if reached != 0 { wait(beat * @model.play_out()) }
     }
     :arrow_frame(push) => for (key, reached) in there_and_back(push) {
       @tab.press_in("Pull the frame", key.name)
       @model.hand = :on_frame(reached)
-      if reached != 0 { wait(@play_out()) }
+      if reached != 0 { wait(beat * @model.play_out()) }
     }
     :sweep(side) => @sweep(side)
     :stiffen(number, stiffness) => @tune(number, stiffness: stiffness)
@@ -283,7 +285,7 @@ fn Game.draw(edit self, is_kept: Bool) {
     apply(edit @model.design, :add(gap))
     slide(@tab, "Pull the frame", 4)
     @model.hand = :on_frame(4)
-    wait(@play_out())
+    wait(beat * @model.play_out())
     @tab.press("escape")
     @model.rebuild(before)
   }
@@ -315,8 +317,7 @@ fn Game.save_in_other_tab(edit self, design: Design) {
 fn Game.tap(edit self, number: Few) {
   if not @model.design.gates.has(number) { return }
   @tab.click(gate(number))
-  @model.poke(number)
-  for _ in 0..2 { @model.beat() }
+  @model.tap(number)
   wait(175ms)
 }
 
@@ -325,7 +326,7 @@ fn Game.drag_gate(edit self, number: Few, push: Push) {
   place = @model.design.gates.get(number)?.place else return
   drag_from(@tab, F64(place.x), F64(place.y), distance_for(push, 5.0), dy: 20.0)
   @model.press(number, push)
-  wait(@play_out())
+  wait(beat * @model.play_out())
   @tab.pointer_up()
 }
 
@@ -333,7 +334,7 @@ fn Game.drag_frame(edit self, push: Push) {
   drag_from(@tab, 400.0, 400.0, distance_for(push, 9.0), dy: 20.0)
   @tab.pointer_up()
   @model.hand = :on_frame(push)
-  wait(@play_out())
+  wait(beat * @model.play_out())
 }
 
 // The middle of the stretch that gives this push.
@@ -346,7 +347,7 @@ fn Game.sweep(edit self, side: Side) {
   var time = 0ms
   for notch in 1..=25 {
     @model.hand = :on_frame(notch * side.sign)
-    time += @play_out()
+    time += beat * @model.play_out()
     if @model.design.gates.all((number, _) => @model.is_right(number) == (side == :right)) { break }
   }
 
@@ -393,20 +394,9 @@ fn Game.edit_design(edit self, change: Edit) {
   @later.clear()
 }
 
-// Brings the model to rest. Returns how long that takes, with a last beat in which nothing snaps.
-fn Game.play_out(edit self) -> Duration {
-  for beats in 1..=200 {
-    count = @model.snaps.size
-    @model.beat()
-    if @model.snaps.size == count { return 70ms * beats }
-  }
-
-  panic("the model never came to rest")
-}
-
 fn Game.let_go(edit self) {
   @model.hand = :off
-  wait(@play_out() + 70ms)
+  wait(beat * @model.play_out() + beat)
   @model.watch_for_stop()
 }
 

@@ -1,19 +1,13 @@
 // Gates that come and go, and take each other's numbers.
 import test_tabs { BrowserTab, css, wait }
 import ./helpers {
-  bead_offset, confirm_restore, drag_from, draw_row, gate, history, marked, on_right, open_board,
-  open_page, order, pair,
+  bead_offset, confirm_restore, draw_row, gate, history, marked, on_right, open_board, open_page,
+  order, pair, tap_at, tap_each,
 }
 import ./rules/design { loose_gates, place_of }
 import ./scenes/code
 
 with test_tabs
-
-fn tap(tab: BrowserTab, number: Int) {
-  tab.click("Push")
-  tab.click(gate(number))
-  wait(1s)
-}
 
 fn click_each(tab: BrowserTab, labels: [Str]) {
   for label in labels {
@@ -31,20 +25,20 @@ test "a row that's drawn in place of another is a fresh row" {
   tab = open_board("Your own")
   show_every_row(tab)
   draw_row(tab, 6)
-  tap(tab, 1)
+  tap_each(tab, [1])
   tab.click("Undo")
   draw_row(tab, 9)
   wait(1s)
   expect tab.count(css(".gate .side-left")) == 9 and order(tab) == "1→ 2→ 3→ 4→ 5→ 6→"
   expect marked(tab) == "1 2 3 4 5 6"
-  tap(tab, 1)
+  tap_each(tab, [1])
   expect order(tab) == "1→ 2→ 3→ 4→ 5→ 6→ 1→ 2→ 3→ 4→ 5→ 6→ 7→ 8→ 9→"
   expect marked(tab) == "1 2 3 4 5 6"
 }
 
 test "a removed gate that Undo brings back is on its own side" {
   tab = open_page(pair)
-  tap(tab, 1)
+  tap_each(tab, [1])
   rows: List<Text> = ["1 | 1 → | 0 | 4 | 3", "2 | 2 → | 4 | 0 | 3"]
   expect history(tab) == rows
   remove(tab, 2)
@@ -55,7 +49,7 @@ test "a removed gate that Undo brings back is on its own side" {
 
 test "a new gate starts on the left, from where its spring may snap it" {
   tab = open_page(pair)
-  tap(tab, 1)
+  tap_each(tab, [1])
   remove(tab, 2)
   tab.click("Draw")
   tab.focus(gate(1))
@@ -70,8 +64,8 @@ test "a new gate starts on the left, from where its spring may snap it" {
 test "Undo and Redo bring back the gate that went, whichever had its number meanwhile" {
   tab = open_page("/?board=1.100.100.3.6~")
   remove(tab, 1)
-  click_each(tab, ["Draw", "Add a gate"])
-  tap(tab, 1)
+  click_each(tab, ["Draw", "Add a gate", "Push"])
+  tap_each(tab, [1])
   click_each(tab, ["Undo", "Undo"])
   expect tab.count(css(".gate .side-left")) == 1 and order(tab) == "1→" and marked(tab) == "1"
   click_each(tab, ["Redo", "Redo"])
@@ -86,8 +80,7 @@ test "a full board has room for a new gate in place of a removed one, and for no
   wait(1s)
   remove(tab, 10)
   tab.click("Draw")
-  drag_from(tab, F64(place_of(10).x), F64(place_of(10).y), 0.0)
-  tab.pointer_up()
+  tap_at(tab, F64(place_of(10).x), F64(place_of(10).y))
   wait(1s)
   expect tab.texts(css(".gate .side-left .gate-number")) == ["10"] and history(tab).size == 64
   expect marked(tab) == "10"
@@ -107,7 +100,7 @@ test "a new gate isn't snapped by the finger that tapped the last one with its n
 
 test "a gate that comes onto the board is drawn on its own side at once, and doesn't seem to snap" {
   tab = open_page("/?board=1.100.100.3.6~")
-  tap(tab, 1)
+  tap_each(tab, [1])
   pause = each(0s, 1s)
   for (labels, offset) in [
     ("Remove,Draw,Add a gate", -17.0),
@@ -130,7 +123,7 @@ test "a gate that Restore adds is a new one, and Undo still finds the one that w
   tab = open_page("/?board=1.100.100.3.6_2.300.100.3.6~")
   remove(tab, 2)
   confirm_restore(tab)
-  for number in [1, 2] { tap(tab, number) }
+  tap_each(tab, [1, 2])
   click_each(tab, ["Undo", "Undo"])
   expect tab.count(css(".gate")) == 2 and on_right(tab) == "1" and marked(tab) == "2"
   click_each(tab, ["Redo", "Redo"])

@@ -3,7 +3,7 @@ import random
 import test_tabs { BrowserTab, css, wait }
 import ./helpers {
   confirm_restore, drag_from, draw_row, gate, marked, number_from, on_right, open_page, order,
-  row_at, slide, tap_each, translation_of,
+  row_at, slide, tap_at, tap_each, translation_of,
 }
 
 with test_tabs
@@ -142,8 +142,7 @@ test "a gate that was drawn since doesn't take a moved gate's part by standing i
   tab = open_page("/?board=1.100.100.3.6_2.300.100.3.6~")
   move_to(tab, 1, 100.0, 300.0)
   tab.click("Draw")
-  drag_from(tab, 100.0, 100.0, 0.0)
-  tab.pointer_up()
+  tap_at(tab, 100.0, 100.0)
   number_from(tab, 3)
   expect row_at(tab, 300.0) == "2" and undo_a_restore(tab) == ("2→", "")
 }

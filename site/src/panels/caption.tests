@@ -1,5 +1,5 @@
 import test_tabs { BrowserTab, css, wait }
-import ../helpers { board, draw_row, gate, on_right, open_board, order }
+import ../helpers { board, draw_row, gate, on_right, open_board, order, panel_title }
 
 with test_tabs
 
@@ -18,7 +18,7 @@ test "Clear the board asks first, and Undo still brings the design back" {
   expect tab.has_text(css("dialog"), "Your edits and the history will go.")
   expect tab.is_focused("Cancel")
   tab.press("escape")
-  expect tab.count(css("dialog")) == 0 and tab.texts(css(".inspector h2")) == ["Gate 1"]
+  expect tab.count(css("dialog")) == 0 and panel_title(tab) == "Gate 1"
   expect on_right(tab) == "1 2 3 4 5 6 7 8 9" and order(tab) == "1→ 2→ 3→ 4→ 5→ 6→ 7→ 8→ 9→"
 
   for label in ["Clear the board", "Clear"] { tab.click(label) }
@@ -87,7 +87,7 @@ test "an Escape that's held a little too long still leaves the selection" {
   tab.key_down("escape")
   tab.key_repeat("escape")
   tab.key_up("escape")
-  expect tab.count(css("dialog")) == 0 and tab.texts(css(".inspector h2")) == ["Gate 1"]
+  expect tab.count(css("dialog")) == 0 and panel_title(tab) == "Gate 1"
 }
 
 test "the page's keys do nothing from a notice that shows over the question" {

@@ -1,5 +1,5 @@
 import test_tabs { BrowserTab, css, wait }
-import ../helpers { gate, on_right, open_board, open_page, order, slide }
+import ../helpers { gate, on_right, open_board, open_page, order, panel_title, slide }
 
 with test_tabs
 
@@ -8,7 +8,7 @@ fn settings(tab: BrowserTab) -> List<Text> { tab.texts(css(".inspector output"))
 
 test "a stalled gate shows what it's short of, and softening it lets the wave through" {
   tab = open_board("Stiff gates")
-  expect tab.texts(css(".inspector h2")) == ["How it works"]
+  expect panel_title(tab) == "How it works"
   tab.press_in(gate(1), "enter")
   wait(500ms)
   tab.focus(gate(5))
@@ -22,7 +22,7 @@ test "a stalled gate shows what it's short of, and softening it lets the wave th
   expect order(tab) == "1→ 2→ 3→ 4→ 5→ 6→ 7→ 8→ 9→ 10→ 11→ 12→"
   expect balance(tab) == ["Springs 0 + hand 0 = 0. Snaps left above 9."]
   tab.click("How it works")
-  expect tab.texts(css(".inspector h2")) == ["How it works"]
+  expect panel_title(tab) == "How it works"
 }
 
 test "a gate that prefers the left is harder to push right" {

@@ -1,19 +1,9 @@
 // A finger on the page's sliders, on a phone.
 import random { Rng }
-import test_tabs { BrowserTab, css, open_blank_tab, wait }
-import ../helpers { gate, moment, readings, slide, tap_each }
+import test_tabs { BrowserTab, css, wait }
+import ../helpers { gate, moment, open_board, readings, slide, tap_each }
 
 with test_tabs
-
-fn open_phone(title: Str) -> BrowserTab {
-  tab = open_blank_tab()
-  tab.add_touch_screen()
-  tab.visit("/")
-  tab.set_frame_rate(10)
-  tab.resize(390, 800)
-  tab.click(title)
-  tab
-}
 
 // Puts a finger this far along a slider, and moves it by each of these offsets from there, as far
 // as the screen goes. Returns whether the page scrolled.
@@ -35,7 +25,7 @@ fn swipe(tab: BrowserTab, slider: Str, along: F64, path: [(F64, F64)]) -> ignora
 }
 
 test "a scroll that starts on Stiffness leaves the gate as it was" {
-  tab = open_phone("One way only")
+  tab = open_board("One way only", device: :phone)
   for target in ["Move", gate(2)] { tab.click(target) }
   expect swipe(tab, "Stiffness", 0.9, [(0.0, -150.0)])
   expect tab.value("Stiffness") == "3" and tab.is_disabled("Undo")
@@ -46,7 +36,7 @@ test "a scroll that starts on Stiffness leaves the gate as it was" {
 
 test "a scroll that starts on the frame's handle snaps nothing, and a drag of its knob still does" {
   set_time_limit(120s)
-  tab = open_phone("Frame memory")
+  tab = open_board("Frame memory", device: :phone)
   expect swipe(tab, "Pull the frame", 0.9, [(0.0, -150.0)])
   expect tab.is_visible("0 snaps")
   expect not swipe(tab, "Pull the frame", 0.5, [(180.0, 0.0)])
@@ -68,7 +58,7 @@ test "no scroll changes anything, whichever slider it starts on, and wherever it
   set_time_limit(120s)
   (seed, sliders) = each((1, "Stiffness,Prefers"), (2, "Strength"))
   var rng = random.new(seed), scrolled = 0
-  tab = open_phone("One way only")
+  tab = open_board("One way only", device: :phone)
   tap_each(tab, [18])
   if sliders == "Strength" { tab.click("Spring to 17") }
 
@@ -95,7 +85,7 @@ test "no scroll changes anything, whichever slider it starts on, and wherever it
 test "a finger still sets each slider, by dragging its knob sideways or by a tap" {
   set_time_limit(120s)
   is_tap = each(false, true)
-  tab = open_phone("One way only")
+  tab = open_board("One way only", device: :phone)
   tap_each(tab, [18])
   for (label, knob, expected) in [
     ("Stiffness", 0.2, "12"), ("Prefers", 0.72, "12"), ("Strength", 0.44, "8"),

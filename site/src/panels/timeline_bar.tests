@@ -1,21 +1,11 @@
-import test_tabs { BrowserTab, css, open_blank_tab, wait }
-import ../helpers { board, look_at_snap, moment, open_two_waves, tap_each }
+import test_tabs { css, wait }
+import ../helpers { board, look_at_snap, moment, open_two_waves }
 
 with test_tabs
 
-fn open_on(has_touch: Bool) -> BrowserTab {
-  tab = open_blank_tab()
-  if has_touch { tab.add_touch_screen() }
-  tab.visit("/")
-  tab.set_frame_rate(10)
-  tab.click("One way only")
-  tap_each(tab, [1, 18])
-  tab
-}
-
 test "in any window the timeline is just under the board, holds still, and nothing in it overlaps" {
   set_time_limit(120s)
-  tab = open_on(has_touch: each(false, true))
+  tab = open_two_waves(device: each(:desktop, :touch_screen))
   for (width, height) in [
     (1920, 1080), (1280, 720), (1210, 640), (1000, 600), (660, 900), (360, 640),
   ] {
@@ -42,7 +32,7 @@ test "in any window the timeline is just under the board, holds still, and nothi
 }
 
 test "a finger drags the timeline, and each stop's mark is where the thumb finds it" {
-  tab = open_on(has_touch: true)
+  tab = open_two_waves(device: :touch_screen)
   tab.resize(390, 800)
   tab.focus("Timeline")
   (track, marks) = (tab.bounding_box("Timeline"), tab.bounding_box(css(".track svg")))

@@ -7,13 +7,6 @@ with test_tabs
 
 fn progress(tab: BrowserTab) -> Text { tab.texts(css(".puzzle-bar p")).join("") }
 
-fn poke(tab: BrowserTab, numbers: [Int]) {
-  for number in numbers {
-    tab.press_in(gate(number), "enter")
-    wait(600ms)
-  }
-}
-
 fn pull(tab: BrowserTab, push: Int) {
   slide(tab, "Pull the frame", push)
   tab.press_in("Pull the frame", "enter")
@@ -23,7 +16,7 @@ fn pull(tab: BrowserTab, push: Int) {
 test "a puzzle's glass, bolts and design can't be got round" {
   tab = open_board("Combination lock")
   tab.click(gate(8))
-  poke(tab, [5])
+  tap_each(tab, [5], by_keys: true)
   for _ in 0..8 { tab.press_in(gate(5), "shift+right") }
   for (x, y) in [(380.0, 450.0), (400.0, -8.0)] {
     drag_from(tab, x, y, 200.0)
@@ -41,11 +34,11 @@ test "a puzzle's glass, bolts and design can't be got round" {
 test "the lock opens for the right order only, and stays ticked after a reload" {
   set_time_limit(120s)
   tab = open_board("Combination lock")
-  poke(tab, [1, 2, 3, 4])
+  tap_each(tab, [1, 2, 3, 4], by_keys: true)
   expect progress(tab) == "Leave a bead in each green ring. 4 of 5 in place."
   expect tab.count(css(".goal.placed")) == 4 and tab.count(css(".tick")) == 0
   tab.click("Start over")
-  poke(tab, [3, 1, 2, 4])
+  tap_each(tab, [3, 1, 2, 4], by_keys: true)
   expect progress(tab) == "Solved in 8 snaps!"
   tab.click("Next puzzle")
   tab.reload()
@@ -56,7 +49,7 @@ test "the lock opens for the right order only, and stays ticked after a reload" 
 test "a pattern isn't a solution until the frame is let go" {
   set_time_limit(120s)
   tab = open_board("A light touch")
-  poke(tab, [1])
+  tap_each(tab, [1], by_keys: true)
   pull(tab, 3)
   slide(tab, "Pull the frame", -3)
   wait(500ms)
@@ -68,7 +61,7 @@ test "a pattern isn't a solution until the frame is let go" {
 test "ten taps solve the tangle" {
   set_time_limit(120s)
   tab = open_board("The tangle")
-  poke(tab, [1, 3, 2, 1, 1, 2, 3, 2, 3, 3])
+  tap_each(tab, [1, 3, 2, 1, 1, 2, 3, 2, 3, 3], by_keys: true)
   expect progress(tab).starts_with("Solved")
 }
 
@@ -82,7 +75,7 @@ test "the arrows solve Brackets without Enter" {
 test "the lock is solved once the arrows bring its last key back to 0" {
   set_time_limit(120s)
   tab = open_board("Combination lock")
-  poke(tab, [3, 1, 2])
+  tap_each(tab, [3, 1, 2], by_keys: true)
   for key in ["shift+right", "shift+left"] {
     for _ in 0..9 {
       expect not progress(tab).starts_with("Solved")

@@ -1,7 +1,7 @@
 import test_tabs { BrowserTab, css, wait }
 import ../helpers {
-  bead_offset, board, drag_from, gate, on_right, open_board, open_page, pair, readings, slide,
-  translation_of,
+  bead_offset, board, drag_from, gate, on_right, open_board, open_page, pair, panel_title, readings,
+  slide, tap_at, translation_of,
 }
 import ../scenes/scene { Scene }
 
@@ -118,13 +118,6 @@ fn open_pulled(tool: Str, pull: Int) -> BrowserTab {
   tab
 }
 
-fn tap_at(tab: BrowserTab, x: F64, y: F64) {
-  drag_from(tab, x, y, 0.0)
-  tab.pointer_up()
-}
-
-fn selected(tab: BrowserTab) -> Text { tab.texts(css(".inspector h2")).join("") }
-
 test "every tool acts on what's drawn under the pointer, however far the frame has slid" {
   set_time_limit(120s)
   pull = each(-25, 0, 24)
@@ -138,7 +131,7 @@ test "every tool acts on what's drawn under the pointer, however far the frame h
 
   tab = open_pulled("Move", pull)
   tap_at(tab, 283.0 + slid, 300.0)
-  expect selected(tab) == "Spring from 1 to 3"
+  expect panel_title(tab) == "Spring from 1 to 3"
 
   tab.click("Draw")
   slide(tab, "Pull the frame", pull)
@@ -152,7 +145,7 @@ test "a finger can select a spring that's between two close gates" {
   tab.click("Move")
   tab.finger_down(board(), 76.0, 58.0)
   tab.finger_up()
-  expect selected(tab) == "Spring from 1 to 2"
+  expect panel_title(tab) == "Spring from 1 to 2"
 }
 
 test "dragging a gate that's beside another selects the one that's dragged" {
@@ -160,7 +153,8 @@ test "dragging a gate that's beside another selects the one that's dragged" {
   tab.click("Move")
   drag_from(tab, 121.0, 100.0, 0.0, 100.0)
   tab.pointer_up()
-  expect tab.attribute(gate(1), "transform") == "translate(100 200)" and selected(tab) == "Gate 1"
+  expect tab.attribute(gate(1), "transform") == "translate(100 200)"
+    and panel_title(tab) == "Gate 1"
 }
 
 test "a tap, a click and a drag select the nearest gate, and leave the keyboard on it" {
@@ -180,12 +174,12 @@ test "a tap, a click and a drag select the nearest gate, and leave the keyboard 
       tab.pointer_up()
     }
 
-    expect selected(tab) == "Gate {number}" and tab.is_focused(gate(number))
+    expect panel_title(tab) == "Gate {number}" and tab.is_focused(gate(number))
     wait(500ms)
   }
 
   tab.press("right")
-  expect selected(tab) == "Gate 2"
+  expect panel_title(tab) == "Gate 2"
 }
 
 test "the focus still selects a gate while the mouse is down on one" {
@@ -193,7 +187,7 @@ test "the focus still selects a gate while the mouse is down on one" {
   drag_from(tab, 56.0, 58.0, 0.0)
   for number in [2, 1] {
     tab.focus(gate(number))
-    expect selected(tab) == "Gate {number}"
+    expect panel_title(tab) == "Gate {number}"
   }
 }
 
@@ -218,7 +212,7 @@ test "with Move, on every toy, a tap on any gate's number or foot selects that g
   for down in [-34.5, 33.0] {
     for number, it in scene.original().gates {
       tap_at(tab, F64(it.place.x), F64(it.place.y) + down)
-      expect selected(tab) == "Gate {number}"
+      expect panel_title(tab) == "Gate {number}"
     }
   }
 }

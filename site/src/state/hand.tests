@@ -4,7 +4,7 @@ import ../helpers {
   board, drag_from, gate, history, on_right, open_board, open_page, order, pair, readings, slide,
 }
 import ../rules/design { place_of, random_ring }
-import ../rules/machine { Model }
+import ../rules/model { Model }
 import ../scenes/code
 
 with test_tabs
@@ -131,17 +131,6 @@ test "switching Slow motion during a tap doesn't change what the tap does" {
   expect order(tab) == expected
 }
 
-// Lets the page and the model both play out, with the hand off.
-fn play_out(edit model: Model) {
-  model.hand = :off
-  loop {
-    count = model.snaps.size
-    model.beat()
-    wait(450ms)
-    if model.snaps.size == count { return }
-  }
-}
-
 // The two fixed rings give other snaps if gate 1 is held for a beat too few, or a beat too many.
 test "from rest, a tap gives the model's snaps, however quickly or slowly each beat comes" {
   set_time_limit(120s)
@@ -153,7 +142,7 @@ test "from rest, a tap gives the model's snaps, however quickly or slowly each b
   for _ in 0..8 {
     tab.click("Start over")
     var model = Model { design }
-    play_out(edit model)
+    wait(450ms * model.play_out())
     for number in [1, 1 + rng.below(design.gates.size)] {
       tab.click(gate(number))
       for _ in 0..1 + rng.below(3) {
@@ -162,9 +151,9 @@ test "from rest, a tap gives the model's snaps, however quickly or slowly each b
       }
 
       wait(1200ms)
-      model.poke(number)
-      for _ in 0..2 { model.beat() }
-      play_out(edit model)
+      model.tap(number)
+      model.hand = :off
+      wait(450ms * model.play_out())
     }
 
     expect order(tab) == model.snaps.map(snap => "{snap.gate}{snap.to.arrow}").join(" ")

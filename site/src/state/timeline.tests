@@ -1,7 +1,7 @@
 import test_tabs { BrowserTab, css, wait }
 import ../helpers {
   bead_offset, confirm_restore, drag_from, gate, look_at_snap, moment, on_right, open_board,
-  open_page, open_two_waves, order, pair, readings, slide, stops, tap_each,
+  open_page, open_two_waves, order, pair, panel_title, readings, slide, stops, tap_each,
 }
 
 with test_tabs
@@ -58,7 +58,7 @@ test "the past shows at once, marks its snap, and tells a screen reader" {
   expect tab.attribute("Timeline", "aria-valuetext") == "Snap 0 of 13, a stop"
   tab.press("escape")
   expect moment(tab) == "Now" and tab.count(css(".past, .spotlight")) == 0
-  expect bead_offset(tab, 9) == 17.0 and tab.texts(css(".inspector h2")) == ["Gate 18"]
+  expect bead_offset(tab, 9) == 17.0 and panel_title(tab) == "Gate 18"
 }
 
 test "the past has its own places, tuning and springs, and Share gives today's" {

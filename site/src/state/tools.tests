@@ -1,5 +1,7 @@
 import test_tabs { BrowserTab, css, wait }
-import ../helpers { board, drag_from, gate, on_right, open_board, open_page, order, slide }
+import ../helpers {
+  board, drag_from, gate, on_right, open_board, open_page, order, panel_title, slide, tap_at,
+}
 
 with test_tabs
 
@@ -125,8 +127,7 @@ test "a moved gate stops short of another, and isn't pushed" {
 test "a tap on a spring selects it for tuning" {
   tab = open_board("One way only")
   tab.click("Move")
-  drag_from(tab, 345.0, 170.0, 0.0)
-  tab.pointer_up()
+  tap_at(tab, 345.0, 170.0)
   expect tab.is_visible("Spring from 4 to 5") and tab.value("Strength") == "6"
   slide(tab, "Strength", 5)
   tab.click("Push")
@@ -146,9 +147,8 @@ test "a row can be built from the keyboard" {
 test "a tap on one of several springs that run close together selects that one" {
   tab = open_board("Counting pokes")
   tab.click("Move")
-  drag_from(tab, 387.5, 391.0, 0.0)
-  tab.pointer_up()
-  expect tab.texts(css(".inspector h2")) == ["Spring from 1 to 6"]
+  tap_at(tab, 387.5, 391.0)
+  expect panel_title(tab) == "Spring from 1 to 6"
 }
 
 // Draws from gate 3, which is at this height, until level with gate 1, and then on to `end`.
@@ -178,5 +178,5 @@ test "it has the same limits and messages as one that ends on the gate's middle"
   tab = open_page("/?board={gates}~1.2.{strength}.0_1.4.6.0_1.5.8.0")
   draw_to_gate_1(tab, 200.0, end)
   expect counts(tab) == (6, springs) and tab.is_visible(message)
-  expect tab.texts(css(".inspector h2")) == ["Gate 1"]
+  expect panel_title(tab) == "Gate 1"
 }

@@ -2,7 +2,7 @@
 import test_tabs { BrowserTab, css, wait }
 import ../helpers {
   board, drag_from, gate, history, look_at_snap, moment, on_right, open_board, open_page,
-  open_two_waves, order, readings, saved_board, slide, stops, tap_each,
+  open_two_waves, order, panel_title, readings, saved_board, slide, stops, tap_at, tap_each,
 }
 
 with test_tabs
@@ -53,9 +53,8 @@ test "with any tool, no tap, drag or key in the past changes the present or what
     (200.0, 100.0, "Spring from 1 to 2"),
     (400.0, 300.0, "How it works"),
   ] {
-    drag_from(tab, x, y, 0.0)
-    tab.pointer_up()
-    expect tab.texts(css(".inspector h2")) == [title]
+    tap_at(tab, x, y)
+    expect panel_title(tab) == title
   }
 
   for (x, y) in [(300.0, 100.0), (400.0, 300.0), (400.0, -8.0)] {
@@ -148,10 +147,10 @@ test "another tab's edit arrives unseen, and leaves the snap and the selection" 
   tab.store(:local, "saved", saved_board(three_gates, "1.100.100.3.6_3.500.100.3.6~1.3.4.0"))
   wait(1s)
   expect moment(tab) == "Snap 2 of 3" and on_right(tab) == "1 2"
-  expect tab.texts(css(".inspector h2")) == ["Gate 2"]
+  expect panel_title(tab) == "Gate 2"
   expect history(tab)[1..] == ["2 | 2 → (removed gate) | 4 | 0 | 3", "3 | 3 → | 4 | 0 | 3"]
   tab.press("escape")
-  expect on_right(tab) == "1 3" and tab.texts(css(".inspector h2")) == ["How it works"]
+  expect on_right(tab) == "1 3" and panel_title(tab) == "How it works"
 }
 
 test "a pattern that a puzzle only passed through doesn't solve it" {
