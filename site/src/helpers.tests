@@ -162,3 +162,13 @@ pub fn arrow_frame_to(tab: BrowserTab, pulls: [Int]) {
     at = pull
   }
 }
+
+// Gives a short wave time to play out after each click.
+pub fn click_each(tab: BrowserTab, labels: [Str]) {
+  for label in labels {
+    tab.click(label)
+    wait(200ms)
+  }
+}
+
+pub fn remove(tab: BrowserTab, number: Int) { tab.press_in(gate(number), "delete") }

@@ -1,5 +1,5 @@
 // What README.md gives as the page's known limits. None of these is wanted, so when one is mended,
-// turn its test round and take it out of README.md. Undo's 200 steps are tested with Undo.
+// turn its test round and take it out of README.md. Undo's 200 steps are in state/undoing.tests.
 import test_tabs { css, wait }
 import ./helpers {
   board, confirm_restore, drag_from, gate, number_from, on_right, open_board, open_page, order,

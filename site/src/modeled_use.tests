@@ -4,7 +4,7 @@ import random { Rng }
 import test_tabs { BrowserTab, css, wait }
 import ./helpers {
   drag_from, gate, history, look_at_snap, moment, number_from, on_right, open_page, readings,
-  saved_board, slide, stops, translation_of,
+  remove, saved_board, slide, stops, translation_of,
 }
 import ./rules/design { Design, Edit, Few, apply, ends_of, place_of, random_ring }
 import ./rules/forces { Push }

@@ -171,6 +171,16 @@ test "a second tap takes the finger off the first gate, and gets its own full ti
   expect tab.count(css(".finger")) == 0 and order(tab) == "1→ 3→ 2→"
 }
 
+test "a new gate isn't snapped by the finger that tapped the last one with its number" {
+  tab = open_page("/?board=1.100.100.3.6~")
+  tab.click("Slow motion")
+  tab.click(gate(1))
+  expect tab.count(css(".finger")) == 1
+  for label in ["Remove", "Draw", "Add a gate"] { tab.click(label) }
+  wait(2s)
+  expect on_right(tab) == "" and order(tab) == "1→"
+}
+
 test "Shift and the arrows push a gate a notch at a time, and hold it until Enter" {
   tab = open_page("/?board={ring_of_four}")
   for _ in 0..9 { tab.press_in(gate(1), "shift+right") }

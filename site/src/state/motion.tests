@@ -1,5 +1,5 @@
 import test_tabs { BrowserTab, css, wait }
-import ../helpers { bead_offset, drag_from, gate, open_board }
+import ../helpers { bead_offset, drag_from, gate, open_board, open_page, tap_each }
 
 type Percent = Int where -115 <= it <= 115
 type FrameMs = Int where 1 <= it <= 100
@@ -56,4 +56,26 @@ test "with reduced motion, a strip goes straight from one side to the other" wit
   }
 
   expect bead_offset(tab, 2) == 17.0
+}
+
+test "a gate that comes onto the board is drawn on its own side at once, and doesn't seem to snap"
+    with test_tabs {
+  tab = open_page("/?board=1.100.100.3.6~")
+  tap_each(tab, [1])
+  pause = each(0s, 1s)
+  for (labels, offset) in [
+    ("Remove,Draw,Add a gate", -17.0),
+    ("Undo,Undo", 17.0),
+    ("Redo,Redo", -17.0),
+  ] {
+    for label in labels.split(',') {
+      wait(pause)
+      tab.click(label)
+    }
+
+    for _ in 0..3 {
+      expect bead_offset(tab, 1) == offset and tab.count(css(".glow")) == 0
+      wait(100ms)
+    }
+  }
 }

@@ -1,7 +1,10 @@
 import test_tabs { BrowserTab, css, wait }
 import ../helpers {
-  board, drag_from, gate, on_right, open_board, open_page, order, panel_title, slide, tap_at,
+  board, click_each, drag_from, draw_row, gate, history, marked, on_right, open_board, open_page,
+  order, pair, panel_title, remove, slide, tap_at, tap_each,
 }
+import ../rules/design { loose_gates, place_of }
+import ../scenes/code
 
 with test_tabs
 
@@ -109,6 +112,54 @@ test "a new gate takes a removed one's number, and not its side" {
   expect on_right(tab) == "" and order(tab) == "1→"
   tab.click(gate(1))
   expect on_right(tab) == "1" and order(tab) == "1→ 1→"
+}
+
+test "a new gate starts on the left, from where its spring may snap it" {
+  tab = open_page(pair)
+  tap_each(tab, [1])
+  remove(tab, 2)
+  tab.click("Draw")
+  tab.focus(gate(1))
+  tab.click("Add a gate")
+  expect on_right(tab) == "1"
+  wait(1s)
+  expect history(tab)[2..] == ["3 | 2 → | 4 | 0 | 3"] and marked(tab) == "2"
+  click_each(tab, ["Undo", "Undo"])
+  expect on_right(tab) == "1 2" and order(tab) == "1→ 2→ 2→" and marked(tab) == "3"
+}
+
+// The table only draws the rows that are in view.
+fn show_every_row(tab: BrowserTab) { tab.resize(1280, 2600) }
+
+test "a row that's drawn in place of another is a fresh row" {
+  tab = open_board("Your own")
+  show_every_row(tab)
+  draw_row(tab, 6)
+  tap_each(tab, [1])
+  tab.click("Undo")
+  draw_row(tab, 9)
+  wait(1s)
+  expect tab.count(css(".gate .side-left")) == 9 and order(tab) == "1→ 2→ 3→ 4→ 5→ 6→"
+  expect marked(tab) == "1 2 3 4 5 6"
+  tap_each(tab, [1])
+  expect order(tab) == "1→ 2→ 3→ 4→ 5→ 6→ 1→ 2→ 3→ 4→ 5→ 6→ 7→ 8→ 9→"
+  expect marked(tab) == "1 2 3 4 5 6"
+}
+
+test "a full board has room for a new gate in place of a removed one, and for no more" {
+  set_time_limit(120s)
+  tab = open_page("/?board={code.write(loose_gates(64))}")
+  show_every_row(tab)
+  tab.click("Sweep right")
+  wait(1s)
+  remove(tab, 10)
+  tab.click("Draw")
+  tap_at(tab, F64(place_of(10).x), F64(place_of(10).y))
+  wait(1s)
+  expect tab.texts(css(".gate .side-left .gate-number")) == ["10"] and history(tab).size == 64
+  expect marked(tab) == "10"
+  tab.click("Add a gate")
+  expect tab.is_visible("A board holds 64 gates at most.") and tab.count(css(".gate")) == 64
 }
 
 test "a moved gate stops short of another, and isn't pushed" {

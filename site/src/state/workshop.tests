@@ -1,5 +1,5 @@
 import test_tabs { BrowserTab, css, wait }
-import ../helpers { board, gate, open_page, confirm_restore, pair, translation_of }
+import ../helpers { board, confirm_restore, gate, open_page }
 
 with test_tabs
 
@@ -47,21 +47,4 @@ test "however an edit ends, the board that shows is the one that's saved" {
     if drawing(tab) != original { confirm_restore(tab) }
     tab.focus("Start over")
   }
-}
-
-test "Undo keeps only its last 200 steps" {
-  set_time_limit(180s)
-  tab = open_page(pair)
-  for target in ["Move", gate(2), "Remove"] { tab.click(target) }
-  tab.focus(gate(1))
-  for _ in 0..100 {
-    for key in ["shift+down", "shift+up"] { tab.press(key) }
-  }
-
-  for step in 1..=200 {
-    tab.click("Undo")
-    expect translation_of(tab, gate(1)) == (100.0, if step % 2 == 1 { 110.0 } else { 100.0 })
-  }
-
-  expect tab.is_disabled("Undo") and tab.count(gate(2)) == 0
 }

@@ -1,9 +1,9 @@
 // Which gate is which after Restore the original, as Undo then shows.
 import random
 import test_tabs { BrowserTab, css, wait }
-import ./helpers {
-  confirm_restore, drag_from, draw_row, gate, marked, number_from, on_right, open_page, order,
-  row_at, slide, tap_at, tap_each, translation_of,
+import ../helpers {
+  click_each, confirm_restore, drag_from, draw_row, gate, marked, number_from, on_right, open_page,
+  order, remove, row_at, slide, tap_at, tap_each, translation_of,
 }
 
 with test_tabs
@@ -154,4 +154,24 @@ test "a gate that was drawn in place of a removed one stands for it, even if mov
   number_from(tab, 2)
   nudge(tab, [2])
   expect undo_a_restore(tab) == ("2→", "")
+}
+
+test "a gate that Restore adds is a new one, and Undo still finds the one that was removed" {
+  tab = open_page("/?board=1.100.100.3.6_2.300.100.3.6~")
+  remove(tab, 2)
+  confirm_restore(tab)
+  tap_each(tab, [1, 2])
+  click_each(tab, ["Undo", "Undo"])
+  expect tab.count(css(".gate")) == 2 and on_right(tab) == "1" and marked(tab) == "2"
+  click_each(tab, ["Redo", "Redo"])
+  expect on_right(tab) == "1 2" and marked(tab) == ""
+}
+
+test "a board whose gate has been replaced by one just like it still counts as the original" {
+  tab = open_page("/?board=1.100.100.3.6~")
+  remove(tab, 1)
+  expect tab.is_visible("Restore the original")
+  draw_row(tab, 1)
+  expect not tab.is_visible("Restore the original")
+  expect tab.stored(:local, "saved") == `{"boards":{},"solved":[]}`
 }
