@@ -1,5 +1,5 @@
 import test_tabs { css, wait }
-import ./helpers { bead_offset, gate, on_right, open_board, open_page, readings }
+import ./helpers { bead_offset, gate, history, on_right, open_board, open_page, readings, tap_each }
 
 with test_tabs
 
@@ -8,6 +8,21 @@ test "the page opens on fifty joined gates, all on the left" {
   expect tab.count(css(".gate .side-left")) == 50 and tab.count(css(".gate")) == 50
   expect tab.count(css(".spring")) == 49 and tab.count(css(".spring .strained")) == 0
   expect tab.texts(css(".gate .bead")) == List.filled(50, "3")
+}
+
+test "README.md's first example runs as shown" {
+  tab = open_board("One way only")
+  tap_each(tab, [18])
+  expect tab.texts(css(".snaps th")) == ["#", "Gate", "Springs", "Hand", "Threshold"]
+  expect history(tab).reversed() == [
+    "4 | 15 → | 4 | 0 | 3",
+    "3 | 16 → | 4 | 0 | 3",
+    "2 | 17 → | 4 | 0 | 3",
+    "1 | 18 → | 0 | 4 | 3",
+  ]
+  expect tab.texts(css("#gate-14 .bead")) == ["5"]
+  tap_each(tab, [1])
+  expect on_right(tab) == "1 2 3 4 5 6 7 8 9 15 16 17 18"
 }
 
 test "a poke sends a wave down the row, and each gate comes to rest on its new side" {
