@@ -1,4 +1,4 @@
-// Which tool is in the hand, and what it does to a gate that's tapped.
+// Which tool is in the hand, and the edits that the tools and the Remove button make.
 import ../picture/shapes { Point }
 import ../picture/stroke
 import ../picture/targets
